@@ -1,0 +1,61 @@
+import system { FakeDisk, FileTime }
+import tasks
+
+fn class_disk() -> FakeDisk {
+  var disk = FakeDisk.new()
+  for path in [
+    "ash/a.txt", "ash/src/deep/b.c", "ash/src/c.c", "ash/z.txt", "elm/d.txt", "list.txt",
+  ] {
+    disk.files["class/{path}"] = copy path.bytes
+  }
+
+  disk
+}
+
+with Fs, Disk, FileInfo, FileControl = class_disk()
+
+fn paths(group: Group) -> List<Text> { group.files.map(file => file.path) }
+
+test "every file is found once, in its group and its folder" {
+  groups = take_survey("class").groups
+  expect groups.map(group => group.name) == ["ash", "elm", survey.loose_files]
+  expect groups.map(paths)
+    == [["a.txt", "src/c.c", "src/deep/b.c", "z.txt"], ["d.txt"], ["list.txt"]]
+
+  ash = groups[0]
+  expect ash.files.map(file => ash.folders[file.folder].path) == ["", "src", "src/deep", ""]
+  expect ash.folders.map(folder => folder.parent else -1) == [-1, 0, 1]
+}
+
+test "a backdated file keeps its true status change time" {
+  _ = tasks.sleep(1h)
+  before = instant.of_moment(Clock.now())
+  _ = tasks.sleep(1s)  // A disk's clock moves in ticks, so it can lag a little behind this one.
+  file_details.set_times("class/elm/d.txt", FileTime.from_seconds(5), FileTime.from_seconds(6))
+  status = take_survey("class").groups[1].files[0].status
+  expect status.modified == 5 * instant.second
+  expect status.changed >= before
+}
+
+test "links aren't followed, and pipes aren't opened" {
+  file_details.make_symlink("../ash", "class/elm/link")
+  file_details.make_pipe("class/elm/pipe", 0o600)
+  file_details.make_symlink("ash", "class/oak")
+  groups = take_survey("class").groups
+  expect groups[1].files.map(file => file.kind) == [:regular, :link, :special]
+  expect paths(groups[2]) == ["list.txt", "oak"]
+}
+
+test "what can't be examined is a gap, and the rest is still surveyed" {
+  file_details.chmod("class/ash/a.txt", 0)
+  file_details.chmod("class/ash/src", 0)
+  file_details.chmod("class/elm", 0)
+  groups = take_survey("class").groups
+  expect paths(groups[0]) == ["a.txt", "z.txt"]
+  expect groups[0].gaps == [Gap { path: "src", reason: "access is denied" }]
+  expect groups[1] == Group { name: "elm", gaps: [Gap { path: "", reason: "access is denied" }] }
+}
+
+test "a missing class folder is a failure" {
+  expect take_survey("other") fails io.Error { reason: :missing, .. }
+}

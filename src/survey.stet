@@ -1,0 +1,41 @@
+// What one look at a class folder saw. It holds facts and no verdicts, so it can be judged against
+// any deadline.
+import ./instant { Instant }
+
+pub data Survey { class_folder: Text, taken: Period, groups: List<Group> }
+
+pub data Period { began: Instant, ended: Instant }
+
+// A folder in the class folder, with all that's below it. Paths start inside it, so its own is "".
+// It's the first of `folders`, unless it couldn't be opened, and a parent comes before its
+// children.
+pub data Group {
+  name: Text,
+  folders: List<Folder> = [],
+  files: List<File> = [],
+  gaps: List<Gap> = [],
+}
+  where every at in 0..folders.size {
+    if folders[at].parent is some(parent) { parent < at }
+  },
+    every file in files { file.folder < folders.size }
+
+// Files that lie directly in the class folder make up a group with this name, which no folder has.
+pub const loose_files = ""
+
+pub data Folder { path: Text, parent: Size?, status: Status }
+
+pub type Kind = regular | link | special
+
+pub data File { path: Text, folder: Size, kind: Kind, status: Status }
+
+pub data Status {
+  modified: Instant,         // The file's owner can set this to anything.
+  changed: Instant,          // The kernel sets this to the present at every change of any kind.
+  created: Instant? = none,  // Not every disk keeps this.
+  inode: Int = 0,
+  links: Int = 1,
+}
+
+// A file or a folder that couldn't be examined.
+pub data Gap { path: Text, reason: Text }
