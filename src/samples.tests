@@ -1,0 +1,20 @@
+// Values that several modules' tests start from.
+import ./instant { Instant, day, hour, second }
+import ./sighting { Sighting }
+import ./survey { File, Period, Status }
+
+pub const deadline: Instant = 1_800_000_000 * second  // 2027-01-15 08:00 UTC
+pub const early: Instant = deadline - 3 * hour + 7
+pub const late: Instant = deadline + 2 * hour + 7
+pub const later: Instant = deadline + 5 * hour + 7
+pub const survey_time = Period { began: deadline + day, ended: deadline + day + second }
+
+pub fn status_at(time: Instant) -> Status { Status { modified: time, changed: time } }
+
+pub fn file_with(modified: Instant, changed: Instant) -> File {
+  File { path: "a.txt", folder: 0, kind: :regular, status: Status { modified, changed } }
+}
+
+pub fn sighting_with(modified: Instant, changed: Instant) -> Sighting {
+  Sighting { taken: survey_time, file: file_with(modified, changed), folder: status_at(early) }
+}
