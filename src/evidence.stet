@@ -1,0 +1,103 @@
+// Puts the evidence for a file's verdict in plain sentences.
+import ./findings { Finding }
+import ./instant { Instant }
+import ./sighting { Doubt, Sighting }
+import ./verdict { Reading }
+import ./wording { Times }
+
+pub fn sentences(finding: Finding, times: Times) -> List<Text> {
+  match finding {
+    :by_times(seen, reading) => of_reading(seen, reading, times)
+    :unexamined(gap) => [
+      "It couldn't be examined ({gap.reason}), so nothing is known of what it holds.",
+    ]
+  }
+}
+
+fn of_reading(seen: Sighting, reading: Reading, times: Times) -> List<Text> {
+  status = seen.file.status
+  match reading {
+    :untouched => [unchanged(seen, times)] + stray_date(seen, times)
+    :written_late => [late_write(seen, times)] + origin(seen, times)
+    :status_changed_late => [
+      "Its modification date is {times.relative(status.modified)}, but such a date can be set freely.",
+      "Its status changed at {times.relative(status.changed)}.",
+      innocent_explanation(seen, times),
+      "An edit with the date set back would leave the same times.",
+    ]
+    :dated_by_hand => [
+      "Its modification date is {times.relative(status.modified)}, but that was set by a program or another clock, and not by a write.",
+      "Its status changed at {times.relative(status.changed)}, which needn't have been an edit.",
+    ]
+    :not_regular => [
+      if seen.file.kind is :link {
+        "It's a symbolic link, whose times say nothing of what it leads to."
+      } else {
+        "It's a pipe, a socket or a device, which holds no work of its own."
+      },
+    ]
+    :place_in_doubt(doubt) => [
+      unchanged(seen, times),
+      "So its contents were certainly finished on time, but they may have been elsewhere.",
+      of_doubt(doubt, times),
+    ]
+  }
+}
+
+fn unchanged(seen: Sighting, times: Times) -> Text {
+  "Its contents, name and dates were last changed at {times.relative(seen.file.status.changed)}."
+}
+
+fn stray_date(seen: Sighting, times: Times) -> List<Text> {
+  if seen.file.status.modified <= times.deadline { return [] }
+  ["It carries a modification date after the deadline, but already had that date beforehand."]
+}
+
+// Whether two stamps could come from one action, such as saving a file or renaming it.
+fn is_same_moment(a: Instant, b: Instant) -> Bool { (a - b).abs() < instant.second }
+
+fn late_write(seen: Sighting, times: Times) -> Text {
+  status = seen.file.status
+  if is_same_moment(status.modified, status.changed) {
+    return "It was written or touched at {times.relative(status.modified)}, and its status change time agrees."
+  }
+
+  "Its modification date is {times.relative(status.modified)}, and its status changed after that, at {times.plain(status.changed)}."
+}
+
+fn origin(seen: Sighting, times: Times) -> List<Text> {
+  if seen.folder.changed <= times.deadline {
+    return ["Its folder hasn't changed since the deadline, so it already held a file of this name."]
+  }
+
+  created = seen.file.status.created else return []
+  if created <= times.deadline { return ["The file already existed at the deadline."] }
+  ["It was created after the deadline, either as a new file or in place of an older one."]
+}
+
+fn innocent_explanation(seen: Sighting, times: Times) -> Text {
+  status = seen.file.status
+  if status.created is some(created) and created > times.deadline {
+    return "This file was created at {times.plain(created)}, which fits a copy that kept the original's date."
+  }
+
+  if is_same_moment(seen.folder.modified, status.changed) and seen.folder.changed > times.deadline {
+    return "The list of names in its folder changed at the same moment, which fits a rename or a move."
+  }
+
+  if status.links > 1 {
+    return "It has other names (hard links), and adding one changes its status."
+  }
+
+  "That fits a change of its permissions, its owner or its name."
+}
+
+fn of_doubt(doubt: Doubt, times: Times) -> Text {
+  :moved(folder) = doubt
+  name = wording.path(folder.path)
+  if folder.status.modified <= times.deadline {
+    return "The status of the folder \"{name}\" changed at {times.relative(folder.status.changed)}, which fits a renamed parent folder as well as one that was moved in."
+  }
+
+  "The folder \"{name}\" and the one above it both changed after the deadline, as in ordinary work, and that would hide a move."
+}

@@ -1,0 +1,49 @@
+import zone { Zone }
+import ./samples { deadline, early, late, later, sighting_with, status_at }
+import ./survey { Folder, Status }
+
+fn told(seen: Sighting) -> List<Text> {
+  utc = Zone.new_utc()
+  sentences(:by_times(seen, verdict.read_times(seen, deadline)), Times { local: utc, deadline })
+}
+
+test "an untouched file's late date is explained" {
+  expect told(sighting_with(early, early)).size == 1
+  expect told(sighting_with(late, early))[1].contains("already had that date")
+}
+
+test "a late write says whether the file is new" {
+  var seen = sighting_with(late, late)
+  expect told(seen) == [
+    "It was written or touched at 2027-01-15 10:00:00 UTC, 2 hours after the deadline, and its status change time agrees.",
+    "Its folder hasn't changed since the deadline, so it already held a file of this name.",
+  ]
+
+  seen.folder = status_at(late)
+  expect told(seen).size == 1
+  seen.file.status.created = early
+  expect told(seen)[1] == "The file already existed at the deadline."
+  seen.file.status.created = late
+  expect told(seen)[1].starts_with("It was created after the deadline")
+  expect told(sighting_with(late, later))[0].ends_with("after that, at 2027-01-15 13:00:00 UTC.")
+}
+
+test "a late status change gets the innocent explanation that fits best" {
+  var seen = sighting_with(early, late)
+  expect told(seen)[2].contains("permissions")
+  seen.file.status.links = 2
+  expect told(seen)[2].contains("hard links")
+  seen.folder = status_at(late)
+  expect told(seen)[2].contains("a rename or a move")
+  seen.file.status.created = late
+  expect told(seen)[2].contains("a copy")
+}
+
+test "a renamed parent folder is told from a busy one" {
+  renamed = Folder { path: "src", parent: 0, status: Status { modified: early, changed: late } }
+  seen = sighting_with(early, early)
+  expect told(Sighting { ..seen, doubt: :moved(renamed) })[2].contains("a renamed parent folder")
+
+  busy = Folder { ..renamed, status: status_at(late) }
+  expect told(Sighting { ..seen, doubt: :moved(busy) })[2].contains("ordinary work")
+}
