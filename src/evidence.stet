@@ -45,7 +45,7 @@ fn of_reading(seen: Sighting, reading: Reading, times: Times) -> List<Text> {
 }
 
 fn unchanged(seen: Sighting, times: Times) -> Text {
-  "Its contents, name and dates were last changed at {times.relative(seen.file.status.changed)}."
+  "Nothing about it has changed since {times.relative(seen.file.status.changed)}."
 }
 
 fn stray_date(seen: Sighting, times: Times) -> List<Text> {
@@ -87,6 +87,10 @@ fn innocent_explanation(seen: Sighting, times: Times) -> Text {
 
   if status.links > 1 {
     return "It has other names (hard links), and adding one changes its status."
+  }
+
+  if seen.folder.changed <= times.deadline {
+    return "That fits a change of its permissions or its owner."
   }
 
   "That fits a change of its permissions, its owner or its name."

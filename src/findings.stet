@@ -18,6 +18,10 @@ pub data Judged { path: Text, finding: Finding }
 
 pub data GroupFindings { deadline: Instant, files: List<Judged> }
 
+pub fn GroupFindings.count(self, wanted: Verdict) -> Int {
+  @files.count(file => file.finding.verdict() == wanted)
+}
+
 // Returns the findings for each of the survey's groups, in their order.
 pub fn judge_class(now: Survey, deadlines: Deadlines) -> List<GroupFindings> {
   claim result.size == now.groups.size

@@ -1,0 +1,55 @@
+// Lays out the findings for the teacher.
+import zone { Zone }
+import ./deadlines { Deadlines }
+import ./evidence
+import ./findings { GroupFindings, Judged }
+import ./instant
+import ./survey { Group, Survey }
+import ./verdict { Verdict }
+import ./wording { Times }
+
+pub fn write(now: Survey, deadlines: Deadlines, local: Zone) -> Text {
+  var report =
+    "Survey of {wording.name(now.class_folder)} at {instant.show(now.taken.began, local)}\n"
+  for at, found in findings.judge_class(now, deadlines) {
+    group = now.groups[at]
+    times = Times { local, deadline: found.deadline }
+    report.add("\n{heading(group, deadlines, times)}\n")
+    report.add("  {tally(found)}\n")
+    report.add(file_list(found, times))
+  }
+
+  report
+}
+
+fn heading(group: Group, deadlines: Deadlines, times: Times) -> Text {
+  title = if group.name == survey.loose_files {
+    "Files in no group's folder"
+  } else {
+    "Group {wording.name(group.name)}"
+  }
+
+  extended = if deadlines.extension_for(group.name) is none { "" } else { " (extension)" }
+  "{title}, due {times.plain(times.deadline)}{extended}"
+}
+
+fn tally(found: GroupFindings) -> Text {
+  if found.files.is_empty() { return "There are no files." }
+  counts = Verdict.all.map(verdict => "{found.count(verdict).with_commas()} {verdict.label}")
+  "{found.files.size.with_noun("file")}: {counts.join(", ")}."
+}
+
+// Files with the same verdict and the same evidence are listed together, above one copy of it.
+fn file_list(found: GroupFindings, times: Times) -> Text {
+  var blocks = Map<(Verdict, Text), Text>()
+  for file in found.files.sorted_by(file => (Int(file.finding.verdict()), file.path[..])) {
+    told = evidence.sentences(file.finding, times).map(sentence => "      {sentence}\n").join("")
+    blocks.get_or_insert((file.finding.verdict(), told), "").add(verdict_line(file))
+  }
+
+  blocks.map(((_, told), lines) => "\n{lines}{told}").join("")
+}
+
+fn verdict_line(file: Judged) -> Text {
+  "  {file.finding.verdict().label.pad_end(13)}  {wording.path(file.path)}\n"
+}
