@@ -36,6 +36,12 @@ fn of_reading(seen: Sighting, reading: Reading, times: Times) -> List<Text> {
         "It's a pipe, a socket or a device, which holds no work of its own."
       },
     ]
+    :times_distrusted(:file_system(name)) => [
+      "Its file system ({wording.name(name)}) isn't known to keep status change times that nobody can set.",
+    ]
+    :times_distrusted(:mounted) => [
+      "It's on a file system that's mounted inside the group's folder, and which could report any times.",
+    ]
     :place_in_doubt(doubt) => [
       unchanged(seen, times),
       "So its contents were certainly finished on time, but they may have been elsewhere.",

@@ -1,26 +1,29 @@
 // Takes a survey of a class folder. It goes by open handles and follows no link, so a hand-in can't
 // lead it elsewhere, even by changing meanwhile.
-import file_details { Opened }
+import file_details
 import io
+import system { OpenFile }
 import unix { FileInfo, Metadata }
 import ./instant
+import ./mounts { Location }
 import ./survey { File, Folder, Gap, Group, Period, Status, Survey }
 
 // Fails only if the class folder itself can't be read. Any other failure becomes a gap.
 pub fn take_survey(path: Path) -> Survey {
   began = instant.of_moment(Clock.now())
+  mountinfo = io.read("/proc/self/mountinfo").utf8_lossy()
   class = io.Folder.open_to_read(path)
   var groups = List<Group>(), loose_names = List<Text>()
   for name in class.list_names() {
     if is_folder(class, name) {
-      groups.push(inspect_group(class, name))
+      groups.push(inspect_group(class, name, mountinfo))
     } else {
       loose_names.push(name)
     }
   }
 
   if not loose_names.is_empty() {
-    groups.push(inspect_tree(survey.loose_files, class, loose_names))
+    groups.push(inspect_tree(survey.loose_files, class, loose_names, mountinfo))
   }
 
   taken = Period { began, ended: instant.of_moment(Clock.now()) }
@@ -33,11 +36,11 @@ fn is_folder(class: io.Folder, name: Str) -> Bool {
   metadata?.kind == :folder
 }
 
-fn inspect_group(class: io.Folder, name: Str) -> Group {
+fn inspect_group(class: io.Folder, name: Str, mountinfo: Str) -> Group {
   {
     top = class.subfolder(name)
     names = top.list_names()
-    inspect_tree(name, top, names)
+    inspect_tree(name, top, names, mountinfo)
   } catch e {
     Group { name, gaps: [gap("", e)] }
   }
@@ -47,15 +50,18 @@ fn inspect_group(class: io.Folder, name: Str) -> Group {
 type Level { handle: io.Folder, index: Size, names: List<Text> }
 
 // The levels are in a list and not on the call stack, since a hand-in chooses how deep it goes.
-fn inspect_tree(name: Str, take top: io.Folder, names: [Text]) -> Group {
-  var folders: List<Folder> = [Folder { path: "", parent: none, status: status_of(top) }]
+fn inspect_tree(name: Str, take top: io.Folder, names: [Text], mountinfo: Str) -> Group {
+  home = facts_of_folder(top).location
+  var folders: List<Folder> = [
+    Folder { path: "", parent: none, status: facts_of_folder(top).status(home) },
+  ]
   var files = List<File>(), gaps = List<Gap>()
   var levels: List<Level> = [Level { handle: top, index: 0, names: names.reversed() }]
   while levels.pop() is some(popped) {
     var level = popped
     entry = level.names.pop() else {
       // A folder's times only vouch for what was seen in it before they were read.
-      folders[level.index].status = status_of(level.handle)
+      folders[level.index].status = facts_of_folder(level.handle).status(home)
       continue
     }
 
@@ -67,12 +73,18 @@ fn inspect_tree(name: Str, take top: io.Folder, names: [Text]) -> Group {
         file_details.metadata_in(level.handle, entry) else fail level.handle.error(entry, :missing)
       if metadata.kind is :folder {
         handle = level.handle.subfolder(entry)
-        status = status_of(handle)
+        status = facts_of_folder(handle).status(home)
         inner = handle.list_names().reversed()
         below = Level { handle, index: folders.size, names: inner }
         folders.push(Folder { path, parent: level.index, status })
       } else {
-        files.push(inspect_file(level, entry, path, metadata))
+        facts = facts_of_file(level.handle, entry, metadata)
+        files.push(File {
+          path,
+          folder: level.index,
+          kind: facts.kind(),
+          status: facts.status(home),
+        })
       }
     } catch e {
       gaps.push(gap(path, e))
@@ -82,38 +94,54 @@ fn inspect_tree(name: Str, take top: io.Folder, names: [Text]) -> Group {
     if take below is some(next) { levels.push(next) }
   }
 
-  Group { name, folders, files, gaps }
+  Group { name, file_system: mounts.file_system_at(home, mountinfo), folders, files, gaps }
 }
 
-fn inspect_file(level: Level, name: Str, path: Str, metadata: Metadata) -> File {
-  kind: survey.Kind = match metadata.kind {
+// What the system says of a file or a folder.
+data Facts { metadata: Metadata, created: Int?, location: Location }
+
+fn facts_of_folder(folder: io.Folder) -> Facts {
+  opened_facts(file_details.metadata_of(folder), folder.handle)
+}
+
+fn facts_of_file(folder: io.Folder, name: Str, metadata: Metadata) -> Facts {
+  if metadata.kind is not :file { return unopened_facts(metadata) }
+
+  // The times of a file that may not be read are as good as any others.
+  file = folder.open(name) catch io.Error { reason: :denied, .. } {
+    return unopened_facts(metadata)
+  }
+
+  opened_facts(file_details.metadata_of(file), file.handle)
+}
+
+fn opened_facts(metadata: Metadata, handle: OpenFile) -> Facts {
+  :ok(identity) = FileInfo.id_of(handle) else return unopened_facts(metadata)
+  location = Location { mount: identity.mount, device: metadata.device }
+  Facts { metadata, created: identity.created, location }
+}
+
+fn unopened_facts(metadata: Metadata) -> Facts {
+  Facts { metadata, created: none, location: Location { mount: none, device: metadata.device } }
+}
+
+fn Facts.kind(self) -> survey.Kind {
+  match @metadata.kind {
     :file => :regular
     :link => :link
     else => :special
   }
-
-  unopened = File { path, folder: level.index, kind, status: status_from(metadata, none) }
-  if kind is not :regular { return unopened }
-
-  // The times of a file that may not be read are as good as any others.
-  file = level.handle.open(name) catch io.Error { reason: :denied, .. } { return unopened }
-  File {
-    ..unopened,
-    status: status_from(file_details.metadata_of(file), FileInfo.id_of(file.handle)),
-  }
 }
 
-fn status_of(folder: io.Folder) -> Status {
-  status_from(file_details.metadata_of(folder), FileInfo.id_of(folder.handle))
-}
-
-fn status_from(metadata: Metadata, identity: FileInfo.id_of?) -> Status {
+// `home` is where the group's own folder is.
+fn Facts.status(self, home: Location) -> Status {
   Status {
-    modified: instant.of_file_time(metadata.modified),
-    changed: instant.of_file_time(metadata.changed),
-    created: if identity is some(:ok(known)) and known.created is some(time) { time } else { none },
-    inode: metadata.inode,
-    links: metadata.links,
+    modified: instant.of_file_time(@metadata.modified),
+    changed: instant.of_file_time(@metadata.changed),
+    created: if @created is some(time) { time } else { none },
+    inode: @metadata.inode,
+    links: @metadata.links,
+    is_mounted: not @location.is_same_mount(home),
   }
 }
 

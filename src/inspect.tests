@@ -1,8 +1,10 @@
 import system { FakeDisk, FileTime }
 import tasks
+import ./samples
 
 fn class_disk() -> FakeDisk {
   var disk = FakeDisk.new()
+  disk.files["/proc/self/mountinfo"] = copy samples.mountinfo.bytes
   for path in [
     "ash/a.txt", "ash/src/deep/b.c", "ash/src/c.c", "ash/z.txt", "elm/d.txt", "list.txt",
   ] {

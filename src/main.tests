@@ -4,6 +4,7 @@ import system { FileTime }
 import server/scenarios {
   CommandResult, hour, main_host, run_command, start_command, wait, write_file,
 }
+import ./samples
 
 const plain_report: Str = embed "../test/reports/plain.txt"
 const survey_class = "class --deadline '2027-03-01 10:00'"
@@ -11,6 +12,7 @@ const survey_class = "class --deadline '2027-03-01 10:00'"
 // Two groups hand in an hour before the deadline, and the scene starts an hour after it.
 fn after_the_deadline(scene: fn()) {
   files: [(Str, [u8])] = [
+    ("/proc/self/mountinfo", samples.mountinfo),
     ("class/ash/report.txt", "draft"),
     ("class/ash/src/main.c", "int main;"),
     ("class/ash/src/util.c", "int util;"),
@@ -84,6 +86,28 @@ test "a folder that can't be read is unsettled, and the exit code says so" with 
     expect result.stdout.contains("  on time        essay.txt\n")
     expect (result.exit_code, result.stderr)
       == (1, "stood: some files or folders couldn't be examined\n")
+  })
+}
+
+test "nothing is settled by the times of a disk that makes them up" with scenarios {
+  after_the_deadline(() => {
+    write_file("class/elm/essay.txt", "final")
+    write_file("/proc/self/mountinfo", samples.mountinfo.replace("ext4", "vfat"))
+    expect verdicts(survey_class).map(line => line.starts_with("unsettled"))
+      == [true, true, true, true]
+    expect run_command(survey_class).stdout.contains("Its file system (vfat)")
+  })
+}
+
+test "a file system that's mounted inside a hand-in isn't trusted" with scenarios {
+  after_the_deadline(() => {
+    main_host().edit_disk(disk => disk.mount("class/ash/src"))
+    expect verdicts(survey_class) == [
+      "unsettled: src/main.c",
+      "unsettled: src/util.c",
+      "on time: report.txt",
+      "on time: essay.txt",
+    ]
   })
 }
 

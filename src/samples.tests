@@ -18,3 +18,6 @@ pub fn file_with(modified: Instant, changed: Instant) -> File {
 pub fn sighting_with(modified: Instant, changed: Instant) -> Sighting {
   Sighting { taken: survey_time, file: file_with(modified, changed), folder: status_at(early) }
 }
+
+// The text of /proc/self/mountinfo on a machine with a fake disk.
+pub const mountinfo = "1 0 0:1 / / rw - ext4 /dev/root rw\n"

@@ -1,13 +1,18 @@
 // A file as one survey saw it, with what its surroundings add to its own times.
 import ./instant { Instant }
+import ./mounts
 import ./survey { File, Folder, Group, Period, Status }
 
 pub data Sighting {
   taken: Period,
   file: File,
   folder: Status,  // of the folder that holds it
+  distrust: Distrust? = none,
   doubt: Doubt? = none,
 }
+
+// Why a file's status change time may not be the kernel's own.
+pub type Distrust = file_system(Text) | mounted
 
 // Why a file that hasn't changed since the deadline may still have been somewhere else then.
 pub type Doubt = moved(Folder)
@@ -23,10 +28,23 @@ pub fn sight_files(group: Group, taken: Period, deadline: Instant) -> List<Sight
 fn sight(group: Group, file: File, taken: Period, deadline: Instant) -> Sighting {
   require file.folder < group.folders.size
   claim result.file == file
+  claim (result.distrust is none)
+    == (mounts.keeps_true_times(group.file_system) and not file.status.is_mounted)
   claim (result.doubt is none) == stayed_in_place(group, file.folder, deadline)
 
   doubt = moved_folder(group, file.folder, deadline).map(folder => Doubt.moved(folder))
-  Sighting { taken, file, folder: group.folders[file.folder].status, doubt }
+  Sighting {
+    taken,
+    file,
+    folder: group.folders[file.folder].status,
+    distrust: distrust_of(group, file),
+    doubt,
+  }
+}
+
+fn distrust_of(group: Group, file: File) -> Distrust? {
+  if not mounts.keeps_true_times(group.file_system) { return :file_system(group.file_system) }
+  if file.status.is_mounted { :mounted } else { none }
 }
 
 // Moving a folder changes its status and its new parent's, and nothing below it. So if either of

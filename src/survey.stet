@@ -1,6 +1,7 @@
 // What one look at a class folder saw. It holds facts and no verdicts, so it can be judged against
 // any deadline.
 import ./instant { Instant }
+import ./mounts
 
 pub data Survey { class_folder: Text, taken: Period, groups: List<Group> }
 
@@ -11,6 +12,7 @@ pub data Period { began: Instant, ended: Instant }
 // children.
 pub data Group {
   name: Text,
+  file_system: Text = mounts.unknown,
   folders: List<Folder> = [],
   files: List<File> = [],
   gaps: List<Gap> = [],
@@ -35,6 +37,7 @@ pub data Status {
   created: Instant? = none,  // Not every disk keeps this.
   inode: Int = 0,
   links: Int = 1,
+  is_mounted: Bool = false,  // It's on another mount than the group's folder.
 }
 
 // A file or a folder that couldn't be examined.

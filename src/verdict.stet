@@ -1,6 +1,6 @@
 // The rules that give a file its verdict.
 import ./instant { Instant }
-import ./sighting { Doubt, Sighting }
+import ./sighting { Distrust, Doubt, Sighting }
 
 pub table Verdict | label: Str {
   changed_later   | "changed later"
@@ -15,19 +15,23 @@ pub type Reading =
   | status_changed_late
   | dated_by_hand
   | not_regular
+  | times_distrusted(Distrust)
   | place_in_doubt(Doubt)
 
 pub fn Reading.verdict(self) -> Verdict {
   match self {
     :untouched => :on_time
     :written_late => :changed_later
-    :status_changed_late | :dated_by_hand | :not_regular | :place_in_doubt(_) => :unsettled
+    :status_changed_late | :dated_by_hand => :unsettled
+    :not_regular | :times_distrusted(_) | :place_in_doubt(_) => :unsettled
   }
 }
 
 pub fn read_times(seen: Sighting, deadline: Instant) -> Reading {
   claim (result.verdict() == :on_time) == was_there(seen, deadline)
   claim (result.verdict() == :changed_later) == was_written_late(seen, deadline)
+
+  if seen.distrust is some(distrust) { return :times_distrusted(distrust) }
 
   status = seen.file.status
   if status.changed <= deadline {
@@ -48,11 +52,15 @@ fn is_set_by_hand(modified: Instant, changed: Instant) -> Bool {
 }
 
 spec fn was_there(seen: Sighting, deadline: Instant) -> Bool {
-  seen.file.kind == :regular and seen.file.status.changed <= deadline and seen.doubt is none
+  seen.file.kind == :regular
+    and seen.file.status.changed <= deadline
+    and seen.distrust is none
+    and seen.doubt is none
 }
 
 spec fn was_written_late(seen: Sighting, deadline: Instant) -> Bool {
   status = seen.file.status
-  deadline < status.modified <= status.changed
+  seen.distrust is none
+    and deadline < status.modified <= status.changed
     and (status.modified % 1_000_000_000 != 0 or status.changed % 1_000_000_000 == 0)
 }
