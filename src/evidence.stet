@@ -1,7 +1,8 @@
 // Puts the evidence for a file's verdict in plain sentences.
 import ./findings { Finding }
 import ./instant { Instant }
-import ./sighting { Doubt, Sighting }
+import ./sighting { Doubt, Excuse, Sighting }
+import ./sweeps { Sweep }
 import ./verdict { Reading }
 import ./wording { Times }
 
@@ -28,6 +29,11 @@ fn of_reading(seen: Sighting, reading: Reading, times: Times) -> List<Text> {
     :dated_by_hand => [
       "Its modification date is {times.relative(status.modified)}, but that was set by a program or another clock, and not by a write.",
       "Its status changed at {times.relative(status.changed)}, which needn't have been an edit.",
+    ]
+    :write_excused(excuse) => [
+      "Its modification date is {times.relative(status.modified)}.",
+      of_excuse(excuse, times),
+      "Whatever date it had before that is lost.",
     ]
     :not_regular => [
       if seen.file.kind is :link {
@@ -78,6 +84,10 @@ fn origin(seen: Sighting, times: Times) -> List<Text> {
 
   created = seen.file.status.created else return []
   if created <= times.deadline { return ["The file already existed at the deadline."] }
+  if created > seen.file.status.modified {
+    return ["It's a later copy, which kept the original's date."]
+  }
+
   ["It was created after the deadline, either as a new file or in place of an older one."]
 }
 
@@ -85,6 +95,10 @@ fn innocent_explanation(seen: Sighting, times: Times) -> Text {
   status = seen.file.status
   if status.created is some(created) and created > times.deadline {
     return "This file was created at {times.plain(created)}, which fits a copy that kept the original's date."
+  }
+
+  if seen.status_sweep is some(sweep) {
+    return "At about that time {reach(sweep)} changed status, which fits a permissions change across the class."
   }
 
   if is_same_moment(seen.folder.modified, status.changed) and seen.folder.changed > times.deadline {
@@ -100,6 +114,15 @@ fn innocent_explanation(seen: Sighting, times: Times) -> Text {
   }
 
   "That fits a change of its permissions, its owner or its name."
+}
+
+fn reach(sweep: Sweep) -> Text { "every file of {sweep.groups} out of {sweep.due} groups" }
+
+fn of_excuse(excuse: Excuse, times: Times) -> Text {
+  match excuse {
+    :class_wide(sweep) => "At about that time {reach(sweep)} was written, which fits a copy or a touch of the whole class."
+    :copied_with_folder(created) => "The group's folder was created just before, at {times.plain(created)}, which fits a copy made to collect it as well as a late hand-in."
+  }
 }
 
 fn of_doubt(doubt: Doubt, times: Times) -> Text {

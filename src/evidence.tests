@@ -25,6 +25,8 @@ test "a late write says whether the file is new" {
   expect told(seen)[1] == "The file already existed at the deadline."
   seen.file.status.created = late
   expect told(seen)[1].starts_with("It was created after the deadline")
+  seen.file.status.created = later
+  expect told(seen)[1].starts_with("It's a later copy")
   expect told(sighting_with(late, later))[0].ends_with("after that, at 2027-01-15 13:00:00 UTC.")
 }
 
@@ -35,6 +37,8 @@ test "a late status change gets the innocent explanation that fits best" {
   expect told(seen)[2].contains("hard links")
   seen.folder = status_at(late)
   expect told(seen)[2].contains("a rename or a move")
+  seen.status_sweep = Sweep { from: late, to: late, groups: 3, due: 4 }
+  expect told(seen)[2].contains("every file of 3 out of 4 groups")
   seen.file.status.created = late
   expect told(seen)[2].contains("a copy")
 }

@@ -1,8 +1,9 @@
 // Judges every file of every group in a survey.
 import ./deadlines { Deadlines }
 import ./instant { Instant }
-import ./sighting { Sighting }
+import ./sighting { Sighting, Visit }
 import ./survey { Gap, Group, Survey }
+import ./sweeps
 import ./verdict { Reading, Verdict }
 
 pub type Finding = by_times(Sighting, Reading) | unexamined(Gap)
@@ -29,7 +30,14 @@ pub fn judge_class(now: Survey, deadlines: Deadlines) -> List<GroupFindings> {
     result[at].deadline == deadlines.for_group(group.name) and covers(result[at], group)
   }
 
-  now.groups.map(group => judge_group(group, now, deadlines.for_group(group.name)))
+  swept = sweeps.find(now, deadlines)
+  List.filled_by(now.groups.size, at => {
+    group = now.groups[at]
+    judge_group(
+      Visit { group, taken: now.taken, swept: swept[at] },
+      deadlines.for_group(group.name),
+    )
+  })
 }
 
 // There's one finding for each file and each gap, and no other.
@@ -39,14 +47,14 @@ spec fn covers(findings: GroupFindings, group: Group) -> Bool {
     and (every at, gap in group.gaps { findings.files[group.files.size + at].path == gap.path })
 }
 
-fn judge_group(group: Group, now: Survey, deadline: Instant) -> GroupFindings {
-  claim result.deadline == deadline and covers(result, group)
+fn judge_group(now: Visit, deadline: Instant) -> GroupFindings {
+  claim result.deadline == deadline and covers(result, now.group)
 
-  files = sighting.sight_files(group, now.taken, deadline).map(seen => Judged {
-    path: seen.file.path,
-    finding: :by_times(seen, verdict.read_times(seen, deadline)),
+  files = now.group.files.map(file => {
+    seen = now.sight(file, deadline)
+    Judged { path: file.path, finding: :by_times(seen, verdict.read_times(seen, deadline)) }
   })
 
-  gaps = group.gaps.map(gap => Judged { path: gap.path, finding: :unexamined(gap) })
+  gaps = now.group.gaps.map(gap => Judged { path: gap.path, finding: :unexamined(gap) })
   GroupFindings { deadline, files: files + gaps }
 }

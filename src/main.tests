@@ -111,6 +111,46 @@ test "a file system that's mounted inside a hand-in isn't trusted" with scenario
   })
 }
 
+const class_files: [Str] = ["ash/report.txt", "ash/src/main.c", "ash/src/util.c", "elm/essay.txt"]
+
+fn lock_the_class() {
+  on_disk(
+    () => for name in class_files {
+      file_details.set_metadata(io.Folder.open_to_edit("class"), name, mode: 0o444)
+    }
+  )
+}
+
+test "a permissions change across the class is named, and accuses nobody" with scenarios {
+  after_the_deadline(() => {
+    write_file("class/elm/essay.txt", "final")
+    wait(hour)
+    lock_the_class()
+    expect verdicts(survey_class) == [
+      "unsettled: report.txt",
+      "unsettled: src/main.c",
+      "unsettled: src/util.c",
+      "changed later: essay.txt",
+    ]
+    expect run_command(survey_class).stdout.contains("fits a permissions change across the class")
+  })
+}
+
+test "rewriting the whole class accuses nobody, but an edit after that counts" with scenarios {
+  after_the_deadline(() => {
+    for name in class_files { write_file("class/{name}", "copied") }
+    wait(hour)
+    write_file("class/ash/report.txt", "final")
+    expect verdicts(survey_class) == [
+      "changed later: report.txt",
+      "unsettled: src/main.c",
+      "unsettled: src/util.c",
+      "unsettled: essay.txt",
+    ]
+    expect run_command(survey_class).stdout.contains("fits a copy or a touch of the whole class")
+  })
+}
+
 fn is_refused(arguments: Str, message: Str) -> Bool {
   result = run_command(arguments)
   result.exit_code == 2 and result.stdout == "" and result.stderr.contains(message)

@@ -2,6 +2,7 @@
 import ./instant { Instant }
 import ./mounts
 import ./survey { File, Folder, Group, Period, Status }
+import ./sweeps { Sweep, Swept }
 
 pub data Sighting {
   taken: Period,
@@ -9,6 +10,8 @@ pub data Sighting {
   folder: Status,  // of the folder that holds it
   distrust: Distrust? = none,
   doubt: Doubt? = none,
+  excuse: Excuse? = none,
+  status_sweep: Sweep? = none,  // the one that its last status change was part of
 }
 
 // Why a file's status change time may not be the kernel's own.
@@ -17,28 +20,44 @@ pub type Distrust = file_system(Text) | mounted
 // Why a file that hasn't changed since the deadline may still have been somewhere else then.
 pub type Doubt = moved(Folder)
 
-// Returns a sighting of each of the group's files, in their order.
-pub fn sight_files(group: Group, taken: Period, deadline: Instant) -> List<Sighting> {
-  claim result.size == group.files.size
-  claim every at in 0..result.size { result[at].file == group.files[at] }
+// Why a late modification date may come from the teacher, and not from the group's work.
+pub type Excuse = class_wide(Sweep) | copied_with_folder(created: Instant)
 
-  group.files.map(file => sight(group, file, taken, deadline))
+// Copying one group's folder is taken to need no longer than this.
+const longest_copy = instant.hour
+
+// A group as one survey saw it.
+pub data Visit { group: read Group, taken: Period, swept: Swept = Swept {} }
+
+pub fn Visit.sight(self, file: File, deadline: Instant) -> Sighting {
+  require file.folder < @group.folders.size
+  claim result.file == file and result.taken == @taken
+  claim (result.distrust is none)
+    == (mounts.keeps_true_times(@group.file_system) and not file.status.is_mounted)
+  claim (result.doubt is none) == stayed_in_place(@group, file.folder, deadline)
+
+  Sighting {
+    taken: @taken,
+    file,
+    folder: @group.folders[file.folder].status,
+    distrust: distrust_of(@group, file),
+    doubt: moved_folder(@group, file.folder, deadline).map(folder => Doubt.moved(folder)),
+    excuse: @excuse_for(file.status.modified, deadline),
+    status_sweep: sweep_at(@swept.status, file.status.changed),
+  }
 }
 
-fn sight(group: Group, file: File, taken: Period, deadline: Instant) -> Sighting {
-  require file.folder < group.folders.size
-  claim result.file == file
-  claim (result.distrust is none)
-    == (mounts.keeps_true_times(group.file_system) and not file.status.is_mounted)
-  claim (result.doubt is none) == stayed_in_place(group, file.folder, deadline)
+fn sweep_at(sweep: Sweep?, time: Instant) -> Sweep? {
+  if sweep is some(found) and found.covers(time) { found } else { none }
+}
 
-  doubt = moved_folder(group, file.folder, deadline).map(folder => Doubt.moved(folder))
-  Sighting {
-    taken,
-    file,
-    folder: group.folders[file.folder].status,
-    distrust: distrust_of(group, file),
-    doubt,
+fn Visit.excuse_for(self, modified: Instant, deadline: Instant) -> Excuse? {
+  if sweep_at(@swept.writes, modified) is some(sweep) { return :class_wide(sweep) }
+  created = try @group.top()?.created
+  if deadline < created <= modified <= created + longest_copy {
+    :copied_with_folder(created)
+  } else {
+    none
   }
 }
 

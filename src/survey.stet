@@ -22,6 +22,8 @@ pub data Group {
   },
     every file in files { file.folder < folders.size }
 
+pub fn Group.top(self) -> Status? { @folders.first()?.status }
+
 // Files that lie directly in the class folder make up a group with this name, which no folder has.
 pub const loose_files = ""
 

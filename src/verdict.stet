@@ -1,6 +1,6 @@
 // The rules that give a file its verdict.
 import ./instant { Instant }
-import ./sighting { Distrust, Doubt, Sighting }
+import ./sighting { Distrust, Doubt, Excuse, Sighting }
 
 pub table Verdict | label: Str {
   changed_later   | "changed later"
@@ -14,6 +14,7 @@ pub type Reading =
   | written_late
   | status_changed_late
   | dated_by_hand
+  | write_excused(Excuse)
   | not_regular
   | times_distrusted(Distrust)
   | place_in_doubt(Doubt)
@@ -22,7 +23,7 @@ pub fn Reading.verdict(self) -> Verdict {
   match self {
     :untouched => :on_time
     :written_late => :changed_later
-    :status_changed_late | :dated_by_hand => :unsettled
+    :status_changed_late | :dated_by_hand | :write_excused(_) => :unsettled
     :not_regular | :times_distrusted(_) | :place_in_doubt(_) => :unsettled
   }
 }
@@ -42,7 +43,7 @@ pub fn read_times(seen: Sighting, deadline: Instant) -> Reading {
 
   if status.modified <= deadline { return :status_changed_late }
   if is_set_by_hand(status.modified, status.changed) { return :dated_by_hand }
-  :written_late
+  if seen.excuse is some(excuse) { :write_excused(excuse) } else { :written_late }
 }
 
 // A write stamps both times together, to the nanosecond if the disk can. A date that's ahead of the
@@ -61,6 +62,7 @@ spec fn was_there(seen: Sighting, deadline: Instant) -> Bool {
 spec fn was_written_late(seen: Sighting, deadline: Instant) -> Bool {
   status = seen.file.status
   seen.distrust is none
+    and seen.excuse is none
     and deadline < status.modified <= status.changed
     and (status.modified % 1_000_000_000 != 0 or status.changed % 1_000_000_000 == 0)
 }

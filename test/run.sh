@@ -52,5 +52,11 @@ expect_line '  on time        extended'
 expect_line '  on time        prepared/smuggled'
 expect_line '  changed later  edited'
 
+# The teacher collects one group by a plain copy, which gives its files new dates.
+cp -r class/ash class/copied
+"$PROGRAM" class --deadline "$deadline" > out
+expect_line '  unsettled      kept'
+expect_text 'fits a copy made to collect it'
+
 "$PROGRAM" --help > out
 expect_text usage
