@@ -22,12 +22,13 @@ pub fn take_survey(path: Path) -> Survey {
     }
   }
 
+  facts = facts_of_folder(class)
   if not loose_names.is_empty() {
     groups.push(inspect_tree(survey.loose_files, class, loose_names, mountinfo))
   }
 
   taken = Period { began, ended: instant.of_moment(Clock.now()) }
-  Survey { class_folder: io.real_path(path), taken, groups }
+  Survey { class_folder: io.real_path(path), status: facts.status(facts.location), taken, groups }
 }
 
 // If the name can't be examined, it's tried again as a loose file, which reports the failure.

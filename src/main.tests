@@ -84,6 +84,7 @@ test "a folder that can't be read is unsettled, and the exit code says so" with 
       "  unsettled      src\n      It couldn't be examined (access is denied)"
     )
     expect result.stdout.contains("  on time        essay.txt\n")
+    expect result.stdout.contains("there may be more files")
     expect (result.exit_code, result.stderr)
       == (1, "stood: some files or folders couldn't be examined\n")
   })
@@ -96,6 +97,7 @@ test "nothing is settled by the times of a disk that makes them up" with scenari
     expect verdicts(survey_class).map(line => line.starts_with("unsettled"))
       == [true, true, true, true]
     expect run_command(survey_class).stdout.contains("Its file system (vfat)")
+    expect run_command(survey_class).stdout.count("can't be trusted to show") == 2
   })
 }
 
@@ -148,6 +150,57 @@ test "rewriting the whole class accuses nobody, but an edit after that counts" w
       "unsettled: essay.txt",
     ]
     expect run_command(survey_class).stdout.contains("fits a copy or a touch of the whole class")
+  })
+}
+
+fn rename(from: Path, to: Path) { on_disk(() => io.rename(from, to)) }
+
+const all_on_time: List<Text> = [
+  "on time: report.txt",
+  "on time: src/main.c",
+  "on time: src/util.c",
+  "on time: essay.txt",
+]
+
+test "renaming the class folder or a group's folder leaves the work on time" with scenarios {
+  after_the_deadline(() => {
+    rename("class", "done")
+    arguments = "done -d '2027-03-01 10:00'"
+    expect verdicts(arguments) == all_on_time
+    expect run_command(arguments).stdout.contains("fits a rename or new permissions")
+    expect not run_command(arguments).stdout.contains("renamed or moved here")
+
+    rename("done/ash", "done/ash-final")
+    expect verdicts(arguments) == all_on_time
+    expect run_command(arguments).stdout.count("renamed or moved here") == 1
+  })
+}
+
+test "renaming a folder inside a hand-in leaves only the work's place in doubt" with scenarios {
+  after_the_deadline(() => {
+    rename("class/ash/src", "class/ash/code")
+    expect verdicts(survey_class)[..3]
+      == ["unsettled: code/main.c", "unsettled: code/util.c", "on time: report.txt"]
+    printed = run_command(survey_class).stdout
+    expect printed.contains("For 2 unsettled files, the work was certainly finished on time")
+    expect printed.contains("fits a renamed parent folder")
+  })
+}
+
+test "a hand-in that has lost a file isn't called exact" with scenarios {
+  after_the_deadline(() => {
+    on_disk(() => io.remove("class/ash/src/util.c"))
+    printed = run_command(survey_class).stdout
+    expect printed.contains(`1 folder changed after the deadline ("src")`)
+    expect printed.count("This is exactly") == 1
+  })
+}
+
+test "a group whose deadline is still to come isn't told that its work is final" with scenarios {
+  after_the_deadline(() => {
+    printed = run_command("class -d '2027-03-02 10:00'").stdout
+    expect printed.count("The deadline hasn't passed") == 2
+    expect not printed.contains("This is exactly")
   })
 }
 

@@ -4,6 +4,7 @@ import ./deadlines { Deadlines }
 import ./evidence
 import ./findings { GroupFindings, Judged }
 import ./instant
+import ./summary
 import ./survey { Group, Survey }
 import ./verdict { Verdict }
 import ./wording { Times }
@@ -11,11 +12,16 @@ import ./wording { Times }
 pub fn write(now: Survey, deadlines: Deadlines, local: Zone) -> Text {
   var report =
     "Survey of {wording.name(now.class_folder)} at {instant.show(now.taken.began, local)}\n"
+  if summary.of_class_folder(now.status, Times { local, deadline: deadlines.common })
+      is some(sentence) {
+    report.add("{sentence}\n")
+  }
+
   for at, found in findings.judge_class(now, deadlines) {
     group = now.groups[at]
     times = Times { local, deadline: found.deadline }
     report.add("\n{heading(group, deadlines, times)}\n")
-    report.add("  {tally(found)}\n")
+    for sentence in summary.sentences(found, group, now, times) { report.add("  {sentence}\n") }
     report.add(file_list(found, times))
   }
 
@@ -31,12 +37,6 @@ fn heading(group: Group, deadlines: Deadlines, times: Times) -> Text {
 
   extended = if deadlines.extension_for(group.name) is none { "" } else { " (extension)" }
   "{title}, due {times.plain(times.deadline)}{extended}"
-}
-
-fn tally(found: GroupFindings) -> Text {
-  if found.files.is_empty() { return "There are no files." }
-  counts = Verdict.all.map(verdict => "{found.count(verdict).with_commas()} {verdict.label}")
-  "{found.files.size.with_noun("file")}: {counts.join(", ")}."
 }
 
 // Files with the same verdict and the same evidence are listed together, above one copy of it.

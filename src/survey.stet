@@ -3,7 +3,12 @@
 import ./instant { Instant }
 import ./mounts
 
-pub data Survey { class_folder: Text, taken: Period, groups: List<Group> }
+pub data Survey {
+  class_folder: Text,
+  status: Status,  // of the class folder
+  taken: Period,
+  groups: List<Group>,
+}
 
 pub data Period { began: Instant, ended: Instant }
 

@@ -11,7 +11,7 @@ fn swept(class: [List<Instant>], extensions: [Extension] = []) -> List<Swept> {
     files: class[at].map(time => file_with(time, time)),
   })
 
-  seen = Survey { class_folder: "/class", taken: survey_time, groups }
+  seen = Survey { class_folder: "/class", status: status_at(early), taken: survey_time, groups }
   find(seen, Deadlines { common: deadline, extensions })
 }
 

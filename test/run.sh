@@ -56,6 +56,7 @@ expect_line '  changed later  edited'
 cp -r class/ash class/copied
 "$PROGRAM" class --deadline "$deadline" > out
 expect_line '  unsettled      kept'
+expect_text "it's a late hand-in or a copy"
 expect_text 'fits a copy made to collect it'
 
 "$PROGRAM" --help > out

@@ -1,0 +1,88 @@
+// Says what can be established about a group's work as a whole.
+import ./findings { GroupFindings }
+import ./mounts
+import ./survey { Group, Status, Survey }
+import ./verdict { Verdict }
+import ./wording { Times }
+
+const most_folders_named = 3
+
+pub fn sentences(found: GroupFindings, group: Group, now: Survey, times: Times) -> List<Text> {
+  if now.taken.began <= times.deadline {
+    return [
+      tally(found),
+      "The deadline hasn't passed, so this is only what has been handed in so far.",
+    ]
+  }
+
+  [tally(found)]
+    + finished_elsewhere(found)
+    + completeness(found, group, times)
+    + whereabouts(group, now.status, times)
+}
+
+fn tally(found: GroupFindings) -> Text {
+  if found.files.is_empty() { return "There are no files." }
+  counts = Verdict.all.map(verdict => "{found.count(verdict).with_commas()} {verdict.label}")
+  "{found.files.size.with_noun("file")}: {counts.join(", ")}."
+}
+
+fn finished_elsewhere(found: GroupFindings) -> List<Text> {
+  count = found.files.count(file => file.finding is :by_times(_, :place_in_doubt(_)))
+  if count == 0 { return [] }
+  [
+    "For {count.with_noun("unsettled file")}, the work was certainly finished on time, and only its place is in doubt.",
+  ]
+}
+
+// A removed file leaves no times of its own, so only its folder's can rule that out.
+fn completeness(found: GroupFindings, group: Group, times: Times) -> List<Text> {
+  if not group.gaps.is_empty() {
+    return ["Some of the folder couldn't be examined, so there may be more files."]
+  }
+
+  if not mounts.keeps_true_times(group.file_system)
+      or group.folders.any(folder => folder.status.is_mounted) {
+    return ["The folders' times can't be trusted to show whether files were removed."]
+  }
+
+  changed = group.folders.filter(folder => folder.status.changed > times.deadline)
+  if not changed.is_empty() {
+    names = changed.first_items(most_folders_named).map(folder => "\"{wording.path(folder.path)}\"")
+    more = if changed.size > names.size { ", …" } else { "" }
+    return [
+      "{changed.size.with_noun("folder")} changed after the deadline ({names.join(", ")}{more}), so the times can't show that no file was removed.",
+    ]
+  }
+
+  if found.count(:on_time) == found.files.size {
+    return ["This is exactly what the folder held at the deadline."]
+  }
+
+  ["No file has been added, removed or renamed since the deadline."]
+}
+
+// Whether the group's own folder was in the class folder at the deadline.
+fn whereabouts(group: Group, class: Status, times: Times) -> List<Text> {
+  top = group.top() else return []
+  if top.created is some(created) and created > times.deadline {
+    return [
+      "The folder was created at {times.relative(created)}, so it's a late hand-in or a copy.",
+    ]
+  }
+
+  if group.name == survey.loose_files or min(top.changed, class.changed) <= times.deadline {
+    return []
+  }
+
+  [
+    "The folder's own status changed at {times.relative(top.changed)}, and the class folder's changed late too.",
+    "It may have been renamed or moved here, so the verdicts are about what it held, wherever it was.",
+  ]
+}
+
+// Renaming the class folder, or one above it, changes no time that a verdict rests on.
+pub fn of_class_folder(class: Status, times: Times) -> Text? {
+  if not (class.modified <= times.deadline < class.changed) { return none }
+  "The class folder's status changed at {times.relative(class.changed)}. That fits a rename or new permissions, and counts against no group."
+}
