@@ -1,22 +1,29 @@
 // Takes a survey of a class folder. It goes by open handles and follows no link, so a hand-in can't
 // lead it elsewhere, even by changing meanwhile.
+import codec
 import file_details
 import io
+import sha256 { Sha256 }
 import system { OpenFile }
 import unix { FileInfo, Metadata }
 import ./instant
 import ./mounts { Location }
 import ./survey { File, Folder, Gap, Group, Period, Status, Survey }
 
+// Reading every file is slow, and only helps where surveys are compared.
+pub type Depth = times_only | with_contents
+
+data Job { depth: Depth, mountinfo: Text }
+
 // Fails only if the class folder itself can't be read. Any other failure becomes a gap.
-pub fn take_survey(path: Path) -> Survey {
+pub fn take_survey(path: Path, depth: Depth) -> Survey {
   began = instant.of_moment(Clock.now())
-  mountinfo = io.read("/proc/self/mountinfo").utf8_lossy()
+  job = Job { depth, mountinfo: io.read("/proc/self/mountinfo").utf8_lossy() }
   class = io.Folder.open_to_read(path)
   var groups = List<Group>(), loose_names = List<Text>()
   for name in class.list_names() {
-    if is_folder(class, name) {
-      groups.push(inspect_group(class, name, mountinfo))
+    if may_be_folder(class, name) {
+      groups.push(inspect_group(class, name, job))
     } else {
       loose_names.push(name)
     }
@@ -24,24 +31,24 @@ pub fn take_survey(path: Path) -> Survey {
 
   facts = facts_of_folder(class)
   if not loose_names.is_empty() {
-    groups.push(inspect_tree(survey.loose_files, class, loose_names, mountinfo))
+    groups.push(inspect_tree(survey.loose_files, class, loose_names, job))
   }
 
   taken = Period { began, ended: instant.of_moment(Clock.now()) }
   Survey { class_folder: io.real_path(path), status: facts.status(facts.location), taken, groups }
 }
 
-// If the name can't be examined, it's tried again as a loose file, which reports the failure.
-fn is_folder(class: io.Folder, name: Str) -> Bool {
-  metadata = file_details.metadata_in(class, name) catch _ { return false }
+// A name that can't be examined is tried again as a group, so it keeps any deadline of its own.
+fn may_be_folder(class: io.Folder, name: Str) -> Bool {
+  metadata = file_details.metadata_in(class, name) catch _ { return true }
   metadata?.kind == :folder
 }
 
-fn inspect_group(class: io.Folder, name: Str, mountinfo: Str) -> Group {
+fn inspect_group(class: io.Folder, name: Str, job: Job) -> Group {
   {
     top = class.subfolder(name)
     names = top.list_names()
-    inspect_tree(name, top, names, mountinfo)
+    inspect_tree(name, top, names, job)
   } catch e {
     Group { name, gaps: [gap("", e)] }
   }
@@ -51,7 +58,7 @@ fn inspect_group(class: io.Folder, name: Str, mountinfo: Str) -> Group {
 type Level { handle: io.Folder, index: Size, names: List<Text> }
 
 // The levels are in a list and not on the call stack, since a hand-in chooses how deep it goes.
-fn inspect_tree(name: Str, take top: io.Folder, names: [Text], mountinfo: Str) -> Group {
+fn inspect_tree(name: Str, take top: io.Folder, names: [Text], job: Job) -> Group {
   home = facts_of_folder(top).location
   var folders: List<Folder> = [
     Folder { path: "", parent: none, status: facts_of_folder(top).status(home) },
@@ -79,12 +86,13 @@ fn inspect_tree(name: Str, take top: io.Folder, names: [Text], mountinfo: Str) -
         below = Level { handle, index: folders.size, names: inner }
         folders.push(Folder { path, parent: level.index, status })
       } else {
-        facts = facts_of_file(level.handle, entry, metadata)
+        facts = facts_of_file(level.handle, entry, metadata, job.depth)
         files.push(File {
           path,
           folder: level.index,
           kind: facts.kind(),
           status: facts.status(home),
+          sha256: facts.sha256,
         })
       }
     } catch e {
@@ -95,17 +103,17 @@ fn inspect_tree(name: Str, take top: io.Folder, names: [Text], mountinfo: Str) -
     if take below is some(next) { levels.push(next) }
   }
 
-  Group { name, file_system: mounts.file_system_at(home, mountinfo), folders, files, gaps }
+  Group { name, file_system: mounts.file_system_at(home, job.mountinfo), folders, files, gaps }
 }
 
 // What the system says of a file or a folder.
-data Facts { metadata: Metadata, created: Int?, location: Location }
+data Facts { metadata: Metadata, created: Int?, location: Location, sha256: Text? = none }
 
 fn facts_of_folder(folder: io.Folder) -> Facts {
   opened_facts(file_details.metadata_of(folder), folder.handle)
 }
 
-fn facts_of_file(folder: io.Folder, name: Str, metadata: Metadata) -> Facts {
+fn facts_of_file(folder: io.Folder, name: Str, metadata: Metadata, depth: Depth) -> Facts {
   if metadata.kind is not :file { return unopened_facts(metadata) }
 
   // The times of a file that may not be read are as good as any others.
@@ -113,7 +121,21 @@ fn facts_of_file(folder: io.Folder, name: Str, metadata: Metadata) -> Facts {
     return unopened_facts(metadata)
   }
 
-  opened_facts(file_details.metadata_of(file), file.handle)
+  before = file_details.metadata_of(file)
+  if depth is :times_only { return opened_facts(before, file.handle) }
+
+  // A file that changes while it's read never held what was read, so it gets no checksum.
+  checksum = checksum_of(file)
+  after = file_details.metadata_of(file)
+  is_steady = (after.changed, after.size) == (before.changed, before.size)
+  Facts { ..opened_facts(after, file.handle), sha256: if is_steady { checksum } else { none } }
+}
+
+// Returns none if the file is cut short meanwhile.
+fn checksum_of(file: io.File) -> Text? {
+  var hash = Sha256.new()
+  file.read_with(chunk => hash.add(chunk)) catch io.Error { reason: :busy, .. } { return none }
+  codec.hex(hash.digest())
 }
 
 fn opened_facts(metadata: Metadata, handle: OpenFile) -> Facts {

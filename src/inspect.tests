@@ -19,7 +19,7 @@ with Fs, Disk, FileInfo, FileControl = class_disk()
 fn paths(group: Group) -> List<Text> { group.files.map(file => file.path) }
 
 test "every file is found once, in its group and its folder" {
-  groups = take_survey("class").groups
+  groups = take_survey("class", :with_contents).groups
   expect groups.map(group => group.name) == ["ash", "elm", survey.loose_files]
   expect groups.map(paths)
     == [["a.txt", "src/c.c", "src/deep/b.c", "z.txt"], ["d.txt"], ["list.txt"]]
@@ -34,7 +34,7 @@ test "a backdated file keeps its true status change time" {
   before = instant.of_moment(Clock.now())
   _ = tasks.sleep(1s)  // A disk's clock moves in ticks, so it can lag a little behind this one.
   file_details.set_times("class/elm/d.txt", FileTime.from_seconds(5), FileTime.from_seconds(6))
-  status = take_survey("class").groups[1].files[0].status
+  status = take_survey("class", :with_contents).groups[1].files[0].status
   expect status.modified == 5 * instant.second
   expect status.changed >= before
 }
@@ -43,7 +43,7 @@ test "links aren't followed, and pipes aren't opened" {
   file_details.make_symlink("../ash", "class/elm/link")
   file_details.make_pipe("class/elm/pipe", 0o600)
   file_details.make_symlink("ash", "class/oak")
-  groups = take_survey("class").groups
+  groups = take_survey("class", :with_contents).groups
   expect groups[1].files.map(file => file.kind) == [:regular, :link, :special]
   expect paths(groups[2]) == ["list.txt", "oak"]
 }
@@ -52,12 +52,25 @@ test "what can't be examined is a gap, and the rest is still surveyed" {
   file_details.chmod("class/ash/a.txt", 0)
   file_details.chmod("class/ash/src", 0)
   file_details.chmod("class/elm", 0)
-  groups = take_survey("class").groups
+  groups = take_survey("class", :with_contents).groups
   expect paths(groups[0]) == ["a.txt", "z.txt"]
   expect groups[0].gaps == [Gap { path: "src", reason: "access is denied" }]
   expect groups[1] == Group { name: "elm", gaps: [Gap { path: "", reason: "access is denied" }] }
 }
 
+test "a group is still a group if it can't be examined at first" {
+  FileInfo.stat.answer_next(:failed(:other))
+  expect take_survey("class", :times_only).groups.map(group => group.name)
+    == ["ash", "elm", survey.loose_files]
+}
+
 test "a missing class folder is a failure" {
-  expect take_survey("other") fails io.Error { reason: :missing, .. }
+  expect take_survey("other", :times_only) fails io.Error { reason: :missing, .. }
+}
+
+test "contents are read only when they're wanted" {
+  io.save("class/elm/d.txt", "abc")
+  expect take_survey("class", :with_contents).groups[1].files[0].sha256
+    == "ba7816bf8f01cfea414140de5dae2223b00361a396177a9cb410ff61f20015ad"
+  expect take_survey("class", :times_only).groups[1].files[0].sha256 is none
 }

@@ -1,10 +1,12 @@
 import cli
 import io
+import json
 import system
 import zone
 import ./deadlines
 import ./inspect
 import ./report
+import ./survey { Survey }
 import ./wording
 
 // Says which of each group's files were certainly there at its deadline, which changed later, and
@@ -13,12 +15,14 @@ data Options {
   class: cli.File,         // the folder that holds a folder for each group
   deadline: Text,          // such as "2027-01-08 17:00", in local time unless it has an offset
   extensions: List<Text>,  // a group's own deadline. Repeat it for each group that has one
+  save: cli.File?,         // keep this survey in a new file, as evidence for later ones
 }
 
 Options is cli.Cli {
   class as "CLASS"
   deadline as "-d --deadline TIME"
   extensions as "-e --extension GROUP=TIME"
+  save as "-s --save FILE"
 }
 
 const incomplete: u8 = 1
@@ -27,19 +31,54 @@ const output_lost: u8 = 3
 
 data Stop { exit_code: u8, message: Text }
 
-fn run(options: Options) -> u8 {
+fn run(options: Options) {
+  // Nothing is written but a survey under a name that was free.
+  claim never uses files except [files.read, io.save_new]
+
   local = zone.local(system.time_zone()) catch e { fail refusal("{e}") }
   due = deadlines.parse(options.deadline, options.extensions, local) catch e { fail mistaken(e) }
-  now = inspect.take_survey(options.class.path()) catch e { fail refusal("{e}") }
+  class = options.class.path()
+  if options.save is some(file) { check_outside(file, class) }
+
+  depth: inspect.Depth = if options.save is none { :times_only } else { :with_contents }
+  now = inspect.take_survey(class, depth) catch e { fail refusal("{e}") }
   due.check_groups(now.groups.map(group => group.name)) catch e { fail mistaken(e) }
+  if options.save is some(file) { save(now, file.path()) }
 
   text = report.write(now, due, local)
   io.with_stdout(print => print(text)) catch e {
     fail Stop { exit_code: output_lost, message: "the report is incomplete: {e}" }
   }
 
-  if now.groups.all(group => group.gaps.is_empty()) { return 0 }
-  fail Stop { exit_code: incomplete, message: "some files or folders couldn't be examined" }
+  check_complete(now, depth)
+}
+
+// Saving a survey in the class folder would change the times there, and the groups could forge it.
+fn check_outside(file: cli.File, class: Path) {
+  is_inside = io.is_within(file.path(), class) catch e { fail refusal("{e}") }
+  if is_inside {
+    fail refusal(
+      "\"{wording.name(file.text())}\": a survey has to be kept outside the class folder"
+    )
+  }
+}
+
+fn save(now: Survey, path: Path) {
+  io.save_new(path, json.encode(now)) catch e {
+    fail Stop { exit_code: output_lost, message: "the survey wasn't saved: {e}" }
+  }
+}
+
+fn check_complete(now: Survey, depth: inspect.Depth) {
+  if now.groups.any(group => not group.gaps.is_empty()) {
+    fail Stop { exit_code: incomplete, message: "some files or folders couldn't be examined" }
+  }
+
+  unread = now.groups.sum(group => group.unread_count())
+  if depth is :with_contents and unread > 0 {
+    message = "{unread.with_noun("file")} couldn't be read, and can't be compared between surveys"
+    fail Stop { exit_code: incomplete, message }
+  }
 }
 
 fn refusal(message: Str) -> Stop { Stop { exit_code: bad_input, message } }
@@ -51,6 +90,8 @@ fn mistaken(mistake: deadlines.Mistake) -> Stop {
 fn main() -> u8 {
   options = cli.read<Options>("stood", reject_repeats: true) catch e { return cli.report(e) }
   run(options) catch stop {
-    io.report(stop.exit_code, "stood: {system.unquoted_line(stop.message)}")
+    return io.report(stop.exit_code, "stood: {system.unquoted_line(stop.message)}")
   }
+
+  0
 }

@@ -1,8 +1,9 @@
 // These tests run the real main on a simulated machine, whose clock starts at 2027-03-01 09:00 UTC.
 import file_details
 import system { FileTime }
+import tasks
 import server/scenarios {
-  CommandResult, hour, main_host, run_command, start_command, wait, write_file,
+  CommandResult, hour, main_host, read_file, run_command, start_command, wait, write_file,
 }
 import ./samples
 
@@ -201,6 +202,62 @@ test "a group whose deadline is still to come isn't told that its work is final"
     printed = run_command("class -d '2027-03-02 10:00'").stdout
     expect printed.count("The deadline hasn't passed") == 2
     expect not printed.contains("This is exactly")
+  })
+}
+
+fn saved_survey(path: Str) -> Survey? { json.decode_saved<Survey>(try read_file(path)) }
+
+test "a saved survey holds the files' times and checksums, and is never replaced" with scenarios {
+  after_the_deadline(() => {
+    expect verdicts("{survey_class} --save first.json") == all_on_time
+    first = saved_survey("first.json") else panic("it was saved")
+    expect first.groups.map(group => (group.files.size, group.unread_count())) == [(3, 0), (1, 0)]
+
+    write_file("class/elm/essay.txt", "final")
+    again = run_command("{survey_class} --save first.json")
+    expect again.exit_code == 3 and again.stderr.contains("the survey wasn't saved")
+    expect saved_survey("first.json") == first
+  })
+}
+
+test "of two runs that save under one name, one succeeds" with scenarios {
+  after_the_deadline(() => {
+    codes = simulate(only: [], () => {
+      tasks.map_index(2, _ => run_command("{survey_class} --save both.json").exit_code)
+    })
+
+    expect codes.sorted() == [0, 3]
+    expect saved_survey("both.json")?.groups.size == 2
+  })
+}
+
+test "whatever fails, a survey is saved whole or not at all" with scenarios {
+  after_the_deadline(() => {
+    result = simulate(() => run_command("{survey_class} --save first.json"))
+    saved = saved_survey("first.json")
+    if result.exit_code == 0 {
+      expect saved?.groups.map(group => group.files.size) == [3, 1]
+    }
+  })
+}
+
+test "a survey isn't saved in the class folder, even through a link" with scenarios {
+  after_the_deadline(() => {
+    on_disk(() => file_details.make_symlink("class/ash", "shortcut"))
+    expect is_refused(
+      "{survey_class} -s {each("class", "shortcut")}/s.json",
+      "outside the class folder",
+    )
+    expect verdicts(survey_class) == all_on_time
+  })
+}
+
+test "a survey says when it lacks a file's contents" with scenarios {
+  after_the_deadline(() => {
+    on_disk(() => file_details.chmod("class/elm/essay.txt", 0))
+    expect run_command(survey_class).exit_code == 0
+    result = run_command("{survey_class} --save first.json")
+    expect result.exit_code == 1 and result.stderr.contains("1 file couldn't be read")
   })
 }
 

@@ -1,5 +1,6 @@
 // What one look at a class folder saw. It holds facts and no verdicts, so it can be judged against
 // any deadline.
+import json { Json }
 import ./instant { Instant }
 import ./mounts
 
@@ -9,6 +10,8 @@ pub data Survey {
   taken: Period,
   groups: List<Group>,
 }
+
+pub Survey is Json { is_saved = true }
 
 pub data Period { began: Instant, ended: Instant }
 
@@ -29,6 +32,10 @@ pub data Group {
 
 pub fn Group.top(self) -> Status? { @folders.first()?.status }
 
+pub fn Group.unread_count(self) -> Int {
+  @files.count(file => file.kind is :regular and file.sha256 is none)
+}
+
 // Files that lie directly in the class folder make up a group with this name, which no folder has.
 pub const loose_files = ""
 
@@ -36,7 +43,13 @@ pub data Folder { path: Text, parent: Size?, status: Status }
 
 pub type Kind = regular | link | special
 
-pub data File { path: Text, folder: Size, kind: Kind, status: Status }
+pub data File {
+  path: Text,
+  folder: Size,
+  kind: Kind,
+  status: Status,
+  sha256: Text? = none,  // of its contents, if they were read while it had this status
+}
 
 pub data Status {
   modified: Instant,         // The file's owner can set this to anything.
