@@ -1,14 +1,16 @@
 // Puts the evidence for a file's verdict in plain sentences.
-import ./findings { Finding }
 import ./instant { Instant }
 import ./sighting { Doubt, Excuse, Sighting }
 import ./sweeps { Sweep }
-import ./verdict { Reading }
+import ./verdict { Finding, Reading }
 import ./wording { Times }
 
 pub fn sentences(finding: Finding, times: Times) -> List<Text> {
   match finding {
     :by_times(seen, reading) => of_reading(seen, reading, times)
+    :by_earlier_times(now, then, reading) => of_earlier_reading(now, then, reading, times)
+    :altered(now, then) => of_alteration(now, then, times)
+    :added(taken) => ["{times.survey(taken)}, found no such file, so it was added after that."]
     :unexamined(gap) => [
       "It couldn't be examined ({gap.reason}), so nothing is known of what it holds.",
     ]
@@ -18,6 +20,7 @@ pub fn sentences(finding: Finding, times: Times) -> List<Text> {
 fn of_reading(seen: Sighting, reading: Reading, times: Times) -> List<Text> {
   status = seen.file.status
   match reading {
+    :seen_in_time => ["It's there now, and the deadline hasn't passed."]
     :untouched => [unchanged(seen, times)] + stray_date(seen, times)
     :written_late => [late_write(seen, times)] + origin(seen, times)
     :status_changed_late => [
@@ -54,6 +57,50 @@ fn of_reading(seen: Sighting, reading: Reading, times: Times) -> List<Text> {
       of_doubt(doubt, times),
     ]
   }
+}
+
+fn of_earlier_reading(now: Sighting, then: Sighting, reading: Reading, times: Times) -> List<Text> {
+  renamed = if then.file.path == now.file.path {
+    ""
+  } else {
+    " in \"{wording.path(then.file.path)}\""
+  }
+
+  saw = "{times.survey(then.taken)}, saw these same contents{renamed}."
+  if reading.verdict() is not :on_time {
+    return [saw, "What follows is from that survey."] + of_reading(then, reading, times)
+  }
+
+  var told: List<Text> = [saw]
+  if reading is :untouched {
+    told.push("They hadn't changed since {times.relative(then.file.status.changed)}.")
+  }
+
+  if now.file.status.changed > times.deadline {
+    told.push(
+      "So its status change at {times.plain(now.file.status.changed)} left the work as it was."
+    )
+    if now.status_sweep is not none { told.push(innocent_explanation(now, times)) }
+  }
+
+  told
+}
+
+fn of_alteration(now: Sighting, then: Sighting, times: Times) -> List<Text> {
+  var told: List<Text> = [
+    "{times.survey(then.taken)}, saw other contents, so it changed after that.",
+  ]
+  if verdict.read_times(then, times.deadline).verdict() is :on_time {
+    told.push("The version that it saw had been there on time.")
+  }
+
+  if now.file.status.modified < then.taken.began {
+    told.push(
+      "Its modification date, {times.plain(now.file.status.modified)}, is older than the change, so it was set back or came with a copy."
+    )
+  }
+
+  told
 }
 
 fn unchanged(seen: Sighting, times: Times) -> Text {

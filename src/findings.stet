@@ -1,19 +1,10 @@
 // Judges every file of every group in a survey.
 import ./deadlines { Deadlines }
 import ./instant { Instant }
-import ./sighting { Sighting, Visit }
-import ./survey { Gap, Group, Survey }
+import ./sighting { Visit }
+import ./survey { Group, Survey }
 import ./sweeps
-import ./verdict { Reading, Verdict }
-
-pub type Finding = by_times(Sighting, Reading) | unexamined(Gap)
-
-pub fn Finding.verdict(self) -> Verdict {
-  match self {
-    :by_times(_, reading) => reading.verdict()
-    :unexamined(_) => :unsettled
-  }
-}
+import ./verdict { Finding, Verdict }
 
 pub data Judged { path: Text, finding: Finding }
 
@@ -51,8 +42,7 @@ fn judge_group(now: Visit, deadline: Instant) -> GroupFindings {
   claim result.deadline == deadline and covers(result, now.group)
 
   files = now.group.files.map(file => {
-    seen = now.sight(file, deadline)
-    Judged { path: file.path, finding: :by_times(seen, verdict.read_times(seen, deadline)) }
+    Judged { path: file.path, finding: verdict.judge([], now.sight(file, deadline), deadline) }
   })
 
   gaps = now.group.gaps.map(gap => Judged { path: gap.path, finding: :unexamined(gap) })

@@ -28,7 +28,10 @@ fn tally(found: GroupFindings) -> Text {
 }
 
 fn finished_elsewhere(found: GroupFindings) -> List<Text> {
-  count = found.files.count(file => file.finding is :by_times(_, :place_in_doubt(_)))
+  count = found.files.count(
+    file => file.finding is :by_times(_, :place_in_doubt(_))
+      | :by_earlier_times(_, _, :place_in_doubt(_))
+  )
   if count == 0 { return [] }
   [
     "For {count.with_noun("unsettled file")}, the work was certainly finished on time, and only its place is in doubt.",

@@ -1,6 +1,7 @@
 // The rules that give a file its verdict.
 import ./instant { Instant }
 import ./sighting { Distrust, Doubt, Excuse, Sighting }
+import ./survey { Gap, Period }
 
 pub table Verdict | label: Str {
   changed_later   | "changed later"
@@ -10,6 +11,7 @@ pub table Verdict | label: Str {
 
 // What one sighting's times show.
 pub type Reading =
+  | seen_in_time
   | untouched
   | written_late
   | status_changed_late
@@ -21,7 +23,7 @@ pub type Reading =
 
 pub fn Reading.verdict(self) -> Verdict {
   match self {
-    :untouched => :on_time
+    :seen_in_time | :untouched => :on_time
     :written_late => :changed_later
     :status_changed_late | :dated_by_hand | :write_excused(_) => :unsettled
     :not_regular | :times_distrusted(_) | :place_in_doubt(_) => :unsettled
@@ -32,6 +34,7 @@ pub fn read_times(seen: Sighting, deadline: Instant) -> Reading {
   claim (result.verdict() == :on_time) == was_there(seen, deadline)
   claim (result.verdict() == :changed_later) == was_written_late(seen, deadline)
 
+  if seen.file.kind is :regular and seen.taken.ended <= deadline { return :seen_in_time }
   if seen.distrust is some(distrust) { return :times_distrusted(distrust) }
 
   status = seen.file.status
@@ -53,16 +56,129 @@ fn is_set_by_hand(modified: Instant, changed: Instant) -> Bool {
 }
 
 spec fn was_there(seen: Sighting, deadline: Instant) -> Bool {
-  seen.file.kind == :regular
-    and seen.file.status.changed <= deadline
-    and seen.distrust is none
-    and seen.doubt is none
+  is_untouched =
+    seen.file.status.changed <= deadline and seen.distrust is none and seen.doubt is none
+  seen.file.kind == :regular and (seen.taken.ended <= deadline or is_untouched)
 }
 
 spec fn was_written_late(seen: Sighting, deadline: Instant) -> Bool {
   status = seen.file.status
-  seen.distrust is none
+  not was_there(seen, deadline)
+    and seen.distrust is none
     and seen.excuse is none
     and deadline < status.modified <= status.changed
     and (status.modified % 1_000_000_000 != 0 or status.changed % 1_000_000_000 == 0)
+}
+
+// What an earlier survey saw in place of the contents that a file has now.
+pub type Look = same(Sighting) | different(Sighting) | absent(Period)
+
+pub fn Look.taken(self) -> Period {
+  match self {
+    :same(seen) | :different(seen) => seen.taken
+    :absent(taken) => taken
+  }
+}
+
+pub fn Look.is_after(self, deadline: Instant) -> Bool { @taken().began > deadline }
+
+// A verdict, as the evidence that it rests on.
+pub type Finding =
+  | by_times(now: Sighting, Reading)
+  | by_earlier_times(now: Sighting, then: Sighting, Reading)
+  | altered(now: Sighting, then: Sighting)
+  | added(absent_from: Period)
+  | unexamined(Gap)
+
+pub fn Finding.verdict(self) -> Verdict {
+  match self {
+    :by_times(_, reading) | :by_earlier_times(_, _, reading) => reading.verdict()
+    :altered(_, _) | :added(_) => :changed_later
+    :unexamined(_) => :unsettled
+  }
+}
+
+// `earlier` has the oldest look first. Whatever happens to a file only wears its evidence away, so
+// the looks that are nearest to the deadline count the most.
+pub fn judge(earlier: [Look], now: Sighting, deadline: Instant) -> Finding {
+  claim if result.verdict() == :on_time {
+    was_there(now, deadline)
+      or earlier.any(look => look is :same(then) and was_there(then, deadline))
+  }
+
+  claim if result.verdict() == :changed_later {
+    was_written_late(now, deadline) or earlier.any(look => shows_change(look, deadline))
+  }
+
+  claim if earlier.is_empty() { result.verdict() == read_times(now, deadline).verdict() }
+  claim match earlier.first_where(look => look.is_after(deadline)) {
+    some(:same(then)) => if was_there(then, deadline) { result.verdict() == :on_time }
+    some(_) => result.verdict() == :changed_later
+    none => if was_there(now, deadline) { result.verdict() == :on_time }
+  }
+
+  nearest = match earlier.first_where(look => look.is_after(deadline)) {
+    some(:same(then)) => by_earlier_times(now, then, deadline)
+    some(:different(then)) => return :altered(now, then)
+    some(:absent(taken)) => return :added(taken)
+    none => Finding.by_times(now, read_times(now, deadline))
+  }
+
+  // An edit that has been undone leaves the work as it stood.
+  if nearest.verdict() is :on_time { return nearest }
+
+  match earlier.first_where(look => look.is_after(deadline) and look is not :same(_)) {
+    some(:different(then)) => return :altered(now, then)
+    some(:absent(taken)) => return :added(taken)
+    some(:same(_)) | none => {}
+  }
+
+  if earlier.last_where(look => not look.is_after(deadline)) is some(:same(then)) {
+    handed_in = by_earlier_times(now, then, deadline)
+    if handed_in.verdict() is :on_time { return handed_in }
+  }
+
+  nearest
+}
+
+// Where both sightings show that the file was on time, the present one is the plainer evidence.
+fn by_earlier_times(now: Sighting, then: Sighting, deadline: Instant) -> Finding {
+  reading = read_times(then, deadline)
+  if reading.verdict() is :on_time and read_times(now, deadline) is :untouched {
+    return :by_times(now, :untouched)
+  }
+
+  :by_earlier_times(now, then, reading)
+}
+
+spec fn shows_change(look: Look, deadline: Instant) -> Bool {
+  match look {
+    :same(then) => was_written_late(then, deadline)
+    :different(then) => then.taken.began > deadline
+    :absent(taken) => taken.began > deadline
+  }
+}
+
+// Whatever its status change times, a file that was never seen with a late date or with other
+// contents isn't accused.
+pub proof fn late_status_alone_is_no_edit(earlier: [Look], now: Sighting, deadline: Instant) {
+  require now.file.status.modified <= deadline
+  require every look in earlier {
+    look is :same(then) and then.file.status.modified <= deadline
+  }
+
+  claim judge(earlier, now, deadline).verdict() != :changed_later
+}
+
+// Whatever its dates, a file that was only ever seen after the deadline, and after a late status
+// change, isn't cleared.
+pub proof fn early_date_alone_is_no_proof(earlier: [Look], now: Sighting, deadline: Instant) {
+  require now.taken.ended > deadline and now.file.status.changed > deadline
+  require every look in earlier {
+    if look is :same(then) {
+      then.taken.ended > deadline and then.file.status.changed > deadline
+    }
+  }
+
+  claim judge(earlier, now, deadline).verdict() != :on_time
 }

@@ -36,3 +36,49 @@ test "an untouched file in a folder that may have been moved in is unsettled" {
   expect read_times(Sighting { ..sighting_with(early, early), doubt }, deadline).verdict()
     == :unsettled
 }
+
+// A survey that's taken at `time`, of a file with these times.
+fn seen_at(time: Instant, modified: Instant, changed: Instant) -> Sighting {
+  Sighting { ..sighting_with(modified, changed), taken: Period { began: time, ended: time + 1 } }
+}
+
+const before: Instant = deadline - instant.hour
+const after: Instant = deadline + instant.hour
+
+fn verdict_of(earlier: [Look], modified: Instant, changed: Instant) -> Verdict {
+  judge(earlier, sighting_with(modified, changed), deadline).verdict()
+}
+
+test "the same contents on either side of the deadline clear a later chmod, touch or copy" {
+  look = Look.same(seen_at(each(before, deadline, after), early, early))
+  expect verdict_of([look], each(early, late), late) == :on_time
+}
+
+test "a survey from before the deadline needs no trust in the disk" {
+  then = Sighting { ..seen_at(before, early, early), distrust: :mounted }
+  expect verdict_of([:same(then)], late, late) == :on_time
+}
+
+test "a survey from after the deadline exposes a backdated edit or a new file" {
+  then = seen_at(after, early, early)
+  expect verdict_of([each(:different(then), :absent(then.taken))], early, late) == :changed_later
+}
+
+test "other contents before the deadline don't show when the change came" {
+  oldest = Look.same(seen_at(early + 5, early, early))
+  then = seen_at(each(before, deadline), early, early)
+  expect verdict_of([oldest, each(:different(then), :absent(then.taken))], early, late)
+    == :unsettled
+}
+
+test "a file keeps the verdict that its times gave in the first survey after the deadline" {
+  expect verdict_of([:same(seen_at(late + 5, late, late))], early, later) == :changed_later
+  expect verdict_of([:same(seen_at(late + 5, early, late))], later, later) == :unsettled
+}
+
+test "an edit that was undone is forgiven only if the work is known to have stood" {
+  edited = Look.different(seen_at(late + 5, late, late))
+  expect verdict_of([:same(seen_at(after, early, early)), edited], later, later) == :on_time
+  expect verdict_of([:same(seen_at(after, early, after)), edited], early, later) == :changed_later
+  expect verdict_of([:same(seen_at(before, early, early)), edited], early, later) == :changed_later
+}

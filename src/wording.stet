@@ -2,6 +2,7 @@
 import system
 import zone { Zone }
 import ./instant { Instant }
+import ./survey { Period }
 
 // Escapes what could start a line of its own or control the terminal, since groups choose their
 // files' names. Two different names never look the same.
@@ -32,6 +33,8 @@ pub fn Times.plain(self, time: Instant) -> Text { instant.show(time, @local) }
 pub fn Times.relative(self, time: Instant) -> Text {
   "{@plain(time)}, {instant.show_offset(time, @deadline)}"
 }
+
+pub fn Times.survey(self, taken: Period) -> Text { "The survey of {@relative(taken.began)}" }
 
 expect name("résumé 1.txt") == "résumé 1.txt"
 expect name("a\n  on time\u{1b}[2K") == `a\x0a  on time\x1b[2K`
