@@ -1,6 +1,7 @@
 // Puts the evidence for a file's verdict in plain sentences.
 import ./instant { Instant }
 import ./sighting { Doubt, Excuse, Sighting }
+import ./survey { Folder }
 import ./sweeps { Sweep }
 import ./verdict { Finding, Reading }
 import ./wording { Times }
@@ -173,7 +174,13 @@ fn of_excuse(excuse: Excuse, times: Times) -> Text {
 }
 
 fn of_doubt(doubt: Doubt, times: Times) -> Text {
-  :moved(folder) = doubt
+  match doubt {
+    :moved(folder) => of_move(folder, times)
+    :group_missed_by(taken) => "{times.survey(taken)}, didn't find the group's folder, so it was handed in or collected after that."
+  }
+}
+
+fn of_move(folder: Folder, times: Times) -> Text {
   name = wording.path(folder.path)
   if folder.status.modified <= times.deadline {
     return "The status of the folder \"{name}\" changed at {times.relative(folder.status.changed)}, which fits a renamed parent folder as well as one that was moved in."

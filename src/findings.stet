@@ -1,5 +1,6 @@
 // Judges every file of every group in a survey.
 import ./deadlines { Deadlines }
+import ./history { History }
 import ./instant { Instant }
 import ./sighting { Visit }
 import ./survey { Group, Survey }
@@ -15,18 +16,22 @@ pub fn GroupFindings.count(self, wanted: Verdict) -> Int {
 }
 
 // Returns the findings for each of the survey's groups, in their order.
-pub fn judge_class(now: Survey, deadlines: Deadlines) -> List<GroupFindings> {
+pub fn judge_class(now: Survey, earlier: [Survey], deadlines: Deadlines) -> List<GroupFindings> {
   claim result.size == now.groups.size
   claim every at, group in now.groups {
     result[at].deadline == deadlines.for_group(group.name) and covers(result[at], group)
   }
 
+  records = history.records_of(earlier, deadlines)
   swept = sweeps.find(now, deadlines)
   List.filled_by(now.groups.size, at => {
     group = now.groups[at]
+    deadline = deadlines.for_group(group.name)
+    past = history.of_group(group, records, deadline)
     judge_group(
-      Visit { group, taken: now.taken, swept: swept[at] },
-      deadlines.for_group(group.name),
+      Visit { group, taken: now.taken, swept: swept[at], missed_by: past.missed_by },
+      past,
+      deadline,
     )
   })
 }
@@ -38,11 +43,14 @@ spec fn covers(findings: GroupFindings, group: Group) -> Bool {
     and (every at, gap in group.gaps { findings.files[group.files.size + at].path == gap.path })
 }
 
-fn judge_group(now: Visit, deadline: Instant) -> GroupFindings {
+fn judge_group(now: Visit, past: History, deadline: Instant) -> GroupFindings {
   claim result.deadline == deadline and covers(result, now.group)
 
   files = now.group.files.map(file => {
-    Judged { path: file.path, finding: verdict.judge([], now.sight(file, deadline), deadline) }
+    Judged {
+      path: file.path,
+      finding: verdict.judge(past.looks(file, deadline), now.sight(file, deadline), deadline),
+    }
   })
 
   gaps = now.group.gaps.map(gap => Judged { path: gap.path, finding: :unexamined(gap) })

@@ -5,6 +5,7 @@ import system
 import zone
 import ./deadlines
 import ./inspect
+import ./instant
 import ./report
 import ./survey { Survey }
 import ./wording
@@ -12,10 +13,11 @@ import ./wording
 // Says which of each group's files were certainly there at its deadline, which changed later, and
 // which the file times can't settle.
 data Options {
-  class: cli.File,         // the folder that holds a folder for each group
-  deadline: Text,          // such as "2027-01-08 17:00", in local time unless it has an offset
-  extensions: List<Text>,  // a group's own deadline. Repeat it for each group that has one
-  save: cli.File?,         // keep this survey in a new file, as evidence for later ones
+  class: cli.File,          // the folder that holds a folder for each group
+  deadline: Text,           // such as "2027-01-08 17:00", in local time unless it has an offset
+  extensions: List<Text>,   // a group's own deadline. Repeat it for each group that has one
+  save: cli.File?,          // keep this survey in a new file, as evidence for later ones
+  earlier: List<cli.File>,  // a survey that was saved before. Repeat it for each
 }
 
 Options is cli.Cli {
@@ -23,6 +25,7 @@ Options is cli.Cli {
   deadline as "-d --deadline TIME"
   extensions as "-e --extension GROUP=TIME"
   save as "-s --save FILE"
+  earlier as "--earlier FILE"
 }
 
 const incomplete: u8 = 1
@@ -39,13 +42,19 @@ fn run(options: Options) {
   due = deadlines.parse(options.deadline, options.extensions, local) catch e { fail mistaken(e) }
   class = options.class.path()
   if options.save is some(file) { check_outside(file, class) }
+  earlier = options.earlier.map(file => load(file, class))
 
-  depth: inspect.Depth = if options.save is none { :times_only } else { :with_contents }
+  depth: inspect.Depth = if options.save is none and earlier.is_empty() {
+    :times_only
+  } else {
+    :with_contents
+  }
+
   now = inspect.take_survey(class, depth) catch e { fail refusal("{e}") }
   due.check_groups(now.groups.map(group => group.name)) catch e { fail mistaken(e) }
   if options.save is some(file) { save(now, file.path()) }
 
-  text = report.write(now, due, local)
+  text = report.write(now, earlier, due, local)
   io.with_stdout(print => print(text)) catch e {
     fail Stop { exit_code: output_lost, message: "the report is incomplete: {e}" }
   }
@@ -61,6 +70,21 @@ fn check_outside(file: cli.File, class: Path) {
       "\"{wording.name(file.text())}\": a survey has to be kept outside the class folder"
     )
   }
+}
+
+fn load(file: cli.File, class: Path) -> Survey {
+  check_outside(file, class)
+  name = wording.name(file.text())
+  contents = io.read(file.path()) catch e { fail refusal("{e}") }
+  saved = json.decode_saved<Survey>(contents) catch e {
+    fail refusal("\"{name}\" isn't a saved survey: {e}")
+  }
+
+  if saved.taken.ended > instant.of_moment(Clock.now()) {
+    fail refusal("\"{name}\" is dated in the future, so a clock is wrong")
+  }
+
+  saved
 }
 
 fn save(now: Survey, path: Path) {

@@ -3,11 +3,13 @@ import file_details
 import system { FileTime }
 import tasks
 import server/scenarios {
-  CommandResult, hour, main_host, read_file, run_command, start_command, wait, write_file,
+  CommandResult, hour, main_host, move_clock, read_file, run_command, start_command, wait,
+  write_file,
 }
 import ./samples
 
 const plain_report: Str = embed "../test/reports/plain.txt"
+const history_report: Str = embed "../test/reports/history.txt"
 const survey_class = "class --deadline '2027-03-01 10:00'"
 
 // Two groups hand in an hour before the deadline, and the scene starts an hour after it.
@@ -282,5 +284,101 @@ test "a reader that goes away ends the tool with 141" with scenarios {
     process = start_command(survey_class)
     process.close_output()
     expect process.wait_for_exit(1m) == 141
+  })
+}
+
+const with_history = "{survey_class} --earlier first.json"
+
+// The teacher saves a survey an hour after the deadline, and the scene starts an hour after that.
+fn after_a_survey(scene: fn()) {
+  after_the_deadline(() => {
+    expect verdicts("{survey_class} --save first.json") == all_on_time
+    wait(hour)
+    scene()
+  })
+}
+
+test "an earlier survey tells a permissions change from a backdated edit" with scenarios {
+  after_a_survey(() => {
+    write_file("class/ash/src/util.c", "int util!")
+    backdate("class/ash/src/util.c")
+    write_file("class/ash/new.txt", "new")
+    backdate("class/ash/new.txt")
+    wait(hour)
+    lock_the_class()
+    on_disk(() => file_details.chmod("class/ash/new.txt", 0o444))
+    expect run_command(with_history) == CommandResult { stdout: history_report }
+  })
+}
+
+test "an earlier survey follows work that was renamed, but not work that was copied"
+    with scenarios {
+  after_a_survey(() => {
+    rename("class/ash/src", "class/ash/code")
+    write_file("class/elm/second.txt", "essay")
+    expect verdicts(with_history) == [
+      "on time: code/main.c",
+      "on time: code/util.c",
+      "on time: report.txt",
+      "changed later: second.txt",
+      "on time: essay.txt",
+    ]
+    expect run_command(with_history).stdout.contains(`saw these same contents in "src/main.c"`)
+  })
+}
+
+test "a group's folder that arrived after a survey isn't on time" with scenarios {
+  after_the_deadline(() => {
+    rename("class/elm", "elm")
+    _ = verdicts("{survey_class} --save first.json")
+    rename("elm", "class/elm")
+    expect verdicts("{with_history} --save second.json").last() == "unsettled: essay.txt"
+    expect verdicts("{with_history} --earlier second.json").last() == "unsettled: essay.txt"
+    expect run_command(with_history).stdout.contains("didn't find the group's folder")
+  })
+}
+
+test "a survey that couldn't see a file doesn't show that it was missing" with scenarios {
+  after_the_deadline(() => {
+    on_disk(() => file_details.chmod(each("class/ash/src", "class/ash/src/main.c"), 0))
+    expect run_command("{survey_class} --save first.json").exit_code == 1
+    on_disk(() => file_details.chmod("class/ash/src", 0o755))
+    rename("class/ash/src/main.c", "class/ash/src/first.c")
+    on_disk(() => file_details.chmod("class/ash/src/first.c", 0o644))
+    expect verdicts(with_history).first() == "unsettled: src/first.c"
+  })
+}
+
+test "surveys are weighed in the order that they were taken, and against today's deadlines"
+    with scenarios {
+  after_a_survey(() => {
+    write_file("class/elm/essay.txt", "final")
+    wait(hour)
+    _ = verdicts("{survey_class} --save second.json")
+    write_file("class/elm/essay.txt", "essay")
+    both = "{survey_class} --earlier second.json --earlier first.json"
+    expect verdicts(both).last() == "on time: essay.txt"
+    expect verdicts("{both} -e 'elm=2027-03-01 12:30'").last() == "changed later: essay.txt"
+  })
+}
+
+test "a survey that can't be relied on is refused" with scenarios {
+  after_a_survey(() => {
+    saved = read_file("first.json") else panic("it was saved")
+    write_file("class/first.json", saved)
+    expect is_refused("{survey_class} --earlier class/first.json", "outside the class folder")
+    expect is_refused("{survey_class} --earlier none.json", "no such file")
+
+    move_clock(-2 * hour)
+    expect is_refused(with_history, "dated in the future")
+    move_clock(2 * hour)
+
+    damaged = each(
+      saved[..saved.size / 2] + "",
+      saved.replace(`"folder":1`, `"folder":9`),
+      saved.replace(`"parent":0`, `"parent":1`),
+    )
+    write_file("first.json", damaged)
+    expect is_refused(with_history, "isn't a saved survey")
   })
 }

@@ -9,15 +9,16 @@ import ./survey { Group, Survey }
 import ./verdict { Verdict }
 import ./wording { Times }
 
-pub fn write(now: Survey, deadlines: Deadlines, local: Zone) -> Text {
+pub fn write(now: Survey, earlier: [Survey], deadlines: Deadlines, local: Zone) -> Text {
   var report =
     "Survey of {wording.name(now.class_folder)} at {instant.show(now.taken.began, local)}\n"
+  for saved in earlier { report.add("{comparison(saved, now, local)}\n") }
   if summary.of_class_folder(now.status, Times { local, deadline: deadlines.common })
       is some(sentence) {
     report.add("{sentence}\n")
   }
 
-  for at, found in findings.judge_class(now, deadlines) {
+  for at, found in findings.judge_class(now, earlier, deadlines) {
     group = now.groups[at]
     times = Times { local, deadline: found.deadline }
     report.add("\n{heading(group, deadlines, times)}\n")
@@ -26,6 +27,16 @@ pub fn write(now: Survey, deadlines: Deadlines, local: Zone) -> Text {
   }
 
   report
+}
+
+// A survey of another assignment would make every file look changed, so the report warns of that.
+fn comparison(saved: Survey, now: Survey, local: Zone) -> Text {
+  line = "Compared with the survey of {instant.show(saved.taken.began, local)}."
+  if saved.class_folder == now.class_folder or saved.status.is_same_inode(now.status) {
+    return line
+  }
+
+  "{line} That was of another folder, {wording.name(saved.class_folder)}, so check that these hand-ins came from there."
 }
 
 fn heading(group: Group, deadlines: Deadlines, times: Times) -> Text {

@@ -18,7 +18,7 @@ pub data Sighting {
 pub type Distrust = file_system(Text) | mounted
 
 // Why a file that hasn't changed since the deadline may still have been somewhere else then.
-pub type Doubt = moved(Folder)
+pub type Doubt = moved(Folder) | group_missed_by(Period)
 
 // Why a late modification date may come from the teacher, and not from the group's work.
 pub type Excuse = class_wide(Sweep) | copied_with_folder(created: Instant)
@@ -27,24 +27,36 @@ pub type Excuse = class_wide(Sweep) | copied_with_folder(created: Instant)
 const longest_copy = instant.hour
 
 // A group as one survey saw it.
-pub data Visit { group: read Group, taken: Period, swept: Swept = Swept {} }
+pub data Visit {
+  group: read Group,
+  taken: Period,
+  swept: Swept = Swept {},
+  // a survey between the deadline and this one that didn't find the group
+  missed_by: Period? = none,
+}
 
 pub fn Visit.sight(self, file: File, deadline: Instant) -> Sighting {
   require file.folder < @group.folders.size
   claim result.file == file and result.taken == @taken
   claim (result.distrust is none)
     == (mounts.keeps_true_times(@group.file_system) and not file.status.is_mounted)
-  claim (result.doubt is none) == stayed_in_place(@group, file.folder, deadline)
+  claim (result.doubt is none)
+    == (@missed_by is none and stayed_in_place(@group, file.folder, deadline))
 
   Sighting {
     taken: @taken,
     file,
     folder: @group.folders[file.folder].status,
     distrust: distrust_of(@group, file),
-    doubt: moved_folder(@group, file.folder, deadline).map(folder => Doubt.moved(folder)),
+    doubt: @doubt_for(file.folder, deadline),
     excuse: @excuse_for(file.status.modified, deadline),
     status_sweep: sweep_at(@swept.status, file.status.changed),
   }
+}
+
+fn Visit.doubt_for(self, folder: Size, deadline: Instant) -> Doubt? {
+  if @missed_by is some(taken) { return :group_missed_by(taken) }
+  :moved(try moved_folder(@group, folder, deadline))
 }
 
 fn sweep_at(sweep: Sweep?, time: Instant) -> Sweep? {

@@ -12,7 +12,8 @@ fn in_doubt(top: Instant, a: Instant, b: Instant) -> Text? {
     files: [File { ..file_with(early, early), folder: 2 }],
   }
 
-  :moved(folder) = try Visit { group, taken: survey_time }.sight(group.files[0], deadline).doubt
+  :moved(folder) = (try Visit { group, taken: survey_time }.sight(group.files[0], deadline).doubt)
+    else panic("no survey missed it")
   folder.path
 }
 

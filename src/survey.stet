@@ -60,5 +60,10 @@ pub data Status {
   is_mounted: Bool = false,  // It's on another mount than the group's folder.
 }
 
+// An inode's number is used again after it's removed, so only its creation time makes it unique.
+pub fn Status.is_same_inode(self, other: Status) -> Bool {
+  @inode == other.inode and @created is not none and @created == other.created
+}
+
 // A file or a folder that couldn't be examined.
 pub data Gap { path: Text, reason: Text }

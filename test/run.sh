@@ -59,5 +59,26 @@ expect_line '  unsettled      kept'
 expect_text "it's a late hand-in or a copy"
 expect_text 'fits a copy made to collect it'
 
+# A survey still applies after a group's folder is renamed, and after the class is copied.
+rm -r class/copied
+"$PROGRAM" class --deadline "$deadline" --save first.json > out
+echo more >> class/ash/src/inner
+touch -d '2020-01-01' class/ash/src/inner
+mv class/ash class/ash-final
+chmod -R a-w class/ash-final/kept class/oak-final
+"$PROGRAM" class --deadline "$deadline" --earlier first.json > out
+expect_line '  on time        kept'
+expect_line '  on time        bad\xffname'
+expect_line '  changed later  src/inner'
+
+mv class/ash-final class/ash
+chmod -R u+w class
+cp -r class collected
+"$PROGRAM" collected --deadline "$deadline" --earlier first.json > out
+expect_line '  on time        kept'
+expect_line '  changed later  edited'
+expect_line '  unsettled      backdated'
+expect_text 'That was of another folder'
+
 "$PROGRAM" --help > out
 expect_text usage

@@ -1,0 +1,107 @@
+// Finds a group's folder and its files in earlier surveys, even if they've been renamed since.
+import ./deadlines { Deadlines }
+import ./instant { Instant }
+import ./sighting { Visit }
+import ./survey { File, Group, Period, Survey }
+import ./sweeps { Swept }
+import ./verdict { Look }
+
+// An earlier survey, with what swept each of its groups.
+pub data Record { survey: read Survey, swept: List<Swept> }
+
+// Returns the records in the order that they were taken.
+pub fn records_of(earlier: [Survey], deadlines: Deadlines) -> List<Record> {
+  var records = earlier.map(saved => Record { survey: saved, swept: sweeps.find(saved, deadlines) })
+  records.sort_by(record => record.survey.taken.began)
+  records
+}
+
+// One group's part of the earlier surveys.
+pub type History {
+  pasts: List<Past>,
+  pub readonly missed_by: Period?,  // a survey after the deadline that didn't find the group
+}
+
+// The maps give positions among the visit's files.
+type Past {
+  visit: Visit,
+  by_path: Map<Text, Size>,
+  departed: Map<Text, Size>,  // by checksum, for contents that are no longer at their old path
+  is_complete: Bool,
+}
+
+pub fn of_group(group: Group, records: [Record], deadline: Instant) -> History {
+  var pasts = List<Past>(), missed_by: Period? = none
+  for record in records {
+    taken = record.survey.taken
+    if find_group(group, record.survey.groups) is some(at) {
+      visit = Visit { group: record.survey.groups[at], taken, swept: record.swept[at], missed_by }
+      pasts.push(past_of(visit, group))
+    } else if taken.began > deadline and group.name != survey.loose_files {
+      missed_by = taken
+    }
+  }
+
+  History { pasts, missed_by }
+}
+
+// A renamed folder is known by its inode, and a copied one by its name.
+pub fn find_group(wanted: Group, among: [Group]) -> Size? {
+  same_folder = among.find_where(group => {
+    wanted.top() is some(own) and group.top() is some(other) and own.is_same_inode(other)
+  })
+
+  same_folder else among.find_where(group => group.name == wanted.name)
+}
+
+fn past_of(take visit: Visit, now: Group) -> Past {
+  present = Map.of(now.files, file => (file.path, file.sha256))
+  files = visit.group.files
+  var by_path = Map<Text, Size>(), departed = Map<Text, Size>()
+  for at, file in files {
+    by_path[file.path] = at
+    checksum = file.sha256 else continue
+    if present.get(file.path) is some(kept) and kept == checksum { continue }
+
+    // Of several files with the same contents, the oldest shows the most about those contents.
+    if departed.get(checksum) is some(rival)
+        and files[rival].status.changed <= file.status.changed {
+      continue
+    }
+
+    departed[checksum] = at
+  }
+
+  is_complete = saw_everything(visit.group, visit.taken)
+  Past { visit, by_path, departed, is_complete }
+}
+
+// A file could have been in what wasn't read, or on its way between two folders.
+fn saw_everything(group: Group, taken: Period) -> Bool {
+  group.gaps.is_empty()
+    and group.unread_count() == 0
+    and group.folders.all(folder => folder.status.changed < taken.began)
+}
+
+// Returns the oldest look first, and leaves out a survey that can't tell.
+pub fn History.looks(self, file: File, deadline: Instant) -> List<Look> {
+  @pasts.filter_map(past => past.look(file, deadline))
+}
+
+fn Past.look(self, file: File, deadline: Instant) -> Look? {
+  claim match result {
+    some(:same(then)) => file.sha256 is not none and then.file.sha256 == file.sha256
+    some(:different(then)) =>
+      then.file.sha256 is some(was) and file.sha256 is some(now) and was != now
+    some(:absent(_)) => @is_complete and not @by_path.has(file.path)
+    none => true
+  }
+
+  checksum = try file.sha256
+  at = (@by_path.get(file.path) else @departed.get(checksum)) else {
+    return if @is_complete { :absent(@visit.taken) } else { none }
+  }
+
+  then = @visit.sight(@visit.group.files[at], deadline)
+  if (try then.file.sha256) == checksum { :same(then) } else { :different(then) }
+}
