@@ -2,14 +2,19 @@
 import ./deadlines { Deadlines }
 import ./history { History }
 import ./instant { Instant }
-import ./sighting { Visit }
-import ./survey { Group, Survey }
+import ./sighting { Sighting, Visit }
+import ./survey { Group, Period, Survey }
 import ./sweeps
 import ./verdict { Finding, Verdict }
 
 pub data Judged { path: Text, finding: Finding }
 
-pub data GroupFindings { deadline: Instant, files: List<Judged> }
+pub data GroupFindings {
+  deadline: Instant,
+  files: List<Judged>,
+  missing: List<Sighting>,  // files that were seen after the deadline, and haven't been found now
+  full_listing: Period?,    // an earlier survey that saw every name that stood at the deadline
+}
 
 pub fn GroupFindings.count(self, wanted: Verdict) -> Int {
   @files.count(file => file.finding.verdict() == wanted)
@@ -54,5 +59,10 @@ fn judge_group(now: Visit, past: History, deadline: Instant) -> GroupFindings {
   })
 
   gaps = now.group.gaps.map(gap => Judged { path: gap.path, finding: :unexamined(gap) })
-  GroupFindings { deadline, files: files + gaps }
+  GroupFindings {
+    deadline,
+    files: files + gaps,
+    missing: past.missing_from(now.group, deadline),
+    full_listing: past.full_listing(deadline),
+  }
 }

@@ -1,7 +1,7 @@
 // Finds a group's folder and its files in earlier surveys, even if they've been renamed since.
 import ./deadlines { Deadlines }
 import ./instant { Instant }
-import ./sighting { Visit }
+import ./sighting { Sighting, Visit }
 import ./survey { File, Group, Period, Survey }
 import ./sweeps { Swept }
 import ./verdict { Look }
@@ -104,4 +104,30 @@ fn Past.look(self, file: File, deadline: Instant) -> Look? {
 
   then = @visit.sight(@visit.group.files[at], deadline)
   if (try then.file.sha256) == checksum { :same(then) } else { :different(then) }
+}
+
+// Returns the files that a survey after the deadline saw, and that haven't been found now, even
+// under a new name. Each is as it was first seen.
+pub fn History.missing_from(self, now: Group, deadline: Instant) -> List<Sighting> {
+  present = Set.of(now.files.map(file => file.path))
+  var missing = Map<Text, Sighting>()
+  for past in @pasts {
+    if past.visit.taken.began <= deadline { continue }
+
+    newly_named = now.files.filter(file => not past.by_path.has(file.path))
+    renamed = Set.of(newly_named.filter_map(file => file.sha256))
+    for file in past.visit.group.files {
+      if present.has(file.path) or missing.has(file.path) { continue }
+      if file.sha256 is some(checksum) and renamed.has(checksum) { continue }
+      missing[file.path] = past.visit.sight(file, deadline)
+    }
+  }
+
+  missing.values()
+}
+
+// Returns a survey that saw all the names that the group had at the deadline.
+pub fn History.full_listing(self, deadline: Instant) -> Period? {
+  past = try @pasts.first_where(past => past.visit.taken.began > deadline)
+  if past.visit.group.has_same_names_since(deadline) { past.visit.taken } else { none }
 }

@@ -382,3 +382,35 @@ test "a survey that can't be relied on is refused" with scenarios {
     expect is_refused(with_history, "isn't a saved survey")
   })
 }
+
+test "work that has gone since a survey is named, but work that was renamed isn't" with scenarios {
+  after_a_survey(() => {
+    on_disk(() => io.remove("class/ash/src/util.c"))
+    on_disk(() => io.remove_tree("class/elm"))
+    rename("class/ash/report.txt", "class/ash/final.txt")
+    printed = run_command(with_history).stdout
+    expect printed.contains(
+      `shows that "src/util.c" was there on time, but it hasn't been found now.`
+    )
+    expect printed.count("hasn't been found") == 1
+    expect printed.contains("and no other is missing")
+    expect printed.contains("Group elm: in that survey with 1 file, but gone now.")
+  })
+}
+
+test "a survey from before the deadline clears work, but doesn't show all that stood"
+    with scenarios {
+  after_the_deadline(() => {
+    due_later = "class -d '2027-03-01 12:00'"
+    _ = verdicts("{due_later} --save first.json")
+    on_disk(() => io.remove("class/ash/src/util.c"))
+    wait(2 * hour)
+    write_file("class/elm/essay.txt", "essay")
+    expect verdicts(due_later).last() == "changed later: essay.txt"
+    expect verdicts("{due_later} --earlier first.json").last() == "on time: essay.txt"
+
+    printed = run_command("{due_later} --earlier first.json").stdout
+    expect not printed.contains("util.c")
+    expect printed.count("This is exactly") == 1
+  })
+}

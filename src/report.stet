@@ -3,6 +3,7 @@ import zone { Zone }
 import ./deadlines { Deadlines }
 import ./evidence
 import ./findings { GroupFindings, Judged }
+import ./history
 import ./instant
 import ./summary
 import ./survey { Group, Survey }
@@ -12,7 +13,16 @@ import ./wording { Times }
 pub fn write(now: Survey, earlier: [Survey], deadlines: Deadlines, local: Zone) -> Text {
   var report =
     "Survey of {wording.name(now.class_folder)} at {instant.show(now.taken.began, local)}\n"
-  for saved in earlier { report.add("{comparison(saved, now, local)}\n") }
+  for saved in earlier {
+    report.add("{comparison(saved, now, local)}\n")
+    for group in saved.groups {
+      if history.find_group(group, now.groups) is not none { continue }
+      report.add(
+        "  {title(group)}: in that survey with {group.files.size.with_noun("file")}, but gone now.\n"
+      )
+    }
+  }
+
   if summary.of_class_folder(now.status, Times { local, deadline: deadlines.common })
       is some(sentence) {
     report.add("{sentence}\n")
@@ -39,15 +49,14 @@ fn comparison(saved: Survey, now: Survey, local: Zone) -> Text {
   "{line} That was of another folder, {wording.name(saved.class_folder)}, so check that these hand-ins came from there."
 }
 
-fn heading(group: Group, deadlines: Deadlines, times: Times) -> Text {
-  title = if group.name == survey.loose_files {
-    "Files in no group's folder"
-  } else {
-    "Group {wording.name(group.name)}"
-  }
+fn title(group: Group) -> Text {
+  if group.name == survey.loose_files { return "Files in no group's folder" }
+  "Group {wording.name(group.name)}"
+}
 
+fn heading(group: Group, deadlines: Deadlines, times: Times) -> Text {
   extended = if deadlines.extension_for(group.name) is none { "" } else { " (extension)" }
-  "{title}, due {times.plain(times.deadline)}{extended}"
+  "{title(group)}, due {times.plain(times.deadline)}{extended}"
 }
 
 // Files with the same verdict and the same evidence are listed together, above one copy of it.

@@ -1,8 +1,8 @@
 // Says what can be established about a group's work as a whole.
 import ./findings { GroupFindings }
-import ./mounts
+import ./sighting { Sighting }
 import ./survey { Group, Status, Survey }
-import ./verdict { Verdict }
+import ./verdict { Finding, Verdict }
 import ./wording { Times }
 
 const most_folders_named = 3
@@ -17,7 +17,8 @@ pub fn sentences(found: GroupFindings, group: Group, now: Survey, times: Times) 
 
   [tally(found)]
     + finished_elsewhere(found)
-    + completeness(found, group, times)
+    + found.missing.map(then => of_missing(then, times))
+    + [completeness(found, group, times)]
     + whereabouts(group, now.status, times)
 }
 
@@ -38,31 +39,44 @@ fn finished_elsewhere(found: GroupFindings) -> List<Text> {
   ]
 }
 
-// A removed file leaves no times of its own, so only its folder's can rule that out.
-fn completeness(found: GroupFindings, group: Group, times: Times) -> List<Text> {
+fn of_missing(then: Sighting, times: Times) -> Text {
+  was_on_time = verdict.read_times(then, times.deadline).verdict() is :on_time
+  state = if was_on_time { "was there on time" } else { "was there then" }
+  "{times.survey(then.taken)}, shows that \"{wording.path(then.file.path)}\" {state}, but it hasn't been found now."
+}
+
+// A removed file leaves no times of its own, so only its folder's or a survey can rule that out.
+fn completeness(found: GroupFindings, group: Group, times: Times) -> Text {
   if not group.gaps.is_empty() {
-    return ["Some of the folder couldn't be examined, so there may be more files."]
+    return "Some of the folder couldn't be examined, so there may be more files."
   }
 
-  if not mounts.keeps_true_times(group.file_system)
-      or group.folders.any(folder => folder.status.is_mounted) {
-    return ["The folders' times can't be trusted to show whether files were removed."]
+  if group.has_same_names_since(times.deadline) {
+    if found.files.all(file => is_known_to_have_stood(file.finding)) {
+      return "This is exactly what the folder held at the deadline."
+    }
+
+    return "No file has been added, removed or renamed since the deadline."
+  }
+
+  if found.full_listing is some(taken) {
+    others = if found.missing.is_empty() { "none" } else { "no other" }
+    return "{times.survey(taken)}, lists every file that stood at the deadline, and {others} is missing."
+  }
+
+  if not group.has_true_folder_times() {
+    return "The folders' times can't be trusted to show whether files were removed."
   }
 
   changed = group.folders.filter(folder => folder.status.changed > times.deadline)
-  if not changed.is_empty() {
-    names = changed.first_items(most_folders_named).map(folder => "\"{wording.path(folder.path)}\"")
-    more = if changed.size > names.size { ", …" } else { "" }
-    return [
-      "{changed.size.with_noun("folder")} changed after the deadline ({names.join(", ")}{more}), so the times can't show that no file was removed.",
-    ]
-  }
+  names = changed.first_items(most_folders_named).map(folder => "\"{wording.path(folder.path)}\"")
+  more = if changed.size > names.size { ", …" } else { "" }
+  "{changed.size.with_noun("folder")} changed after the deadline ({names.join(", ")}{more}), so the times can't show that no file was removed."
+}
 
-  if found.count(:on_time) == found.files.size {
-    return ["This is exactly what the folder held at the deadline."]
-  }
-
-  ["No file has been added, removed or renamed since the deadline."]
+// Contents that were only seen before the deadline and again now may have been others in between.
+fn is_known_to_have_stood(finding: Finding) -> Bool {
+  finding is :by_times(_, :untouched) | :by_earlier_times(_, _, :untouched)
 }
 
 // Whether the group's own folder was in the class folder at the deadline.

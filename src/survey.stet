@@ -36,6 +36,17 @@ pub fn Group.unread_count(self) -> Int {
   @files.count(file => file.kind is :regular and file.sha256 is none)
 }
 
+pub fn Group.has_true_folder_times(self) -> Bool {
+  mounts.keeps_true_times(@file_system) and not @folders.any(folder => folder.status.is_mounted)
+}
+
+// Adding, removing or renaming a file changes the status of its folder.
+pub fn Group.has_same_names_since(self, time: Instant) -> Bool {
+  @gaps.is_empty()
+    and @has_true_folder_times()
+    and @folders.all(folder => folder.status.changed <= time)
+}
+
 // Files that lie directly in the class folder make up a group with this name, which no folder has.
 pub const loose_files = ""
 

@@ -3,7 +3,7 @@ Compared with the survey of 2027-03-01 11:00:00 UTC.
 
 Group ash, due 2027-03-01 10:00:00 UTC
   4 files: 2 changed later, 0 unsettled, 2 on time.
-  1 folder changed after the deadline ("."), so the times can't show that no file was removed.
+  The survey of 2027-03-01 11:00:00 UTC, 60 minutes after the deadline, lists every file that stood at the deadline, and none is missing.
 
   changed later  new.txt
       The survey of 2027-03-01 11:00:00 UTC, 60 minutes after the deadline, found no such file, so it was added after that.
