@@ -1,0 +1,65 @@
+#!/usr/bin/env python3
+"""Surveys a large class, a very deep hand-in, and a file that's being written all the while."""
+import datetime, json, os, pathlib, subprocess, threading, time
+
+
+def deadline_now():
+    time.sleep(0.05)  # for the disk's clock to tick
+    deadline = datetime.datetime.now(datetime.timezone.utc).isoformat()
+    time.sleep(0.05)
+    return deadline
+
+
+def stood(*arguments):
+    return subprocess.run([os.environ["PROGRAM"], *arguments], capture_output=True, text=True)
+
+
+def expect_on_time(count, *arguments):
+    run = stood(*arguments)
+    assert run.returncode == 0, run.stderr
+    assert run.stdout.count("\n  on time  ") == count, run.stdout[:2000]
+
+
+for group in range(100):
+    for folder in range(25):
+        os.makedirs(path := f"large/g{group}/d{folder}")
+        for file in range(20): pathlib.Path(f"{path}/f{file}").write_text(f"{path} {file}")
+deadline = deadline_now()
+expect_on_time(50_000, "large", "-d", deadline, "--save", "large.json")
+subprocess.run(["chmod", "-R", "go-rx", "large"], check=True)
+expect_on_time(0, "large", "-d", deadline)
+expect_on_time(50_000, "large", "-d", deadline, "--earlier", "large.json")
+
+# This path is longer than any that the system accepts whole.
+os.makedirs("deep/ash")
+level = os.open("deep/ash", os.O_RDONLY)
+for _ in range(800):
+    os.mkdir("0123456789", dir_fd=level)
+    below = os.open("0123456789", os.O_RDONLY, dir_fd=level)
+    os.close(level)
+    level = below
+os.close(os.open("work", os.O_CREAT, dir_fd=level))
+expect_on_time(1, "deep", "-d", deadline_now())
+subprocess.run(["rm", "-rf", "deep", "large"], check=True)
+
+# The writer starts as the survey does. If the survey sees an early status change, it has to have
+# seen the early contents too.
+os.makedirs("busy/ash")
+video = pathlib.Path("busy/ash/video")
+video.write_bytes(bytes(1 << 27))
+deadline = deadline_now()
+stood("busy", "-d", deadline, "--save", "quiet.json")
+
+
+def overwrite_the_end():
+    with video.open("r+b") as file:
+        file.seek(-4, os.SEEK_END)
+        file.write(b"late")
+
+
+writer = threading.Timer(0.03, overwrite_the_end)
+writer.start()
+stood("busy", "-d", deadline, "--save", "busy.json")
+writer.join()
+quiet, busy = (json.load(open(name))["groups"][0]["files"][0] for name in ("quiet.json", "busy.json"))
+assert busy["status"]["changed"] != quiet["status"]["changed"] or busy["sha256"] == quiet["sha256"]
