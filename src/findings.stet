@@ -3,7 +3,7 @@ import ./deadlines { Deadlines }
 import ./history { History }
 import ./instant { Instant }
 import ./sighting { Sighting, Visit }
-import ./survey { Group, Period, Survey }
+import ./survey { File, Group, Period, Survey }
 import ./sweeps
 import ./verdict { Finding, Verdict }
 
@@ -27,6 +27,12 @@ pub fn judge_class(now: Survey, earlier: [Survey], deadlines: Deadlines) -> List
     result[at].deadline == deadlines.for_group(group.name) and covers(result[at], group)
   }
 
+  claim every at, group in now.groups {
+    every index, file in group.files {
+      is_fair(result[at].files[index].finding, file, now.taken, deadlines.for_group(group.name))
+    }
+  }
+
   records = history.records_of(earlier, deadlines)
   swept = sweeps.find(now, deadlines)
   List.filled_by(now.groups.size, at => {
@@ -48,16 +54,45 @@ spec fn covers(findings: GroupFindings, group: Group) -> Bool {
     and (every at, gap in group.gaps { findings.files[group.files.size + at].path == gap.path })
 }
 
+// What a group could demand before it accepts a verdict on `file`, or its classmates before they
+// do.
+spec fn is_fair(finding: Finding, file: File, taken: Period, deadline: Instant) -> Bool {
+  match finding {
+    :by_times(_, reading) => times_allow(reading.verdict(), file, taken, deadline)
+    :by_earlier_times(_, then, reading) => file.sha256 is not none
+      and then.file.sha256 == file.sha256
+      and times_allow(reading.verdict(), then.file, then.taken, deadline)
+    :altered(_, then) => then.taken.began > deadline
+      and then.file.sha256 is some(was)
+      and file.sha256 is some(now)
+      and was != now
+    :added(absent_from) => absent_from.began > deadline
+    :unexamined(_) => false
+  }
+}
+
+spec fn times_allow(given: Verdict, file: File, taken: Period, deadline: Instant) -> Bool {
+  match given {
+    :on_time => file.status.changed <= deadline or taken.ended <= deadline
+    :changed_later => file.status.modified > deadline and file.status.changed > deadline
+    :unsettled => true
+  }
+}
+
+fn judge_file(file: File, now: Visit, past: History, deadline: Instant) -> Judged {
+  claim result.path == file.path and is_fair(result.finding, file, now.taken, deadline)
+
+  finding = verdict.judge(past.looks(file, deadline), now.sight(file, deadline), deadline)
+  Judged { path: file.path, finding }
+}
+
 fn judge_group(now: Visit, past: History, deadline: Instant) -> GroupFindings {
   claim result.deadline == deadline and covers(result, now.group)
+  claim every index, file in now.group.files {
+    is_fair(result.files[index].finding, file, now.taken, deadline)
+  }
 
-  files = now.group.files.map(file => {
-    Judged {
-      path: file.path,
-      finding: verdict.judge(past.looks(file, deadline), now.sight(file, deadline), deadline),
-    }
-  })
-
+  files = now.group.files.map(file => judge_file(file, now, past, deadline))
   gaps = now.group.gaps.map(gap => Judged { path: gap.path, finding: :unexamined(gap) })
   GroupFindings {
     deadline,
