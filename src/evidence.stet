@@ -23,7 +23,7 @@ fn of_reading(seen: Sighting, reading: Reading, times: Times) -> List<Text> {
   match reading {
     :seen_in_time => ["It's there now, and the deadline hasn't passed."]
     :untouched => [unchanged(seen, times)] + stray_date(seen, times)
-    :written_late => [late_write(seen, times)] + origin(seen, times)
+    :written_late => late_write(seen, times) + origin(seen, times)
     :status_changed_late => [
       "Its modification date is {times.relative(status.modified)}, but such a date can be set freely.",
       "Its status changed at {times.relative(status.changed)}.",
@@ -116,13 +116,18 @@ fn stray_date(seen: Sighting, times: Times) -> List<Text> {
 // Whether two stamps could come from one action, such as saving a file or renaming it.
 fn is_same_moment(a: Instant, b: Instant) -> Bool { (a - b).abs() < instant.second }
 
-fn late_write(seen: Sighting, times: Times) -> Text {
+fn late_write(seen: Sighting, times: Times) -> List<Text> {
   status = seen.file.status
   if is_same_moment(status.modified, status.changed) {
-    return "It was written or touched at {times.relative(status.modified)}, and its status change time agrees."
+    return [
+      "It was written or touched at {times.relative(status.modified)}, and its status change time agrees.",
+    ]
   }
 
-  "Its modification date is {times.relative(status.modified)}, and its status changed after that, at {times.plain(status.changed)}."
+  [
+    "Its modification date is {times.relative(status.modified)}, and its status changed after that, at {times.plain(status.changed)}.",
+    "That's the date of a late write, unless it had been set ahead, as by a fast clock.",
+  ]
 }
 
 fn origin(seen: Sighting, times: Times) -> List<Text> {

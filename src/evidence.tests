@@ -27,6 +27,7 @@ test "a late write says whether the file is new" {
   expect told(seen)[1].starts_with("It was created after the deadline")
   seen.file.status.created = later
   expect told(seen)[1].starts_with("It's a later copy")
+  expect told(sighting_with(late, later))[1].contains("unless it had been set ahead")
   expect told(sighting_with(late, later))[0].ends_with("after that, at 2027-01-15 13:00:00 UTC.")
 }
 

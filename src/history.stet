@@ -79,7 +79,7 @@ fn past_of(take visit: Visit, now: Group) -> Past {
 // A file could have been in what wasn't read, or on its way between two folders.
 fn saw_everything(group: Group, taken: Period) -> Bool {
   group.gaps.is_empty()
-    and group.unread_count() == 0
+    and group.unread().is_empty()
     and group.folders.all(folder => folder.status.changed < taken.began)
 }
 

@@ -93,15 +93,23 @@ fn save(now: Survey, path: Path) {
   }
 }
 
+// The report names each gap, but not a file that it could judge by its times alone.
 fn check_complete(now: Survey, depth: inspect.Depth) {
-  if now.groups.any(group => not group.gaps.is_empty()) {
-    fail Stop { exit_code: incomplete, message: "some files or folders couldn't be examined" }
+  var is_complete = now.groups.all(group => group.gaps.is_empty())
+  if depth is :with_contents {
+    for group in now.groups {
+      for path in group.unread() {
+        name = if group.name == survey.loose_files { copy path } else { "{group.name}/{path}" }
+        io.print_error(
+          "stood: \"{wording.name(name)}\" couldn't be read whole, so surveys can't compare it"
+        )
+        is_complete = false
+      }
+    }
   }
 
-  unread = now.groups.sum(group => group.unread_count())
-  if depth is :with_contents and unread > 0 {
-    message = "{unread.with_noun("file")} couldn't be read, and can't be compared between surveys"
-    fail Stop { exit_code: incomplete, message }
+  if not is_complete {
+    fail Stop { exit_code: incomplete, message: "some files or folders couldn't be examined" }
   }
 }
 

@@ -213,7 +213,7 @@ test "a saved survey holds the files' times and checksums, and is never replaced
   after_the_deadline(() => {
     expect verdicts("{survey_class} --save first.json") == all_on_time
     first = saved_survey("first.json") else panic("it was saved")
-    expect first.groups.map(group => (group.files.size, group.unread_count())) == [(3, 0), (1, 0)]
+    expect first.groups.map(group => (group.files.size, group.unread().size)) == [(3, 0), (1, 0)]
 
     write_file("class/elm/essay.txt", "final")
     again = run_command("{survey_class} --save first.json")
@@ -259,7 +259,7 @@ test "a survey says when it lacks a file's contents" with scenarios {
     on_disk(() => file_details.chmod("class/elm/essay.txt", 0))
     expect run_command(survey_class).exit_code == 0
     result = run_command("{survey_class} --save first.json")
-    expect result.exit_code == 1 and result.stderr.contains("1 file couldn't be read")
+    expect result.exit_code == 1 and result.stderr.contains(`"elm/essay.txt" couldn't be read`)
   })
 }
 
@@ -412,5 +412,14 @@ test "a survey from before the deadline clears work, but doesn't show all that s
     printed = run_command("{due_later} --earlier first.json").stdout
     expect not printed.contains("util.c")
     expect printed.count("This is exactly") == 1
+  })
+}
+
+test "an empty class folder, or an empty hand-in, is reported as that" with scenarios {
+  after_the_deadline(() => {
+    on_disk(() => io.make_folders("other/ash"))
+    expect run_command("other -d '2027-03-01 10:00'").stdout.contains("There are no files.")
+    expect run_command("other/ash -d '2027-03-01 10:00'").stdout
+      .contains("The class folder is empty.")
   })
 }

@@ -28,6 +28,7 @@ pub fn write(now: Survey, earlier: [Survey], deadlines: Deadlines, local: Zone) 
     report.add("{sentence}\n")
   }
 
+  if now.groups.is_empty() { report.add("The class folder is empty.\n") }
   for at, found in findings.judge_class(now, earlier, deadlines) {
     group = now.groups[at]
     times = Times { local, deadline: found.deadline }

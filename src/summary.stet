@@ -94,7 +94,8 @@ fn whereabouts(group: Group, class: Status, times: Times) -> List<Text> {
 
   [
     "The folder's own status changed at {times.relative(top.changed)}, and the class folder's changed late too.",
-    "It may have been renamed or moved here, so the verdicts are about what it held, wherever it was.",
+    "That fits ordinary work or new permissions, as well as a folder that was renamed or moved here.",
+    "The verdicts are about what it held, wherever it was.",
   ]
 }
 

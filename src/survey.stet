@@ -32,8 +32,9 @@ pub data Group {
 
 pub fn Group.top(self) -> Status? { @folders.first()?.status }
 
-pub fn Group.unread_count(self) -> Int {
-  @files.count(file => file.kind is :regular and file.sha256 is none)
+// Returns the paths of the files that have contents and no checksum.
+pub fn Group.unread(self) -> List<Text> {
+  @files.filter(file => file.kind is :regular and file.sha256 is none).map(file => file.path)
 }
 
 pub fn Group.has_true_folder_times(self) -> Bool {
