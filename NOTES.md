@@ -12,6 +12,10 @@ The spec is a short brief, so these were decided here.
   change, but it would also hide a backdated edit, so they're unsettled unless a survey settles them.
 - **Is a `touch` after the deadline a change?** It leaves the same times as a write, so the file is
   called changed later unless a survey shows that its contents were there on time.
+- **Is a late date still a late edit once a later status change has covered it?** Yes, or locking the
+  class would hide every late edit. But a file that came on time with a date from a fast clock, and
+  had its status changed after that date, looks the same. The report says so, and a survey from before
+  that change clears it.
 - **Is a survey from before the deadline enough?** Yes, if it's the last one before the deadline,
   the file has the same contents now, and no later survey saw anything else. That work was handed in
   on time, though the file could have held something else at the very moment of the deadline.
@@ -19,7 +23,33 @@ The spec is a short brief, so these were decided here.
 ## Rules that always hold
 1. A late status change alone is never called a late edit.
 2. An early modification date alone never proves that a file was on time.
-3. Work that reached a group's folder after its deadline is never called on time.
+3. Contents that first reached a group's folder after its deadline are never called on time.
 4. Each group is judged against its own deadline.
 5. Every file gets exactly one verdict, even one that can't be read.
 6. The survey never changes the hand-ins, and never overwrites an earlier survey.
+
+## Other rules
+- A deadline is an exact moment, and is itself on time: 23:59:30 is late for 23:59. It needs a time
+  of day, and is local unless it has an offset. A local time that the clocks skip or repeat is refused.
+- An extension for a group with no folder is refused, and so is a second one for the same group.
+- Files that lie directly in the class folder are judged together, against the class's deadline.
+- Links aren't followed, even to a group's folder. A link, a pipe or a device is never on time.
+- A folder that can't be read gets one verdict, unsettled.
+- Times settle nothing on a file system that isn't listed in src/mounts.stet, such as FAT, SMB or
+  FUSE, or on one that's mounted inside a hand-in. Surveys can still compare contents there.
+- A late date isn't taken for a write if it's ahead of the status change, or is a whole second while
+  the status change isn't.
+- Nor is it if it falls within an hour after the group's folder was created, itself after the
+  deadline. That may be the teacher's copy.
+- A change is across the class if, with no pause of over 10 seconds, it reached every file of at
+  least two groups, and of most groups whose deadlines had passed. For new modification dates, it
+  must also have spared none of those groups, and then its files are unsettled.
+- If the first survey after the deadline shows that a file's contents were on time, an edit that has
+  since been undone doesn't count.
+- Surveys are matched to a group by its folder's inode, or else by name. They're matched to a file by
+  its path, or else by contents that have left their old path, so a late copy counts as a new file.
+- If a survey after the deadline didn't find a group's folder, later times can't put its files on time.
+- A survey shows that a file was absent only if it read all of the group, and no folder there
+  changed meanwhile.
+- A survey that's inside the class folder, or dated in the future, is refused.
+- Contents are read only with `--save` or `--earlier`. Reading may update access times.
