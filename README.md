@@ -61,8 +61,8 @@ Proved, for whatever the surveys hold:
 - Both hold against the deadline of the file's own group.
 - Each file that was found, and each that couldn't be examined, gets exactly one verdict.
 - With no earlier survey, a regular file that's seen after the deadline is on time exactly when its
-  status change is no later than that, its file system is a trusted one, and no folder between it
-  and the group's can have been moved since.
+  status change is no later than that, it's on the group's own file system, which is a trusted one,
+  and no folder between it and the group's can have been moved since.
 
 The compiler checks that the only file that's written is a survey, under a name that was free.
 

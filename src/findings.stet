@@ -2,6 +2,7 @@
 import ./deadlines { Deadlines }
 import ./history { History }
 import ./instant { Instant }
+import ./mounts
 import ./sighting { Sighting, Visit }
 import ./survey { File, Group, Period, Survey }
 import ./sweeps
@@ -33,6 +34,15 @@ pub fn judge_class(now: Survey, earlier: [Survey], deadlines: Deadlines) -> List
     }
   }
 
+  claim every at, group in now.groups {
+    every index, file in group.files {
+      if earlier.is_empty() and now.taken.ended > result[at].deadline {
+        (result[at].files[index].finding.verdict() == :on_time)
+          == is_undisturbed(file, group, result[at].deadline)
+      }
+    }
+  }
+
   records = history.records_of(earlier, deadlines)
   swept = sweeps.find(now, deadlines)
   List.filled_by(now.groups.size, at => {
@@ -51,22 +61,26 @@ pub fn judge_class(now: Survey, earlier: [Survey], deadlines: Deadlines) -> List
 spec fn covers(findings: GroupFindings, group: Group) -> Bool {
   findings.files.size == group.files.size + group.gaps.size
     and (every at, file in group.files { findings.files[at].path == file.path })
-    and (every at, gap in group.gaps { findings.files[group.files.size + at].path == gap.path })
+    and (every at, gap in group.gaps {
+      findings.files[group.files.size + at].path == gap.path
+        and findings.files[group.files.size + at].finding.verdict() == :unsettled
+    })
 }
 
 // What a group could demand before it accepts a verdict on `file`, or its classmates before they
 // do.
 spec fn is_fair(finding: Finding, file: File, taken: Period, deadline: Instant) -> Bool {
   match finding {
-    :by_times(_, reading) => times_allow(reading.verdict(), file, taken, deadline)
-    :by_earlier_times(_, then, reading) => file.sha256 is not none
+    :by_times(_, _) => times_allow(finding.verdict(), file, taken, deadline)
+    :by_earlier_times(_, then, _) => file.sha256 is not none
       and then.file.sha256 == file.sha256
-      and times_allow(reading.verdict(), then.file, then.taken, deadline)
-    :altered(_, then) => then.taken.began > deadline
+      and times_allow(finding.verdict(), then.file, then.taken, deadline)
+    :altered(_, then) => finding.verdict() == :changed_later
+      and then.taken.began > deadline
       and then.file.sha256 is some(was)
       and file.sha256 is some(now)
       and was != now
-    :added(absent_from) => absent_from.began > deadline
+    :added(absent_from) => finding.verdict() == :changed_later and absent_from.began > deadline
     :unexamined(_) => false
   }
 }
@@ -79,8 +93,19 @@ spec fn times_allow(given: Verdict, file: File, taken: Period, deadline: Instant
   }
 }
 
+spec fn is_undisturbed(file: File, group: Group, deadline: Instant) -> Bool {
+  file.kind == :regular
+    and file.status.changed <= deadline
+    and mounts.keeps_true_times(group.file_system)
+    and not file.status.is_mounted
+    and sighting.stayed_in_place(group, file.folder, deadline)
+}
+
 fn judge_file(file: File, now: Visit, past: History, deadline: Instant) -> Judged {
   claim result.path == file.path and is_fair(result.finding, file, now.taken, deadline)
+  claim if past.is_empty() and now.missed_by is none and now.taken.ended > deadline {
+    (result.finding.verdict() == :on_time) == is_undisturbed(file, now.group, deadline)
+  }
 
   finding = verdict.judge(past.looks(file, deadline), now.sight(file, deadline), deadline)
   Judged { path: file.path, finding }
@@ -90,6 +115,13 @@ fn judge_group(now: Visit, past: History, deadline: Instant) -> GroupFindings {
   claim result.deadline == deadline and covers(result, now.group)
   claim every index, file in now.group.files {
     is_fair(result.files[index].finding, file, now.taken, deadline)
+  }
+
+  claim every index, file in now.group.files {
+    if past.is_empty() and now.missed_by is none and now.taken.ended > deadline {
+      (result.files[index].finding.verdict() == :on_time)
+        == is_undisturbed(file, now.group, deadline)
+    }
   }
 
   files = now.group.files.map(file => judge_file(file, now, past, deadline))

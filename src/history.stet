@@ -11,6 +11,8 @@ pub data Record { survey: read Survey, swept: List<Swept> }
 
 // Returns the records in the order that they were taken.
 pub fn records_of(earlier: [Survey], deadlines: Deadlines) -> List<Record> {
+  claim result.size == earlier.size
+
   var records = earlier.map(saved => Record { survey: saved, swept: sweeps.find(saved, deadlines) })
   records.sort_by(record => record.survey.taken.began)
   records
@@ -22,6 +24,8 @@ pub type History {
   pub readonly missed_by: Period?,  // a survey after the deadline that didn't find the group
 }
 
+pub spec fn History.is_empty(self) -> Bool { @pasts.is_empty() and @missed_by is none }
+
 // The maps give positions among the visit's files.
 type Past {
   visit: Visit,
@@ -31,6 +35,8 @@ type Past {
 }
 
 pub fn of_group(group: Group, records: [Record], deadline: Instant) -> History {
+  claim if records.is_empty() { result.is_empty() }
+
   var pasts = List<Past>(), missed_by: Period? = none
   for record in records {
     taken = record.survey.taken

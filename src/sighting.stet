@@ -80,7 +80,7 @@ fn distrust_of(group: Group, file: File) -> Distrust? {
 
 // Moving a folder changes its status and its new parent's, and nothing below it. So if either of
 // the two is early, the folder was in that parent at the deadline.
-spec fn stayed_in_place(group: Group, at: Int, deadline: Instant) -> Bool {
+pub spec fn stayed_in_place(group: Group, at: Int, deadline: Instant) -> Bool {
   decreases max(at, 0)
 
   folder = group.folders.get(at) else return false
@@ -99,7 +99,7 @@ fn moved_folder(group: Group, start: Size, deadline: Instant) -> Folder? {
 
   var at = start
   while group.folders[at].parent is some(parent) {
-    invariant at < group.folders.size
+    // Every folder that has been passed stayed in its parent, so the rest of the way decides.
     invariant stayed_in_place(group, at, deadline) == stayed_in_place(group, start, deadline)
 
     folder = group.folders[at]
