@@ -42,7 +42,8 @@ reports can see through permissions changes, renames, copies and backdating:
     chmod -R a-w class
     stood class --deadline "2027-01-08 17:00" --earlier friday.json
 
-Keep surveys where no group can write. `--earlier` and `--extension` can be repeated.
+Keep surveys where no group can write. They hold no deadlines, so give the extensions on every run.
+`--earlier` and `--extension` can be repeated.
 
 The exit code is 0 whatever the verdicts are. It's 1 if something couldn't be examined, 2 for bad
 input, and 3 if the survey or the report couldn't be written.
