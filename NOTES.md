@@ -32,6 +32,8 @@ The spec is a short brief, so these were decided here.
 - A deadline is an exact moment, and is itself on time: 23:59:30 is late for 23:59. It needs a time
   of day, and is local unless it has an offset. A local time that the clocks skip or repeat is refused.
 - An extension for a group with no folder is refused, and so is a second one for the same group.
+- An extension names a group as it's called now, and applies to its folder in earlier surveys too.
+  There, a group that has since gone counts as due at the class's deadline.
 - Files that lie directly in the class folder are judged together, against the class's deadline.
 - Links aren't followed, even to a group's folder. A link, a pipe or a device is never on time.
 - A folder that can't be read gets one verdict, unsettled.

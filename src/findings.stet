@@ -43,8 +43,8 @@ pub fn judge_class(now: Survey, earlier: [Survey], deadlines: Deadlines) -> List
     }
   }
 
-  records = history.records_of(earlier, deadlines)
-  swept = sweeps.find(now, deadlines)
+  records = history.records_of(earlier, now, deadlines)
+  swept = sweeps.find(now, now.groups.map(group => deadlines.for_group(group.name)))
   List.filled_by(now.groups.size, at => {
     group = now.groups[at]
     deadline = deadlines.for_group(group.name)

@@ -10,12 +10,22 @@ import ./verdict { Look }
 pub data Record { survey: read Survey, swept: List<Swept> }
 
 // Returns the records in the order that they were taken.
-pub fn records_of(earlier: [Survey], deadlines: Deadlines) -> List<Record> {
+pub fn records_of(earlier: [Survey], now: Survey, deadlines: Deadlines) -> List<Record> {
   claim result.size == earlier.size
 
-  var records = earlier.map(saved => Record { survey: saved, swept: sweeps.find(saved, deadlines) })
+  var records = earlier.map(saved => {
+    due = saved.groups.map(group => deadline_today(group, now, deadlines))
+    Record { survey: saved, swept: sweeps.find(saved, due) }
+  })
+
   records.sort_by(record => record.survey.taken.began)
   records
+}
+
+// Extensions go by the names that the groups have now, which an earlier survey may not know.
+fn deadline_today(then: Group, now: Survey, deadlines: Deadlines) -> Instant {
+  at = find_group(then, now.groups) else return deadlines.common
+  deadlines.for_group(now.groups[at].name)
 }
 
 // One group's part of the earlier surveys.

@@ -1,6 +1,5 @@
 // Recognizes one command that went over the whole class after the deadline, such as chmod -R or
 // cp -r.
-import ./deadlines { Deadlines }
 import ./instant { Instant }
 import ./survey { Status, Survey }
 
@@ -15,8 +14,10 @@ pub fn Sweep.covers(self, time: Instant) -> Bool { @from <= time <= @to }
 // The sweeps that reached all of one group's files.
 pub data Swept { status: Sweep? = none, writes: Sweep? = none }
 
-// Returns what swept each of the survey's groups, in their order.
-pub fn find(seen: Survey, deadlines: Deadlines) -> List<Swept> {
+// Returns what swept each of the survey's groups. That and `deadlines` are in the groups' order.
+pub fn find(seen: Survey, deadlines: [Instant]) -> List<Swept> {
+  require deadlines.size == seen.groups.size
+
   changes = stamps_of(seen, deadlines, status => status.changed)
   writes = stamps_of(seen, deadlines, status => status.modified)
   status_sweeps = sweeps_among(changes)
@@ -34,13 +35,11 @@ pub fn find(seen: Survey, deadlines: Deadlines) -> List<Swept> {
 data Stamps { deadline: Instant, times: List<Instant> }
 
 // Links are left out, since chmod passes them by, and so are files in no group.
-fn stamps_of(seen: Survey, deadlines: Deadlines, pick: fn(Status) -> Instant) -> List<Stamps> {
-  seen.groups.map(group => {
+fn stamps_of(seen: Survey, deadlines: [Instant], pick: fn(Status) -> Instant) -> List<Stamps> {
+  List.filled_by(seen.groups.size, at => {
+    group = seen.groups[at]
     files = group.files.filter(file => file.kind is :regular and group.name != survey.loose_files)
-    Stamps {
-      deadline: deadlines.for_group(group.name),
-      times: files.map(file => pick(file.status)).sorted(),
-    }
+    Stamps { deadline: deadlines[at], times: files.map(file => pick(file.status)).sorted() }
   })
 }
 

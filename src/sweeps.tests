@@ -1,4 +1,4 @@
-import ./deadlines { Extension }
+import ./deadlines { Deadlines, Extension }
 import ./instant { day, second }
 import ./samples { deadline, early, file_with, late, later, status_at, survey_time }
 import ./survey { Folder, Group }
@@ -12,7 +12,8 @@ fn swept(class: [List<Instant>], extensions: [Extension] = []) -> List<Swept> {
   })
 
   seen = Survey { class_folder: "/class", status: status_at(early), taken: survey_time, groups }
-  find(seen, Deadlines { common: deadline, extensions })
+  deadlines = Deadlines { common: deadline, extensions }
+  find(seen, seen.groups.map(group => deadlines.for_group(group.name)))
 }
 
 test "a slow command over the whole class is one sweep, and later work isn't part of it" {

@@ -1,0 +1,47 @@
+// These tests judge made-up surveys, since the fake disk has no creation times to know a folder by.
+import ./deadlines { Extension }
+import ./instant { day }
+import ./samples { deadline, early, group_with, late, later, survey_at, written }
+
+// Returns each group's verdicts, two days after the deadline.
+fn verdicts(
+  take now: List<Group>,
+  earlier: [Survey],
+  extensions: [Extension] = [],
+) -> List<List<Verdict>> {
+  deadlines = Deadlines { common: deadline, extensions }
+  judge_class(survey_at(deadline + 2 * day, now), earlier, deadlines)
+    .map(group => group.files.map(file => file.finding.verdict()))
+}
+
+fn extension_for(group: Str) -> Extension { Extension { group, until: deadline + day } }
+
+test "work within an extension excuses no other group, whatever its folder is called now" {
+  ash = group_with("ash", 1, [written("a", "ash's", late)])
+  elm = group_with("elm", 2, [written("a", "elm's", late)])
+  name = each("elm", "elm-final")
+  expect verdicts(
+    [ash, Group { ..elm, name }],
+    [survey_at(later, [ash, elm])],
+    [extension_for(name)],
+  ) == [[:changed_later], [:on_time]]
+}
+
+test "a copy that spared a group within its extension accuses nobody, even after a rename" {
+  ash = group_with("ash", 1, [written("a", "ash's", late)])
+  elm = group_with("elm", 2, [written("a", "elm's", early)])
+  oak = group_with("oak", 3, [written("a", "oak's", late)])
+  name = each("elm", "elm-final")
+  saved = survey_at(later, [ash, elm, oak])
+  expect verdicts([ash, Group { ..elm, name }, oak], [saved], [extension_for(name)])
+    == [[:unsettled], [:on_time], [:unsettled]]
+}
+
+test "an extension stays with its folder when two groups trade names" {
+  ash = group_with("ash", 1, [written("a", "ash's", late)])
+  elm = group_with("elm", 2, [written("a", "elm's", early)])
+  oak = group_with("oak", 3, [written("a", "oak's", late)])
+  now: List<Group> = [Group { ..elm, name: "ash" }, Group { ..ash, name: "elm" }, oak]
+  expect verdicts(now, [survey_at(later, [ash, elm, oak])], [extension_for("ash")])
+    == [[:on_time], [:unsettled], [:unsettled]]
+}
