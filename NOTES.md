@@ -48,8 +48,10 @@ The spec is a short brief, so these were decided here.
   must also have spared none of those groups, and then its files are unsettled.
 - If the first survey after the deadline shows that a file's contents were on time, an edit that has
   since been undone doesn't count.
-- Surveys are matched to a group by its folder's inode, or else by name. They're matched to a file by
-  its path, or else by contents that have left their old path, so a late copy counts as a new file.
+- Surveys are matched to a group by its folder's inode, or else by name, unless the folder that had
+  that name is now another group's.
+- They're matched to a file by its path, or else by contents that have left their old path, so a late
+  copy counts as a new file.
 - If a survey after the deadline didn't find a group's folder, later times can't put its files on time.
 - A survey shows that a file was absent only if it read all of the group, and no folder there
   changed meanwhile.

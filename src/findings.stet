@@ -48,7 +48,7 @@ pub fn judge_class(now: Survey, earlier: [Survey], deadlines: Deadlines) -> List
   List.filled_by(now.groups.size, at => {
     group = now.groups[at]
     deadline = deadlines.for_group(group.name)
-    past = history.of_group(group, records, deadline)
+    past = history.of_group(group, now, records, deadline)
     judge_group(
       Visit { group, taken: now.taken, swept: swept[at], missed_by: past.missed_by },
       past,

@@ -45,3 +45,15 @@ test "an extension stays with its folder when two groups trade names" {
   expect verdicts(now, [survey_at(later, [ash, elm, oak])], [extension_for("ash")])
     == [[:on_time], [:unsettled], [:unsettled]]
 }
+
+test "a group that takes over another's name doesn't take over its evidence" {
+  elm = group_with("elm", 1, [written("a", "shared", early)])
+  saved = survey_at(late, [Group { ..elm, name: "ash" }])
+  ash = group_with("ash", 2, [written("a", "shared", later)])
+  expect verdicts([ash, elm], [saved]) == [[:changed_later], [:on_time]]
+}
+
+test "a copy of a group's folder is known by its name" {
+  saved = survey_at(late, [group_with("ash", 1, [written("a", "work", early)])])
+  expect verdicts([group_with("ash", 2, [written("a", "work", later)])], [saved]) == [[:on_time]]
+}

@@ -14,7 +14,7 @@ pub fn records_of(earlier: [Survey], now: Survey, deadlines: Deadlines) -> List<
   claim result.size == earlier.size
 
   var records = earlier.map(saved => {
-    due = saved.groups.map(group => deadline_today(group, now, deadlines))
+    due = saved.groups.map(group => deadline_today(group, saved, now, deadlines))
     Record { survey: saved, swept: sweeps.find(saved, due) }
   })
 
@@ -23,8 +23,8 @@ pub fn records_of(earlier: [Survey], now: Survey, deadlines: Deadlines) -> List<
 }
 
 // Extensions go by the names that the groups have now, which an earlier survey may not know.
-fn deadline_today(then: Group, now: Survey, deadlines: Deadlines) -> Instant {
-  at = find_group(then, now.groups) else return deadlines.common
+fn deadline_today(then: Group, saved: Survey, now: Survey, deadlines: Deadlines) -> Instant {
+  at = find_group(then, saved, now) else return deadlines.common
   deadlines.for_group(now.groups[at].name)
 }
 
@@ -44,13 +44,13 @@ type Past {
   is_complete: Bool,
 }
 
-pub fn of_group(group: Group, records: [Record], deadline: Instant) -> History {
+pub fn of_group(group: Group, now: Survey, records: [Record], deadline: Instant) -> History {
   claim if records.is_empty() { result.is_empty() }
 
   var pasts = List<Past>(), missed_by: Period? = none
   for record in records {
     taken = record.survey.taken
-    if find_group(group, record.survey.groups) is some(at) {
+    if find_group(group, now, record.survey) is some(at) {
       visit = Visit { group: record.survey.groups[at], taken, swept: record.swept[at], missed_by }
       pasts.push(past_of(visit, group))
     } else if taken.began > deadline and group.name != survey.loose_files {
@@ -61,13 +61,13 @@ pub fn of_group(group: Group, records: [Record], deadline: Instant) -> History {
   History { pasts, missed_by }
 }
 
-// A renamed folder is known by its inode, and a copied one by its name.
-pub fn find_group(wanted: Group, among: [Group]) -> Size? {
-  same_folder = among.find_where(group => {
-    wanted.top() is some(own) and group.top() is some(other) and own.is_same_inode(other)
-  })
-
-  same_folder else among.find_where(group => group.name == wanted.name)
+// Finds a group of the survey `from` among those of another. A renamed folder is known by its
+// inode, and a copied one by its name, unless the folder of that name is another group's.
+pub fn find_group(wanted: Group, from: Survey, among: Survey) -> Size? {
+  if among.groups.find_where(group => group.is_same_folder(wanted)) is some(at) { return at }
+  namesake = try among.groups.find_where(group => group.name == wanted.name)
+  if from.groups.any(group => group.is_same_folder(among.groups[namesake])) { return none }
+  namesake
 }
 
 fn past_of(take visit: Visit, now: Group) -> Past {

@@ -16,7 +16,7 @@ pub fn write(now: Survey, earlier: [Survey], deadlines: Deadlines, local: Zone) 
   for saved in earlier {
     report.add("{comparison(saved, now, local)}\n")
     for group in saved.groups {
-      if history.find_group(group, now.groups) is not none { continue }
+      if history.find_group(group, saved, now) is not none { continue }
       report.add(
         "  {title(group)}: in that survey with {group.files.size.with_noun("file")}, but gone now.\n"
       )

@@ -32,6 +32,10 @@ pub data Group {
 
 pub fn Group.top(self) -> Status? { @folders.first()?.status }
 
+pub fn Group.is_same_folder(self, other: Group) -> Bool {
+  @top() is some(own) and other.top() is some(others) and own.is_same_inode(others)
+}
+
 // Returns the paths of the files that have contents and no checksum.
 pub fn Group.unread(self) -> List<Text> {
   @files.filter(file => file.kind is :regular and file.sha256 is none).map(file => file.path)
