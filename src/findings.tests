@@ -57,3 +57,14 @@ test "a copy of a group's folder is known by its name" {
   saved = survey_at(late, [group_with("ash", 1, [written("a", "work", early)])])
   expect verdicts([group_with("ash", 2, [written("a", "work", later)])], [saved]) == [[:on_time]]
 }
+
+test "a folder that replaced a group's after a survey isn't cleared by what that couldn't read" {
+  unread = File { ..written("a", "", early), kind: each(:regular, :link), sha256: none }
+  saved = survey_at(late, [group_with("ash", 1, [unread])])
+  prepared = group_with("ash", 2, [written("a", "prepared", early)])
+  expect verdicts([prepared], [saved]) == [[:unsettled]]
+
+  // The survey says nothing against the folder that it saw, or against a group with time left.
+  expect verdicts([group_with("ash", 1, prepared.files)], [saved]) == [[:on_time]]
+  expect verdicts([prepared], [saved], [extension_for("ash")]) == [[:on_time]]
+}

@@ -53,12 +53,19 @@ pub fn of_group(group: Group, now: Survey, records: [Record], deadline: Instant)
     if find_group(group, now, record.survey) is some(at) {
       visit = Visit { group: record.survey.groups[at], taken, swept: record.swept[at], missed_by }
       pasts.push(past_of(visit, group))
-    } else if taken.began > deadline and group.name != survey.loose_files {
-      missed_by = taken
     }
+
+    if taken.began > deadline and misses(record.survey, group, now) { missed_by = taken }
   }
 
   History { pasts, missed_by }
+}
+
+// A namesake can vouch for the contents that it held, but not for where this folder was.
+fn misses(saved: Survey, group: Group, now: Survey) -> Bool {
+  if group.name == survey.loose_files { return false }
+  at = find_group(group, now, saved) else return true
+  saved.groups[at].is_other_folder(group)
 }
 
 // Finds a group of the survey `from` among those of another. A renamed folder is known by its

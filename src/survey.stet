@@ -36,6 +36,11 @@ pub fn Group.is_same_folder(self, other: Group) -> Bool {
   @top() is some(own) and other.top() is some(others) and own.is_same_inode(others)
 }
 
+// On a disk that keeps no creation times, a folder isn't known to be the same or another.
+pub fn Group.is_other_folder(self, other: Group) -> Bool {
+  @top()?.created is not none and other.top()?.created is not none and not @is_same_folder(other)
+}
+
 // Returns the paths of the files that have contents and no checksum.
 pub fn Group.unread(self) -> List<Text> {
   @files.filter(file => file.kind is :regular and file.sha256 is none).map(file => file.path)
