@@ -68,3 +68,23 @@ test "a folder that replaced a group's after a survey isn't cleared by what that
   expect verdicts([group_with("ash", 1, prepared.files)], [saved]) == [[:on_time]]
   expect verdicts([prepared], [saved], [extension_for("ash")]) == [[:on_time]]
 }
+
+test "a renamed file doesn't answer for a late copy of its contents" {
+  var original = written("src/work", "work", early)
+  original.status.changed = later
+  backup = written("src/backup", "work", late)
+  saved = survey_at(later, [group_with("ash", 1, each([original, backup], [backup, original]))])
+  renamed = File { ..original, path: "code/work" }
+  expect verdicts([group_with("ash", 1, [renamed])], [saved]) == [[:unsettled]]
+}
+
+test "of two renamed files with the same contents, one that was on time speaks for both" {
+  twins: List<File> = [written("a", "work", early), written("b", "work", late)]
+  saved = survey_at(later, [group_with("ash", 1, each(twins, twins.reversed()))])
+  renamed = twins.map(file => written("new/{file.path}", "work", later))
+  expect verdicts([group_with("ash", 1, renamed)], [saved]) == [[:on_time, :on_time]]
+
+  // The late copy isn't cleared by an original that's still in its place.
+  expect verdicts([group_with("ash", 1, [twins[0], renamed[1]])], [saved])
+    == [[:on_time, :changed_later]]
+}

@@ -52,7 +52,7 @@ pub fn of_group(group: Group, now: Survey, records: [Record], deadline: Instant)
     taken = record.survey.taken
     if find_group(group, now, record.survey) is some(at) {
       visit = Visit { group: record.survey.groups[at], taken, swept: record.swept[at], missed_by }
-      pasts.push(past_of(visit, group))
+      pasts.push(past_of(visit, group, deadline))
     }
 
     if taken.began > deadline and misses(record.survey, group, now) { missed_by = taken }
@@ -77,7 +77,7 @@ pub fn find_group(wanted: Group, from: Survey, among: Survey) -> Size? {
   namesake
 }
 
-fn past_of(take visit: Visit, now: Group) -> Past {
+fn past_of(take visit: Visit, now: Group, deadline: Instant) -> Past {
   present = Map.of(now.files, file => (file.path, file.sha256))
   files = visit.group.files
   var by_path = Map<Text, Size>(), departed = Map<Text, Size>()
@@ -86,9 +86,9 @@ fn past_of(take visit: Visit, now: Group) -> Past {
     checksum = file.sha256 else continue
     if present.get(file.path) is some(kept) and kept == checksum { continue }
 
-    // Of several files with the same contents, the oldest shows the most about those contents.
+    // Files with the same contents can't be told apart, so none may answer for a later one.
     if departed.get(checksum) is some(rival)
-        and files[rival].status.changed <= file.status.changed {
+        and standing(files[rival], visit, deadline) >= standing(file, visit, deadline) {
       continue
     }
 
@@ -97,6 +97,11 @@ fn past_of(take visit: Visit, now: Group) -> Past {
 
   is_complete = saw_everything(visit.group, visit.taken)
   Past { visit, by_path, departed, is_complete }
+}
+
+// Orders files from changed later to on time.
+fn standing(file: File, visit: Visit, deadline: Instant) -> Int {
+  Int(verdict.read_times(visit.sight(file, deadline), deadline).verdict())
 }
 
 // A file could have been in what wasn't read, or on its way between two folders.
