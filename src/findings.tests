@@ -88,3 +88,18 @@ test "of two renamed files with the same contents, one that was on time speaks f
   expect verdicts([group_with("ash", 1, [twins[0], renamed[1]])], [saved])
     == [[:on_time, :changed_later]]
 }
+
+test "a file that holds another's contents has changed if they're late, or were written into it" {
+  var report = written("report", "draft", early)
+  report.status.created = early
+  var backdated = written("report", "final", early)
+  backdated.status.changed = later + day
+
+  on_time = survey_at(later, [group_with("ash", 1, [report, written("b", "final", early)])])
+  too_late = survey_at(later, [group_with("ash", 1, [report, written("b", "final", late)])])
+  expect verdicts([group_with("ash", 1, [backdated])], [on_time]) == [[:unsettled]]
+  expect verdicts([group_with("ash", 1, [backdated])], [too_late]) == [[:changed_later]]
+
+  backdated.status.created = report.status.created
+  expect verdicts([group_with("ash", 1, [backdated])], [on_time]) == [[:changed_later]]
+}

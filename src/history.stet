@@ -4,7 +4,7 @@ import ./instant { Instant }
 import ./sighting { Sighting, Visit }
 import ./survey { File, Group, Period, Survey }
 import ./sweeps { Swept }
-import ./verdict { Look }
+import ./verdict { Look, Verdict }
 
 // An earlier survey, with what swept each of its groups.
 pub data Record { survey: read Survey, swept: List<Swept> }
@@ -88,7 +88,8 @@ fn past_of(take visit: Visit, now: Group, deadline: Instant) -> Past {
 
     // Files with the same contents can't be told apart, so none may answer for a later one.
     if departed.get(checksum) is some(rival)
-        and standing(files[rival], visit, deadline) >= standing(file, visit, deadline) {
+        and Int(verdict_of(files[rival], visit, deadline))
+          >= Int(verdict_of(file, visit, deadline)) {
       continue
     }
 
@@ -99,9 +100,8 @@ fn past_of(take visit: Visit, now: Group, deadline: Instant) -> Past {
   Past { visit, by_path, departed, is_complete }
 }
 
-// Orders files from changed later to on time.
-fn standing(file: File, visit: Visit, deadline: Instant) -> Int {
-  Int(verdict.read_times(visit.sight(file, deadline), deadline).verdict())
+fn verdict_of(file: File, visit: Visit, deadline: Instant) -> Verdict {
+  verdict.read_times(visit.sight(file, deadline), deadline).verdict()
 }
 
 // A file could have been in what wasn't read, or on its way between two folders.
@@ -131,7 +131,16 @@ fn Past.look(self, file: File, deadline: Instant) -> Look? {
   }
 
   then = @visit.sight(@visit.group.files[at], deadline)
-  if (try then.file.sha256) == checksum { :same(then) } else { :different(then) }
+  if (try then.file.sha256) == checksum { return :same(then) }
+
+  // Renaming a file onto this name would have changed nothing but its status.
+  if @departed.get(checksum) is some(source)
+      and verdict_of(@visit.group.files[source], @visit, deadline) is not :changed_later
+      and not then.file.status.is_same_inode(file.status) {
+    return none
+  }
+
+  :different(then)
 }
 
 // Returns the files that a survey after the deadline saw, and that haven't been found now, even

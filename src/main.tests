@@ -423,3 +423,13 @@ test "an empty class folder, or an empty hand-in, is reported as that" with scen
       .contains("The class folder is empty.")
   })
 }
+
+test "a file that's renamed onto another's name isn't accused of an edit" with scenarios {
+  after_a_survey(() => {
+    rename("class/ash/src/util.c", "class/ash/src/main.c")
+    expect verdicts(with_history)[..2] == ["unsettled: src/main.c", "on time: report.txt"]
+    printed = run_command(with_history).stdout
+    expect printed.contains("fits a rename or a move")
+    expect printed.contains(`shows that "src/util.c" was there on time`)
+  })
+}

@@ -3,6 +3,7 @@ import ./instant { Instant }
 import ./sighting { Distrust, Doubt, Excuse, Sighting }
 import ./survey { Gap, Period }
 
+// From the worst to the best.
 pub table Verdict | label: Str {
   changed_later   | "changed later"
   unsettled       | "unsettled"
