@@ -1,113 +1,186 @@
 #!/usr/bin/env python3
 """Plays random histories on the real file system, and checks each verdict against what happened.
 
-Every write has contents of its own and every name is new, so a file's contents say where it's from.
+Every write has contents of its own, and only a copy repeats them. What happened is recorded as it's
+done, and never read from the file times.
 """
-import datetime, itertools, os, pathlib, random, subprocess, time
+import collections, datetime, itertools, os, pathlib, random, subprocess, time
 
-GROUPS = 400
 rng = random.Random(1)
 serial = itertools.count()
-touched = set()  # contents whose date was set to a late time, which can pass for an edit
+File = collections.namedtuple("File", "inode contents")
+ON_TIME, CHANGED, UNSETTLED = VERDICTS = "on time", "changed later", "unsettled"
 
 
 def files(top): return sorted(path for path in top.rglob("*") if path.is_file())
 def folders(top): return [top] + sorted(path for path in top.rglob("*") if path.is_dir())
-def new_path(top): return rng.choice(folders(top)) / f"n{next(serial)}"
-def write(path): path.write_text(str(next(serial)))
-def backdate(path): os.utime(path, ns=(10**18 + 1, 10**18 + 1))
-def held(top): return {str(path.relative_to(top)): path.read_text() for path in files(top)}
-def outside(group): return pathlib.Path("outside") / group.name
-
-
-def act(group):
-    """Does one thing that a group or a teacher might."""
-    file, inner = rng.choice(files(group)), folders(group)[1:]
-    match rng.randrange(12):
-        case 0: write(file)
-        case 1: write(file); backdate(file)
-        case 2: write(new_path(group))
-        case 3: write(path := new_path(group)); backdate(path); backdate(path.parent)
-        case 4: file.chmod(0o600)
-        case 5: rng.choice(folders(group)).chmod(0o700)
-        case 6: file.rename(new_path(group))
-        case 7 if inner: rng.choice(inner).rename(group / f"n{next(serial)}")
-        case 8: os.link(file, f"outside/n{next(serial)}")
-        case 9: file.touch(); touched.add(file.read_text())
-        case 10 if len(files(group)) > 1: file.unlink()
-        case 11 if outside(group).exists():
-            outside(group).rename(path := new_path(group))
-            backdate(path.parent)
-
-
-def all_times():
-    return [(path, path.stat().st_mtime_ns, path.stat().st_ctime_ns)
-            for path in [CLASS, *sorted(CLASS.rglob("*"))]]
-
-
-def survey(deadline, *options):
-    """Returns each group's verdicts by path."""
-    before = all_times()
-    run = subprocess.run([os.environ["PROGRAM"], CLASS, "-d", deadline, *options],
-                         check=True, stdout=subprocess.PIPE, text=True)
-    assert all_times() == before, "the survey changed a hand-in"
-    verdicts = {}
-    for line in run.stdout.splitlines():
-        if line.startswith("Group "):
-            found = verdicts[CLASS / line.split()[1].rstrip(",")] = {}
-        elif line[:17].strip() in ("on time", "changed later", "unsettled"):
-            assert line[17:] not in found, f"two verdicts: {line}"
-            found[line[17:]] = line[:17].strip()
-    for group in groups:
-        assert verdicts[group].keys() == held(group).keys(), f"{group}: a file has no verdict"
-    return verdicts
-
-
+def new_name(): return f"n{next(serial)}"
 def pause(): time.sleep(0.05)  # for the disk's clock to tick
 
 
-def work(who):
-    pause()
-    for group in who:
-        for _ in range(rng.randrange(4)): act(group)
-    pause()
+class Group:
+    def __init__(self, home, outside):
+        self.top, self.outside = home / new_name(), outside
+        self.prepared = outside / new_name()
+        self.written = set()     # the inodes that were written or touched since the deadline
+        self.dated_late = set()  # those of them that weren't backdated afterward
+        self.copied = set()      # contents that more than one file has had
+        self.replaced = set()    # names that a file was renamed onto
+        self.is_idle = False     # It does nothing after its deadline.
+        self.surveyed = {}       # what it held at each saved survey
+
+        self.top.mkdir(parents=True)
+        for _ in range(3): self.new_path().mkdir()
+        for _ in range(5): self.write(self.new_path())
+        (self.prepared / "inner").mkdir(parents=True)
+        (self.prepared / "inner" / "prepared").write_text(new_name())
+
+    def new_path(self): return rng.choice(folders(self.top)) / new_name()
+
+    def held(self):
+        return {str(path.relative_to(self.top)): File(path.stat().st_ino, path.read_text())
+                for path in files(self.top)}
+
+    def stamp(self, path):
+        self.written.add(path.stat().st_ino)
+        self.dated_late.add(path.stat().st_ino)
+
+    def write(self, path, contents=None):
+        path.write_text(contents or new_name())
+        self.stamp(path)
+
+    def backdate(self, path):
+        os.utime(path, ns=(10**18 + 1, 10**18 + 1))
+        self.dated_late.discard(path.stat().st_ino)
+
+    def act(self):
+        """Does one thing that a group or a teacher might."""
+        file, inner = rng.choice(files(self.top)), folders(self.top)[1:]
+        others = [other for other in files(self.top) if other != file]
+        match rng.randrange(15):
+            case 0: self.write(file)
+            case 1: self.write(file); self.backdate(file)
+            case 2: self.write(self.new_path())
+            case 3: self.write(path := self.new_path()); self.backdate(path); self.backdate(path.parent)
+            case 4: file.chmod(0o600)
+            case 5: rng.choice(folders(self.top)).chmod(0o700)
+            case 6: file.rename(self.new_path())
+            case 7 if inner: rng.choice(inner).rename(self.top / new_name())
+            case 8: os.link(file, self.outside / new_name())
+            case 9: file.touch(); self.stamp(file)
+            case 10 if others: file.unlink()
+            case 11 if self.prepared.exists():
+                self.prepared.rename(path := self.new_path())
+                self.backdate(path.parent)
+            case 12: self.copy(file)
+            case 13: self.copy(file); file.chmod(0o640)
+            case 14 if others:
+                file.replace(target := rng.choice(others))
+                self.replaced.add(target.name)
+
+    def copy(self, file):
+        self.write(file.with_name(new_name()), file.read_text())
+        self.copied.add(file.read_text())
+
+    def pass_deadline(self):
+        self.stood = self.held()
+        self.written.clear()
+        self.dated_late.clear()
+
+    def check(self, path, file, verdict, earlier):
+        was_there = any(file.contents == then.contents for then in self.stood.values())
+        is_intact = file in self.stood.values() and file.inode not in self.written
+
+        # Rules 2 and 3.
+        if verdict == ON_TIME: assert was_there
+        if verdict == ON_TIME and not earlier: assert self.stood.get(path) == file
+
+        # Rule 1. A file that takes the name of its own copy can't be told from that copy.
+        twins = [self.surveyed[name].get(path, file) for name in earlier]
+        took_over = any(twin.contents == file.contents and twin != file for twin in twins)
+        if verdict == CHANGED: assert not is_intact or took_over
+
+        # A program that settled nothing would keep all of those.
+        if self.is_idle: assert verdict == ON_TIME
+        if file.inode in self.dated_late and not earlier: assert verdict == CHANGED
+
+        # A survey that's taken before anyone acts settles everything but a rename onto a name. A
+        # late copy is on time only if it stands in for its original.
+        if "prompt" not in earlier: return
+        if not was_there: assert verdict == CHANGED
+        elif pathlib.Path(path).name in self.replaced: pass
+        elif is_intact or file.contents not in self.copied: assert verdict == ON_TIME
+        else: assert verdict != UNSETTLED
 
 
-CLASS = pathlib.Path("class")
-groups = [CLASS / f"g{number}" for number in range(GROUPS)]
-idle, busy = groups[:20], groups[20:]
-for group in groups:
-    group.mkdir(parents=True)
-    for _ in range(3): new_path(group).mkdir()
-    for _ in range(5): write(new_path(group))
-    (outside(group) / "inner").mkdir(parents=True)
-    write(outside(group) / "inner" / "prepared")
+class Class:
+    def __init__(self, name, size):
+        self.home = pathlib.Path(name)
+        self.top = self.home / "class"
+        self.groups = [Group(self.top, self.home / "outside") for _ in range(size)]
+        self.deadline = "2999-01-01 00:00Z"
 
-survey("2999-01-01 00:00Z", "--save", "before.json")
-work(groups)
-stood = {group: held(group) for group in groups}
-deadline = datetime.datetime.now(datetime.timezone.utc).isoformat()
-pause()
-survey(deadline, "--save", "prompt.json")
-touched.clear()
-work(busy)
-survey(deadline, "--save", "slow.json")
-work(busy)
+    def work(self, who):
+        pause()
+        for group in who:
+            for _ in range(rng.randrange(5)): group.act()
+        pause()
 
-for earlier in ([], ["before"], ["slow"], ["slow", "before"], ["prompt"], ["slow", "prompt", "before"]):
-    verdicts = survey(deadline, *(f"--earlier={name}.json" for name in earlier))
-    seen = set()
-    for group in groups:
-        for path, contents in held(group).items():
-            verdict, was_there = verdicts[group][path], contents in stood[group].values()
-            where = f"{group}/{path} is {verdict}, with {earlier}"
-            seen.add(verdict)
-            if verdict == "on time": assert was_there, where
-            if verdict == "on time" and not earlier: assert stood[group].get(path) == contents, where
-            if verdict == "changed later": assert not was_there or contents in touched, where
-            if group in idle: assert verdict == "on time", where
+    def pass_deadline(self):
+        for group in self.groups: group.pass_deadline()
+        self.deadline = datetime.datetime.now(datetime.timezone.utc).isoformat()
+        pause()
 
-            # A survey that's taken before anyone acts settles everything.
-            if "prompt" in earlier:
-                assert verdict == ("on time" if was_there else "changed later"), where
-    assert len(seen) == (2 if "prompt" in earlier else 3), f"only {seen}, with {earlier}"
+    def all_times(self):
+        return [(path, status.st_mtime_ns, status.st_ctime_ns)
+                for path in [self.top, *sorted(self.top.rglob("*"))] for status in [path.stat()]]
+
+    def survey(self, *options):
+        """Returns each group's verdicts by path."""
+        before = self.all_times()
+        run = subprocess.run([os.environ["PROGRAM"], self.top, "-d", self.deadline, *options],
+                             check=True, stdout=subprocess.PIPE, text=True)
+        assert self.all_times() == before, "the survey changed a hand-in"
+        verdicts = {}
+        for line in run.stdout.splitlines():
+            if line.startswith("Group "):
+                found = verdicts[self.top / line.split()[1].rstrip(",")] = {}
+            elif line[:17].strip() in VERDICTS:
+                assert line[17:] not in found, f"two verdicts: {line}"
+                found[line[17:]] = line[:17].strip()
+        for group in self.groups:
+            assert verdicts[group.top].keys() == group.held().keys(), f"{group.top}: a file has no verdict"
+        return verdicts
+
+    def save(self, name):
+        self.survey("--save", self.home / name)
+        for group in self.groups: group.surveyed[name] = group.held()
+
+    def check(self, *earlier):
+        """Checks every verdict, and returns those that were given."""
+        verdicts = self.survey(*(f"--earlier={self.home / name}" for name in earlier))
+        for group in self.groups:
+            for path, file in group.held().items():
+                verdict = verdicts[group.top][path]
+                try: group.check(path, file, verdict, earlier)
+                except AssertionError as failure:
+                    raise AssertionError(f"{group.top}/{path} is {verdict}, with {earlier}") from failure
+        return {verdict for found in verdicts.values() for verdict in found.values()}
+
+
+def one_deadline():
+    school = Class("one-deadline", 400)
+    idle, busy = school.groups[:20], school.groups[20:]
+    for group in idle: group.is_idle = True
+    school.save("before")
+    school.work(school.groups)
+    school.pass_deadline()
+    school.save("prompt")
+    school.work(busy)
+    school.save("slow")
+    school.work(busy)
+    for earlier in ([], ["before"], ["slow"], ["slow", "before"], ["prompt"], ["slow", "prompt", "before"]):
+        assert school.check(*earlier) == set(VERDICTS), earlier
+
+
+one_deadline()
