@@ -1,8 +1,8 @@
 #!/usr/bin/env python3
 """Plays random histories on the real file system, and checks each verdict against what happened.
 
-Every write has contents of its own, and only a copy repeats them. What happened is recorded as it's
-done, and never read from the file times.
+Every write has contents of its own, but for copies and the starter file that all groups get. What
+happened is recorded as it's done, and never read from the file times.
 """
 import collections, datetime, itertools, os, pathlib, random, subprocess, time
 
@@ -28,10 +28,14 @@ class Group:
         self.replaced = set()    # names that a file was renamed onto
         self.is_idle = False     # It does nothing after its deadline.
         self.surveyed = {}       # what it held at each saved survey
+        self.extension = None
+        self.prompt = None       # the survey that was saved just after its deadline
+        self.missed_by = set()   # surveys after its deadline that came before its folder did
 
         self.top.mkdir(parents=True)
         for _ in range(3): self.new_path().mkdir()
-        for _ in range(5): self.write(self.new_path())
+        for _ in range(4): self.write(self.new_path())
+        self.write(self.top / "starter", "starter")
         (self.prepared / "inner").mkdir(parents=True)
         (self.prepared / "inner" / "prepared").write_text(new_name())
 
@@ -82,6 +86,8 @@ class Group:
         self.write(file.with_name(new_name()), file.read_text())
         self.copied.add(file.read_text())
 
+    def move(self, to): self.top = self.top.rename(to)
+
     def pass_deadline(self):
         self.stood = self.held()
         self.written.clear()
@@ -94,9 +100,10 @@ class Group:
         # Rules 2 and 3.
         if verdict == ON_TIME: assert was_there
         if verdict == ON_TIME and not earlier: assert self.stood.get(path) == file
+        if verdict == ON_TIME: assert self.missed_by.isdisjoint(earlier)
 
         # Rule 1. A file that takes the name of its own copy can't be told from that copy.
-        twins = [self.surveyed[name].get(path, file) for name in earlier]
+        twins = [self.surveyed.get(name, {}).get(path, file) for name in earlier]
         took_over = any(twin.contents == file.contents and twin != file for twin in twins)
         if verdict == CHANGED: assert not is_intact or took_over
 
@@ -106,7 +113,7 @@ class Group:
 
         # A survey that's taken before anyone acts settles everything but a rename onto a name. A
         # late copy is on time only if it stands in for its original.
-        if "prompt" not in earlier: return
+        if self.prompt not in earlier: return
         if not was_there: assert verdict == CHANGED
         elif pathlib.Path(path).name in self.replaced: pass
         elif is_intact or file.contents not in self.copied: assert verdict == ON_TIME
@@ -126,10 +133,21 @@ class Class:
             for _ in range(rng.randrange(5)): group.act()
         pause()
 
-    def pass_deadline(self):
-        for group in self.groups: group.pass_deadline()
-        self.deadline = datetime.datetime.now(datetime.timezone.utc).isoformat()
+    def pass_deadline(self, who):
+        """Returns the present, which is when the work of `who` is due."""
+        for group in who: group.pass_deadline()
+        deadline = datetime.datetime.now(datetime.timezone.utc).isoformat()
         pause()
+        return deadline
+
+    def rename_some(self):
+        """Renames a quarter of the groups' folders, and returns the names that are left free."""
+        freed = []
+        for group in rng.sample(self.groups, len(self.groups) // 4):
+            name = freed.pop() if freed and rng.randrange(2) else self.top / new_name()
+            freed.append(group.top)
+            group.move(name)
+        return freed
 
     def all_times(self):
         return [(path, status.st_mtime_ns, status.st_ctime_ns)
@@ -137,8 +155,10 @@ class Class:
 
     def survey(self, *options):
         """Returns each group's verdicts by path."""
+        extensions = [f"--extension={group.top.name}={group.extension}"
+                      for group in self.groups if group.extension]
         before = self.all_times()
-        run = subprocess.run([os.environ["PROGRAM"], self.top, "-d", self.deadline, *options],
+        run = subprocess.run([os.environ["PROGRAM"], self.top, "-d", self.deadline, *extensions, *options],
                              check=True, stdout=subprocess.PIPE, text=True)
         assert self.all_times() == before, "the survey changed a hand-in"
         verdicts = {}
@@ -152,8 +172,9 @@ class Class:
             assert verdicts[group.top].keys() == group.held().keys(), f"{group.top}: a file has no verdict"
         return verdicts
 
-    def save(self, name):
+    def save(self, name, prompt_for=()):
         self.survey("--save", self.home / name)
+        for group in prompt_for: group.prompt = name
         for group in self.groups: group.surveyed[name] = group.held()
 
     def check(self, *earlier):
@@ -174,8 +195,8 @@ def one_deadline():
     for group in idle: group.is_idle = True
     school.save("before")
     school.work(school.groups)
-    school.pass_deadline()
-    school.save("prompt")
+    school.deadline = school.pass_deadline(school.groups)
+    school.save("prompt", school.groups)
     school.work(busy)
     school.save("slow")
     school.work(busy)
@@ -183,4 +204,36 @@ def one_deadline():
         assert school.check(*earlier) == set(VERDICTS), earlier
 
 
+def extensions_and_folders():
+    """Some groups have longer (rule 4), and their folders are renamed or arrive late."""
+    school = Class("extensions", 150)
+    extended, others = school.groups[:50], school.groups[50:]
+    for group in extended[:10] + others[:10]: group.is_idle = True
+    busy = extended[10:] + others[10:]
+    latecomers = [Group(school.home / "away", school.home / "outside") for _ in range(20)]
+
+    school.save("before")
+    school.work(school.groups)
+    school.deadline = school.pass_deadline(others + latecomers)
+    school.save("prompt", others)
+    school.work(extended + others[10:])
+    school.rename_some()
+    extension = school.pass_deadline(extended)
+    for group in extended: group.extension = extension
+    school.save("extended", extended)
+
+    school.work(busy + latecomers)
+    freed = school.rename_some()
+    for group in latecomers:
+        group.move(freed.pop() if freed else school.top / new_name())
+        group.missed_by = {"prompt", "extended"}
+    school.groups += latecomers
+    school.save("slow")
+    school.work(busy + latecomers)
+    school.rename_some()
+    for earlier in ([], ["before"], ["prompt"], ["extended"], ["slow"], ["slow", "extended", "before", "prompt"]):
+        assert school.check(*earlier) == set(VERDICTS), earlier
+
+
 one_deadline()
+extensions_and_folders()
