@@ -4,7 +4,7 @@
 Every write has contents of its own, but for copies and the starter file that all groups get. What
 happened is recorded as it's done, and never read from the file times.
 """
-import collections, datetime, itertools, os, pathlib, random, subprocess, time
+import collections, datetime, itertools, os, pathlib, random, shutil, subprocess, time
 
 rng = random.Random(1)
 serial = itertools.count()
@@ -85,6 +85,11 @@ class Group:
     def copy(self, file):
         self.write(file.with_name(new_name()), file.read_text())
         self.copied.add(file.read_text())
+
+    def touch_all(self):
+        """The teacher does this, so it's no edit of the group's, and it hides those that were."""
+        for path in files(self.top): path.touch()
+        self.dated_late.clear()
 
     def move(self, to): self.top = self.top.rename(to)
 
@@ -235,5 +240,50 @@ def extensions_and_folders():
         assert school.check(*earlier) == set(VERDICTS), earlier
 
 
+def changes_across_the_class():
+    """The teacher locks the class, then touches it, and then copies it."""
+    school = Class("across", 100)
+    school.deadline = school.pass_deadline(school.groups)
+    school.save("prompt", school.groups)
+    school.work(school.groups)
+    subprocess.run(["chmod", "-R", "go-rwx", school.top], check=True)
+    school.save("locked")
+    school.work(school.groups)
+    school.rename_some()
+    assert school.check() == school.check("locked") == {CHANGED, UNSETTLED}
+    assert ON_TIME in school.check("prompt", "locked")
+
+    for group in school.groups: group.touch_all()
+    assert school.check() == {UNSETTLED}
+    assert school.check("locked") == {CHANGED, UNSETTLED}
+    assert ON_TIME in school.check("prompt")
+
+    # The copy's folders are known only by name, so this survey comes after the last rename.
+    school.work(school.groups)
+    school.save("original")
+    verdicts = school.survey("--earlier", school.home / "original")
+    shutil.copytree(school.top.rename(school.home / "moved"), school.top, copy_function=shutil.copy)
+    assert school.survey("--earlier", school.home / "original") == verdicts
+    assert {verdict for found in school.survey().values() for verdict in found.values()} == {UNSETTLED}
+
+
+def change_that_spares_extensions():
+    """The teacher touches the groups that are due, and the others' folders are renamed later."""
+    school = Class("spared", 40)
+    extended, others = school.groups[:15], school.groups[15:]
+    school.deadline = school.pass_deadline(others)
+    school.work(school.groups)
+    for group in others: group.touch_all()
+    school.save("touched")
+    school.work(extended)
+    extension = school.pass_deadline(extended)
+    for group in extended:
+        group.extension, group.is_idle = extension, True
+        group.move(school.top / new_name())
+    assert school.check("touched") >= {ON_TIME, UNSETTLED}
+
+
 one_deadline()
 extensions_and_folders()
+changes_across_the_class()
+change_that_spares_extensions()
