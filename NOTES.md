@@ -59,6 +59,6 @@ The spec is a short brief, so these were decided here.
 - If a survey after the deadline didn't find a group's folder, or found another under its name, later
   times can't put its files on time. Contents that it saw in the other folder still count.
 - A survey shows that a file was absent only if it read all of the group, and no folder there
-  changed meanwhile.
+  changed meanwhile. For a file in no group's folder, it must also have opened every group's.
 - A survey that's inside the class folder, or dated in the future, is refused.
 - Contents are read only with `--save` or `--earlier`. Reading may update access times.

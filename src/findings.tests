@@ -103,3 +103,12 @@ test "a file that holds another's contents has changed if they're late, or were 
   backdated.status.created = report.status.created
   expect verdicts([group_with("ash", 1, [backdated])], [on_time]) == [[:changed_later]]
 }
+
+test "a loose file that a survey couldn't examine isn't taken for a new one" {
+  first = written("first", "one", early)
+  now = group_with(survey.loose_files, 1, [first, written("second", "two", early)])
+  then = Group { ..now, files: [first] }
+  unexamined = Group { name: "second", gaps: [survey.Gap { path: "", reason: "not a folder" }] }
+  expect verdicts([now], [survey_at(late, [unexamined, then])]) == [[:on_time, :on_time]]
+  expect verdicts([now], [survey_at(late, [then])]) == [[:on_time, :changed_later]]
+}

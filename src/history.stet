@@ -52,7 +52,7 @@ pub fn of_group(group: Group, now: Survey, records: [Record], deadline: Instant)
     taken = record.survey.taken
     if find_group(group, now, record.survey) is some(at) {
       visit = Visit { group: record.survey.groups[at], taken, swept: record.swept[at], missed_by }
-      pasts.push(past_of(visit, group, deadline))
+      pasts.push(past_of(visit, record.survey, group, deadline))
     }
 
     if taken.began > deadline and misses(record.survey, group, now) { missed_by = taken }
@@ -77,7 +77,7 @@ pub fn find_group(wanted: Group, from: Survey, among: Survey) -> Size? {
   namesake
 }
 
-fn past_of(take visit: Visit, now: Group, deadline: Instant) -> Past {
+fn past_of(take visit: Visit, saved: Survey, now: Group, deadline: Instant) -> Past {
   present = Map.of(now.files, file => (file.path, file.sha256))
   files = visit.group.files
   var by_path = Map<Text, Size>(), departed = Map<Text, Size>()
@@ -96,7 +96,7 @@ fn past_of(take visit: Visit, now: Group, deadline: Instant) -> Past {
     departed[checksum] = at
   }
 
-  is_complete = saw_everything(visit.group, visit.taken)
+  is_complete = saw_everything(visit.group, saved)
   Past { visit, by_path, departed, is_complete }
 }
 
@@ -105,10 +105,15 @@ fn verdict_of(file: File, visit: Visit, deadline: Instant) -> Verdict {
 }
 
 // A file could have been in what wasn't read, or on its way between two folders.
-fn saw_everything(group: Group, taken: Period) -> Bool {
+fn saw_everything(group: Group, saved: Survey) -> Bool {
+  // A name in the class folder that couldn't be examined is listed as a group, but may be a file.
+  if group.name == survey.loose_files and saved.groups.any(other => other.top() is none) {
+    return false
+  }
+
   group.gaps.is_empty()
     and group.unread().is_empty()
-    and group.folders.all(folder => folder.status.changed < taken.began)
+    and group.folders.all(folder => folder.status.changed < saved.taken.began)
 }
 
 // Returns the oldest look first, and leaves out a survey that can't tell.

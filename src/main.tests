@@ -433,3 +433,28 @@ test "a file that's renamed onto another's name isn't accused of an edit" with s
     expect printed.contains(`shows that "src/util.c" was there on time`)
   })
 }
+
+// Counts the survey's files at `path`, and the gaps that it lies in.
+fn times_accounted_for(seen: Survey, path: Str) -> Int {
+  seen.groups.sum(group => {
+    names = (group.files.map(file => file.path) + group.gaps.map(gap => gap.path)).map(
+      name => "/{group.name}/{name}/".replace("//", "/")
+    )
+    names.count(name => "/{path}/".starts_with(name))
+  })
+}
+
+test "whatever fails in a survey, each file is in it once, and none is accused later"
+    with scenarios {
+  after_the_deadline(() => {
+    loose: [Str] = ["first.txt", "second.txt"]
+    for name in loose { write_file("class/{name}", name) }
+    wait(2 * hour)
+    arguments = "class -d '2027-03-01 12:00'"
+    _ = simulate(() => run_command("{arguments} --save first.json"))
+    seen = saved_survey("first.json") else return
+    for path in class_files + loose { expect times_accounted_for(seen, path) == 1 }
+    expect verdicts("{arguments} --earlier first.json").count(line => line.starts_with("on time"))
+      == 6
+  })
+}
