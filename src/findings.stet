@@ -5,7 +5,7 @@ import ./instant { Instant }
 import ./mounts
 import ./sighting { Sighting, Visit }
 import ./survey { File, Group, Period, Survey }
-import ./sweeps
+import ./sweeps { Sweep }
 import ./verdict { Finding, Verdict }
 
 pub data Judged { path: Text, finding: Finding }
@@ -39,6 +39,15 @@ pub fn judge_class(now: Survey, earlier: [Survey], deadlines: Deadlines) -> List
       if earlier.is_empty() and now.taken.ended > result[at].deadline {
         (result[at].files[index].finding.verdict() == :on_time)
           == is_undisturbed(file, group, result[at].deadline)
+      }
+    }
+  }
+
+  // A late write is never let off, unless it may have been the teacher's.
+  claim every at, group in now.groups {
+    every index, file in group.files {
+      if earlier.is_empty() and is_late_write(file, now, at, deadlines_of(now, deadlines)) {
+        result[at].files[index].finding.verdict() == :changed_later
       }
     }
   }
@@ -101,10 +110,46 @@ spec fn is_undisturbed(file: File, group: Group, deadline: Instant) -> Bool {
     and sighting.stayed_in_place(group, file.folder, deadline)
 }
 
+spec fn deadlines_of(now: Survey, deadlines: Deadlines) -> [Instant] {
+  now.groups.map(group => deadlines.for_group(group.name))
+}
+
+spec fn is_late_write(file: File, seen: Survey, at: Int, due: [Instant]) -> Bool {
+  group = seen.groups.get(at) else return false
+  deadline = due.get(at) else return false
+  has_times_of_late_write(file, group, seen.taken, deadline) and not any sweep: Sweep {
+    sweep.from <= file.status.modified <= sweep.to and sweeps.rewrote_class(sweep, seen, due, at)
+  }
+}
+
+spec fn has_times_of_late_write(
+  file: File,
+  group: Group,
+  taken: Period,
+  deadline: Instant,
+) -> Bool {
+  status = file.status
+  taken.ended > deadline
+    and deadline < status.modified <= status.changed
+    and (status.modified % 1_000_000_000 != 0 or status.changed % 1_000_000_000 == 0)
+    and mounts.keeps_true_times(group.file_system)
+    and not status.is_mounted
+    and not sighting.may_be_copied(group, status.modified, deadline)
+}
+
+spec fn is_unswept_late_write(file: File, now: Visit, deadline: Instant) -> Bool {
+  has_times_of_late_write(file, now.group, now.taken, deadline)
+    and not (now.swept.writes is some(sweep) and sweep.from <= file.status.modified <= sweep.to)
+}
+
 fn judge_file(file: File, now: Visit, past: History, deadline: Instant) -> Judged {
   claim result.path == file.path and is_fair(result.finding, file, now.taken, deadline)
   claim if past.is_empty() and now.missed_by is none and now.taken.ended > deadline {
     (result.finding.verdict() == :on_time) == is_undisturbed(file, now.group, deadline)
+  }
+
+  claim if past.is_empty() and is_unswept_late_write(file, now, deadline) {
+    result.finding.verdict() == :changed_later
   }
 
   finding = verdict.judge(past.looks(file, deadline), now.sight(file, deadline), deadline)
@@ -121,6 +166,12 @@ fn judge_group(now: Visit, past: History, deadline: Instant) -> GroupFindings {
     if past.is_empty() and now.missed_by is none and now.taken.ended > deadline {
       (result.files[index].finding.verdict() == :on_time)
         == is_undisturbed(file, now.group, deadline)
+    }
+  }
+
+  claim every index, file in now.group.files {
+    if past.is_empty() and is_unswept_late_write(file, now, deadline) {
+      result.files[index].finding.verdict() == :changed_later
     }
   }
 

@@ -42,6 +42,9 @@ pub fn Visit.sight(self, file: File, deadline: Instant) -> Sighting {
     == (mounts.keeps_true_times(@group.file_system) and not file.status.is_mounted)
   claim (result.doubt is none)
     == (@missed_by is none and stayed_in_place(@group, file.folder, deadline))
+  claim (result.excuse is not none)
+    == (may_be_copied(@group, file.status.modified, deadline)
+      or (@swept.writes is some(sweep) and sweep.from <= file.status.modified <= sweep.to))
 
   Sighting {
     taken: @taken,
@@ -71,6 +74,12 @@ fn Visit.excuse_for(self, modified: Instant, deadline: Instant) -> Excuse? {
   } else {
     none
   }
+}
+
+// The group's folder was created after the deadline, and at most an hour before `time`.
+pub spec fn may_be_copied(group: Group, time: Instant, deadline: Instant) -> Bool {
+  created = group.folders.first()?.status.created else return false
+  created > deadline and 0 <= time - created <= 3_600_000_000_000
 }
 
 fn distrust_of(group: Group, file: File) -> Distrust? {

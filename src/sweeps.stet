@@ -1,7 +1,9 @@
 // Recognizes one command that went over the whole class after the deadline, such as chmod -R or
 // cp -r.
+part proofs/sweeps
+
 import ./instant { Instant }
-import ./survey { Status, Survey }
+import ./survey { Group, Status, Survey }
 
 // A command may pause this long between two files, as on a large one.
 const longest_pause = 10 * instant.second
@@ -17,6 +19,10 @@ pub data Swept { status: Sweep? = none, writes: Sweep? = none }
 // Returns what swept each of the survey's groups. That and `deadlines` are in the groups' order.
 pub fn find(seen: Survey, deadlines: [Instant]) -> List<Swept> {
   require deadlines.size == seen.groups.size
+  claim result.size == seen.groups.size
+  claim every at, swept in result {
+    if swept.writes is some(sweep) { rewrote_class(sweep, seen, deadlines, at) }
+  }
 
   changes = stamps_of(seen, deadlines, status => status.changed)
   writes = stamps_of(seen, deadlines, status => status.modified)
@@ -25,10 +31,64 @@ pub fn find(seen: Survey, deadlines: [Instant]) -> List<Swept> {
   // A sweep of writes takes away a verdict of "changed later", so it has to have spared no group.
   write_sweeps =
     sweeps_among(writes).filter(sweep => not writes.any(group => group.was_spared_by(sweep)))
+  prove every at, stamps in writes {
+    stamps.deadline == deadlines[at] and has_dates_of(stamps, seen.groups[at])
+  }
+
+  prove every sweep in write_sweeps {
+    every at, stamps in writes {
+      if stamps.was_swept_by(sweep) { rewrote_class(sweep, seen, deadlines, at) }
+    }
+  } by {
+    sweep_rewrote_class(sweep, writes, seen, deadlines, at)
+  }
+
   List.filled_by(seen.groups.size, at => Swept {
     status: status_sweeps.first_where(sweep => changes[at].was_swept_by(sweep)),
     writes: write_sweeps.first_where(sweep => writes[at].was_swept_by(sweep)),
   })
+}
+
+// What has to be true of the dates before a sweep may excuse the late ones of the group `own`.
+pub spec fn rewrote_class(sweep: Sweep, seen: Survey, deadlines: [Instant], own: Int) -> Bool {
+  if deadlines.size != seen.groups.size or not (0 <= own < deadlines.size) { return false }
+  places = range_list(0, deadlines.size)
+  reached = places.count(at => rewrote(sweep, seen.groups[at], deadlines[at]))
+  due = places.count(at => was_due(sweep, seen.groups[at], deadlines[at]))
+  rewrote(sweep, seen.groups[own], deadlines[own])
+    and reached >= 2
+    and 2 * reached > due
+    and (every at, group in seen.groups {
+      if was_due(sweep, group, deadlines[at]) { is_dated_from(group, sweep.from) }
+    })
+    and (every time: Instant {
+      if sweep.from <= time <= sweep.to { was_busy(seen, time) }
+    })
+}
+
+spec fn rewrote(sweep: Sweep, group: Group, deadline: Instant) -> Bool {
+  group.name != survey.loose_files
+    and is_dated_from(group, max(sweep.from, deadline + 1))
+    and any file in group.files { file.kind == :regular and file.status.modified <= sweep.to }
+}
+
+spec fn was_due(sweep: Sweep, group: Group, deadline: Instant) -> Bool {
+  group.name != survey.loose_files
+    and deadline < sweep.to
+    and any file in group.files { file.kind == :regular }
+}
+
+spec fn is_dated_from(group: Group, time: i128) -> Bool {
+  every file in group.files {
+    if file.kind == :regular { file.status.modified >= time }
+  }
+}
+
+// Some file of the class was written in the 10 seconds up to `time`.
+spec fn was_busy(seen: Survey, time: Instant) -> Bool {
+  any group in seen.groups {
+    any file in group.files { 0 <= time - file.status.modified <= 10_000_000_000 }
+  }
 }
 
 // One kind of time for each of a group's files, sorted.
@@ -37,10 +97,23 @@ data Stamps { deadline: Instant, times: List<Instant> }
 // Links are left out, since chmod passes them by, and so are files in no group.
 fn stamps_of(seen: Survey, deadlines: [Instant], pick: fn(Status) -> Instant) -> List<Stamps> {
   List.filled_by(seen.groups.size, at => {
-    group = seen.groups[at]
-    files = group.files.filter(file => file.kind is :regular and group.name != survey.loose_files)
-    Stamps { deadline: deadlines[at], times: files.map(file => pick(file.status)).sorted() }
+    Stamps { deadline: deadlines[at], times: times_of(seen.groups[at], pick) }
   })
+}
+
+fn times_of(group: Group, pick: fn(Status) -> Instant) -> List<Instant> {
+  claim result.is_sorted()
+  claim every time in result {
+    group.name != survey.loose_files
+      and any file in group.files { file.kind == :regular and pick(file.status) == time }
+  }
+
+  claim every file in group.files {
+    if file.kind == :regular and group.name != survey.loose_files { result.has(pick(file.status)) }
+  }
+
+  files = group.files.filter(file => file.kind is :regular and group.name != survey.loose_files)
+  files.map(file => pick(file.status)).sorted()
 }
 
 // A sweep leaves no earlier time behind, though later work may have replaced some of its own.
@@ -57,9 +130,17 @@ fn Stamps.was_due_at(self, time: Instant) -> Bool { @deadline < time and not @ti
 // A burst of late times is a sweep if it reached at least two groups, and most of those that were
 // due.
 fn sweeps_among(class: [Stamps]) -> List<Sweep> {
+  claim every sweep in result { is_sweep_of(sweep, class) }
+
   late = class.flat_map(group => group.times.filter(time => time > group.deadline)).sorted()
   var bursts = List<Sweep>()
+  prove every time in late {
+    any group in class { group.times.has(time) }
+  }
+
   for time in late {
+    invariant every burst in bursts { is_unbroken(burst, late) and late.has(burst.to) }
+
     if edit bursts.last() is some(burst) and time - burst.to <= longest_pause {
       burst.to = time
     } else {
