@@ -1,6 +1,7 @@
 // Judges every file of every group in a survey.
 import ./deadlines { Deadlines }
-import ./history { History }
+import ./fairness
+import ./history { Case, History }
 import ./instant { Instant }
 import ./mounts
 import ./sighting { Sighting, Visit }
@@ -28,9 +29,15 @@ pub fn judge_class(now: Survey, earlier: [Survey], deadlines: Deadlines) -> List
     result[at].deadline == deadlines.for_group(group.name) and covers(result[at], group)
   }
 
+  // Each verdict rests on the file's own times, or on its group's part of a survey that was given.
   claim every at, group in now.groups {
     every index, file in group.files {
-      is_fair(result[at].files[index].finding, file, now.taken, deadlines.for_group(group.name))
+      fairness.is_fair(result[at].files[index].finding, file, Case {
+        group,
+        now,
+        earlier,
+        deadline: deadlines.for_group(group.name),
+      })
     }
   }
 
@@ -38,7 +45,7 @@ pub fn judge_class(now: Survey, earlier: [Survey], deadlines: Deadlines) -> List
     every index, file in group.files {
       if earlier.is_empty() and now.taken.ended > result[at].deadline {
         (result[at].files[index].finding.verdict() == :on_time)
-          == is_undisturbed(file, group, result[at].deadline)
+          == fairness.is_undisturbed(file, group, result[at].deadline)
       }
     }
   }
@@ -57,7 +64,7 @@ pub fn judge_class(now: Survey, earlier: [Survey], deadlines: Deadlines) -> List
   List.filled_by(now.groups.size, at => {
     group = now.groups[at]
     deadline = deadlines.for_group(group.name)
-    past = history.of_group(group, now, records, deadline)
+    past = history.of_group(Case { group, now, earlier, deadline }, records)
     judge_group(
       Visit { group, taken: now.taken, swept: swept[at], missed_by: past.missed_by },
       past,
@@ -74,40 +81,6 @@ spec fn covers(findings: GroupFindings, group: Group) -> Bool {
       findings.files[group.files.size + at].path == gap.path
         and findings.files[group.files.size + at].finding.verdict() == :unsettled
     })
-}
-
-// What a group could demand before it accepts a verdict on `file`, or its classmates before they
-// do.
-spec fn is_fair(finding: Finding, file: File, taken: Period, deadline: Instant) -> Bool {
-  match finding {
-    :by_times(_, _) => times_allow(finding.verdict(), file, taken, deadline)
-    :by_earlier_times(_, then, _) => file.sha256 is not none
-      and then.file.sha256 == file.sha256
-      and times_allow(finding.verdict(), then.file, then.taken, deadline)
-    :altered(_, then) => finding.verdict() == :changed_later
-      and then.taken.began > deadline
-      and then.file.sha256 is some(was)
-      and file.sha256 is some(now)
-      and was != now
-    :added(absent_from) => finding.verdict() == :changed_later and absent_from.began > deadline
-    :unexamined(_) => false
-  }
-}
-
-spec fn times_allow(given: Verdict, file: File, taken: Period, deadline: Instant) -> Bool {
-  match given {
-    :on_time => file.status.changed <= deadline or taken.ended <= deadline
-    :changed_later => file.status.modified > deadline and file.status.changed > deadline
-    :unsettled => true
-  }
-}
-
-spec fn is_undisturbed(file: File, group: Group, deadline: Instant) -> Bool {
-  file.kind == :regular
-    and file.status.changed <= deadline
-    and mounts.keeps_true_times(group.file_system)
-    and not file.status.is_mounted
-    and sighting.stayed_in_place(group, file.folder, deadline)
 }
 
 spec fn deadlines_of(now: Survey, deadlines: Deadlines) -> [Instant] {
@@ -142,30 +115,39 @@ spec fn is_unswept_late_write(file: File, now: Visit, deadline: Instant) -> Bool
     and not (now.swept.writes is some(sweep) and sweep.from <= file.status.modified <= sweep.to)
 }
 
+spec fn is_visit_for(now: Visit, past: History, deadline: Instant) -> Bool {
+  now.group == past.case.group
+    and now.taken == past.case.now.taken
+    and now.missed_by == past.missed_by
+    and deadline == past.case.deadline
+}
+
 fn judge_file(file: File, now: Visit, past: History, deadline: Instant) -> Judged {
-  claim result.path == file.path and is_fair(result.finding, file, now.taken, deadline)
+  proved require is_visit_for(now, past, deadline)
+  claim result.path == file.path and fairness.is_fair(result.finding, file, past.case)
   claim if past.is_empty() and now.missed_by is none and now.taken.ended > deadline {
-    (result.finding.verdict() == :on_time) == is_undisturbed(file, now.group, deadline)
+    (result.finding.verdict() == :on_time) == fairness.is_undisturbed(file, now.group, deadline)
   }
 
   claim if past.is_empty() and is_unswept_late_write(file, now, deadline) {
     result.finding.verdict() == :changed_later
   }
 
-  finding = verdict.judge(past.looks(file, deadline), now.sight(file, deadline), deadline)
+  finding = verdict.judge(past.looks(file), now.sight(file, deadline), deadline)
   Judged { path: file.path, finding }
 }
 
 fn judge_group(now: Visit, past: History, deadline: Instant) -> GroupFindings {
+  proved require is_visit_for(now, past, deadline)
   claim result.deadline == deadline and covers(result, now.group)
   claim every index, file in now.group.files {
-    is_fair(result.files[index].finding, file, now.taken, deadline)
+    fairness.is_fair(result.files[index].finding, file, past.case)
   }
 
   claim every index, file in now.group.files {
     if past.is_empty() and now.missed_by is none and now.taken.ended > deadline {
       (result.files[index].finding.verdict() == :on_time)
-        == is_undisturbed(file, now.group, deadline)
+        == fairness.is_undisturbed(file, now.group, deadline)
     }
   }
 

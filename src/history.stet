@@ -1,6 +1,8 @@
 // Finds a group's folder and its files in earlier surveys, even if they've been renamed since.
 import ./deadlines { Deadlines }
+import ./fairness
 import ./instant { Instant }
+import ./mounts
 import ./sighting { Sighting, Visit }
 import ./survey { File, Group, Period, Survey }
 import ./sweeps { Swept }
@@ -11,7 +13,7 @@ pub data Record { survey: read Survey, swept: List<Swept> }
 
 // Returns the records in the order that they were taken.
 pub fn records_of(earlier: [Survey], now: Survey, deadlines: Deadlines) -> List<Record> {
-  claim result.size == earlier.size
+  claim result.size == earlier.size and are_records_of(result, earlier)
 
   var records = earlier.map(saved => {
     due = saved.groups.map(group => deadline_today(group, saved, now, deadlines))
@@ -22,17 +24,32 @@ pub fn records_of(earlier: [Survey], now: Survey, deadlines: Deadlines) -> List<
   records
 }
 
+spec fn are_records_of(records: [Record], earlier: [Survey]) -> Bool {
+  (every record in records { earlier.has(record.survey) })
+    and (every saved in earlier {
+      any record in records { record.survey == saved }
+    })
+}
+
 // Extensions go by the names that the groups have now, which an earlier survey may not know.
 fn deadline_today(then: Group, saved: Survey, now: Survey, deadlines: Deadlines) -> Instant {
   at = find_group(then, saved, now) else return deadlines.common
   deadlines.for_group(now.groups[at].name)
 }
 
+// One group of the survey `now`, with all that it's judged by.
+pub data Case { group: read Group, now: read Survey, earlier: [Survey], deadline: Instant }
+
 // One group's part of the earlier surveys.
 pub type History {
   pasts: List<Past>,
   pub readonly missed_by: Period?,  // a survey after the deadline that didn't find the group
+  pub readonly case: Case,
 }
+  claim (@missed_by is not none) == fairness.was_ever_missed(@case)
+  claim every past in @pasts {
+    any saved in @case.earlier { past.is_from(saved, @case) }
+  }
 
 pub spec fn History.is_empty(self) -> Bool { @pasts.is_empty() and @missed_by is none }
 
@@ -44,52 +61,100 @@ type Past {
   is_complete: Bool,
 }
 
-pub fn of_group(group: Group, now: Survey, records: [Record], deadline: Instant) -> History {
+spec fn Past.is_from(self, saved: Survey, case: Case) -> Bool {
+  fairness.part_of(saved, case) == @visit.group
+    and @visit.taken == saved.taken
+    and (@visit.missed_by is not none) == fairness.was_missed_before(saved, case)
+    and @is_complete == fairness.was_read_whole(@visit.group, saved)
+    and is_index(@by_path, @visit.group.files, @visit.group.files.size)
+    and (every checksum, at in @departed {
+      at < @visit.group.files.size and @visit.group.files[at].sha256 == checksum
+    })
+}
+
+spec fn is_index(by_path: Map<Text, Size>, files: [File], count: Int) -> Bool {
+  (every path, at in by_path { at < files.size and files[at].path == path })
+    and (every at, file in files {
+      if at < count { by_path.has(file.path) }
+    })
+}
+
+pub fn of_group(case: Case, records: [Record]) -> History {
+  proved require are_records_of(records, case.earlier)
+  claim result.case == case
   claim if records.is_empty() { result.is_empty() }
 
-  var pasts = List<Past>(), missed_by: Period? = none
-  for record in records {
-    taken = record.survey.taken
-    if find_group(group, now, record.survey) is some(at) {
-      visit = Visit { group: record.survey.groups[at], taken, swept: record.swept[at], missed_by }
-      pasts.push(past_of(visit, record.survey, group, deadline))
-    }
-
-    if taken.began > deadline and misses(record.survey, group, now) { missed_by = taken }
+  missed = records
+    .filter(record => record.survey.taken.began > case.deadline and misses(record.survey, case))
+    .map(record => record.survey.taken)
+  prove every taken in missed {
+    any saved in case.earlier { saved.taken == taken and fairness.was_missed_by(saved, case) }
   }
 
-  History { pasts, missed_by }
+  prove every saved in case.earlier {
+    if fairness.was_missed_by(saved, case) { missed.has(saved.taken) }
+  }
+
+  var pasts = List<Past>()
+  for record in records {
+    invariant every past in pasts {
+      any saved in case.earlier { past.is_from(saved, case) }
+    }
+
+    at = find_group(case.group, case.now, record.survey) else continue
+    taken = record.survey.taken
+    missed_by = missed.last_where(other => other.began < taken.began)
+    visit = Visit { group: record.survey.groups[at], taken, swept: record.swept[at], missed_by }
+    past = past_of(visit, record.survey, case)
+    prove (missed_by is not none) == fairness.was_missed_before(record.survey, case)
+    prove past.is_from(record.survey, case)
+    pasts.push(past)
+  }
+
+  History { pasts, missed_by: missed.last(), case }
 }
 
 // A namesake can vouch for the contents that it held, but not for where this folder was.
-fn misses(saved: Survey, group: Group, now: Survey) -> Bool {
-  if group.name == survey.loose_files { return false }
-  at = find_group(group, now, saved) else return true
-  saved.groups[at].is_other_folder(group)
+fn misses(saved: Survey, case: Case) -> Bool {
+  if case.group.name == survey.loose_files { return false }
+  at = find_group(case.group, case.now, saved) else return true
+  saved.groups[at].is_other_folder(case.group)
 }
 
 // Finds a group of the survey `from` among those of another. A renamed folder is known by its
 // inode, and a copied one by its name, unless the folder of that name is another group's.
 pub fn find_group(wanted: Group, from: Survey, among: Survey) -> Size? {
+  claim result == fairness.place_of(wanted, from, among)
+
   if among.groups.find_where(group => group.is_same_folder(wanted)) is some(at) { return at }
-  namesake = try among.groups.find_where(group => group.name == wanted.name)
-  if from.groups.any(group => group.is_same_folder(among.groups[namesake])) { return none }
-  namesake
+  among.groups.find_where(group => {
+    group.name == wanted.name and not from.groups.any(rival => rival.is_same_folder(group))
+  })
 }
 
-fn past_of(take visit: Visit, saved: Survey, now: Group, deadline: Instant) -> Past {
-  present = Map.of(now.files, file => (file.path, file.sha256))
+fn past_of(take visit: Visit, saved: Survey, case: Case) -> Past {
+  claim result.visit == old visit
+    and result.is_complete == fairness.was_read_whole(result.visit.group, saved)
+  claim is_index(result.by_path, result.visit.group.files, result.visit.group.files.size)
+  claim every checksum, at in result.departed {
+    at < result.visit.group.files.size and result.visit.group.files[at].sha256 == checksum
+  }
+
+  present = Map.of(case.group.files, file => (file.path, file.sha256))
   files = visit.group.files
   var by_path = Map<Text, Size>(), departed = Map<Text, Size>()
   for at, file in files {
+    invariant is_index(by_path, files, at)
+    invariant every key, place in departed { place < files.size and files[place].sha256 == key }
+
     by_path[file.path] = at
     checksum = file.sha256 else continue
     if present.get(file.path) is some(kept) and kept == checksum { continue }
 
     // Files with the same contents can't be told apart, so none may answer for a later one.
     if departed.get(checksum) is some(rival)
-        and Int(verdict_of(files[rival], visit, deadline))
-          >= Int(verdict_of(file, visit, deadline)) {
+        and Int(verdict_of(files[rival], visit, case.deadline))
+          >= Int(verdict_of(file, visit, case.deadline)) {
       continue
     }
 
@@ -106,6 +171,8 @@ fn verdict_of(file: File, visit: Visit, deadline: Instant) -> Verdict {
 
 // A file could have been in what wasn't read, or on its way between two folders.
 fn saw_everything(group: Group, saved: Survey) -> Bool {
+  claim result == fairness.was_read_whole(group, saved)
+
   // A name in the class folder that couldn't be examined is listed as a group, but may be a file.
   if group.name == survey.loose_files and saved.groups.any(other => other.top() is none) {
     return false
@@ -117,17 +184,41 @@ fn saw_everything(group: Group, saved: Survey) -> Bool {
 }
 
 // Returns the oldest look first, and leaves out a survey that can't tell.
-pub fn History.looks(self, file: File, deadline: Instant) -> List<Look> {
-  @pasts.filter_map(past => past.look(file, deadline))
+pub fn History.looks(self, file: File) -> List<Look> {
+  claim every look in result {
+    any saved in @case.earlier { is_look_in(look, saved, file, @case) }
+  }
+
+  @pasts.filter_map(past => past.look(file, @case))
 }
 
-fn Past.look(self, file: File, deadline: Instant) -> Look? {
-  claim match result {
-    some(:same(then)) => file.sha256 is not none and then.file.sha256 == file.sha256
-    some(:different(then)) =>
-      then.file.sha256 is some(was) and file.sha256 is some(now) and was != now
-    some(:absent(_)) => @is_complete and not @by_path.has(file.path)
-    none => true
+pub spec fn is_look_in(look: Look, saved: Survey, file: File, case: Case) -> Bool {
+  part = fairness.part_of(saved, case) else return false
+  match look {
+    :same(then) =>
+      is_sighting_in(then, part, saved, case) and fairness.has_same_contents(then.file, file)
+    :different(then) => is_sighting_in(then, part, saved, case)
+      and then.file.path == file.path
+      and fairness.has_other_contents(then.file, file)
+    :absent(taken) => taken == saved.taken
+      and fairness.was_read_whole(part, saved)
+      and not fairness.has_path(part, file.path)
+  }
+}
+
+spec fn is_sighting_in(then: Sighting, part: Group, saved: Survey, case: Case) -> Bool {
+  then.taken == saved.taken
+    and part.files.has(then.file)
+    and (then.distrust is none)
+      == (mounts.keeps_true_times(part.file_system) and not then.file.status.is_mounted)
+    and (then.doubt is none)
+      == (not fairness.was_missed_before(saved, case)
+        and sighting.stayed_in_place(part, then.file.folder, case.deadline))
+}
+
+fn Past.look(self, file: File, case: Case) -> Look? {
+  claim every saved in case.earlier {
+    if @is_from(saved, case) and result is some(look) { is_look_in(look, saved, file, case) }
   }
 
   checksum = try file.sha256
@@ -135,12 +226,12 @@ fn Past.look(self, file: File, deadline: Instant) -> Look? {
     return if @is_complete { :absent(@visit.taken) } else { none }
   }
 
-  then = @visit.sight(@visit.group.files[at], deadline)
+  then = @visit.sight(@visit.group.files[at], case.deadline)
   if (try then.file.sha256) == checksum { return :same(then) }
 
   // Renaming a file onto this name would have changed nothing but its status.
   if @departed.get(checksum) is some(source)
-      and verdict_of(@visit.group.files[source], @visit, deadline) is not :changed_later
+      and verdict_of(@visit.group.files[source], @visit, case.deadline) is not :changed_later
       and not then.file.status.is_same_inode(file.status) {
     return none
   }

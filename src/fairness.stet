@@ -1,0 +1,146 @@
+// What a verdict has to rest on, stated on the surveys as they were given. Nothing here is built:
+// findings.judge_class claims it.
+import ./history { Case }
+import ./instant { Instant }
+import ./mounts
+import ./sighting { Sighting }
+import ./survey { File, Group, Period, Survey }
+import ./verdict { Finding, Verdict }
+
+// What a group could demand before it accepts a verdict on `file`, or its classmates before they
+// do.
+pub spec fn is_fair(finding: Finding, file: File, case: Case) -> Bool {
+  match finding {
+    :by_times(seen, _) => seen.file == file
+      and times_allow(
+        finding.verdict(),
+        file,
+        case.group,
+        case.now.taken,
+        was_ever_missed(case),
+        case.deadline,
+      )
+    :unexamined(_) => false
+    else => any saved in case.earlier { rests_on(finding, saved, file, case) }
+  }
+}
+
+// The finding's evidence is in this group's part of `saved`, and is enough for its verdict.
+pub spec fn rests_on(finding: Finding, saved: Survey, file: File, case: Case) -> Bool {
+  part = part_of(saved, case) else return false
+  match finding {
+    :by_earlier_times(_, then, _) => then.taken == saved.taken
+      and part.files.has(then.file)
+      and has_same_contents(then.file, file)
+      and times_allow(
+        finding.verdict(),
+        then.file,
+        part,
+        saved.taken,
+        was_missed_before(saved, case),
+        case.deadline,
+      )
+    :altered(_, then) => finding.verdict() == :changed_later
+      and then.taken == saved.taken
+      and saved.taken.began > case.deadline
+      and part.files.has(then.file)
+      and then.file.path == file.path
+      and has_other_contents(then.file, file)
+    :added(taken) => finding.verdict() == :changed_later
+      and taken == saved.taken
+      and saved.taken.began > case.deadline
+      and was_read_whole(part, saved)
+      and not has_path(part, file.path)
+    :by_times(_, _) | :unexamined(_) => false
+  }
+}
+
+// `was_missed` says that a survey between the deadline and this one didn't find the group's folder.
+pub spec fn times_allow(
+  given: Verdict,
+  file: File,
+  group: Group,
+  taken: Period,
+  was_missed: Bool,
+  deadline: Instant,
+) -> Bool {
+  match given {
+    :on_time => file.kind == :regular
+      and (taken.ended <= deadline or (is_undisturbed(file, group, deadline) and not was_missed))
+    :changed_later => file.status.modified > deadline and file.status.changed > deadline
+    :unsettled => true
+  }
+}
+
+pub spec fn is_undisturbed(file: File, group: Group, deadline: Instant) -> Bool {
+  file.kind == :regular
+    and file.status.changed <= deadline
+    and mounts.keeps_true_times(group.file_system)
+    and not file.status.is_mounted
+    and sighting.stayed_in_place(group, file.folder, deadline)
+}
+
+pub spec fn has_same_contents(a: File, b: File) -> Bool {
+  a.sha256 is not none and a.sha256 == b.sha256
+}
+
+pub spec fn has_other_contents(a: File, b: File) -> Bool {
+  a.sha256 is not none and b.sha256 is not none and a.sha256 != b.sha256
+}
+
+pub spec fn has_path(group: Group, path: Text) -> Bool {
+  any file in group.files { file.path == path }
+}
+
+pub spec fn was_read_whole(part: Group, saved: Survey) -> Bool {
+  part.gaps.is_empty()
+    and (every file in part.files {
+      if file.kind == :regular { file.sha256 is not none }
+    })
+    and (every folder in part.folders { folder.status.changed < saved.taken.began })
+    and (part.name != survey.loose_files
+      or every group in saved.groups { not group.folders.is_empty() })
+}
+
+pub spec fn part_of(saved: Survey, case: Case) -> Group? {
+  saved.groups.get(try place_of(case.group, case.now, saved))
+}
+
+// Where a group of the survey `from` is among the groups of another.
+pub spec fn place_of(group: Group, from: Survey, among: Survey) -> Int? {
+  among.groups.find_where(other => is_one_folder(other, group))
+    else among.groups.find_where(other => {
+      other.name == group.name and not from.groups.any(rival => is_one_folder(rival, other))
+    })
+}
+
+pub spec fn is_one_folder(a: Group, b: Group) -> Bool {
+  are_identified(a, b)
+    and a.folders[0].status.inode == b.folders[0].status.inode
+    and a.folders[0].status.created == b.folders[0].status.created
+}
+
+pub spec fn are_identified(a: Group, b: Group) -> Bool {
+  a.folders.size > 0
+    and a.folders[0].status.created is not none
+    and b.folders.size > 0
+    and b.folders[0].status.created is not none
+}
+
+// `saved` is from after the deadline, and found no folder for the group, or another than it has
+// now.
+pub spec fn was_missed_by(saved: Survey, case: Case) -> Bool {
+  if saved.taken.began <= case.deadline or case.group.name == survey.loose_files { return false }
+  part = part_of(saved, case) else return true
+  are_identified(part, case.group) and not is_one_folder(part, case.group)
+}
+
+pub spec fn was_ever_missed(case: Case) -> Bool {
+  any saved in case.earlier { was_missed_by(saved, case) }
+}
+
+pub spec fn was_missed_before(saved: Survey, case: Case) -> Bool {
+  any other in case.earlier {
+    other.taken.began < saved.taken.began and was_missed_by(other, case)
+  }
+}
