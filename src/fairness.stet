@@ -32,6 +32,9 @@ pub spec fn rests_on(finding: Finding, saved: Survey, file: File, case: Case) ->
     :by_earlier_times(_, then, _) => then.taken == saved.taken
       and part.files.has(then.file)
       and has_same_contents(then.file, file)
+      and (finding.verdict() != :changed_later
+        or then.file.path == file.path
+        or not may_be_renamed(file, part, case))
       and times_allow(
         finding.verdict(),
         then.file,
@@ -46,11 +49,13 @@ pub spec fn rests_on(finding: Finding, saved: Survey, file: File, case: Case) ->
       and part.files.has(then.file)
       and then.file.path == file.path
       and has_other_contents(then.file, file)
+      and (is_one_file(then.file, file) or not may_be_renamed(file, part, case))
     :added(taken) => finding.verdict() == :changed_later
       and taken == saved.taken
       and saved.taken.began > case.deadline
       and was_read_whole(part, saved)
       and not has_path(part, file.path)
+      and not may_be_renamed(file, part, case)
     :by_times(_, _) | :unexamined(_) => false
   }
 }
@@ -70,6 +75,27 @@ pub spec fn times_allow(
     :changed_later => file.status.modified > deadline and file.status.changed > deadline
     :unsettled => true
   }
+}
+
+// `saved` has this file under another name, as far as can be told, and not with a late date. It
+// would then be accused of nothing but a rename.
+pub spec fn may_be_renamed(file: File, part: Group, case: Case) -> Bool {
+  any source in part.files {
+    has_same_contents(source, file)
+      and has_left(source, case.group)
+      and source.status.modified <= case.deadline
+  }
+}
+
+// These contents are no longer at this path.
+pub spec fn has_left(then: File, now: Group) -> Bool {
+  not any file in now.files { file.path == then.path and file.sha256 == then.sha256 }
+}
+
+pub spec fn is_one_file(a: File, b: File) -> Bool {
+  a.status.inode == b.status.inode
+    and a.status.created is not none
+    and a.status.created == b.status.created
 }
 
 pub spec fn is_undisturbed(file: File, group: Group, deadline: Instant) -> Bool {

@@ -1,4 +1,6 @@
 // Finds a group's folder and its files in earlier surveys, even if they've been renamed since.
+part proofs/history
+
 import ./deadlines { Deadlines }
 import ./fairness
 import ./instant { Instant }
@@ -22,13 +24,6 @@ pub fn records_of(earlier: [Survey], now: Survey, deadlines: Deadlines) -> List<
 
   records.sort_by(record => record.survey.taken.began)
   records
-}
-
-spec fn are_records_of(records: [Record], earlier: [Survey]) -> Bool {
-  (every record in records { earlier.has(record.survey) })
-    and (every saved in earlier {
-      any record in records { record.survey == saved }
-    })
 }
 
 // Extensions go by the names that the groups have now, which an earlier survey may not know.
@@ -59,24 +54,6 @@ type Past {
   by_path: Map<Text, Size>,
   departed: Map<Text, Size>,  // by checksum, for contents that are no longer at their old path
   is_complete: Bool,
-}
-
-spec fn Past.is_from(self, saved: Survey, case: Case) -> Bool {
-  fairness.part_of(saved, case) == @visit.group
-    and @visit.taken == saved.taken
-    and (@visit.missed_by is not none) == fairness.was_missed_before(saved, case)
-    and @is_complete == fairness.was_read_whole(@visit.group, saved)
-    and is_index(@by_path, @visit.group.files, @visit.group.files.size)
-    and (every checksum, at in @departed {
-      at < @visit.group.files.size and @visit.group.files[at].sha256 == checksum
-    })
-}
-
-spec fn is_index(by_path: Map<Text, Size>, files: [File], count: Int) -> Bool {
-  (every path, at in by_path { at < files.size and files[at].path == path })
-    and (every at, file in files {
-      if at < count { by_path.has(file.path) }
-    })
 }
 
 pub fn of_group(case: Case, records: [Record]) -> History {
@@ -136,8 +113,11 @@ fn past_of(take visit: Visit, saved: Survey, case: Case) -> Past {
   claim result.visit == old visit
     and result.is_complete == fairness.was_read_whole(result.visit.group, saved)
   claim is_index(result.by_path, result.visit.group.files, result.visit.group.files.size)
-  claim every checksum, at in result.departed {
-    at < result.visit.group.files.size and result.visit.group.files[at].sha256 == checksum
+  claim has_departures(
+    result.departed, result.visit.group.files, result.visit.group.files.size, case,
+  )
+  claim every _, at in result.departed {
+    speaks_fairly(at, result.visit, result.visit.group.files.size, case)
   }
 
   present = Map.of(case.group.files, file => (file.path, file.sha256))
@@ -145,7 +125,8 @@ fn past_of(take visit: Visit, saved: Survey, case: Case) -> Past {
   var by_path = Map<Text, Size>(), departed = Map<Text, Size>()
   for at, file in files {
     invariant is_index(by_path, files, at)
-    invariant every key, place in departed { place < files.size and files[place].sha256 == key }
+    invariant has_departures(departed, files, at, case)
+    invariant every _, place in departed { speaks_fairly(place, visit, at, case) }
 
     by_path[file.path] = at
     checksum = file.sha256 else continue
@@ -166,6 +147,8 @@ fn past_of(take visit: Visit, saved: Survey, case: Case) -> Past {
 }
 
 fn verdict_of(file: File, visit: Visit, deadline: Instant) -> Verdict {
+  claim (result == :changed_later) == is_accused(file, visit, deadline)
+
   verdict.read_times(visit.sight(file, deadline), deadline).verdict()
 }
 
@@ -190,30 +173,6 @@ pub fn History.looks(self, file: File) -> List<Look> {
   }
 
   @pasts.filter_map(past => past.look(file, @case))
-}
-
-pub spec fn is_look_in(look: Look, saved: Survey, file: File, case: Case) -> Bool {
-  part = fairness.part_of(saved, case) else return false
-  match look {
-    :same(then) =>
-      is_sighting_in(then, part, saved, case) and fairness.has_same_contents(then.file, file)
-    :different(then) => is_sighting_in(then, part, saved, case)
-      and then.file.path == file.path
-      and fairness.has_other_contents(then.file, file)
-    :absent(taken) => taken == saved.taken
-      and fairness.was_read_whole(part, saved)
-      and not fairness.has_path(part, file.path)
-  }
-}
-
-spec fn is_sighting_in(then: Sighting, part: Group, saved: Survey, case: Case) -> Bool {
-  then.taken == saved.taken
-    and part.files.has(then.file)
-    and (then.distrust is none)
-      == (mounts.keeps_true_times(part.file_system) and not then.file.status.is_mounted)
-    and (then.doubt is none)
-      == (not fairness.was_missed_before(saved, case)
-        and sighting.stayed_in_place(part, then.file.folder, case.deadline))
 }
 
 fn Past.look(self, file: File, case: Case) -> Look? {

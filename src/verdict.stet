@@ -62,7 +62,7 @@ spec fn was_there(seen: Sighting, deadline: Instant) -> Bool {
   seen.file.kind == :regular and (seen.taken.ended <= deadline or is_untouched)
 }
 
-spec fn was_written_late(seen: Sighting, deadline: Instant) -> Bool {
+pub spec fn was_written_late(seen: Sighting, deadline: Instant) -> Bool {
   status = seen.file.status
   not was_there(seen, deadline)
     and seen.distrust is none
