@@ -1,10 +1,12 @@
 // What a verdict has to rest on, stated on the surveys as they were given. Nothing here is built:
 // findings.judge_class claims it.
+import ./deadlines { Deadlines }
 import ./history { Case }
 import ./instant { Instant }
 import ./mounts
 import ./sighting { Sighting }
 import ./survey { File, Group, Period, Survey }
+import ./sweeps { Sweep }
 import ./verdict { Finding, Verdict }
 
 // What a group could demand before it accepts a verdict on `file`, or its classmates before they
@@ -169,4 +171,123 @@ pub spec fn was_missed_before(saved: Survey, case: Case) -> Bool {
   any other in case.earlier {
     other.taken.began < saved.taken.began and was_missed_by(other, case)
   }
+}
+
+// When a verdict has to be given. `is_swept` says that the file's present date may come from a
+// command that rewrote the class.
+pub spec fn is_firm(given: Verdict, file: File, is_swept: Bool, case: Case) -> Bool {
+  is_late_by_own_times = is_late_write(file, case.group, case.now.taken, case.deadline)
+    and not is_swept
+    and every saved in case.earlier { not saw_contents(file, saved, case) }
+  (if is_late_by_own_times or is_shown_late(file, case) { given == :changed_later })
+    and (if is_shown_on_time(file, case) { given == :on_time })
+}
+
+// The surveys leave no doubt that `file` is late: one from after the deadline shows that these
+// contents weren't there, or the first one saw them as a late write.
+pub spec fn is_shown_late(file: File, case: Case) -> Bool {
+  is_new = (any saved in case.earlier {
+    saved.taken.began > case.deadline and can_compare(file, saved, case)
+  })
+    and (every saved in case.earlier {
+      if saved.taken.began > case.deadline { not saw_contents(file, saved, case) }
+    })
+
+  was_written = (any saved in case.earlier {
+    is_first_after(saved, case) and saw_late_write(file, saved, case)
+  })
+    and (every saved in case.earlier {
+      if saved.taken.began <= case.deadline { not saw_contents(file, saved, case) }
+    })
+
+  is_new or was_written
+}
+
+// The first survey after the deadline, which may be the present one, saw `file` undisturbed.
+pub spec fn is_shown_on_time(file: File, case: Case) -> Bool {
+  if every saved in case.earlier { saved.taken.began <= case.deadline } {
+    return is_undisturbed(file, case.group, case.deadline)
+  }
+
+  any saved in case.earlier {
+    is_first_after(saved, case) and saw_undisturbed(file, saved, case)
+  }
+}
+
+pub spec fn is_first_after(saved: Survey, case: Case) -> Bool {
+  saved.taken.began > case.deadline and every other in case.earlier {
+    if case.deadline < other.taken.began <= saved.taken.began { other == saved }
+  }
+}
+
+pub spec fn saw_contents(file: File, saved: Survey, case: Case) -> Bool {
+  part = part_of(saved, case) else return false
+  any then in part.files { has_same_contents(then, file) }
+}
+
+// `file` was read, and `saved` read what was at its path, or shows that nothing was.
+pub spec fn can_compare(file: File, saved: Survey, case: Case) -> Bool {
+  part = part_of(saved, case) else return false
+  file.sha256 is not none
+    and (has_path(part, file.path) or was_read_whole(part, saved))
+    and every then in part.files {
+      if then.path == file.path { then.sha256 is not none }
+    }
+}
+
+pub spec fn saw_in_place(file: File, part: Group) -> Bool {
+  has_path(part, file.path) and every then in part.files {
+    if then.path == file.path { has_same_contents(then, file) }
+  }
+}
+
+pub spec fn saw_undisturbed(file: File, saved: Survey, case: Case) -> Bool {
+  part = part_of(saved, case) else return false
+  saw_in_place(file, part) and every then in part.files {
+    if then.path == file.path { is_undisturbed(then, part, case.deadline) }
+  }
+}
+
+pub spec fn saw_late_write(file: File, saved: Survey, case: Case) -> Bool {
+  part = part_of(saved, case) else return false
+  saw_in_place(file, part) and every then in part.files {
+    if then.path == file.path {
+      is_late_write(then, part, saved.taken, case.deadline)
+        and not may_have_been_swept(then, saved, case)
+    }
+  }
+}
+
+// The file's times are those of a write after the deadline, and not of its folder's copying.
+pub spec fn is_late_write(file: File, group: Group, taken: Period, deadline: Instant) -> Bool {
+  status = file.status
+  taken.ended > deadline
+    and deadline < status.modified <= status.changed
+    and (status.modified % 1_000_000_000 != 0 or status.changed % 1_000_000_000 == 0)
+    and mounts.keeps_true_times(group.file_system)
+    and not status.is_mounted
+    and not sighting.may_be_copied(group, status.modified, deadline)
+}
+
+// The date of `file`, in the group at `at`, may come from a command that rewrote the class.
+pub spec fn may_be_swept(file: File, seen: Survey, due: [Instant], at: Int) -> Bool {
+  any sweep: Sweep {
+    sweep.from <= file.status.modified <= sweep.to and sweeps.rewrote_class(sweep, seen, due, at)
+  }
+}
+
+pub spec fn may_have_been_swept(then: File, saved: Survey, case: Case) -> Bool {
+  at = place_of(case.group, case.now, saved) else return false
+  may_be_swept(then, saved, deadlines_in(saved, case.now, case.deadlines), at)
+}
+
+// The groups of `saved` are due when the groups that they've become are.
+pub spec fn deadlines_in(saved: Survey, now: Survey, deadlines: Deadlines) -> [Instant] {
+  saved.groups.map(then => {
+    if place_of(then, saved, now) is some(at) and now.groups.get(at) is some(group) {
+      deadlines.for_group(group.name)
+    } else {
+      deadlines.common
+    }
+  })
 }

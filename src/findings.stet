@@ -3,10 +3,9 @@ import ./deadlines { Deadlines }
 import ./fairness
 import ./history { Case, History }
 import ./instant { Instant }
-import ./mounts
 import ./sighting { Sighting, Visit }
 import ./survey { File, Group, Period, Survey }
-import ./sweeps { Sweep }
+import ./sweeps
 import ./verdict { Finding, Verdict }
 
 pub data Judged { path: Text, finding: Finding }
@@ -36,8 +35,26 @@ pub fn judge_class(now: Survey, earlier: [Survey], deadlines: Deadlines) -> List
         group,
         now,
         earlier,
-        deadline: deadlines.for_group(group.name),
+        deadlines,
+        deadline: result[at].deadline,
       })
+    }
+  }
+
+  // What the surveys settle is never left unsettled.
+  claim every at, group in now.groups {
+    every index, file in group.files {
+      fairness.is_firm(
+        result[at].files[index].finding.verdict(),
+        file,
+        fairness.may_be_swept(
+          file,
+          now,
+          now.groups.map(each => deadlines.for_group(each.name)),
+          at,
+        ),
+        Case { group, now, earlier, deadlines, deadline: result[at].deadline },
+      )
     }
   }
 
@@ -50,25 +67,15 @@ pub fn judge_class(now: Survey, earlier: [Survey], deadlines: Deadlines) -> List
     }
   }
 
-  // A late write is never let off, unless it may have been the teacher's.
-  claim every at, group in now.groups {
-    every index, file in group.files {
-      if earlier.is_empty() and is_late_write(file, now, at, deadlines_of(now, deadlines)) {
-        result[at].files[index].finding.verdict() == :changed_later
-      }
-    }
-  }
-
   records = history.records_of(earlier, now, deadlines)
   swept = sweeps.find(now, now.groups.map(group => deadlines.for_group(group.name)))
   List.filled_by(now.groups.size, at => {
     group = now.groups[at]
     deadline = deadlines.for_group(group.name)
-    past = history.of_group(Case { group, now, earlier, deadline }, records)
+    past = history.of_group(Case { group, now, earlier, deadlines, deadline }, records)
     judge_group(
       Visit { group, taken: now.taken, swept: swept[at], missed_by: past.missed_by },
       past,
-      deadline,
     )
   })
 }
@@ -83,81 +90,58 @@ spec fn covers(findings: GroupFindings, group: Group) -> Bool {
     })
 }
 
-spec fn deadlines_of(now: Survey, deadlines: Deadlines) -> [Instant] {
-  now.groups.map(group => deadlines.for_group(group.name))
-}
-
-spec fn is_late_write(file: File, seen: Survey, at: Int, due: [Instant]) -> Bool {
-  group = seen.groups.get(at) else return false
-  deadline = due.get(at) else return false
-  has_times_of_late_write(file, group, seen.taken, deadline) and not any sweep: Sweep {
-    sweep.from <= file.status.modified <= sweep.to and sweeps.rewrote_class(sweep, seen, due, at)
-  }
-}
-
-spec fn has_times_of_late_write(
-  file: File,
-  group: Group,
-  taken: Period,
-  deadline: Instant,
-) -> Bool {
-  status = file.status
-  taken.ended > deadline
-    and deadline < status.modified <= status.changed
-    and (status.modified % 1_000_000_000 != 0 or status.changed % 1_000_000_000 == 0)
-    and mounts.keeps_true_times(group.file_system)
-    and not status.is_mounted
-    and not sighting.may_be_copied(group, status.modified, deadline)
-}
-
-spec fn is_unswept_late_write(file: File, now: Visit, deadline: Instant) -> Bool {
-  has_times_of_late_write(file, now.group, now.taken, deadline)
-    and not (now.swept.writes is some(sweep) and sweep.from <= file.status.modified <= sweep.to)
-}
-
-spec fn is_visit_for(now: Visit, past: History, deadline: Instant) -> Bool {
+spec fn is_visit_for(now: Visit, past: History) -> Bool {
   now.group == past.case.group
     and now.taken == past.case.now.taken
     and now.missed_by == past.missed_by
-    and deadline == past.case.deadline
 }
 
-fn judge_file(file: File, now: Visit, past: History, deadline: Instant) -> Judged {
-  proved require is_visit_for(now, past, deadline)
-  claim result.path == file.path and fairness.is_fair(result.finding, file, past.case)
-  claim if past.is_empty() and now.missed_by is none and now.taken.ended > deadline {
-    (result.finding.verdict() == :on_time) == fairness.is_undisturbed(file, now.group, deadline)
+spec fn is_right(finding: Finding, file: File, now: Visit, case: Case) -> Bool {
+  is_swept = now.swept.writes is some(sweep) and sweep.from <= file.status.modified <= sweep.to
+  fairness.is_fair(finding, file, case)
+    and fairness.is_firm(finding.verdict(), file, is_swept, case)
+}
+
+fn judge_file(file: File, now: Visit, past: History) -> Judged {
+  proved require is_visit_for(now, past)
+  claim result.path == file.path and is_right(result.finding, file, now, past.case)
+
+  deadline = past.case.deadline
+  looks = past.looks(file)
+  finding = verdict.judge(looks, now.sight(file, deadline), deadline)
+  spec case = past.case
+  prove fairness.is_fair(finding, file, case)
+  prove every saved in case.earlier {
+    if fairness.is_first_after(saved, case) and history.can_tell(saved, file, case) {
+      looks.first_where(look => look.is_after(deadline)) is some(first)
+        and history.is_look_in(first, saved, file, case)
+    }
+  } by {
+    history.first_look(looks, saved, file, case)
   }
 
-  claim if past.is_empty() and is_unswept_late_write(file, now, deadline) {
-    result.finding.verdict() == :changed_later
+  prove every look in looks {
+    if look is :same(_) {
+      any saved in case.earlier {
+        saved.taken == look.taken() and fairness.saw_contents(file, saved, case)
+      }
+    }
   }
 
-  finding = verdict.judge(past.looks(file), now.sight(file, deadline), deadline)
+  prove if fairness.is_shown_on_time(file, case) { finding.verdict() == :on_time }
+  prove if fairness.is_shown_late(file, case) { finding.verdict() == :changed_later }
   Judged { path: file.path, finding }
 }
 
-fn judge_group(now: Visit, past: History, deadline: Instant) -> GroupFindings {
-  proved require is_visit_for(now, past, deadline)
-  claim result.deadline == deadline and covers(result, now.group)
+fn judge_group(now: Visit, past: History) -> GroupFindings {
+  proved require is_visit_for(now, past)
+  claim result.deadline == past.case.deadline and covers(result, now.group)
   claim every index, file in now.group.files {
-    fairness.is_fair(result.files[index].finding, file, past.case)
+    is_right(result.files[index].finding, file, now, past.case)
   }
 
-  claim every index, file in now.group.files {
-    if past.is_empty() and now.missed_by is none and now.taken.ended > deadline {
-      (result.files[index].finding.verdict() == :on_time)
-        == fairness.is_undisturbed(file, now.group, deadline)
-    }
-  }
-
-  claim every index, file in now.group.files {
-    if past.is_empty() and is_unswept_late_write(file, now, deadline) {
-      result.files[index].finding.verdict() == :changed_later
-    }
-  }
-
-  files = now.group.files.map(file => judge_file(file, now, past, deadline))
+  deadline = past.case.deadline
+  files = now.group.files.map(file => judge_file(file, now, past))
   gaps = now.group.gaps.map(gap => Judged { path: gap.path, finding: :unexamined(gap) })
   GroupFindings {
     deadline,

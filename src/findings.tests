@@ -1,14 +1,16 @@
 // These tests judge made-up surveys, since the fake disk has no creation times to know a folder by.
-import ./deadlines { Extension }
+import ./deadlines { Deadlines, Extension }
 import ./instant { day }
 import ./samples { deadline, early, group_with, late, later, survey_at, written }
+import ./survey
+import ./verdict
 
 // Returns each group's verdicts, two days after the deadline.
 fn verdicts(
-  take now: List<Group>,
-  earlier: [Survey],
+  take now: List<survey.Group>,
+  earlier: [survey.Survey],
   extensions: [Extension] = [],
-) -> List<List<Verdict>> {
+) -> List<List<verdict.Verdict>> {
   deadlines = Deadlines { common: deadline, extensions }
   judge_class(survey_at(deadline + 2 * day, now), earlier, deadlines)
     .map(group => group.files.map(file => file.finding.verdict()))
@@ -21,7 +23,7 @@ test "work within an extension excuses no other group, whatever its folder is ca
   elm = group_with("elm", 2, [written("a", "elm's", late)])
   name = each("elm", "elm-final")
   expect verdicts(
-    [ash, Group { ..elm, name }],
+    [ash, survey.Group { ..elm, name }],
     [survey_at(later, [ash, elm])],
     [extension_for(name)],
   ) == [[:changed_later], [:on_time]]
@@ -33,7 +35,7 @@ test "a copy that spared a group within its extension accuses nobody, even after
   oak = group_with("oak", 3, [written("a", "oak's", late)])
   name = each("elm", "elm-final")
   saved = survey_at(later, [ash, elm, oak])
-  expect verdicts([ash, Group { ..elm, name }, oak], [saved], [extension_for(name)])
+  expect verdicts([ash, survey.Group { ..elm, name }, oak], [saved], [extension_for(name)])
     == [[:unsettled], [:on_time], [:unsettled]]
 }
 
@@ -41,14 +43,18 @@ test "an extension stays with its folder when two groups trade names" {
   ash = group_with("ash", 1, [written("a", "ash's", late)])
   elm = group_with("elm", 2, [written("a", "elm's", early)])
   oak = group_with("oak", 3, [written("a", "oak's", late)])
-  now: List<Group> = [Group { ..elm, name: "ash" }, Group { ..ash, name: "elm" }, oak]
+  now: List<survey.Group> = [
+    survey.Group { ..elm, name: "ash" },
+    survey.Group { ..ash, name: "elm" },
+    oak,
+  ]
   expect verdicts(now, [survey_at(later, [ash, elm, oak])], [extension_for("ash")])
     == [[:on_time], [:unsettled], [:unsettled]]
 }
 
 test "a group that takes over another's name doesn't take over its evidence" {
   elm = group_with("elm", 1, [written("a", "shared", early)])
-  saved = survey_at(late, [Group { ..elm, name: "ash" }])
+  saved = survey_at(late, [survey.Group { ..elm, name: "ash" }])
   ash = group_with("ash", 2, [written("a", "shared", later)])
   expect verdicts([ash, elm], [saved]) == [[:changed_later], [:on_time]]
 }
@@ -107,8 +113,12 @@ test "a file that holds another's contents has changed if they're late, or were 
 test "a loose file that a survey couldn't examine isn't taken for a new one" {
   first = written("first", "one", early)
   now = group_with(survey.loose_files, 1, [first, written("second", "two", early)])
-  then = Group { ..now, files: [first] }
-  unexamined = Group { name: "second", gaps: [survey.Gap { path: "", reason: "not a folder" }] }
+  then = survey.Group { ..now, files: [first] }
+  unexamined = survey.Group {
+    name: "second",
+    gaps: [survey.Gap { path: "", reason: "not a folder" }],
+  }
+
   expect verdicts([now], [survey_at(late, [unexamined, then])]) == [[:on_time, :on_time]]
   expect verdicts([now], [survey_at(late, [then])]) == [[:on_time, :changed_later]]
 }

@@ -15,15 +15,19 @@ pub data Record { survey: read Survey, swept: List<Swept> }
 
 // Returns the records in the order that they were taken.
 pub fn records_of(earlier: [Survey], now: Survey, deadlines: Deadlines) -> List<Record> {
-  claim result.size == earlier.size and are_records_of(result, earlier)
+  claim result.size == earlier.size and are_records_of(result, earlier, now, deadlines)
 
-  var records = earlier.map(saved => {
-    due = saved.groups.map(group => deadline_today(group, saved, now, deadlines))
-    Record { survey: saved, swept: sweeps.find(saved, due) }
-  })
-
+  var records = earlier.map(saved => record_of(saved, now, deadlines))
   records.sort_by(record => record.survey.taken.began)
   records
+}
+
+fn record_of(saved: Survey, now: Survey, deadlines: Deadlines) -> Record {
+  claim result.survey == saved and has_true_sweeps(result, now, deadlines)
+
+  due = saved.groups.map(group => deadline_today(group, saved, now, deadlines))
+  prove due == fairness.deadlines_in(saved, now, deadlines)
+  Record { survey: saved, swept: sweeps.find(saved, due) }
 }
 
 // Extensions go by the names that the groups have now, which an earlier survey may not know.
@@ -33,7 +37,13 @@ fn deadline_today(then: Group, saved: Survey, now: Survey, deadlines: Deadlines)
 }
 
 // One group of the survey `now`, with all that it's judged by.
-pub data Case { group: read Group, now: read Survey, earlier: [Survey], deadline: Instant }
+pub data Case {
+  group: read Group,
+  now: read Survey,
+  earlier: [Survey],
+  deadlines: read Deadlines,
+  deadline: Instant,
+}
 
 // One group's part of the earlier surveys.
 pub type History {
@@ -45,8 +55,12 @@ pub type History {
   claim every past in @pasts {
     any saved in @case.earlier { past.is_from(saved, @case) }
   }
-
-pub spec fn History.is_empty(self) -> Bool { @pasts.is_empty() and @missed_by is none }
+  claim every saved in @case.earlier {
+    if fairness.part_of(saved, @case) is not none {
+      any past in @pasts { past.is_from(saved, @case) }
+    }
+  }
+  claim are_in_order(@pasts)
 
 // The maps give positions among the visit's files.
 type Past {
@@ -57,9 +71,8 @@ type Past {
 }
 
 pub fn of_group(case: Case, records: [Record]) -> History {
-  proved require are_records_of(records, case.earlier)
+  proved require are_records_of(records, case.earlier, case.now, case.deadlines)
   claim result.case == case
-  claim if records.is_empty() { result.is_empty() }
 
   missed = records
     .filter(record => record.survey.taken.began > case.deadline and misses(record.survey, case))
@@ -73,7 +86,18 @@ pub fn of_group(case: Case, records: [Record]) -> History {
   }
 
   var pasts = List<Past>()
-  for record in records {
+  for done, record in records {
+    invariant are_in_order(pasts)
+    invariant every past in pasts {
+      every later in records[done..] { past.visit.taken.began <= later.survey.taken.began }
+    }
+
+    invariant every seen in records[..done] {
+      if fairness.part_of(seen.survey, case) is not none {
+        any past in pasts { past.is_from(seen.survey, case) }
+      }
+    }
+
     invariant every past in pasts {
       any saved in case.earlier { past.is_from(saved, case) }
     }
@@ -168,17 +192,43 @@ fn saw_everything(group: Group, saved: Survey) -> Bool {
 
 // Returns the oldest look first, and leaves out a survey that can't tell.
 pub fn History.looks(self, file: File) -> List<Look> {
-  claim every look in result {
-    any saved in @case.earlier { is_look_in(look, saved, file, @case) }
+  claim are_looks_at(result, file, @case)
+
+  var looks = List<Look>()
+  for done, past in @pasts {
+    invariant are_oldest_first(looks)
+    invariant every look in looks {
+      every later in @pasts[done..] { look.taken().began <= later.visit.taken.began }
+    }
+
+    invariant every look in looks {
+      any saved in @case.earlier { is_look_in(look, saved, file, @case) }
+    }
+
+    invariant every seen in @pasts[..done] {
+      every saved in @case.earlier {
+        if seen.is_from(saved, @case) and can_tell(saved, file, @case) {
+          any look in looks { is_look_in(look, saved, file, @case) }
+        }
+      }
+    }
+
+    if past.look(file, @case) is some(look) { looks.push(look) }
   }
 
-  @pasts.filter_map(past => past.look(file, @case))
+  looks
 }
 
 fn Past.look(self, file: File, case: Case) -> Look? {
   claim every saved in case.earlier {
     if @is_from(saved, case) and result is some(look) { is_look_in(look, saved, file, case) }
   }
+
+  claim every saved in case.earlier {
+    if @is_from(saved, case) and can_tell(saved, file, case) { result is not none }
+  }
+
+  claim if result is some(look) { look.taken() == @visit.taken }
 
   checksum = try file.sha256
   at = (@by_path.get(file.path) else @departed.get(checksum)) else {

@@ -118,6 +118,28 @@ pub fn judge(earlier: [Look], now: Sighting, deadline: Instant) -> Finding {
     none => if was_there(now, deadline) { result.verdict() == :on_time }
   }
 
+  // A late write stands unless these contents were also seen by the deadline.
+  claim if not earlier.any(look => look is :same(_) and not look.is_after(deadline)) {
+    match earlier.first_where(look => look.is_after(deadline)) {
+      some(:same(then)) => if was_written_late(then, deadline) {
+        result.verdict() == :changed_later
+      }
+      some(_) => true
+      none => if was_written_late(now, deadline) { result.verdict() == :changed_later }
+    }
+  }
+
+  // A finding holds no evidence but what it was given.
+  claim match result {
+    :by_times(seen, reading) => seen == now and reading == read_times(now, deadline)
+    :by_earlier_times(seen, then, reading) =>
+      seen == now and earlier.has(:same(then)) and reading == read_times(then, deadline)
+    :altered(seen, then) =>
+      seen == now and earlier.has(:different(then)) and then.taken.began > deadline
+    :added(taken) => earlier.has(:absent(taken)) and taken.began > deadline
+    :unexamined(_) => false
+  }
+
   nearest = match earlier.first_where(look => look.is_after(deadline)) {
     some(:same(then)) => by_earlier_times(now, then, deadline)
     some(:different(then)) => return :altered(now, then)

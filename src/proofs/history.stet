@@ -1,17 +1,58 @@
 // Ties the indexes and looks of a History to the surveys that it was made from.
 part of history
 
-spec fn are_records_of(records: [Record], earlier: [Survey]) -> Bool {
-  (every record in records { earlier.has(record.survey) })
+spec fn are_records_of(
+  records: [Record],
+  earlier: [Survey],
+  now: Survey,
+  deadlines: Deadlines,
+) -> Bool {
+  (every j in 0..records.size {
+    every i in 0..j {
+      records[i].survey.taken.began <= records[j].survey.taken.began
+    }
+  })
+    and (every record in records { has_true_sweeps(record, now, deadlines) })
+    and (every record in records { earlier.has(record.survey) })
     and (every saved in earlier {
       any record in records { record.survey == saved }
     })
+}
+
+spec fn has_true_sweeps(record: Record, now: Survey, deadlines: Deadlines) -> Bool {
+  opaque
+
+  every at, swept in record.swept {
+    if swept.writes is some(sweep) {
+      sweeps.rewrote_class(
+        sweep,
+        record.survey,
+        fairness.deadlines_in(record.survey, now, deadlines),
+        at,
+      )
+    }
+  }
+}
+
+spec fn are_in_order(pasts: [Past]) -> Bool {
+  every j in 0..pasts.size {
+    every i in 0..j { pasts[i].visit.taken.began <= pasts[j].visit.taken.began }
+  }
 }
 
 spec fn Past.is_from(self, saved: Survey, case: Case) -> Bool {
   fairness.part_of(saved, case) == @visit.group
     and @visit.taken == saved.taken
     and (@visit.missed_by is not none) == fairness.was_missed_before(saved, case)
+    and (if @visit.swept.writes is some(sweep)
+        and fairness.place_of(case.group, case.now, saved) is some(at) {
+          sweeps.rewrote_class(
+            sweep,
+            saved,
+            fairness.deadlines_in(saved, case.now, case.deadlines),
+            at,
+          )
+        })
     and @is_complete == fairness.was_read_whole(@visit.group, saved)
     and is_index(@by_path, @visit.group.files, @visit.group.files.size)
     and has_departures(@departed, @visit.group.files, @visit.group.files.size, case)
@@ -60,11 +101,37 @@ spec fn is_index(by_path: Map<Text, Size>, files: [File], count: Int) -> Bool {
     })
 }
 
+// Each look is from a survey that was given, and no survey that can tell is left out.
+pub spec fn are_looks_at(looks: [Look], file: File, case: Case) -> Bool {
+  are_oldest_first(looks)
+    and (every look in looks {
+      any saved in case.earlier { is_look_in(look, saved, file, case) }
+    })
+    and (every saved in case.earlier {
+      if can_tell(saved, file, case) {
+        any look in looks { is_look_in(look, saved, file, case) }
+      }
+    })
+}
+
+spec fn are_oldest_first(looks: [Look]) -> Bool {
+  every j in 0..looks.size {
+    every i in 0..j { looks[i].taken().began <= looks[j].taken().began }
+  }
+}
+
+pub spec fn can_tell(saved: Survey, file: File, case: Case) -> Bool {
+  part = fairness.part_of(saved, case) else return false
+  fairness.saw_in_place(file, part)
+    or (fairness.can_compare(file, saved, case) and not fairness.saw_contents(file, saved, case))
+}
+
 pub spec fn is_look_in(look: Look, saved: Survey, file: File, case: Case) -> Bool {
   part = fairness.part_of(saved, case) else return false
   match look {
     :same(then) => is_sighting_in(then, part, saved, case)
       and fairness.has_same_contents(then.file, file)
+      and (then.file.path == file.path or not fairness.has_path(part, file.path))
       and (then.file.path == file.path
         or not verdict.was_written_late(then, case.deadline)
         or not fairness.may_be_renamed(file, part, case))
@@ -82,9 +149,19 @@ pub spec fn is_look_in(look: Look, saved: Survey, file: File, case: Case) -> Boo
 spec fn is_sighting_in(then: Sighting, part: Group, saved: Survey, case: Case) -> Bool {
   then.taken == saved.taken
     and part.files.has(then.file)
+    and (then.excuse is none
+      or sighting.may_be_copied(part, then.file.status.modified, case.deadline)
+      or fairness.may_have_been_swept(then.file, saved, case))
     and (then.distrust is none)
       == (mounts.keeps_true_times(part.file_system) and not then.file.status.is_mounted)
     and (then.doubt is none)
       == (not fairness.was_missed_before(saved, case)
         and sighting.stayed_in_place(part, then.file.folder, case.deadline))
+}
+
+pub proof fn first_look(looks: [Look], saved: Survey, file: File, case: Case) {
+  require are_looks_at(looks, file, case) and case.earlier.has(saved)
+  require fairness.is_first_after(saved, case) and can_tell(saved, file, case)
+  claim looks.first_where(look => look.is_after(case.deadline)) is some(first)
+    and is_look_in(first, saved, file, case)
 }
