@@ -1,6 +1,7 @@
 // Judges every file of every group in a survey.
 import ./deadlines { Deadlines }
 import ./fairness
+import ./harms
 import ./history { Case, History }
 import ./instant { Instant }
 import ./sighting { Sighting, Visit }
@@ -26,6 +27,10 @@ pub fn judge_class(now: Survey, earlier: [Survey], deadlines: Deadlines) -> List
   claim result.size == now.groups.size
   claim every at, group in now.groups {
     result[at].deadline == deadlines.for_group(group.name) and covers(result[at], group)
+  }
+
+  claim every at, group in now.groups {
+    result[at].files.size == group.files.size + group.gaps.size
   }
 
   // Each verdict rests on the file's own times, or on its group's part of a survey that was given.
@@ -55,6 +60,19 @@ pub fn judge_class(now: Survey, earlier: [Survey], deadlines: Deadlines) -> List
         ),
         Case { group, now, earlier, deadlines, deadline: result[at].deadline },
       )
+    }
+  }
+
+  // No status change gets a file accused, no date clears late work, and no classmate excuses it.
+  claim every at, group in now.groups {
+    every index, file in group.files {
+      harms.is_harmless(result[at].files[index].finding.verdict(), file, Case {
+        group,
+        now,
+        earlier,
+        deadlines,
+        deadline: result[at].deadline,
+      })
     }
   }
 
@@ -94,12 +112,14 @@ spec fn is_visit_for(now: Visit, past: History) -> Bool {
   now.group == past.case.group
     and now.taken == past.case.now.taken
     and now.missed_by == past.missed_by
+    and (now.swept.writes is none or not harms.has_older_work(past.case))
 }
 
 spec fn is_right(finding: Finding, file: File, now: Visit, case: Case) -> Bool {
   is_swept = now.swept.writes is some(sweep) and sweep.from <= file.status.modified <= sweep.to
   fairness.is_fair(finding, file, case)
     and fairness.is_firm(finding.verdict(), file, is_swept, case)
+    and harms.is_harmless(finding.verdict(), file, case)
 }
 
 fn judge_file(file: File, now: Visit, past: History) -> Judged {
@@ -130,6 +150,12 @@ fn judge_file(file: File, now: Visit, past: History) -> Judged {
 
   prove if fairness.is_shown_on_time(file, case) { finding.verdict() == :on_time }
   prove if fairness.is_shown_late(file, case) { finding.verdict() == :changed_later }
+  proof harms.rules_do_no_harm(
+    finding,
+    file,
+    now.swept.writes is some(sweep) and sweep.from <= file.status.modified <= sweep.to,
+    case,
+  )
   Judged { path: file.path, finding }
 }
 

@@ -34,10 +34,16 @@ const output_lost: u8 = 3
 
 data Stop { exit_code: u8, message: Text }
 
-fn run(options: Options) {
-  // Nothing is written but a survey under a name that was free.
-  claim never uses files except [files.read, io.save_new]
+// Nothing is written but a survey, under a name that was free and lies outside the class folder.
+claim never uses files except [files.read, io.save_new]
 
+claim before io.save_new(path) {
+  any inspect.take_survey(class, _) returned _ {
+    any io.is_within(checked, folder) returned false { checked == path and folder == class }
+  }
+}
+
+fn run(options: Options) {
   local = zone.local(system.time_zone()) catch e { fail refusal("{e}") }
   due = deadlines.parse(options.deadline, options.extensions, local) catch e { fail mistaken(e) }
   class = options.class.path()
