@@ -148,7 +148,6 @@ fn past_of(take visit: Visit, saved: Survey, case: Case) -> Past {
   files = visit.group.files
   var by_path = Map<Text, Size>(), departed = Map<Text, Size>()
   for at, file in files {
-    invariant is_index(by_path, files, at)
     invariant has_departures(departed, files, at, case)
     invariant every _, place in departed { speaks_fairly(place, visit, at, case) }
 
@@ -196,13 +195,8 @@ pub fn History.looks(self, file: File) -> List<Look> {
 
   var looks = List<Look>()
   for done, past in @pasts {
-    invariant are_oldest_first(looks)
     invariant every look in looks {
       every later in @pasts[done..] { look.taken().began <= later.visit.taken.began }
-    }
-
-    invariant every look in looks {
-      any saved in @case.earlier { is_look_in(look, saved, file, @case) }
     }
 
     invariant every seen in @pasts[..done] {

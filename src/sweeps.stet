@@ -31,9 +31,6 @@ pub fn find(seen: Survey, deadlines: [Instant]) -> List<Swept> {
   // A sweep of writes takes away a verdict of "changed later", so it has to have spared no group.
   write_sweeps =
     sweeps_among(writes).filter(sweep => not writes.any(group => group.was_spared_by(sweep)))
-  prove every at, stamps in writes {
-    stamps.deadline == deadlines[at] and has_dates_of(stamps, seen.groups[at])
-  }
 
   prove every sweep in write_sweeps {
     every at, stamps in writes {

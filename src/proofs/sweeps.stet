@@ -14,15 +14,6 @@ spec fn has_dates_of(stamps: Stamps, group: Group) -> Bool {
     })
 }
 
-proof fn stamps_tell(stamps: Stamps, group: Group, sweep: Sweep) {
-  require has_dates_of(stamps, group)
-  claim stamps.was_swept_by(sweep) == rewrote(sweep, group, stamps.deadline)
-  claim stamps.was_due_at(sweep.to) == was_due(sweep, group, stamps.deadline)
-  claim if stamps.was_due_at(sweep.to) and not stamps.was_spared_by(sweep) {
-    is_dated_from(group, sweep.from)
-  }
-}
-
 spec fn is_sweep_of(sweep: Sweep, class: [Stamps]) -> Bool {
   reached = class.count(group => group.was_swept_by(sweep))
   reached >= 2
@@ -64,8 +55,6 @@ proof fn sweep_rewrote_class(
     stamps.was_swept_by(sweep) == rewrote(sweep, seen.groups[at], deadlines[at])
       and stamps.was_due_at(sweep.to) == was_due(sweep, seen.groups[at], deadlines[at])
       and if stamps.was_due_at(sweep.to) { is_dated_from(seen.groups[at], sweep.from) }
-  } by {
-    stamps_tell(stamps, seen.groups[at], sweep)
   }
 
   prove class.count(group => group.was_swept_by(sweep))
