@@ -81,4 +81,8 @@ test "an edit that was undone is forgiven only if the work is known to have stoo
   expect verdict_of([:same(seen_at(after, early, early)), edited], later, later) == :on_time
   expect verdict_of([:same(seen_at(after, early, after)), edited], early, later) == :changed_later
   expect verdict_of([:same(seen_at(before, early, early)), edited], early, later) == :changed_later
+
+  removed = Look.absent(edited.taken())
+  expect verdict_of([:same(seen_at(after, early, early)), removed], later, later) == :on_time
+  expect verdict_of([:same(seen_at(after, early, after)), removed], early, later) == :changed_later
 }

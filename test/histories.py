@@ -29,6 +29,7 @@ class Group:
         self.is_idle = False     # It does nothing after its deadline.
         self.surveyed = {}       # what it held at each saved survey
         self.extension = None
+        self.was_moved = False
         self.prompt = None       # the survey that was saved just after its deadline
         self.missed_by = set()   # surveys after its deadline that came before its folder did
 
@@ -91,7 +92,7 @@ class Group:
         for path in files(self.top): path.touch()
         self.dated_late.clear()
 
-    def move(self, to): self.top = self.top.rename(to)
+    def move(self, to): self.top, self.was_moved = self.top.rename(to), True
 
     def pass_deadline(self):
         self.stood = self.held()
@@ -123,6 +124,18 @@ class Group:
         elif pathlib.Path(path).name in self.replaced: pass
         elif is_intact or file.contents not in self.copied: assert verdict == ON_TIME
         else: assert verdict != UNSETTLED
+
+    def check_summary(self, told, earlier):
+        held = {path: file.contents for path, file in self.held().items()}
+        stood = {path: file.contents for path, file in self.stood.items()}
+        if self.is_idle and not self.was_moved: assert "This is exactly" in told
+        if "This is exactly" in told: assert held == stood
+        if "No file has been added" in told: assert held.keys() == stood.keys()
+        if "none is missing" in told:
+            # A file that was edited and then renamed is still there, as a survey saw it.
+            views = [self.stood] + [self.surveyed.get(name, {}) for name in earlier]
+            for path in stood.keys() - held.keys():
+                assert any(path in view and view[path].contents in held.values() for view in views)
 
 
 class Class:
@@ -159,18 +172,21 @@ class Class:
                 for path in [self.top, *sorted(self.top.rglob("*"))] for status in [path.stat()]]
 
     def survey(self, *options):
-        """Returns each group's verdicts by path."""
+        """Returns each group's verdicts by path, and keeps its part of the report in `told`."""
         extensions = [f"--extension={group.top.name}={group.extension}"
                       for group in self.groups if group.extension]
         before = self.all_times()
         run = subprocess.run([os.environ["PROGRAM"], self.top, "-d", self.deadline, *extensions, *options],
                              check=True, stdout=subprocess.PIPE, text=True)
         assert self.all_times() == before, "the survey changed a hand-in"
-        verdicts = {}
-        for line in run.stdout.splitlines():
-            if line.startswith("Group "):
-                found = verdicts[self.top / line.split()[1].rstrip(",")] = {}
-            elif line[:17].strip() in VERDICTS:
+        verdicts, self.told = {}, {}
+        for told in run.stdout.split("\nGroup ")[1:]:
+            top = self.top / told.split(",")[0]
+            assert top not in verdicts, f"{top} is reported twice"
+            found = verdicts[top] = {}
+            self.told[top] = told
+            for line in told.splitlines():
+                if line[:17].strip() not in VERDICTS: continue
                 assert line[17:] not in found, f"two verdicts: {line}"
                 found[line[17:]] = line[:17].strip()
         for group in self.groups:
@@ -186,6 +202,7 @@ class Class:
         """Checks every verdict, and returns those that were given."""
         verdicts = self.survey(*(f"--earlier={self.home / name}" for name in earlier))
         for group in self.groups:
+            group.check_summary(self.told[group.top], earlier)
             for path, file in group.held().items():
                 verdict = verdicts[group.top][path]
                 try: group.check(path, file, verdict, earlier)
