@@ -22,7 +22,7 @@ The spec is a short brief, so these were decided here.
 - **Is renaming a file onto another's name a late edit?** No, since only its status changed (rule 1).
   But it replaces the work under that name, so a survey from before the rename doesn't clear it
   either. It's left to its own times, and so is unsettled, unless that survey shows that its contents
-  were late. The same goes for the files of a folder that takes another's name.
+  were written late. The same goes for the files of a folder that takes another's name.
 
 ## Rules that always hold
 1. A late status change alone is never called a late edit.

@@ -54,21 +54,47 @@ and may not stamp a write through a memory mapping that was already open. Only a
 catches that. NOTES.md has the finer rules and the open questions.
 
 ## What's proved, and what's tested
-Proved, for whatever the surveys hold:
-- A file is never called changed later without a late modification date, or a survey after the
-  deadline that saw other contents or didn't find it. So a late status change alone never does it.
-- A file is never called on time unless these contents were seen with a status change no later than
-  the deadline, or seen by the deadline. So an early date alone never does it.
-- Both hold against the deadline of the file's own group.
-- Each file that was found, and each that couldn't be examined, gets exactly one verdict.
-- With no earlier survey, a regular file that's seen after the deadline is on time exactly when its
-  status change is no later than that, it's on the group's own file system, which is a trusted one,
-  and no folder between it and the group's can have been moved since.
+The proofs are about the verdicts for whatever the surveys hold, this run's and the earlier ones.
+src/fairness.stet and src/harms.stet have the exact terms. Here a file is *undisturbed* if it's a
+regular one, its status change is no later than the deadline, it's on the group's own file system,
+which is a trusted one, and no folder between it and the group's can have been moved since.
 
-The compiler checks that the only file that's written is a survey, under a name that was free.
+Proved:
+- Each file that was found, and each that couldn't be examined, gets exactly one verdict, against
+  the deadline of its own group.
+- Earlier evidence comes from a survey that was given, and from the folder there that is the group's
+  by inode, or else by name.
+- A file is on time only if it or its contents were seen by the deadline, or were seen undisturbed
+  before any survey after the deadline had missed the group's folder. So an early date alone never
+  does it.
+- A file is changed later only if it or its contents were seen with a late date, or a survey after
+  the deadline saw other contents under its name, or read the whole group and didn't find it. So a
+  late status change alone never does it.
+- If a survey has a file's contents with an early date, at a path that they've since left, it doesn't
+  accuse the file. The exceptions are that it saw this very file with other contents, or saw these
+  contents under this name with a late date.
+- A file has to be on time if the first survey after the deadline saw it undisturbed, with the same
+  path and contents. With no earlier survey, a file that's seen after the deadline is on time exactly
+  when it's undisturbed.
+- A file has to be changed later if a survey after the deadline could compare its path, and none
+  after the deadline saw its contents in the group.
+- So does a file with the times of a late write, on a trusted file system, if no earlier survey saw
+  its contents in the group. The same goes if the first survey after the deadline saw it with those
+  times, and none before that saw its contents. The only excuses are the hour after the group's
+  folder was created late, and a change across the class as NOTES.md defines it. In an earlier survey
+  that's measured against today's deadlines, even for groups that have been renamed.
+- A survey is saved only after a check has found its path to be outside the class folder. The
+  compiler checks that nothing else is written, and that it's saved under a name that was free.
 
-Only tested: reading the folders and the deadlines, telling which file system a file is on, finding
-a group or a file in an earlier survey, recognizing changes across the class, and all of the
-report's wording and layout. So is the link between the times and what really happened:
-test/histories.py plays random edits, backdating, renames and moves on a real disk, and checks every
-verdict against them. A saved survey's structure is checked each time that it's read.
+The proofs stop at the surveys on one side, and at the verdicts on the other. They take the list of
+trusted file systems as given. These are only tested:
+- Reading the folders and the deadlines, and telling which file system a file is on. A simulation
+  fails the disk during a survey, and checks that no file is lost or later accused.
+- That a renamed file is cleared, that a survey from before the deadline clears one, and that a
+  change across the class is always recognized.
+- The groups' summaries, the lists of what has gone, and all of the report's wording and layout.
+- The link between the times and what really happened. test/histories.py plays random edits,
+  backdating, copies, renames and moves on a real disk, with extensions, renamed and late group
+  folders, and a chmod, a touch and a copy of the class. It checks the verdicts against what was done.
+
+A saved survey's structure is checked each time that it's read. Nothing checks that it's genuine.

@@ -46,7 +46,7 @@ pub fn judge_class(now: Survey, earlier: [Survey], deadlines: Deadlines) -> List
     }
   }
 
-  // What the surveys settle is never left unsettled.
+  // A program that left everything unsettled would be fair, so some verdicts have to be given.
   claim every at, group in now.groups {
     every index, file in group.files {
       fairness.is_firm(
