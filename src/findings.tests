@@ -122,3 +122,30 @@ test "a loose file that a survey couldn't examine isn't taken for a new one" {
   expect verdicts([now], [survey_at(late, [unexamined, then])]) == [[:on_time, :on_time]]
   expect verdicts([now], [survey_at(late, [then])]) == [[:on_time, :changed_later]]
 }
+
+// The file as a disk that keeps creation times would show it.
+fn with_inode(inode: Int, take file: File) -> File {
+  File { ..file, status: survey.Status { ..file.status, inode, created: 0 } }
+}
+
+fn renamed_late(take file: File, path: Str) -> File {
+  File { ..file, path, status: survey.Status { ..file.status, changed: later + day } }
+}
+
+test "a renamed file isn't accused because a copy has taken its old name" {
+  original = with_inode(7, written("a", "work", early))
+  saved = survey_at(late, [group_with("ash", 1, [original, written("b", "other", early)])])
+  twin = with_inode(8, written("a", "work", later))
+  expect verdicts([group_with("ash", 1, [twin, renamed_late(original, "a.bak")])], [saved])
+    == [[:on_time, :on_time]]
+  expect verdicts([group_with("ash", 1, [twin, renamed_late(original, "b")])], [saved])
+    == [[:on_time, :unsettled]]
+}
+
+test "a file that's renamed onto a late copy of itself doesn't answer for that copy" {
+  original = with_inode(7, written("a", "work", early))
+  twin = with_inode(8, written("b", "work", late))
+  saved = survey_at(later, [group_with("ash", 1, [original, twin])])
+  expect verdicts([group_with("ash", 1, [renamed_late(original, "b")])], [saved]) == [[:on_time]]
+  expect verdicts([group_with("ash", 1, [twin])], [saved]) == [[:changed_later]]
+}
