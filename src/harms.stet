@@ -9,7 +9,7 @@ import ./verdict { Finding, Verdict }
 pub spec fn is_harmless(given: Verdict, file: File, case: Case) -> Bool {
   opaque
 
-  (if is_as_handed_in(file, case) { given != :changed_later })
+  (if is_as_handed_in(file, case) or is_same_early_file(file, case) { given != :changed_later })
     and (if is_late_work(file, case) { given != :on_time })
     and (if is_single_late_edit(file, case) { given == :changed_later })
 }
@@ -32,6 +32,19 @@ spec fn is_as_handed_in(file: File, case: Case) -> Bool {
         and (every then in part.files {
           if then.sha256 == file.sha256 { then.status.modified <= case.deadline }
         })
+    }
+  }
+}
+
+// Its date is early, and every survey of the group has this very file as it is, under any name.
+spec fn is_same_early_file(file: File, case: Case) -> Bool {
+  file.status.modified <= case.deadline and every saved in case.earlier {
+    if fairness.part_of(saved, case) is some(part) {
+      (any then in part.files { fairness.is_one_file(then, file) }) and every then in part.files {
+        if fairness.is_one_file(then, file) {
+          fairness.has_same_contents(then, file) and then.status.modified <= case.deadline
+        }
+      }
     }
   }
 }

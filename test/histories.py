@@ -62,7 +62,8 @@ class Group:
         """Does one thing that a group or a teacher might."""
         file, inner = rng.choice(files(self.top)), folders(self.top)[1:]
         others = [other for other in files(self.top) if other != file]
-        match rng.randrange(15):
+        twins = [other for other in others if other.read_text() == file.read_text()]
+        match rng.randrange(17):
             case 0: self.write(file)
             case 1: self.write(file); self.backdate(file)
             case 2: self.write(self.new_path())
@@ -79,13 +80,17 @@ class Group:
                 self.backdate(path.parent)
             case 12: self.copy(file)
             case 13: self.copy(file); file.chmod(0o640)
-            case 14 if others:
-                file.replace(target := rng.choice(others))
-                self.replaced.add(target.name)
+            case 14 if others: self.replace(file, rng.choice(others))
+            case 15: self.copy(file.rename(self.new_path()), file)
+            case 16 if twins: self.replace(file, rng.choice(twins))
 
-    def copy(self, file):
-        self.write(file.with_name(new_name()), file.read_text())
+    def copy(self, file, to=None):
+        self.write(to or file.with_name(new_name()), file.read_text())
         self.copied.add(file.read_text())
+
+    def replace(self, file, target):
+        file.replace(target)
+        self.replaced.add(target.name)
 
     def touch_all(self):
         """The teacher does this, so it's no edit of the group's, and it hides those that were."""
@@ -108,10 +113,8 @@ class Group:
         if verdict == ON_TIME and not earlier: assert self.stood.get(path) == file
         if verdict == ON_TIME: assert self.missed_by.isdisjoint(earlier)
 
-        # Rule 1. A file that takes the name of its own copy can't be told from that copy.
-        twins = [self.surveyed.get(name, {}).get(path, file) for name in earlier]
-        took_over = any(twin.contents == file.contents and twin != file for twin in twins)
-        if verdict == CHANGED: assert not is_intact or took_over
+        # Rule 1.
+        if verdict == CHANGED: assert not is_intact
 
         # A program that settled nothing would keep all of those.
         if self.is_idle: assert verdict == ON_TIME
