@@ -56,6 +56,8 @@ The spec is a short brief, so these were decided here.
   that name is now another group's.
 - They're matched to a file by its path, or else by contents that have left their old path, so a late
   copy counts as a new file. If several files with those contents have left, the best verdict counts.
+- Where that finds nothing, or a late write, a file that the survey saw with the same inode and
+  contents is judged as it was then. So a late hard link counts as the file itself.
 - If a survey after the deadline didn't find a group's folder, or found another under its name, later
   times can't put its files on time. Contents that it saw in the other folder still count.
 - A survey shows that a file was absent only if it read all of the group, and no folder there

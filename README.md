@@ -70,6 +70,8 @@ Proved:
 - A file is changed later only if it or its contents were seen with a late date, or a survey after
   the deadline saw other contents under its name, or read the whole group and didn't find it. So a
   late status change alone never does it.
+- A file with an early date isn't accused if every survey of its group has that very file, by its
+  inode, with the same contents and an early date, under whatever name.
 - If a survey has a file's contents with an early date, at a path that they've since left, it doesn't
   accuse the file. The exceptions are that it saw this very file with other contents, or saw these
   contents under this name with a late date.
@@ -80,7 +82,7 @@ Proved:
   after the deadline saw its contents in the group.
 - So does a file with the times of a late write, on a trusted file system, if no earlier survey saw
   its contents in the group. The same goes if the first survey after the deadline saw it with those
-  times, and none before that saw its contents. The only excuses are the hour after the group's
+  times, under every name that it had, and none before that saw its contents. The only excuses are the hour after the group's
   folder was created late, and a change across the class as NOTES.md defines it. In an earlier survey
   that's measured against today's deadlines, even for groups that have been renamed.
 - A survey is saved only after a check has found its path to be outside the class folder. The

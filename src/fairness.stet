@@ -35,7 +35,7 @@ pub spec fn rests_on(finding: Finding, saved: Survey, file: File, case: Case) ->
       and part.files.has(then.file)
       and has_same_contents(then.file, file)
       and (finding.verdict() != :changed_later
-        or then.file.path == file.path
+        or (then.file.path == file.path and not saw_itself_early(file, part, case))
         or not may_be_renamed(file, part, case))
       and times_allow(
         finding.verdict(),
@@ -84,8 +84,16 @@ pub spec fn times_allow(
 pub spec fn may_be_renamed(file: File, part: Group, case: Case) -> Bool {
   any source in part.files {
     has_same_contents(source, file)
-      and has_left(source, case.group)
+      and (has_left(source, case.group) or is_one_file(source, file))
       and source.status.modified <= case.deadline
+  }
+}
+
+pub spec fn saw_itself_early(file: File, part: Group, case: Case) -> Bool {
+  any then in part.files {
+    is_one_file(then, file)
+      and has_same_contents(then, file)
+      and then.status.modified <= case.deadline
   }
 }
 
@@ -251,7 +259,7 @@ pub spec fn saw_undisturbed(file: File, saved: Survey, case: Case) -> Bool {
 pub spec fn saw_late_write(file: File, saved: Survey, case: Case) -> Bool {
   part = part_of(saved, case) else return false
   saw_in_place(file, part) and every then in part.files {
-    if then.path == file.path {
+    if then.path == file.path or is_one_file(then, file) {
       is_late_write(then, part, saved.taken, case.deadline)
         and not may_have_been_swept(then, saved, case)
     }

@@ -6,7 +6,7 @@ import ./fairness
 import ./instant { Instant }
 import ./mounts
 import ./sighting { Sighting, Visit }
-import ./survey { File, Group, Period, Survey }
+import ./survey { File, Group, Identity, Period, Survey }
 import ./sweeps { Swept }
 import ./verdict { Look, Verdict }
 
@@ -66,7 +66,8 @@ pub type History {
 type Past {
   visit: Visit,
   by_path: Map<Text, Size>,
-  departed: Map<Text, Size>,  // by checksum, for contents that are no longer at their old path
+  departed: Map<Text, Size>,       // by checksum, for contents that are no longer at their old path
+  unaccused: Map<Identity, Size>,  // the files that weren't seen as late writes
   is_complete: Bool,
 }
 
@@ -144,6 +145,8 @@ fn past_of(take visit: Visit, saved: Survey, case: Case) -> Past {
     speaks_fairly(at, result.visit, result.visit.group.files.size, case)
   }
 
+  claim has_unaccused(result.unaccused, result.visit, result.visit.group.files.size, case.deadline)
+
   present = Map.of(case.group.files, file => (file.path, file.sha256))
   files = visit.group.files
   var by_path = Map<Text, Size>(), departed = Map<Text, Size>()
@@ -166,7 +169,22 @@ fn past_of(take visit: Visit, saved: Survey, case: Case) -> Past {
   }
 
   is_complete = saw_everything(visit.group, saved)
-  Past { visit, by_path, departed, is_complete }
+  unaccused = unaccused_in(visit, case.deadline)
+  Past { visit, by_path, departed, unaccused, is_complete }
+}
+
+fn unaccused_in(visit: Visit, deadline: Instant) -> Map<Identity, Size> {
+  claim has_unaccused(result, visit, visit.group.files.size, deadline)
+
+  var unaccused = Map<Identity, Size>()
+  for at, file in visit.group.files {
+    invariant has_unaccused(unaccused, visit, at, deadline)
+
+    identity = file.identity() else continue
+    if verdict_of(file, visit, deadline) is not :changed_later { unaccused[identity] = at }
+  }
+
+  unaccused
 }
 
 fn verdict_of(file: File, visit: Visit, deadline: Instant) -> Verdict {
@@ -225,21 +243,42 @@ fn Past.look(self, file: File, case: Case) -> Look? {
   claim if result is some(look) { look.taken() == @visit.taken }
 
   checksum = try file.sha256
-  at = (@by_path.get(file.path) else @departed.get(checksum)) else {
+  deadline = case.deadline
+  itself = if file.identity() is some(identity) { @unaccused.get(identity) } else { none }
+
+  // A late copy never answers for a file that the survey saw under another name.
+  source = match @departed.get(checksum) {
+    some(twin) => if @accuses(twin, deadline) { itself else twin } else { twin }
+    none => itself
+  }
+
+  named = @by_path.get(file.path) else {
+    if source is some(at) { return :same(@sight(at, deadline)) }
     return if @is_complete { :absent(@visit.taken) } else { none }
   }
 
-  then = @visit.sight(@visit.group.files[at], case.deadline)
-  if (try then.file.sha256) == checksum { return :same(then) }
+  then = @sight(named, deadline)
+  if (try then.file.sha256) == checksum {
+    if itself is some(at) and @accuses(named, deadline) { return :same(@sight(at, deadline)) }
+    return :same(then)
+  }
 
   // Renaming a file onto this name would have changed nothing but its status.
-  if @departed.get(checksum) is some(source)
-      and verdict_of(@visit.group.files[source], @visit, case.deadline) is not :changed_later
+  if source is some(at)
+      and not @accuses(at, deadline)
       and not then.file.status.is_same_inode(file.status) {
     return none
   }
 
   :different(then)
+}
+
+fn Past.sight(self, at: Size, deadline: Instant) -> Sighting {
+  @visit.sight(@visit.group.files[at], deadline)
+}
+
+fn Past.accuses(self, at: Size, deadline: Instant) -> Bool {
+  verdict_of(@visit.group.files[at], @visit, deadline) is :changed_later
 }
 
 // Returns the files that a survey after the deadline saw, and that haven't been found now, even

@@ -72,6 +72,13 @@ pub data File {
   sha256: Text? = none,  // of its contents, if they were read while it had this status
 }
 
+// Stays the same while a file is renamed or linked, but not if it's copied or given other contents.
+pub data Identity { inode: Int, created: Instant, sha256: Text }
+
+pub fn File.identity(self) -> Identity? {
+  Identity { inode: @status.inode, created: try @status.created, sha256: try @sha256 }
+}
+
 pub data Status {
   modified: Instant,         // The file's owner can set this to anything.
   changed: Instant,          // The kernel sets this to the present at every change of any kind.

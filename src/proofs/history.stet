@@ -57,6 +57,27 @@ spec fn Past.is_from(self, saved: Survey, case: Case) -> Bool {
     and is_index(@by_path, @visit.group.files, @visit.group.files.size)
     and has_departures(@departed, @visit.group.files, @visit.group.files.size, case)
     and (every _, at in @departed { speaks_fairly(at, @visit, @visit.group.files.size, case) })
+    and has_unaccused(@unaccused, @visit, @visit.group.files.size, case.deadline)
+}
+
+// `unaccused` has no late write, and has each of the first `count` files that has an early date.
+spec fn has_unaccused(
+  unaccused: Map<Identity, Size>,
+  visit: Visit,
+  count: Int,
+  deadline: Instant,
+) -> Bool {
+  files = visit.group.files
+  (every identity, at in unaccused {
+    at < files.size
+      and files[at].identity() == identity
+      and not is_accused(files[at], visit, deadline)
+  })
+    and (every at, file in files {
+      if at < count and file.status.modified <= deadline and file.identity() is some(identity) {
+        unaccused.has(identity)
+      }
+    })
 }
 
 // `departed` has the contents of those of the first `count` files that have left their paths.
@@ -131,7 +152,11 @@ pub spec fn is_look_in(look: Look, saved: Survey, file: File, case: Case) -> Boo
   match look {
     :same(then) => is_sighting_in(then, part, saved, case)
       and fairness.has_same_contents(then.file, file)
-      and (then.file.path == file.path or not fairness.has_path(part, file.path))
+      and (then.file.path == file.path
+        or not fairness.has_path(part, file.path)
+        or (fairness.is_one_file(then.file, file) and saw_late_status(file.path, part, case)))
+      and (not verdict.was_written_late(then, case.deadline)
+        or not fairness.saw_itself_early(file, part, case))
       and (then.file.path == file.path
         or not verdict.was_written_late(then, case.deadline)
         or not fairness.may_be_renamed(file, part, case))
@@ -144,6 +169,10 @@ pub spec fn is_look_in(look: Look, saved: Survey, file: File, case: Case) -> Boo
       and not fairness.has_path(part, file.path)
       and not fairness.may_be_renamed(file, part, case)
   }
+}
+
+spec fn saw_late_status(path: Text, part: Group, case: Case) -> Bool {
+  any then in part.files { then.path == path and then.status.changed > case.deadline }
 }
 
 spec fn is_sighting_in(then: Sighting, part: Group, saved: Survey, case: Case) -> Bool {
