@@ -458,3 +458,19 @@ test "whatever fails in a survey, each file is in it once, and none is accused l
       == 6
   })
 }
+
+test "a draft that's swapped back in after the deadline isn't cleared by a survey of that draft"
+    with scenarios {
+  after_the_deadline(() => {
+    due_later = "class -d '2027-03-01 12:00'"
+    _ = verdicts("{due_later} --save first.json")
+    rename("class/elm/essay.txt", "class/elm/draft.txt")
+    write_file("class/elm/essay.txt", "final")
+    wait(each(hour / 2, 2 * hour))
+    _ = verdicts("{due_later} --save second.json")
+    wait(2 * hour)
+    rename("class/elm/draft.txt", "class/elm/essay.txt")
+    expect verdicts("{due_later} --earlier first.json --earlier second.json").last()
+      == "unsettled: essay.txt"
+  })
+}
