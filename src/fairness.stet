@@ -249,6 +249,13 @@ pub spec fn saw_in_place(file: File, part: Group) -> Bool {
   }
 }
 
+pub spec fn saw_other_contents(file: File, saved: Survey, case: Case) -> Bool {
+  part = part_of(saved, case) else return false
+  has_path(part, file.path) and every then in part.files {
+    if then.path == file.path { has_other_contents(then, file) }
+  }
+}
+
 pub spec fn saw_undisturbed(file: File, saved: Survey, case: Case) -> Bool {
   part = part_of(saved, case) else return false
   saw_in_place(file, part) and every then in part.files {

@@ -10,7 +10,7 @@ pub spec fn is_harmless(given: Verdict, file: File, case: Case) -> Bool {
   opaque
 
   (if is_as_handed_in(file, case) or is_same_early_file(file, case) { given != :changed_later })
-    and (if is_late_work(file, case) { given != :on_time })
+    and (if is_late_work(file, case) or is_superseded(file, case) { given != :on_time })
     and (if is_single_late_edit(file, case) { given == :changed_later })
 }
 
@@ -63,6 +63,23 @@ spec fn has_no_early_sign(saved: Survey, checksum: Text?, deadline: Instant) -> 
         saved.taken.ended > deadline and then.status.changed > deadline
       }
     }
+  }
+}
+
+// Its status is late, and the group had other work under its name when it was first surveyed after
+// the deadline, or in the latest survey if there's none after it.
+spec fn is_superseded(file: File, case: Case) -> Bool {
+  case.now.taken.ended > case.deadline
+    and file.status.changed > case.deadline
+    and any saved in case.earlier {
+      fairness.saw_other_contents(file, saved, case)
+        and (fairness.is_first_after(saved, case) or is_latest(saved, case))
+    }
+}
+
+spec fn is_latest(saved: Survey, case: Case) -> Bool {
+  saved.taken.began <= case.deadline and every other in case.earlier {
+    if other.taken.began >= saved.taken.began { other == saved }
   }
 }
 

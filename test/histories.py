@@ -26,6 +26,7 @@ class Group:
         self.dated_late = set()  # those of them that weren't backdated afterward
         self.copied = set()      # contents that more than one file has had
         self.replaced = set()    # names that a file was renamed onto
+        self.drafts = []         # where a file was set aside, and the name that it had
         self.is_idle = False     # It does nothing after its deadline.
         self.surveyed = {}       # what it held at each saved survey
         self.extension = None
@@ -63,7 +64,7 @@ class Group:
         file, inner = rng.choice(files(self.top)), folders(self.top)[1:]
         others = [other for other in files(self.top) if other != file]
         twins = [other for other in others if other.read_text() == file.read_text()]
-        match rng.randrange(17):
+        match rng.randrange(19):
             case 0: self.write(file)
             case 1: self.write(file); self.backdate(file)
             case 2: self.write(self.new_path())
@@ -83,6 +84,10 @@ class Group:
             case 14 if others: self.replace(file, rng.choice(others))
             case 15: self.copy(file.rename(self.new_path()), file)
             case 16 if twins: self.replace(file, rng.choice(twins))
+            case 17: self.drafts.append((file.rename(self.new_path()), file)); self.write(file)
+            case 18 if self.drafts:
+                draft, name = self.drafts.pop()
+                if draft.exists() and name.exists(): self.replace(draft, name)
 
     def copy(self, file, to=None):
         self.write(to or file.with_name(new_name()), file.read_text())
@@ -123,6 +128,7 @@ class Group:
         # A survey that's taken before anyone acts settles everything but a rename onto a name. A
         # late copy is on time only if it stands in for its original.
         if self.prompt not in earlier: return
+        if self.stood.get(path, file).contents != file.contents: assert verdict != ON_TIME
         if not was_there: assert verdict == CHANGED
         elif pathlib.Path(path).name in self.replaced: pass
         elif is_intact or file.contents not in self.copied: assert verdict == ON_TIME
