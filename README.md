@@ -67,6 +67,9 @@ Proved:
 - A file is on time only if it or its contents were seen by the deadline, or were seen undisturbed
   before any survey after the deadline had missed the group's folder. So an early date alone never
   does it.
+- A file with a late status change isn't on time if the first survey after the deadline saw other
+  contents under its name. Nor does a survey from before the deadline clear a file if any later one
+  saw other contents there.
 - A file is changed later only if it or its contents were seen with a late date, or a survey after
   the deadline saw other contents under its name, or read the whole group and didn't find it. So a
   late status change alone never does it.

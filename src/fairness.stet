@@ -37,6 +37,8 @@ pub spec fn rests_on(finding: Finding, saved: Survey, file: File, case: Case) ->
       and (finding.verdict() != :changed_later
         or (then.file.path == file.path and not saw_itself_early(file, part, case))
         or not may_be_renamed(file, part, case))
+      and not saw_other_contents(file, saved, case)
+      and (finding.verdict() != :on_time or not is_overtaken(saved.taken, file, case))
       and times_allow(
         finding.verdict(),
         then.file,
@@ -59,6 +61,18 @@ pub spec fn rests_on(finding: Finding, saved: Survey, file: File, case: Case) ->
       and not has_path(part, file.path)
       and not may_be_renamed(file, part, case)
     :by_times(_, _) | :unexamined(_) => false
+  }
+}
+
+// Other work was under this file's name in the first survey after the deadline. Or `taken` is
+// before the deadline, and it was there in any later survey.
+pub spec fn is_overtaken(taken: Period, file: File, case: Case) -> Bool {
+  opaque
+
+  any other in case.earlier {
+    saw_other_contents(file, other, case)
+      and (is_first_after(other, case)
+        or (taken.began <= case.deadline and taken.began < other.taken.began))
   }
 }
 

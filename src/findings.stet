@@ -1,4 +1,6 @@
 // Judges every file of every group in a survey.
+part proofs/findings
+
 import ./deadlines { Deadlines }
 import ./fairness
 import ./harms
@@ -129,33 +131,7 @@ fn judge_file(file: File, now: Visit, past: History) -> Judged {
   deadline = past.case.deadline
   looks = past.looks(file)
   finding = verdict.judge(looks, now.sight(file, deadline), deadline)
-  spec case = past.case
-  prove fairness.is_fair(finding, file, case)
-  prove every saved in case.earlier {
-    if fairness.is_first_after(saved, case) and history.can_tell(saved, file, case) {
-      looks.first_where(look => look.is_after(deadline)) is some(first)
-        and history.is_look_in(first, saved, file, case)
-    }
-  } by {
-    history.first_look(looks, saved, file, case)
-  }
-
-  prove every look in looks {
-    if look is :same(_) {
-      any saved in case.earlier {
-        saved.taken == look.taken() and fairness.saw_contents(file, saved, case)
-      }
-    }
-  }
-
-  prove if fairness.is_shown_on_time(file, case) { finding.verdict() == :on_time }
-  prove if fairness.is_shown_late(file, case) { finding.verdict() == :changed_later }
-  proof harms.rules_do_no_harm(
-    finding,
-    file,
-    now.swept.writes is some(sweep) and sweep.from <= file.status.modified <= sweep.to,
-    case,
-  )
+  proof judge_is_right(finding, looks, file, now, past)
   Judged { path: file.path, finding }
 }
 

@@ -267,7 +267,7 @@ fn Past.look(self, file: File, case: Case) -> Look? {
   if source is some(at)
       and not @accuses(at, deadline)
       and not then.file.status.is_same_inode(file.status) {
-    return none
+    return :displaced(@visit.taken)
   }
 
   :different(then)

@@ -72,16 +72,26 @@ pub spec fn was_written_late(seen: Sighting, deadline: Instant) -> Bool {
 }
 
 // What an earlier survey saw in place of the contents that a file has now.
-pub type Look = same(Sighting) | different(Sighting) | absent(Period)
+pub type Look =
+  | same(Sighting)
+  | different(Sighting)
+  | absent(Period)
+  | displaced(Period)  // other contents, while these were under another name
 
 pub fn Look.taken(self) -> Period {
   match self {
     :same(seen) | :different(seen) => seen.taken
-    :absent(taken) => taken
+    :absent(taken) | :displaced(taken) => taken
   }
 }
 
 pub fn Look.is_after(self, deadline: Instant) -> Bool { @taken().began > deadline }
+
+pub spec fn are_oldest_first(looks: [Look]) -> Bool {
+  every j in 0..looks.size {
+    every i in 0..j { looks[i].taken().began <= looks[j].taken().began }
+  }
+}
 
 // A verdict, as the evidence that it rests on.
 pub type Finding =
@@ -114,6 +124,7 @@ pub fn judge(earlier: [Look], now: Sighting, deadline: Instant) -> Finding {
   claim if earlier.is_empty() { result.verdict() == read_times(now, deadline).verdict() }
   claim match earlier.first_where(look => look.is_after(deadline)) {
     some(:same(then)) => if was_there(then, deadline) { result.verdict() == :on_time }
+    some(:displaced(_)) => result is not :by_earlier_times(_, _, _)
     some(_) => result.verdict() == :changed_later
     none => if was_there(now, deadline) { result.verdict() == :on_time }
   }
@@ -126,6 +137,13 @@ pub fn judge(earlier: [Look], now: Sighting, deadline: Instant) -> Finding {
       }
       some(_) => true
       none => if was_written_late(now, deadline) { result.verdict() == :changed_later }
+    }
+  }
+
+  // Contents that were only seen before the deadline aren't cleared once others have been.
+  claim if are_oldest_first(earlier) and result is :by_earlier_times(_, then, _) {
+    every look in earlier {
+      if then.taken.began <= deadline and then.taken.began < look.taken().began { look is :same(_) }
     }
   }
 
@@ -144,18 +162,20 @@ pub fn judge(earlier: [Look], now: Sighting, deadline: Instant) -> Finding {
     some(:same(then)) => by_earlier_times(now, then, deadline)
     some(:different(then)) => return :altered(now, then)
     some(:absent(taken)) => return :added(taken)
-    none => Finding.by_times(now, read_times(now, deadline))
+    some(:displaced(_)) | none => Finding.by_times(now, read_times(now, deadline))
   }
 
   // An edit that has been undone leaves the work as it stood.
   if nearest.verdict() is :on_time { return nearest }
 
-  match earlier.first_where(look => look.is_after(deadline) and look is not :same(_)) {
-    some(:different(then)) => return :altered(now, then)
-    some(:absent(taken)) => return :added(taken)
-    some(:same(_)) | none => {}
+  for look in earlier {
+    if not look.is_after(deadline) { continue }
+    if look is :different(then) { return :altered(now, then) }
+    if look is :absent(taken) { return :added(taken) }
   }
 
+  // A survey from before the deadline counts only if no later one saw anything else.
+  if earlier.any(look => look is :displaced(_) and look.is_after(deadline)) { return nearest }
   if earlier.last_where(look => not look.is_after(deadline)) is some(:same(then)) {
     handed_in = by_earlier_times(now, then, deadline)
     if handed_in.verdict() is :on_time { return handed_in }
@@ -179,6 +199,7 @@ spec fn shows_change(look: Look, deadline: Instant) -> Bool {
     :same(then) => was_written_late(then, deadline)
     :different(then) => then.taken.began > deadline
     :absent(taken) => taken.began > deadline
+    :displaced(_) => false
   }
 }
 

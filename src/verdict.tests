@@ -76,6 +76,15 @@ test "a file keeps the verdict that its times gave in the first survey after the
   expect verdict_of([:same(seen_at(late + 5, early, late))], later, later) == :unsettled
 }
 
+test "a file that was renamed onto a name is left to its own times, whatever other surveys saw" {
+  displaced = Look.displaced(seen_at(after, early, early).taken)
+  draft = Look.same(seen_at(before, early, early))
+  set_aside = Look.same(seen_at(late, early, early))
+  expect verdict_of([draft, displaced, set_aside], early, later) == :unsettled
+  expect verdict_of([draft, displaced], later, later) == :changed_later
+  expect verdict_of([displaced, :absent(set_aside.taken())], early, later) == :changed_later
+}
+
 test "an edit that was undone is forgiven only if the work is known to have stood" {
   edited = Look.different(seen_at(late + 5, late, late))
   expect verdict_of([:same(seen_at(after, early, early)), edited], later, later) == :on_time

@@ -124,7 +124,7 @@ spec fn is_index(by_path: Map<Text, Size>, files: [File], count: Int) -> Bool {
 
 // Each look is from a survey that was given, and no survey that can tell is left out.
 pub spec fn are_looks_at(looks: [Look], file: File, case: Case) -> Bool {
-  are_oldest_first(looks)
+  verdict.are_oldest_first(looks)
     and (every look in looks {
       any saved in case.earlier { is_look_in(look, saved, file, case) }
     })
@@ -135,15 +135,10 @@ pub spec fn are_looks_at(looks: [Look], file: File, case: Case) -> Bool {
     })
 }
 
-spec fn are_oldest_first(looks: [Look]) -> Bool {
-  every j in 0..looks.size {
-    every i in 0..j { looks[i].taken().began <= looks[j].taken().began }
-  }
-}
-
 pub spec fn can_tell(saved: Survey, file: File, case: Case) -> Bool {
   part = fairness.part_of(saved, case) else return false
   fairness.saw_in_place(file, part)
+    or fairness.saw_other_contents(file, saved, case)
     or (fairness.can_compare(file, saved, case) and not fairness.saw_contents(file, saved, case))
 }
 
@@ -152,9 +147,10 @@ pub spec fn is_look_in(look: Look, saved: Survey, file: File, case: Case) -> Boo
   match look {
     :same(then) => is_sighting_in(then, part, saved, case)
       and fairness.has_same_contents(then.file, file)
+      and not fairness.saw_other_contents(file, saved, case)
       and (then.file.path == file.path
         or not fairness.has_path(part, file.path)
-        or (fairness.is_one_file(then.file, file) and saw_late_status(file.path, part, case)))
+        or (fairness.is_one_file(then.file, file) and saw_late_twin(file, part, case)))
       and (not verdict.was_written_late(then, case.deadline)
         or not fairness.saw_itself_early(file, part, case))
       and (then.file.path == file.path
@@ -168,11 +164,18 @@ pub spec fn is_look_in(look: Look, saved: Survey, file: File, case: Case) -> Boo
       and fairness.was_read_whole(part, saved)
       and not fairness.has_path(part, file.path)
       and not fairness.may_be_renamed(file, part, case)
+    :displaced(taken) => taken == saved.taken
+      and fairness.saw_contents(file, saved, case)
+      and any then in part.files {
+        then.path == file.path and fairness.has_other_contents(then, file)
+      }
   }
 }
 
-spec fn saw_late_status(path: Text, part: Group, case: Case) -> Bool {
-  any then in part.files { then.path == path and then.status.changed > case.deadline }
+spec fn saw_late_twin(file: File, part: Group, case: Case) -> Bool {
+  any then in part.files {
+    then.path == file.path and then.sha256 == file.sha256 and then.status.changed > case.deadline
+  }
 }
 
 spec fn is_sighting_in(then: Sighting, part: Group, saved: Survey, case: Case) -> Bool {
