@@ -80,5 +80,12 @@ expect_line '  changed later  edited'
 expect_line '  unsettled      backdated'
 expect_text 'That was of another folder'
 
+# A survey of one group's folder isn't one of the class.
+"$PROGRAM" class/elm --deadline "$extension" --save elm.json > out
+code=0
+"$PROGRAM" class --deadline "$extension" --earlier elm.json > out 2>&1 || code=$?
+expect_text 'a survey of a folder above or below'
+[ "$code" = 2 ]
+
 "$PROGRAM" --help > out
 expect_text usage
