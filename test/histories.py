@@ -309,7 +309,29 @@ def change_that_spares_extensions():
     assert school.check("touched") >= {ON_TIME, UNSETTLED}
 
 
+def surveys_of_other_levels():
+    """Nothing changes, so a survey of any folder on the way to a file accuses nobody, or is refused."""
+    levels = list(itertools.accumulate(["levels", "year", "class", "ash", "src"], os.path.join))
+    os.makedirs(levels[-1])
+    for level in levels: pathlib.Path(level, new_name()).write_text(new_name())
+    pause()
+    deadline = datetime.datetime.now(datetime.timezone.utc).isoformat()
+    pause()
+
+    def stood(folder, *options):
+        return subprocess.run([os.environ["PROGRAM"], folder, "-d", deadline, *options],
+                              capture_output=True, text=True)
+
+    for saved in levels:
+        stood(saved, "--save", survey := new_name()).check_returncode()
+        for folder in levels:
+            run = stood(folder, "--earlier", survey)
+            assert f"\n  {CHANGED} " not in run.stdout, f"a survey of {saved} accuses {folder}"
+            assert run.returncode == (0 if folder == saved else 2), (saved, folder)
+
+
 one_deadline()
 extensions_and_folders()
 changes_across_the_class()
 change_that_spares_extensions()
+surveys_of_other_levels()
