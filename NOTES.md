@@ -62,5 +62,7 @@ The spec is a short brief, so these were decided here.
   times can't put its files on time. Contents that it saw in the other folder still count.
 - A survey shows that a file was absent only if it read all of the group, and no folder there
   changed meanwhile. For a file in no group's folder, it must also have opened every group's.
-- A survey that's inside the class folder, or dated in the future, is refused.
+- A survey that's inside the class folder, or dated in the future, is refused. So is one of a folder
+  above or below the class folder, as far as inodes show. One of any other folder is taken to be of
+  the hand-ins before they were copied, and the report says so.
 - Contents are read only with `--save` or `--earlier`. Reading may update access times.

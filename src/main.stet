@@ -58,6 +58,7 @@ fn run(options: Options) {
 
   now = inspect.take_survey(class, depth) catch e { fail refusal("{e}") }
   due.check_groups(now.groups.map(group => group.name)) catch e { fail mistaken(e) }
+  for saved in earlier { check_level(saved, now) }
   if options.save is some(file) { save(now, file.path()) }
 
   text = report.write(now, earlier, due, local)
@@ -91,6 +92,16 @@ fn load(file: cli.File, class: Path) -> Survey {
   }
 
   saved
+}
+
+// A survey of one group's folder takes its subfolders for groups, so it would show that their files
+// were missing from the group.
+fn check_level(saved: Survey, now: Survey) {
+  if saved.encloses(now) or now.encloses(saved) {
+    fail refusal(
+      "--earlier names a survey of a folder above or below the class folder: {wording.name(saved.class_folder)}"
+    )
+  }
 }
 
 fn save(now: Survey, path: Path) {

@@ -13,6 +13,14 @@ pub data Survey {
 
 pub Survey is Json { is_saved = true }
 
+// Whether the class folder of `inner` is one of this survey's groups' folders, or lies below one.
+pub fn Survey.encloses(self, inner: Survey) -> Bool {
+  @groups.any(group => {
+    group.name != loose_files
+      and group.folders.any(folder => folder.status.is_same_inode(inner.status))
+  })
+}
+
 pub data Period { began: Instant, ended: Instant }
 
 // A folder in the class folder, with all that's below it. Paths start inside it, so its own is "".
