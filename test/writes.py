@@ -1,6 +1,24 @@
 #!/usr/bin/env python3
-"""Changes a file after the deadline, on the real kernel, and checks that it isn't called on time."""
+"""Changes files after the deadline in each way that the kernel offers, on each file system that's at
+hand, and checks that none is called on time.
+"""
 import datetime, mmap, os, pathlib, subprocess, tempfile, time
+
+
+def write(file): file.write(b"final")
+def truncate(file): file.truncate(2)
+def allocate(file): os.posix_fallocate(file.fileno(), 0, 99)
+def copy_range(file): os.copy_file_range(file.fileno(), file.fileno(), 2, 0, 3)
+
+
+def splice(file):
+    reader, writer = os.pipe()
+    os.write(writer, b"final")
+    os.splice(reader, file.fileno(), 5)
+
+
+def write_mapping(file):
+    with mmap.mmap(file.fileno(), 0) as mapping: mapping[:5] = b"final"
 
 
 def read_then_write_mapping(file):
@@ -9,8 +27,8 @@ def read_then_write_mapping(file):
         mapping[:5] = b"final"
 
 
-ways = [read_then_write_mapping]
-places = ["/dev/shm"]
+ways = [write, truncate, allocate, copy_range, splice, write_mapping, read_then_write_mapping]
+places = [".", "/dev/shm"]
 
 for place in filter(lambda place: os.access(place, os.W_OK), places):
     with tempfile.TemporaryDirectory(dir=place) as top:
