@@ -41,8 +41,8 @@ The spec is a short brief, so these were decided here.
 - Files that lie directly in the class folder are judged together, against the class's deadline.
 - Links aren't followed, even to a group's folder. A link, a pipe or a device is never on time.
 - A folder that can't be read gets one verdict, unsettled.
-- Times settle nothing on a file system that isn't listed in src/mounts.stet, such as FAT, SMB or
-  FUSE, or on one that's mounted inside a hand-in. Surveys can still compare contents there.
+- Times settle nothing on a file system that isn't listed in src/mounts.stet, such as FAT, SMB, FUSE
+  or tmpfs, or on one that's mounted inside a hand-in. Surveys can still compare contents there.
 - A late date isn't taken for a write if it's ahead of the status change, or is a whole second while
   the status change isn't.
 - Nor is it if it falls within an hour after the group's folder was created, itself after the

@@ -47,7 +47,7 @@ fn of_reading(seen: Sighting, reading: Reading, times: Times) -> List<Text> {
       },
     ]
     :times_distrusted(:file_system(name)) => [
-      "Its file system ({wording.name(name)}) isn't known to keep status change times that nobody can set.",
+      "Its file system ({wording.name(name)}) isn't known to record every change in a time that nobody can set.",
     ]
     :times_distrusted(:mounted) => [
       "It's on a file system that's mounted inside the group's folder, and which could report any times.",

@@ -2,9 +2,10 @@
 // up from dates that the owner can set, so it would let an early date pass for proof.
 
 // The file systems on which only a kernel sets the status change time, and a rename sets it too.
+// tmpfs isn't one, since it stamps no write to a mapped page that has been read first.
 const trusted: [Str] = [
   "bcachefs", "btrfs", "ceph", "ext2", "ext3", "ext4", "f2fs", "gpfs", "lustre", "nfs", "nfs4",
-  "overlay", "tmpfs", "xfs", "zfs",
+  "overlay", "xfs", "zfs",
 ]
 
 pub const unknown = "unknown"
@@ -52,6 +53,6 @@ expect file_system_at(Location { mount: 32, device: 24 }, sample) == "ext4"
 expect file_system_at(Location { mount: none, device: 0xfe00 }, sample) == "ext4"
 expect file_system_at(Location { mount: none, device: 0x100811 }, sample) == "vfat"
 expect file_system_at(Location { mount: 2, device: 24 }, sample) == unknown
-expect not keeps_true_times(each("vfat", "exfat", "cifs", "fuse.sshfs", unknown))
+expect not keeps_true_times(each("vfat", "exfat", "cifs", "fuse.sshfs", "tmpfs", unknown))
 expect Location { mount: 1, device: 5 }.is_same_mount(Location { mount: 1, device: 6 })
 expect not Location { mount: 1, device: 5 }.is_same_mount(Location { mount: 2, device: 5 })
