@@ -474,3 +474,16 @@ test "a draft that's swapped back in after the deadline isn't cleared by a surve
       == "unsettled: essay.txt"
   })
 }
+
+test "a removed file is named even if another with its contents was renamed" with scenarios {
+  after_the_deadline(() => {
+    due_later = "class -d '2027-03-01 12:00'"
+    for name in ["a", "b"] { write_file("class/elm/{name}", "same") }
+    wait(2 * hour)
+    _ = verdicts("{due_later} --save first.json")
+    rename("class/elm/a", "class/elm/c")
+    on_disk(() => io.remove("class/elm/b"))
+    expect run_command("{due_later} --earlier first.json").stdout
+      .contains(`shows that "b" was there on time, but it hasn't been found now.`)
+  })
+}
