@@ -149,3 +149,31 @@ test "a file that's renamed onto a late copy of itself doesn't answer for that c
   expect verdicts([group_with("ash", 1, [renamed_late(original, "b")])], [saved]) == [[:on_time]]
   expect verdicts([group_with("ash", 1, [twin])], [saved]) == [[:changed_later]]
 }
+
+type Fate = kept | renamed | removed
+data Story { is_empty: Bool, fate: Fate }
+
+test "the files that are reported missing are those that were removed" (stories: List<Story>) {
+  var then = List<File>(), now = List<File>(), removed = List<Text>()
+  for at, story in stories {
+    file = with_inode(at, written("{at}", if story.is_empty { "" } else { "work" }, early))
+    then.push(file)
+    match story.fate {
+      :kept => now.push(file)
+      :renamed => now.push(renamed_late(file, "new/{at}"))
+      :removed => removed.push(file.path)
+    }
+  }
+
+  saved = survey_at(late, [group_with("ash", 1, then)])
+  expect missing_paths(now, saved) == removed
+
+  // In a copy of the class, files with the same contents can only be counted.
+  copies = now.map(file => File { ..file, status: samples.status_at(later) })
+  expect missing_paths(copies, saved).size == removed.size
+}
+
+fn missing_paths(now: [File], saved: survey.Survey) -> List<Text> {
+  seen = survey_at(deadline + 2 * day, [group_with("ash", 1, now)])
+  judge_class(seen, [saved], Deadlines { common: deadline })[0].missing.map(then => then.file.path)
+}

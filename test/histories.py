@@ -141,6 +141,7 @@ class Group:
         if "This is exactly" in told: assert held == stood
         if "No file has been added" in told: assert held.keys() == stood.keys()
         if "none is missing" in told:
+            assert len(held) >= len(stood)
             # A file that was edited and then renamed is still there, as a survey saw it.
             views = [self.stood] + [self.surveyed.get(name, {}) for name in earlier]
             for path in stood.keys() - held.keys():
