@@ -284,21 +284,47 @@ fn Past.accuses(self, at: Size, deadline: Instant) -> Bool {
 // Returns the files that a survey after the deadline saw, and that haven't been found now, even
 // under a new name. Each is as it was first seen.
 pub fn History.missing_from(self, now: Group, deadline: Instant) -> List<Sighting> {
-  present = Set.of(now.files.map(file => file.path))
   var missing = Map<Text, Sighting>()
   for past in @pasts {
     if past.visit.taken.began <= deadline { continue }
-
-    newly_named = now.files.filter(file => not past.by_path.has(file.path))
-    renamed = Set.of(newly_named.filter_map(file => file.sha256))
-    for file in past.visit.group.files {
-      if present.has(file.path) or missing.has(file.path) { continue }
-      if file.sha256 is some(checksum) and renamed.has(checksum) { continue }
-      missing[file.path] = past.visit.sight(file, deadline)
+    for file in past.missing_from(now) {
+      if not missing.has(file.path) { missing[file.path] = past.visit.sight(file, deadline) }
     }
   }
 
   missing.values()
+}
+
+// Each new name accounts for one old one: that of the same file if the survey has it, and otherwise
+// any with its contents.
+fn Past.missing_from(self, now: Group) -> List<File> {
+  known = Set.of(@visit.group.files.filter_map(file => file.identity()))
+  var renamed = Map<Identity, Int>(), copied = Map<Text, Int>()
+  for file in now.files {
+    if @by_path.has(file.path) { continue }
+    if file.identity() is some(identity) and known.has(identity) {
+      renamed.increment(identity)
+    } else if file.sha256 is some(checksum) {
+      copied.increment(checksum)
+    }
+  }
+
+  present = Set.of(now.files.map(file => file.path))
+  var missing = List<File>()
+  for file in @visit.group.files {
+    if present.has(file.path) { continue }
+    if file.identity() is some(identity) and edit renamed.get(identity) is some(left) and left > 0 {
+      left -= 1
+    } else if file.sha256 is some(checksum)
+        and edit copied.get(checksum) is some(left)
+        and left > 0 {
+      left -= 1
+    } else {
+      missing.push(file)
+    }
+  }
+
+  missing
 }
 
 // Returns a survey that saw all the names that the group had at the deadline.
