@@ -487,3 +487,11 @@ test "a removed file is named even if another with its contents was renamed" wit
       .contains(`shows that "b" was there on time, but it hasn't been found now.`)
   })
 }
+
+test "a survey exposes the first file that's put in the class folder itself" with scenarios {
+  after_a_survey(() => {
+    write_file("class/oak.zip", "late")
+    backdate("class/oak.zip")
+    expect verdicts(with_history).last() == "changed later: oak.zip"
+  })
+}
