@@ -495,3 +495,19 @@ test "a survey exposes the first file that's put in the class folder itself" wit
     expect verdicts(with_history).last() == "changed later: oak.zip"
   })
 }
+
+test "a file that's added after a survey is late wherever it's put, and whatever was there"
+    with scenarios {
+  after_the_deadline(() => {
+    folder: Path = each("class", "class/ash", "class/oak", "class/ash/src", "class/ash/empty")
+    on_disk(() => io.make_folders(folder))
+    if each(false, true) { write_file("{folder}/neighbor", "other") }
+    wait(hour)
+    _ = verdicts("{survey_class} --save first.json")
+    wait(hour)
+    write_file("{folder}/added", "late")
+    if each(false, true) { backdate("{folder}/added") }
+    expect verdicts(with_history)
+      .any(line => line.starts_with("changed later") and line.ends_with("added"))
+  })
+}
