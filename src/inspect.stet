@@ -30,9 +30,9 @@ pub fn take_survey(path: Path, depth: Depth) -> Survey {
   }
 
   facts = facts_of_folder(class)
-  if not loose_names.is_empty() {
-    groups.push(inspect_tree(survey.loose_files, class, loose_names, job))
-  }
+
+  // Even with no files, this group is evidence that there were none.
+  groups.push(inspect_tree(survey.loose_files, class, loose_names, job))
 
   taken = Period { began, ended: instant.of_moment(Clock.now()) }
   Survey { class_folder: io.real_path(path), status: facts.status(facts.location), taken, groups }

@@ -213,7 +213,8 @@ test "a saved survey holds the files' times and checksums, and is never replaced
   after_the_deadline(() => {
     expect verdicts("{survey_class} --save first.json") == all_on_time
     first = saved_survey("first.json") else panic("it was saved")
-    expect first.groups.map(group => (group.files.size, group.unread().size)) == [(3, 0), (1, 0)]
+    expect first.groups.map(group => (group.files.size, group.unread().size))
+      == [(3, 0), (1, 0), (0, 0)]
 
     write_file("class/elm/essay.txt", "final")
     again = run_command("{survey_class} --save first.json")
@@ -229,7 +230,7 @@ test "of two runs that save under one name, one succeeds" with scenarios {
     })
 
     expect codes.sorted() == [0, 3]
-    expect saved_survey("both.json")?.groups.size == 2
+    expect saved_survey("both.json")?.groups.size == 3
   })
 }
 
@@ -238,7 +239,7 @@ test "whatever fails, a survey is saved whole or not at all" with scenarios {
     result = simulate(() => run_command("{survey_class} --save first.json"))
     saved = saved_survey("first.json")
     if result.exit_code == 0 {
-      expect saved?.groups.map(group => group.files.size) == [3, 1]
+      expect saved?.groups.map(group => group.files.size) == [3, 1, 0]
     }
   })
 }
@@ -509,5 +510,15 @@ test "a file that's added after a survey is late wherever it's put, and whatever
     if each(false, true) { backdate("{folder}/added") }
     expect verdicts(with_history)
       .any(line => line.starts_with("changed later") and line.ends_with("added"))
+  })
+}
+
+test "loose files have a section only if there are some, or some have gone" with scenarios {
+  after_the_deadline(() => {
+    expect not run_command(survey_class).stdout.contains("no group's folder")
+    write_file("class/oak.zip", "work")
+    _ = verdicts("{survey_class} --save first.json")
+    on_disk(() => io.remove("class/oak.zip"))
+    expect run_command(with_history).stdout.contains(`shows that "oak.zip" was there then`)
   })
 }

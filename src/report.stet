@@ -28,9 +28,13 @@ pub fn write(now: Survey, earlier: [Survey], deadlines: Deadlines, local: Zone) 
     report.add("{sentence}\n")
   }
 
-  if now.groups.is_empty() { report.add("The class folder is empty.\n") }
+  if now.groups.all(group => is_empty_loose_group(group)) {
+    report.add("The class folder is empty.\n")
+  }
+
   for at, found in findings.judge_class(now, earlier, deadlines) {
     group = now.groups[at]
+    if is_empty_loose_group(group) and found.missing.is_empty() { continue }
     times = Times { local, deadline: found.deadline }
     report.add("\n{heading(group, deadlines, times)}\n")
     for sentence in summary.sentences(found, group, now, times) { report.add("  {sentence}\n") }
@@ -38,6 +42,11 @@ pub fn write(now: Survey, earlier: [Survey], deadlines: Deadlines, local: Zone) 
   }
 
   report
+}
+
+// A group's empty folder is worth reporting, but it's usual to have no loose files.
+fn is_empty_loose_group(group: Group) -> Bool {
+  group.name == survey.loose_files and group.files.is_empty() and group.gaps.is_empty()
 }
 
 // A survey of another assignment would make every file look changed, so the report warns of that.
