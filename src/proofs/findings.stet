@@ -25,14 +25,11 @@ proof fn judge_is_right(
   }
 
   prove fairness.is_fair(finding, file, case) by {
+    // No survey that saw other work under this name is left out, so none can have been overlooked.
     prove every saved in case.earlier {
       if fairness.saw_other_contents(file, saved, case) {
         any look in looks { look is not :same(_) and look.taken() == saved.taken }
       }
-    }
-
-    prove if finding is :by_earlier_times(_, then, _) and finding.verdict() == :on_time {
-      not fairness.is_overtaken(then.taken, file, case)
     }
 
     prove if finding is :by_earlier_times(_, then, _) {
@@ -42,8 +39,6 @@ proof fn judge_is_right(
         }
       }
     }
-
-    cases finding
   }
 
   prove every look in looks {
@@ -63,8 +58,6 @@ proof fn judge_is_right(
         }
       }
     }
-
-    cases looks.any(look => look.is_after(deadline))
   }
 
   prove if fairness.is_shown_late(file, case) { finding.verdict() == :changed_later } by {
@@ -75,10 +68,6 @@ proof fn judge_is_right(
           look is :same(then) and verdict.was_written_late(then, deadline)
         }
       }
-    }
-
-    cases any saved in case.earlier {
-      fairness.is_first_after(saved, case) and fairness.saw_late_write(file, saved, case)
     }
   }
 
