@@ -19,10 +19,27 @@ The spec is a short brief, so these were decided here.
 - **Is a survey from before the deadline enough?** Yes, if it's the last one before the deadline,
   the file has the same contents now, and no later survey saw anything else. That work was handed in
   on time, though the file could have held something else at the very moment of the deadline.
+  A later survey that couldn't compare the file is passed over. So is one that didn't find the group's
+  folder, though a single file that's taken away and put back is changed later.
 - **Is renaming a file onto another's name a late edit?** No, since only its status changed (rule 1).
   But it replaces the work under that name, so a survey from before the rename doesn't clear it
   either. It's left to its own times, and so is unsettled, unless that survey shows that its contents
   were written late. The same goes for the files of a folder that takes another's name.
+- **Should one early date undo a touch of the whole class?** It does, or two groups that save at once
+  could excuse each other. So if a group backdates one file afterward, or a latecomer brings early
+  dates, every other group's files go from unsettled to changed later. Files in no group's folder
+  are never excused by such a touch. A survey from before it settles all of them.
+- **Should an extension be allowed to end before the class's deadline?** It is, so a slip in the year
+  judges that group against the wrong deadline. Only the group's heading shows it.
+- **Should a group that has gone keep its extension?** It can't be given one, so in earlier surveys it
+  counts as due at the class's deadline. In a small class, its work can then look like part of a
+  change across the class, which leaves another group's late edit unsettled.
+- **Should a survey give up on a file?** It never does, so a group can hold it up, and with it the
+  evidence for the groups that follow. A file that its owner holds a lease on costs 45 seconds. A
+  sparse one takes no space, but `--save` and `--earlier` read it all, at about a second a gigabyte.
+- **What if a write leaves no time?** One through a mapping that was already open may not, nor one on
+  an overlay of tmpfs. The file is then on time, even if a survey from before the deadline saw other
+  contents with the same times. Only one from between the deadline and the write exposes it.
 
 ## Rules that always hold
 1. A late status change alone is never called a late edit.
@@ -37,7 +54,6 @@ The spec is a short brief, so these were decided here.
   of day, and is local unless it has an offset. A local time that the clocks skip or repeat is refused.
 - An extension for a group with no folder is refused, and so is a second one for the same group.
 - An extension names a group as it's called now, and applies to its folder in earlier surveys too.
-  There, a group that has since gone counts as due at the class's deadline.
 - Files that lie directly in the class folder are judged together, against the class's deadline.
 - Links aren't followed, even to a group's folder. A link, a pipe or a device is never on time.
 - A folder that can't be read gets one verdict, unsettled.
@@ -53,11 +69,13 @@ The spec is a short brief, so these were decided here.
 - If the first survey after the deadline shows that a file's contents were on time, an edit that has
   since been undone doesn't count.
 - Surveys are matched to a group by its folder's inode, or else by name, unless the folder that had
-  that name is now another group's.
+  that name is now another group's. After `mv ash old; cp -r old ash`, only "old" has a past.
 - They're matched to a file by its path, or else by contents that have left their old path, so a late
   copy counts as a new file. If several files with those contents have left, the best verdict counts.
 - Where that finds nothing, or a late write, a file that the survey saw with the same inode and
   contents is judged as it was then. So a late hard link counts as the file itself.
+- Inodes identify nothing in a copy of the class, or on a disk that keeps no creation times. There a
+  renamed group counts as new, and so does a renamed file if a copy has taken its old name.
 - If a survey after the deadline didn't find a group's folder, or found another under its name, later
   times can't put its files on time. Contents that it saw in the other folder still count.
 - A survey shows that a file was absent only if it read all of the group, and no folder there

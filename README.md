@@ -50,8 +50,8 @@ input, and 3 if the survey or the report couldn't be written.
 
 ## What it takes for granted
 The clocks are right, and no group has root. The kernel stamps times up to a few milliseconds early,
-and may not stamp a write through a memory mapping that was already open. Only a saved survey
-catches that. NOTES.md has the finer rules and the open questions.
+and may not stamp a write through a memory mapping that was already open. Only a survey from
+between the deadline and that write catches it. NOTES.md has the finer rules and the open questions.
 
 ## What's proved, and what's tested
 The proofs are about the verdicts for whatever the surveys hold, this run's and the earlier ones.
@@ -72,7 +72,7 @@ Proved:
   saw other contents there.
 - A file is changed later only if it or its contents were seen with a late date, or a survey after
   the deadline saw other contents under its name, or read the whole group and didn't find it. So a
-  late status change alone never does it.
+  late status change never does it to a file with an early date. It can to one that was dated ahead.
 - A file with an early date isn't accused if every survey of its group has that very file, by its
   inode, with the same contents and an early date, under whatever name.
 - If a survey has a file's contents with an early date, at a path that they've since left, it doesn't
@@ -93,8 +93,11 @@ Proved:
 
 The proofs stop at the surveys on one side, and at the verdicts on the other. They take the list of
 trusted file systems as given. These are only tested:
-- Reading the folders and the deadlines, and telling which file system a file is on. A simulation
-  fails the disk during a survey, and checks that no file is lost or later accused.
+- Reading the folders and the deadlines, telling which file system a file is on, and refusing a survey
+  of a folder above or below the class's. A simulation fails the disk during a survey, and checks
+  that no file is lost or later accused.
+- That the kernel stamps each kind of write. test/writes.py tries them, but only on the file systems
+  that are at hand.
 - That a renamed file is cleared, that a survey from before the deadline clears one, and that a
   change across the class is always recognized.
 - The groups' summaries, the lists of what has gone, and all of the report's wording and layout.

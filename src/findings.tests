@@ -142,6 +142,15 @@ test "a renamed file isn't accused because a copy has taken its old name" {
     == [[:on_time, :unsettled]]
 }
 
+test "a late hard link counts as the file itself" {
+  original = with_inode(7, written("a", "work", early))
+  linked: List<File> = [renamed_late(original, "a"), renamed_late(original, "b")]
+  expect verdicts(
+    [group_with("ash", 1, linked)],
+    [survey_at(late, [group_with("ash", 1, [original])])],
+  ) == [[:on_time, :on_time]]
+}
+
 test "a file that's renamed onto a late copy of itself doesn't answer for that copy" {
   original = with_inode(7, written("a", "work", early))
   twin = with_inode(8, written("b", "work", late))
