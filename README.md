@@ -72,7 +72,7 @@ Proved:
   saw other contents there.
 - A file is changed later only if it or its contents were seen with a late date, or a survey after
   the deadline saw other contents under its name, or read the whole group and didn't find it. So a
-  late status change never does it to a file with an early date. It can to one that was dated ahead.
+  permissions change never accuses a file with an early date. It can accuse one that was dated ahead.
 - A file with an early date isn't accused if every survey of its group has that very file, by its
   inode, with the same contents and an early date, under whatever name.
 - If a survey has a file's contents with an early date, at a path that they've since left, it doesn't
@@ -85,9 +85,10 @@ Proved:
   after the deadline saw its contents in the group.
 - So does a file with the times of a late write, on a trusted file system, if no earlier survey saw
   its contents in the group. The same goes if the first survey after the deadline saw it with those
-  times, under every name that it had, and none before that saw its contents. The only excuses are the hour after the group's
-  folder was created late, and a change across the class as NOTES.md defines it. In an earlier survey
-  that's measured against today's deadlines, even for groups that have been renamed.
+  times, under every name that it had, and none before that saw its contents. The only excuses are
+  the hour after the group's folder was created late, and a change across the class as NOTES.md
+  defines it. In an earlier survey that's measured against today's deadlines, even for groups that
+  have been renamed.
 - A survey is saved only after a check has found its path to be outside the class folder. The
   compiler checks that nothing else is written, and that it's saved under a name that was free.
 
