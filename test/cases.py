@@ -1,0 +1,83 @@
+#!/usr/bin/env python3
+"""Small classes with the kernel's own file times, each with one thing that happens after the deadline."""
+import collections, datetime, os, pathlib, subprocess, tempfile, time
+
+ON_TIME, CHANGED, UNSETTLED = VERDICTS = "on time", "changed later", "unsettled"
+WORK = "report.txt", "main.c"
+Told = collections.namedtuple("Told", "verdict evidence")
+
+
+def pause(): time.sleep(0.05)  # for the disk's clock to tick
+def work_of(*groups): return [f"{group}/{name}" for group in groups for name in WORK]
+
+
+class Class:
+    """Its files are written, each with contents of its own, and then its deadline passes."""
+
+    def __init__(self, names, outside=()):
+        self.home = pathlib.Path(tempfile.mkdtemp(dir="."))
+        self.top = self.home / "class"
+        for path in [self.top / name for name in names] + [self.home / name for name in outside]:
+            path.parent.mkdir(parents=True, exist_ok=True)
+            path.write_text(str(path))
+        pause()
+        self.deadline = datetime.datetime.now(datetime.timezone.utc).isoformat()
+        pause()
+
+    def touch(self, names):
+        for name in names:
+            (self.top / name).touch()
+            pause()
+
+    def command(self, *options): return [os.environ["PROGRAM"], self.top, "-d", self.deadline, *options]
+
+    def report(self, *options):
+        return Report(subprocess.run(self.command(*options), check=True, stdout=subprocess.PIPE, text=True).stdout)
+
+
+class Report:
+    def __init__(self, text):
+        self.text, self.files, self.summaries = text, {}, {}
+        for block in text.split("\n\n")[1:]:
+            lines = block.splitlines()
+            if not block.startswith(" "):
+                group = block.split(",")[0].removeprefix("Group ") if block.startswith("Group ") else ""
+                self.summaries[group] = block
+                continue
+            evidence = " ".join(line.strip() for line in lines if line.startswith("      "))
+            for line in lines:
+                if line[:17].strip() in VERDICTS:
+                    self.files[os.path.join(group, line[17:])] = Told(line[:17].strip(), evidence)
+
+    def expect(self, names, verdict, *phrases):
+        for name in names:
+            told = self.files[name]
+            assert told.verdict == verdict and all(phrase in told.evidence for phrase in phrases), \
+                f"{name} in:\n{self.text}"
+
+
+def one_group_backdates_after_a_touch():
+    school = Class(names := work_of("ash", "elm", "oak", "yew"))
+    school.touch(names)
+    os.utime(school.top / "yew/main.c", (10**9, 10**9))
+    school.report().expect(work_of("ash", "elm", "oak"), UNSETTLED, "a touch of the whole class")
+
+
+def a_latecomer_arrives_after_a_touch():
+    school = Class(names := work_of("ash", "elm", "oak"), outside=work_of("yew"))
+    school.touch(names)
+    (school.home / "yew").rename(school.top / "yew")
+    school.report().expect(names, UNSETTLED, "a touch of the whole class")
+
+
+def two_groups_save_together():
+    school = Class(work_of("ash", "elm", "oak"))
+    for name in work_of("ash", "elm"): (school.top / name).write_text("late")
+    report = school.report()
+    report.expect(work_of("ash", "elm"), CHANGED)
+    report.expect(work_of("oak"), ON_TIME)
+
+
+two_groups_save_together()
+one_group_backdates_after_a_touch()
+a_latecomer_arrives_after_a_touch()
