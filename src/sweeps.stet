@@ -3,7 +3,7 @@
 part proofs/sweeps
 
 import ./instant { Instant }
-import ./survey { Group, Status, Survey }
+import ./survey { File, Group, Status, Survey }
 
 // A command may pause this long between two files, as on a large one.
 const longest_pause = 10 * instant.second
@@ -22,6 +22,17 @@ pub fn find(seen: Survey, deadlines: [Instant]) -> List<Swept> {
   claim result.size == seen.groups.size
   claim every at, swept in result {
     if swept.writes is some(sweep) { rewrote_class(sweep, seen, deadlines, at) }
+  }
+
+  // Whatever dates are brought in afterward, the groups that a touch reached keep their excuse.
+  claim every began: Instant {
+    every at, group in seen.groups {
+      if touched_class(began, seen, deadlines) and was_touched(group, deadlines[at], began) {
+        result[at].writes is some(sweep) and every file in group.files {
+          if file.kind == :regular { sweep.from <= file.status.modified <= sweep.to }
+        }
+      }
+    }
   }
 
   changes = stamps_of(seen, deadlines, status => status.changed)
@@ -86,6 +97,49 @@ spec fn was_busy(seen: Survey, time: Instant) -> Bool {
   any group in seen.groups {
     any file in group.files { 0 <= time - file.status.modified <= 10_000_000_000 }
   }
+}
+
+// In the 10 seconds from `began`, every file of at least two groups and of most groups got a late
+// date. The other groups' files may have any dates, but none has lain still since.
+pub spec fn touched_class(began: Instant, seen: Survey, deadlines: [Instant]) -> Bool {
+  if deadlines.size != seen.groups.size { return false }
+  places = range_list(0, deadlines.size)
+  touched = places.count(at => was_touched(seen.groups[at], deadlines[at], began))
+  touched >= 2
+    and 2 * touched > places.count(at => has_work(seen.groups[at]))
+    and (any at, group in seen.groups {
+      was_touched(group, deadlines[at], began)
+        and any file in group.files { file.kind == :regular and file.status.modified == began }
+    })
+    and (every group in seen.groups {
+      every file in group.files {
+        if has_work(group) and file.kind == :regular { not lay_still(file, group, began) }
+      }
+    })
+}
+
+pub spec fn was_touched(group: Group, deadline: Instant, began: Instant) -> Bool {
+  has_work(group) and deadline < began and every file in group.files {
+    if file.kind == :regular { 0 <= file.status.modified - began <= 10_000_000_000 }
+  }
+}
+
+spec fn has_work(group: Group) -> Bool {
+  group.name != survey.loose_files and any file in group.files { file.kind == :regular }
+}
+
+// Neither the file nor any folder above it, up to the group's own, has changed status since `time`.
+spec fn lay_still(file: File, group: Group, time: Instant) -> Bool {
+  file.status.changed < time and stood_still(group, file.folder, time)
+}
+
+spec fn stood_still(group: Group, at: Int, time: Instant) -> Bool {
+  decreases max(at, 0)
+
+  folder = group.folders.get(at) else return false
+  if folder.status.changed >= time { return false }
+  parent = folder.parent else return true
+  parent < at and stood_still(group, parent, time)
 }
 
 // One kind of time for each of a group's files, sorted.

@@ -310,6 +310,27 @@ def change_that_spares_extensions():
     assert school.check("touched") >= {ON_TIME, UNSETTLED}
 
 
+def classmates_after_a_touch():
+    """Whatever a few groups or latecomers do after the teacher's touch, the rest stay unsettled."""
+    school = Class("classmates", 120)
+    busy, bystanders = school.groups[:40], school.groups[40:]
+    latecomers = [Group(school.home / "away", school.home / "outside") for _ in range(5)]
+    school.deadline = school.pass_deadline(school.groups + latecomers)
+    for group in school.groups: group.touch_all()
+
+    def check_bystanders(*options):
+        verdicts = school.survey(*options)
+        for group in bystanders: assert set(verdicts[group.top].values()) == {UNSETTLED}, group.top
+
+    for _ in range(3):
+        school.work(busy)
+        check_bystanders()
+    for group in latecomers: group.move(school.top / new_name())
+    school.groups += latecomers
+    check_bystanders("--save", school.home / "slow")
+    check_bystanders("--earlier", school.home / "slow")
+
+
 def surveys_of_other_levels():
     """Nothing changes, so a survey of any folder on the way to a file accuses nobody, or is refused."""
     levels = list(itertools.accumulate(["levels", "year", "class", "ash", "src"], os.path.join))
@@ -335,4 +356,5 @@ one_deadline()
 extensions_and_folders()
 changes_across_the_class()
 change_that_spares_extensions()
+classmates_after_a_touch()
 surveys_of_other_levels()
