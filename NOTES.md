@@ -25,10 +25,6 @@ The spec is a short brief, so these were decided here.
   But it replaces the work under that name, so a survey from before the rename doesn't clear it
   either. It's left to its own times, and so is unsettled, unless that survey shows that its contents
   were written late. The same goes for the files of a folder that takes another's name.
-- **Should one early date undo a touch of the whole class?** It does, or two groups that save at once
-  could excuse each other. So if a group backdates one file afterward, or a latecomer brings early
-  dates, every other group's files go from unsettled to changed later. Files in no group's folder
-  are never excused by such a touch. A survey from before it settles all of them.
 - **Should an extension be allowed to end before the class's deadline?** It is, so a slip in the year
   judges that group against the wrong deadline. Only the group's heading shows it.
 - **Should a group that has gone keep its extension?** It can't be given one, so in earlier surveys it
@@ -48,6 +44,7 @@ The spec is a short brief, so these were decided here.
 4. Each group is judged against its own deadline.
 5. Every file gets exactly one verdict, even one that can't be read.
 6. The survey never changes the hand-ins, and never overwrites an earlier survey.
+7. An early date alone never shows that a touch of the class spared a group.
 
 ## Other rules
 - A deadline is an exact moment, and is itself on time: 23:59:30 is late for 23:59. It needs a time
@@ -66,6 +63,9 @@ The spec is a short brief, so these were decided here.
 - A change is across the class if, with no pause of over 10 seconds, it reached every file of at
   least two groups, and of most groups whose deadlines had passed. For new modification dates, it
   must also have spared none of those groups, and then its files are unsettled.
+- An older date shows that a group was spared only if the file, and each folder above it up to and
+  including the group's own, has had no status change since the touch began. Those times have to be
+  on a file system that's trusted. A group with an older date isn't excused itself, either way.
 - If the first survey after the deadline shows that a file's contents were on time, an edit that has
   since been undone doesn't count.
 - Surveys are matched to a group by its folder's inode, or else by name, unless the folder that had

@@ -45,6 +45,9 @@ reports can see through permissions changes, renames, copies and backdating:
 Keep surveys where no group can write. They hold no deadlines, so give the extensions on every run.
 `--earlier` and `--extension` can be repeated.
 
+A touch of the whole class leaves its files unsettled, even if a few groups bring in early dates
+afterward. The price is that in a tiny class, groups that save together can pass for a touch.
+
 The exit code is 0 whatever the verdicts are. It's 1 if something couldn't be examined, 2 for bad
 input, and 3 if the survey or the report couldn't be written.
 

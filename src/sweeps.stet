@@ -3,6 +3,7 @@
 part proofs/sweeps
 
 import ./instant { Instant }
+import ./mounts
 import ./survey { File, Group, Status, Survey }
 
 // A command may pause this long between two files, as on a large one.
@@ -28,9 +29,7 @@ pub fn find(seen: Survey, deadlines: [Instant]) -> List<Swept> {
   claim every began: Instant {
     every at, group in seen.groups {
       if touched_class(began, seen, deadlines) and was_touched(group, deadlines[at], began) {
-        result[at].writes is some(sweep) and every file in group.files {
-          if file.kind == :regular { sweep.from <= file.status.modified <= sweep.to }
-        }
+        excuses_all(result[at].writes, group)
       }
     }
   }
@@ -38,17 +37,15 @@ pub fn find(seen: Survey, deadlines: [Instant]) -> List<Swept> {
   changes = stamps_of(seen, deadlines, status => status.changed)
   writes = stamps_of(seen, deadlines, status => status.modified)
   status_sweeps = sweeps_among(changes)
-
-  // A sweep of writes takes away a verdict of "changed later", so it has to have spared no group.
-  write_sweeps =
-    sweeps_among(writes).filter(sweep => not writes.any(group => group.was_spared_by(sweep)))
-
-  prove every sweep in write_sweeps {
-    every at, stamps in writes {
-      if stamps.was_swept_by(sweep) { rewrote_class(sweep, seen, deadlines, at) }
+  write_sweeps = rewrites_among(writes, seen, deadlines)
+  prove every began: Instant {
+    every at, group in seen.groups {
+      if touched_class(began, seen, deadlines) and was_touched(group, deadlines[at], began) {
+        excuses_all(write_sweeps.first_where(sweep => writes[at].was_swept_by(sweep)), group)
+      }
     }
   } by {
-    sweep_rewrote_class(sweep, writes, seen, deadlines, at)
+    touch_is_excused(began, write_sweeps, writes, at, group)
   }
 
   List.filled_by(seen.groups.size, at => Swept {
@@ -67,7 +64,7 @@ pub spec fn rewrote_class(sweep: Sweep, seen: Survey, deadlines: [Instant], own:
     and reached >= 2
     and 2 * reached > due
     and (every at, group in seen.groups {
-      if was_due(sweep, group, deadlines[at]) { is_dated_from(group, sweep.from) }
+      if was_due(sweep, group, deadlines[at]) { not has_spared_file(group, sweep.from) }
     })
     and (every time: Instant {
       if sweep.from <= time <= sweep.to { was_busy(seen, time) }
@@ -89,6 +86,15 @@ spec fn was_due(sweep: Sweep, group: Group, deadline: Instant) -> Bool {
 spec fn is_dated_from(group: Group, time: i128) -> Bool {
   every file in group.files {
     if file.kind == :regular { file.status.modified >= time }
+  }
+}
+
+spec fn has_spared_file(group: Group, began: Instant) -> Bool {
+  mounts.keeps_true_times(group.file_system) and any file in group.files {
+    file.kind == :regular
+      and file.status.modified < began
+      and not file.status.is_mounted
+      and lay_still(file, group, began)
   }
 }
 
@@ -121,6 +127,12 @@ pub spec fn touched_class(began: Instant, seen: Survey, deadlines: [Instant]) ->
 pub spec fn was_touched(group: Group, deadline: Instant, began: Instant) -> Bool {
   has_work(group) and deadline < began and every file in group.files {
     if file.kind == :regular { 0 <= file.status.modified - began <= 10_000_000_000 }
+  }
+}
+
+pub spec fn excuses_all(writes: Sweep?, group: Group) -> Bool {
+  writes is some(sweep) and every file in group.files {
+    if file.kind == :regular { sweep.from <= file.status.modified <= sweep.to }
   }
 }
 
@@ -172,16 +184,112 @@ fn Stamps.was_swept_by(self, sweep: Sweep) -> Bool {
   @times.first() is some(earliest) and earliest > @deadline and sweep.covers(earliest)
 }
 
-fn Stamps.was_spared_by(self, sweep: Sweep) -> Bool {
-  @was_due_at(sweep.to) and @times.first() is some(earliest) and earliest < sweep.from
+fn Stamps.was_due_at(self, time: Instant) -> Bool { @deadline < time and not @times.is_empty() }
+
+// An older date may have been set or moved in since the sweep, unless status changes rule that out.
+fn was_spared_by(sweep: Sweep, group: Group) -> Bool {
+  claim result == has_spared_file(group, sweep.from)
+
+  mounts.keeps_true_times(group.file_system) and group.files.any(file => {
+    file.kind is :regular
+      and not file.status.is_mounted
+      and max(file.status.modified, file.status.changed) < sweep.from
+      and has_still_folders(group, file.folder, sweep.from)
+  })
 }
 
-fn Stamps.was_due_at(self, time: Instant) -> Bool { @deadline < time and not @times.is_empty() }
+// Whether the folder at `start`, and each one above it, last changed status before `time`.
+fn has_still_folders(group: Group, start: Size, time: Instant) -> Bool {
+  require start < group.folders.size
+  claim result == stood_still(group, start, time)
+
+  var at = start
+  while group.folders[at].status.changed < time {
+    invariant stood_still(group, at, time) == stood_still(group, start, time)
+
+    at = group.folders[at].parent else return true
+  }
+
+  false
+}
+
+// A sweep of writes takes away a verdict of "changed later", so it has to have spared no group.
+fn rewrites_among(class: [Stamps], seen: Survey, deadlines: [Instant]) -> List<Sweep> {
+  proved require are_dates_of(class, seen, deadlines)
+  claim every sweep in result {
+    is_finished(sweep, class) and every at, stamps in class {
+      if stamps.was_swept_by(sweep) { rewrote_class(sweep, seen, deadlines, at) }
+    }
+  } by {
+    sweep_rewrote_class(sweep, class, seen, deadlines)
+  }
+
+  claim every began: Instant {
+    if touched_class(began, seen, deadlines) {
+      any sweep in result { takes_in_touch(sweep, class, began) }
+    }
+  } by {
+    touch_shows_in_dates(began, class, seen, deadlines)
+  }
+
+  sweeps_among(class).filter(sweep => not spared_a_group(sweep, seen, class))
+}
+
+fn spared_a_group(sweep: Sweep, seen: Survey, class: [Stamps]) -> Bool {
+  require class.size == seen.groups.size
+  claim result == any at, group in seen.groups {
+    class[at].was_due_at(sweep.to) and has_spared_file(group, sweep.from)
+  }
+
+  for at, group in seen.groups {
+    if class[at].was_due_at(sweep.to) and was_spared_by(sweep, group) { return true }
+  }
+
+  false
+}
 
 // A burst of late times is a sweep if it reached at least two groups, and most of those that were
 // due.
 fn sweeps_among(class: [Stamps]) -> List<Sweep> {
-  claim every sweep in result { is_sweep_of(sweep, class) }
+  claim every sweep in result { is_sweep_of(sweep, class) and is_finished(sweep, class) }
+  claim every began: Instant {
+    if shows_touch(class, began) {
+      any sweep in result { takes_in_touch(sweep, class, began) }
+    }
+  }
+
+  bursts = bursts_among(class)
+  counted = bursts.map(burst => Sweep {
+    ..burst,
+    groups: class.count(group => group.was_swept_by(burst)),
+    due: class.count(group => group.was_due_at(burst.to)),
+  })
+
+  prove every began: Instant {
+    every at, burst in bursts {
+      if shows_touch(class, began) and burst.covers(began) {
+        takes_in_touch(counted[at], class, began)
+          and counted[at].groups >= 2
+          and 2 * counted[at].groups > counted[at].due
+      }
+    }
+  } by {
+    burst_takes_in_touch(burst, class, began)
+  }
+
+  counted.filter(sweep => sweep.groups >= 2 and 2 * sweep.groups > sweep.due)
+}
+
+// Splits the class's late times at each long pause. The groups aren't counted yet.
+fn bursts_among(class: [Stamps]) -> List<Sweep> {
+  claim every burst in result { is_unbroken_in(burst, class) and is_finished(burst, class) }
+  claim every group in class {
+    every time in group.times {
+      if time > group.deadline {
+        any burst in result { burst.covers(time) }
+      }
+    }
+  }
 
   late = class.flat_map(group => group.times.filter(time => time > group.deadline)).sorted()
   var bursts = List<Sweep>()
@@ -189,8 +297,15 @@ fn sweeps_among(class: [Stamps]) -> List<Sweep> {
     any group in class { group.times.has(time) }
   }
 
-  for time in late {
+  prove every group in class {
+    every time in group.times {
+      if time > group.deadline { late.has(time) }
+    }
+  }
+
+  for done, time in late {
     invariant every burst in bursts { is_unbroken(burst, late) and late.has(burst.to) }
+    invariant are_bursts_so_far(bursts, late, done)
 
     if edit bursts.last() is some(burst) and time - burst.to <= longest_pause {
       burst.to = time
@@ -200,10 +315,4 @@ fn sweeps_among(class: [Stamps]) -> List<Sweep> {
   }
 
   bursts
-    .map(burst => Sweep {
-      ..burst,
-      groups: class.count(group => group.was_swept_by(burst)),
-      due: class.count(group => group.was_due_at(burst.to)),
-    })
-    .filter(sweep => sweep.groups >= 2 and 2 * sweep.groups > sweep.due)
 }

@@ -1,16 +1,18 @@
 import ./deadlines { Deadlines, Extension }
 import ./instant { day, second }
-import ./samples { deadline, early, file_with, late, later, status_at, survey_time }
+import ./samples { deadline, early, file_with, group_with, late, later, status_at, survey_time }
 import ./survey { Folder, Group }
 
 // Each group is a list of the times at which its files were written. The first is named "0".
 fn swept(class: [List<Instant>], extensions: [Extension] = []) -> List<Swept> {
-  groups = List.filled_by(class.size, at => Group {
-    name: "{at}",
-    folders: [Folder { path: "", parent: none, status: status_at(early) }],
-    files: class[at].map(time => file_with(time, time)),
-  })
+  swept_among(List.filled_by(class.size, at => written_at("{at}", class[at])), extensions)
+}
 
+fn written_at(name: Str, times: [Instant]) -> Group {
+  group_with(name, 0, times.map(time => file_with(time, time)))
+}
+
+fn swept_among(groups: [Group], extensions: [Extension] = []) -> List<Swept> {
   seen = Survey { class_folder: "/class", status: status_at(early), taken: survey_time, groups }
   deadlines = Deadlines { common: deadline, extensions }
   find(seen, seen.groups.map(group => deadlines.for_group(group.name)))
@@ -40,4 +42,37 @@ test "a group that's still working neither makes nor breaks a sweep" {
   extension = Extension { group: "0", until: deadline + day }
   expect swept([[late], [late]], [extension]).all(group => group == Swept {})
   expect swept([[early], [late], [late]], [extension])[1].writes is not none
+}
+
+// Whether two groups that are written at `late` are excused, beside a third.
+fn excuses_beside(third: Group) -> Bool {
+  swept_among([written_at("ash", [late]), written_at("elm", [late]), third])[0].writes is not none
+}
+
+// It has an early file in a/b, and a folder c that has changed since `late`.
+fn with_early_file() -> Group {
+  var group = group_with("oak", 0, [])
+  group.folders.push(Folder { path: "a", parent: 0, status: status_at(early) })
+  group.folders.push(Folder { path: "a/b", parent: 1, status: status_at(early) })
+  group.folders.push(Folder { path: "c", parent: 0, status: status_at(later) })
+  group.files.push(File { ..file_with(early, early), folder: 2 })
+  group
+}
+
+test "an older date counts only if the file and its folders have lain still since the touch began" {
+  var oak = with_early_file()
+  changed = each(late - 1, late, later)
+  if each(false, true) {
+    oak.files[0].status.changed = changed
+  } else {
+    oak.folders[each(0..3)].status.changed = changed
+  }
+
+  expect excuses_beside(oak) == (changed >= late)
+}
+
+test "an older date doesn't count where the status change time may be made up" {
+  var oak = with_early_file()
+  if each(false, true) { oak.file_system = "vfat" } else { oak.files[0].status.is_mounted = true }
+  expect excuses_beside(oak)
 }
