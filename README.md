@@ -92,6 +92,9 @@ Proved:
   the hour after the group's folder was created late, and a change across the class as NOTES.md
   defines it. In an earlier survey that's measured against today's deadlines, even for groups that
   have been renamed.
+- With no earlier survey, a touch accuses no regular file of a group that it reached, whatever dates
+  the other groups have. That's proved for a touch that reached two groups and most of the class within
+  10 seconds, if every group's regular files, or folders above them, have changed status since it began.
 - A survey is saved only after a check has found its path to be outside the class folder. The
   compiler checks that nothing else is written, and that it's saved under a name that was free.
 
@@ -103,7 +106,7 @@ trusted file systems as given. These are only tested:
 - That the kernel stamps each kind of write. test/writes.py tries them, but only on the file systems
   that are at hand.
 - That a renamed file is cleared, that a survey from before the deadline clears one, and that a
-  change across the class is always recognized.
+  change across the class is recognized in the other cases.
 - The groups' summaries, the lists of what has gone, and all of the report's wording and layout.
 - The link between the times and what really happened. test/histories.py plays random edits,
   backdating, copies, renames and moves on a real disk, with extensions, renamed and late group

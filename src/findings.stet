@@ -87,6 +87,24 @@ pub fn judge_class(now: Survey, earlier: [Survey], deadlines: Deadlines) -> List
     }
   }
 
+  // A touch of the class gets no group that it reached accused, whatever dates the others bring in.
+  claim every began: Instant {
+    every at, group in now.groups {
+      every index, file in group.files {
+        if earlier.is_empty()
+            and sweeps.touched_class(
+              began,
+              now,
+              now.groups.map(each => deadlines.for_group(each.name)),
+            )
+            and sweeps.was_touched(group, result[at].deadline, began)
+            and file.kind == :regular {
+          result[at].files[index].finding.verdict() != :changed_later
+        }
+      }
+    }
+  }
+
   records = history.records_of(earlier, now, deadlines)
   swept = sweeps.find(now, now.groups.map(group => deadlines.for_group(group.name)))
   List.filled_by(now.groups.size, at => {
@@ -122,6 +140,7 @@ spec fn is_right(finding: Finding, file: File, now: Visit, case: Case) -> Bool {
   fairness.is_fair(finding, file, case)
     and fairness.is_firm(finding.verdict(), file, is_swept, case)
     and harms.is_harmless(finding.verdict(), file, case)
+    and (if is_swept and case.earlier.is_empty() { finding.verdict() != :changed_later })
 }
 
 fn judge_file(file: File, now: Visit, past: History) -> Judged {
