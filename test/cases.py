@@ -64,7 +64,7 @@ def one_group_backdates_after_a_touch():
 
 
 def a_latecomer_arrives_after_a_touch():
-    school = Class(names := work_of("ash", "elm", "oak"), outside=work_of("yew"))
+    school = Class(names := work_of("ash", "elm", "oak") + ["fir.zip"], outside=work_of("yew"))
     school.touch(names)
     (school.home / "yew").rename(school.top / "yew")
     school.report().expect(names, UNSETTLED, "a touch of the whole class")
