@@ -76,3 +76,43 @@ test "an older date doesn't count where the status change time may be made up" {
   if each(false, true) { oak.file_system = "vfat" } else { oak.files[0].status.is_mounted = true }
   expect excuses_beside(oak)
 }
+
+// Five seconds each, counted from `late`, so that pauses fall on both sides of the limit.
+type Tick = Int where -6 <= it <= 6
+
+fn at_ticks(name: Str, ticks: [Tick]) -> Group {
+  written_at(name, ticks.map(tick => late + tick * 5 * second))
+}
+
+// Whether each file of the class's last group is excused.
+fn excused_in_last(class: [Group]) -> List<Bool> {
+  writes = swept_among(class)[class.size - 1].writes
+  class[class.size - 1].files.map(
+    file => writes is some(sweep) and sweep.covers(file.status.modified)
+  )
+}
+
+test "a touch excuses loose files as it would one more group's" (
+  ticks: List<Tick>,
+  other: List<Tick>,
+) {
+  class: List<Group> = [
+    at_ticks("ash", [0]),
+    at_ticks("elm", [0, 1]),
+    at_ticks("oak", [1]),
+    at_ticks("yew", [0] + other.filter(tick => tick > 0)),
+  ]
+  expect excused_in_last(class + [at_ticks(survey.loose_files, ticks)])
+    == excused_in_last(class + [at_ticks("fir", ticks)])
+}
+
+test "loose files never count for or against a sweep" (
+  groups: List<List<Tick>>,
+  ticks: List<Tick>,
+) {
+  class = List.filled_by(groups.size, at => at_ticks("{at}", groups[at]))
+  without = swept_among(class)
+  found = swept_among(class + [at_ticks(survey.loose_files, ticks)])
+  expect found[..class.size] == without
+  if without.all(group => group.writes is none) { expect found[class.size] == Swept {} }
+}
