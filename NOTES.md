@@ -66,6 +66,8 @@ The spec is a short brief, so these were decided here.
 - An older date shows that a group was spared only if the file, and each folder above it up to and
   including the group's own, has had no status change since the touch began. Those times have to be
   on a file system that's trusted. A group with an older date isn't excused itself, either way.
+- A touch of the class excuses the files in no group's folder as it would one more group's, so only
+  if it reached them all. They never count for or against it.
 - If the first survey after the deadline shows that a file's contents were on time, an edit that has
   since been undone doesn't count.
 - Surveys are matched to a group by its folder's inode, or else by name, unless the folder that had

@@ -50,37 +50,56 @@ pub fn find(seen: Survey, deadlines: [Instant]) -> List<Swept> {
 
   List.filled_by(seen.groups.size, at => Swept {
     status: status_sweeps.first_where(sweep => changes[at].was_swept_by(sweep)),
-    writes: write_sweeps.first_where(sweep => writes[at].was_swept_by(sweep)),
+    writes: if seen.groups[at].name == survey.loose_files {
+      stretched_to_loose(write_sweeps, writes, seen, deadlines, at)
+    } else {
+      write_sweeps.first_where(sweep => writes[at].was_swept_by(sweep))
+    },
   })
 }
 
 // What has to be true of the dates before a sweep may excuse the late ones of the group `own`.
 pub spec fn rewrote_class(sweep: Sweep, seen: Survey, deadlines: [Instant], own: Int) -> Bool {
   if deadlines.size != seen.groups.size or not (0 <= own < deadlines.size) { return false }
+  if not rewrote(sweep, seen.groups[own], deadlines[own]) { return false }
+  if seen.groups[own].name != survey.loose_files { return rewrote_groups(sweep, seen, deadlines) }
+
+  // Loose files may have come first or last, but the groups have to show the sweep without them.
+  (any inner: Sweep {
+    sweep.from <= inner.from <= sweep.to and rewrote_groups(inner, seen, deadlines)
+  })
+    and (every time: Instant {
+      if sweep.from <= time <= sweep.to {
+        any group in seen.groups { was_busy(group, time) }
+      }
+    })
+}
+
+spec fn rewrote_groups(sweep: Sweep, seen: Survey, deadlines: [Instant]) -> Bool {
+  if deadlines.size != seen.groups.size { return false }
   places = range_list(0, deadlines.size)
-  reached = places.count(at => rewrote(sweep, seen.groups[at], deadlines[at]))
+  reached =
+    places.count(at => has_work(seen.groups[at]) and rewrote(sweep, seen.groups[at], deadlines[at]))
   due = places.count(at => was_due(sweep, seen.groups[at], deadlines[at]))
-  rewrote(sweep, seen.groups[own], deadlines[own])
-    and reached >= 2
+  reached >= 2
     and 2 * reached > due
     and (every at, group in seen.groups {
       if was_due(sweep, group, deadlines[at]) { not has_spared_file(group, sweep.from) }
     })
     and (every time: Instant {
-      if sweep.from <= time <= sweep.to { was_busy(seen, time) }
+      if sweep.from <= time <= sweep.to {
+        any group in seen.groups { has_work(group) and was_busy(group, time) }
+      }
     })
 }
 
 spec fn rewrote(sweep: Sweep, group: Group, deadline: Instant) -> Bool {
-  group.name != survey.loose_files
-    and is_dated_from(group, max(sweep.from, deadline + 1))
+  is_dated_from(group, max(sweep.from, deadline + 1))
     and any file in group.files { file.kind == :regular and file.status.modified <= sweep.to }
 }
 
 spec fn was_due(sweep: Sweep, group: Group, deadline: Instant) -> Bool {
-  group.name != survey.loose_files
-    and deadline < sweep.to
-    and any file in group.files { file.kind == :regular }
+  has_work(group) and deadline < sweep.to
 }
 
 spec fn is_dated_from(group: Group, time: i128) -> Bool {
@@ -98,11 +117,9 @@ spec fn has_spared_file(group: Group, began: Instant) -> Bool {
   }
 }
 
-// Some file of the class was written in the 10 seconds up to `time`.
-spec fn was_busy(seen: Survey, time: Instant) -> Bool {
-  any group in seen.groups {
-    any file in group.files { 0 <= time - file.status.modified <= 10_000_000_000 }
-  }
+// Some file of the group was written in the 10 seconds up to `time`.
+spec fn was_busy(group: Group, time: Instant) -> Bool {
+  any file in group.files { 0 <= time - file.status.modified <= 10_000_000_000 }
 }
 
 // In the 10 seconds from `began`, every file of at least two groups and of most groups got a late
@@ -157,26 +174,27 @@ spec fn stood_still(group: Group, at: Int, time: Instant) -> Bool {
 // One kind of time for each of a group's files, sorted.
 data Stamps { deadline: Instant, times: List<Instant> }
 
-// Links are left out, since chmod passes them by, and so are files in no group.
+// Files in no group's folder are left out, so that they never count for or against a sweep.
 fn stamps_of(seen: Survey, deadlines: [Instant], pick: fn(Status) -> Instant) -> List<Stamps> {
   List.filled_by(seen.groups.size, at => {
-    Stamps { deadline: deadlines[at], times: times_of(seen.groups[at], pick) }
+    group = seen.groups[at]
+    times: List<Instant> = if group.name == survey.loose_files { [] } else { times_of(group, pick) }
+    Stamps { deadline: deadlines[at], times }
   })
 }
 
+// Links are left out, since chmod passes them by.
 fn times_of(group: Group, pick: fn(Status) -> Instant) -> List<Instant> {
   claim result.is_sorted()
   claim every time in result {
-    group.name != survey.loose_files
-      and any file in group.files { file.kind == :regular and pick(file.status) == time }
+    any file in group.files { file.kind == :regular and pick(file.status) == time }
   }
 
   claim every file in group.files {
-    if file.kind == :regular and group.name != survey.loose_files { result.has(pick(file.status)) }
+    if file.kind == :regular { result.has(pick(file.status)) }
   }
 
-  files = group.files.filter(file => file.kind is :regular and group.name != survey.loose_files)
-  files.map(file => pick(file.status)).sorted()
+  group.files.filter(file => file.kind is :regular).map(file => pick(file.status)).sorted()
 }
 
 // A sweep leaves no earlier time behind, though later work may have replaced some of its own.
@@ -217,9 +235,11 @@ fn has_still_folders(group: Group, start: Size, time: Instant) -> Bool {
 fn rewrites_among(class: [Stamps], seen: Survey, deadlines: [Instant]) -> List<Sweep> {
   proved require are_dates_of(class, seen, deadlines)
   claim every sweep in result {
-    is_finished(sweep, class) and every at, stamps in class {
-      if stamps.was_swept_by(sweep) { rewrote_class(sweep, seen, deadlines, at) }
-    }
+    is_finished(sweep, class)
+      and rewrote_groups(sweep, seen, deadlines)
+      and every at, stamps in class {
+        if stamps.was_swept_by(sweep) { rewrote_class(sweep, seen, deadlines, at) }
+      }
   } by {
     sweep_rewrote_class(sweep, class, seen, deadlines)
   }
@@ -233,6 +253,32 @@ fn rewrites_among(class: [Stamps], seen: Survey, deadlines: [Instant]) -> List<S
   }
 
   sweeps_among(class).filter(sweep => not spared_a_group(sweep, seen, class))
+}
+
+// Returns the sweep that reached the loose files, which are the group at `own`. It lasts as long as
+// it would if they were one more group's, since they may have come first or last.
+fn stretched_to_loose(
+  sweeps: [Sweep],
+  class: [Stamps],
+  seen: Survey,
+  deadlines: [Instant],
+  own: Size,
+) -> Sweep? {
+  proved require are_dates_of(class, seen, deadlines)
+    and own < class.size
+    and seen.groups[own].name == survey.loose_files
+  proved require every sweep in sweeps { rewrote_groups(sweep, seen, deadlines) }
+  claim if result is some(sweep) { rewrote_class(sweep, seen, deadlines, own) }
+
+  loose = Stamps {
+    deadline: deadlines[own],
+    times: times_of(seen.groups[own], status => status.modified),
+  }
+
+  if sweeps.is_empty() or loose.times.is_empty() { return none }
+  burst = try bursts_among(class + [loose]).first_where(burst => loose.was_swept_by(burst))
+  inner = try sweeps.first_where(sweep => burst.covers(sweep.from))
+  Sweep { ..inner, from: burst.from, to: burst.to }
 }
 
 fn spared_a_group(sweep: Sweep, seen: Survey, class: [Stamps]) -> Bool {

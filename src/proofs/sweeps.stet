@@ -79,21 +79,25 @@ proof fn sweep_rewrote_class(sweep: Sweep, class: [Stamps], seen: Survey, deadli
     if class[at].was_due_at(sweep.to) { not has_spared_file(group, sweep.from) }
   }
 
+  claim rewrote_groups(sweep, seen, deadlines)
   claim every own, stamps in class {
     if stamps.was_swept_by(sweep) { rewrote_class(sweep, seen, deadlines, own) }
   }
 
   prove every at, stamps in class {
-    stamps.was_swept_by(sweep) == rewrote(sweep, seen.groups[at], deadlines[at])
+    stamps.was_swept_by(sweep)
+        == (has_work(seen.groups[at]) and rewrote(sweep, seen.groups[at], deadlines[at]))
       and stamps.was_due_at(sweep.to) == was_due(sweep, seen.groups[at], deadlines[at])
   }
 
-  prove class.count(group => group.was_swept_by(sweep))
-    == range_list(0, deadlines.size).count(at => rewrote(sweep, seen.groups[at], deadlines[at]))
+  prove class.count(group => group.was_swept_by(sweep)) == range_list(0, deadlines.size)
+    .count(at => has_work(seen.groups[at]) and rewrote(sweep, seen.groups[at], deadlines[at]))
   prove class.count(group => group.was_due_at(sweep.to))
     == range_list(0, deadlines.size).count(at => was_due(sweep, seen.groups[at], deadlines[at]))
   prove every time: Instant {
-    if sweep.from <= time <= sweep.to { was_busy(seen, time) }
+    if sweep.from <= time <= sweep.to {
+      any group in seen.groups { has_work(group) and was_busy(group, time) }
+    }
   }
 }
 
