@@ -78,6 +78,34 @@ def two_groups_save_together():
     report.expect(work_of("oak"), ON_TIME)
 
 
+def after_renames(*renames):
+    """ash renames files after a survey, and then the teacher locks the class."""
+    school = Class(work_of("ash", "elm", "oak") + ["ash/draft.txt"])
+    school.report("--save", survey := school.home / "survey.json")
+    pause()
+    for old, new in renames: (school.top / "ash" / old).replace(school.top / "ash" / new)
+    subprocess.run(["chmod", "-R", "a-w", school.top], check=True)
+    pause()
+    report = school.report("--earlier", survey)
+    subprocess.run(["chmod", "-R", "u+w", school.top], check=True)
+    report.expect(["ash/main.c"], ON_TIME)
+    return report
+
+
+def a_draft_is_renamed_onto_the_report():
+    report = after_renames(("draft.txt", "report.txt"))
+    report.expect(["ash/report.txt"], UNSETTLED,
+                  "other contents under this name", '"draft.txt"', "it replaced was on time")
+
+
+def two_files_swap_names():
+    report = after_renames(("draft.txt", "spare"), ("report.txt", "draft.txt"), ("spare", "report.txt"))
+    report.expect(["ash/report.txt"], UNSETTLED, '"draft.txt"')
+    report.expect(["ash/draft.txt"], UNSETTLED, '"report.txt"')
+
+
 two_groups_save_together()
 one_group_backdates_after_a_touch()
 a_latecomer_arrives_after_a_touch()
+a_draft_is_renamed_onto_the_report()
+two_files_swap_names()
