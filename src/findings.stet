@@ -87,6 +87,19 @@ pub fn judge_class(now: Survey, earlier: [Survey], deadlines: Deadlines) -> List
     }
   }
 
+  // The teacher is told if other work was under a file's name just after the deadline.
+  claim every at, group in now.groups {
+    every index, file in group.files {
+      harms.hides_no_replacement(result[at].files[index].finding, file, Case {
+        group,
+        now,
+        earlier,
+        deadlines,
+        deadline: result[at].deadline,
+      })
+    }
+  }
+
   // A touch of the class gets no group that it reached accused, whatever dates the others bring in.
   claim every began: Instant {
     every at, group in now.groups {
@@ -140,6 +153,7 @@ spec fn is_right(finding: Finding, file: File, now: Visit, case: Case) -> Bool {
   fairness.is_fair(finding, file, case)
     and fairness.is_firm(finding.verdict(), file, is_swept, case)
     and harms.is_harmless(finding.verdict(), file, case)
+    and harms.hides_no_replacement(finding, file, case)
     and (if is_swept and case.earlier.is_empty() { finding.verdict() != :changed_later })
 }
 

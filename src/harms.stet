@@ -21,6 +21,16 @@ pub proof fn rules_do_no_harm(finding: Finding, file: File, is_swept: Bool, case
   claim is_harmless(finding.verdict(), file, case)
 }
 
+// If the first survey after the deadline saw other work under this name, the evidence is never just
+// the times of the file that has the name now.
+pub spec fn hides_no_replacement(finding: Finding, file: File, case: Case) -> Bool {
+  every saved in case.earlier {
+    if fairness.is_first_after(saved, case) and fairness.saw_other_contents(file, saved, case) {
+      finding is not :by_times(_, _) | :by_earlier_times(_, _, _)
+    }
+  }
+}
+
 // Its date is early, and every survey of the group has it where it is. At most, its status changed.
 spec fn is_as_handed_in(file: File, case: Case) -> Bool {
   file.status.modified <= case.deadline and every saved in case.earlier {

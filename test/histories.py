@@ -25,7 +25,6 @@ class Group:
         self.written = set()     # the inodes that were written or touched since the deadline
         self.dated_late = set()  # those of them that weren't backdated afterward
         self.copied = set()      # contents that more than one file has had
-        self.replaced = set()    # names that a file was renamed onto
         self.drafts = []         # where a file was set aside, and the name that it had
         self.is_idle = False     # It does nothing after its deadline.
         self.surveyed = {}       # what it held at each saved survey
@@ -64,7 +63,7 @@ class Group:
         file, inner = rng.choice(files(self.top)), folders(self.top)[1:]
         others = [other for other in files(self.top) if other != file]
         twins = [other for other in others if other.read_text() == file.read_text()]
-        match rng.randrange(19):
+        match rng.randrange(20):
             case 0: self.write(file)
             case 1: self.write(file); self.backdate(file)
             case 2: self.write(self.new_path())
@@ -81,21 +80,23 @@ class Group:
                 self.backdate(path.parent)
             case 12: self.copy(file)
             case 13: self.copy(file); file.chmod(0o640)
-            case 14 if others: self.replace(file, rng.choice(others))
+            case 14 if others: file.replace(rng.choice(others))
             case 15: self.copy(file.rename(self.new_path()), file)
-            case 16 if twins: self.replace(file, rng.choice(twins))
+            case 16 if twins: file.replace(rng.choice(twins))
             case 17: self.drafts.append((file.rename(self.new_path()), file)); self.write(file)
             case 18 if self.drafts:
                 draft, name = self.drafts.pop()
-                if draft.exists() and name.exists(): self.replace(draft, name)
+                if draft.exists() and name.exists(): draft.replace(name)
+            case 19 if others: self.swap(file, rng.choice(others))
 
     def copy(self, file, to=None):
         self.write(to or file.with_name(new_name()), file.read_text())
         self.copied.add(file.read_text())
 
-    def replace(self, file, target):
-        file.replace(target)
-        self.replaced.add(target.name)
+    def swap(self, file, other):
+        spare = file.rename(self.new_path())
+        other.rename(file)
+        spare.rename(other)
 
     def touch_all(self):
         """The teacher does this, so it's no edit of the group's, and it hides those that were."""
@@ -109,7 +110,7 @@ class Group:
         self.written.clear()
         self.dated_late.clear()
 
-    def check(self, path, file, verdict, earlier):
+    def check(self, path, file, verdict, evidence, earlier):
         was_there = any(file.contents == then.contents for then in self.stood.values())
         is_intact = file in self.stood.values() and file.inode not in self.written
 
@@ -128,11 +129,17 @@ class Group:
         # A survey that's taken before anyone acts settles everything but a rename onto a name. A
         # late copy is on time only if it stands in for its original.
         if self.prompt not in earlier: return
-        if self.stood.get(path, file).contents != file.contents: assert verdict != ON_TIME
         if not was_there: assert verdict == CHANGED
-        elif pathlib.Path(path).name in self.replaced: pass
+        elif self.stood.get(path, file).contents != file.contents:
+            assert verdict != ON_TIME and "saw other contents" in evidence
+            if is_intact: self.check_replacement(file, verdict, evidence)
         elif is_intact or file.contents not in self.copied: assert verdict == ON_TIME
         else: assert verdict != UNSETTLED
+
+    def check_replacement(self, file, verdict, evidence):
+        old_name = next(path for path, then in self.stood.items() if then == file)
+        assert verdict == UNSETTLED
+        assert f'"{old_name}"' in evidence and "it replaced was on time" in evidence
 
     def check_summary(self, told, earlier):
         held = {path: file.contents for path, file in self.held().items()}
@@ -182,23 +189,26 @@ class Class:
                 for path in [self.top, *sorted(self.top.rglob("*"))] for status in [path.stat()]]
 
     def survey(self, *options):
-        """Returns each group's verdicts by path, and keeps its part of the report in `told`."""
+        """Returns each group's verdicts by path, and keeps its part of the report in `told` and
+        the sentences on each file in `evidence`."""
         extensions = [f"--extension={group.top.name}={group.extension}"
                       for group in self.groups if group.extension]
         before = self.all_times()
         run = subprocess.run([os.environ["PROGRAM"], self.top, "-d", self.deadline, *extensions, *options],
                              check=True, stdout=subprocess.PIPE, text=True)
         assert self.all_times() == before, "the survey changed a hand-in"
-        verdicts, self.told = {}, {}
+        verdicts, self.told, self.evidence = {}, {}, {}
         for told in run.stdout.split("\nGroup ")[1:]:
             top = self.top / told.split(",")[0]
             assert top not in verdicts, f"{top} is reported twice"
             found = verdicts[top] = {}
             self.told[top] = told
-            for line in told.splitlines():
-                if line[:17].strip() not in VERDICTS: continue
-                assert line[17:] not in found, f"two verdicts: {line}"
-                found[line[17:]] = line[:17].strip()
+            for block in told.split("\n\n"):
+                for line in block.splitlines():
+                    if line[:17].strip() not in VERDICTS: continue
+                    assert line[17:] not in found, f"two verdicts: {line}"
+                    found[line[17:]] = line[:17].strip()
+                    self.evidence[top / line[17:]] = block
         for group in self.groups:
             assert verdicts[group.top].keys() == group.held().keys(), f"{group.top}: a file has no verdict"
         return verdicts
@@ -215,7 +225,7 @@ class Class:
             group.check_summary(self.told[group.top], earlier)
             for path, file in group.held().items():
                 verdict = verdicts[group.top][path]
-                try: group.check(path, file, verdict, earlier)
+                try: group.check(path, file, verdict, self.evidence[group.top / path], earlier)
                 except AssertionError as failure:
                     raise AssertionError(f"{group.top}/{path} is {verdict}, with {earlier}") from failure
         return {verdict for found in verdicts.values() for verdict in found.values()}
