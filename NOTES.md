@@ -24,7 +24,9 @@ The spec is a short brief, so these were decided here.
 - **Is renaming a file onto another's name a late edit?** No, since only its status changed (rule 1).
   But it replaces the work under that name, so a survey from before the rename doesn't clear it
   either. It's left to its own times, and so is unsettled, unless that survey shows that its contents
-  were written late. The same goes for the files of a folder that takes another's name.
+  were written late. The same goes for the files of a folder that takes another's name. If the first survey
+  after the deadline shows the replacement, the evidence says so, with the file's old name and whether
+  that survey shows the replaced version to be on time.
 - **Should an extension be allowed to end before the class's deadline?** It is, so a slip in the year
   judges that group against the wrong deadline. Only the group's heading shows it.
 - **Should a group that has gone keep its extension?** It can't be given one, so in earlier surveys it

@@ -3,12 +3,14 @@ import ./instant { Instant }
 import ./sighting { Doubt, Excuse, Sighting }
 import ./survey { Folder }
 import ./sweeps { Sweep }
-import ./verdict { Finding, Reading }
+import ./verdict { Finding, Reading, Replacement }
 import ./wording { Times }
 
 pub fn sentences(finding: Finding, times: Times) -> List<Text> {
   match finding {
     :by_times(seen, reading) => of_reading(seen, reading, times)
+    :took_name(seen, reading, replacement) =>
+      of_replacement(replacement, times) + of_reading(seen, reading, times)
     :by_earlier_times(now, then, reading) => of_earlier_reading(now, then, reading, times)
     :altered(now, then) => of_alteration(now, then, times)
     :added(taken) => ["{times.survey(taken)}, found no such file, so it was added after that."]
@@ -85,6 +87,20 @@ fn of_earlier_reading(now: Sighting, then: Sighting, reading: Reading, times: Ti
   }
 
   told
+}
+
+fn of_replacement(replacement: Replacement, times: Times) -> List<Text> {
+  then = replacement.replaced
+  [
+    "{times.survey(then.taken)}, saw other contents under this name, and the present ones in \"{wording.path(replacement.source)}\".",
+    match verdict.read_times(then, times.deadline).verdict() {
+      :on_time => "The version that it replaced was on time."
+      :changed_later => "The version that it replaced had the times of a write after the deadline."
+      :unsettled =>
+        "That survey doesn't settle whether the version that it replaced stood at the deadline."
+    },
+    "What follows is about the file that has the name now.",
+  ]
 }
 
 fn of_alteration(now: Sighting, then: Sighting, times: Times) -> List<Text> {

@@ -52,3 +52,18 @@ test "a renamed parent folder is told from a busy one" {
   busy = Folder { ..renamed, status: status_at(late) }
   expect told(Sighting { ..seen, doubt: :moved(busy) })[2].contains("ordinary work")
 }
+
+test "a replacement says whether the version that it replaced was on time" {
+  (replaced, wanted) = each(
+    (sighting_with(early, early), "was on time."),
+    (sighting_with(early, late), "doesn't settle"),
+    (sighting_with(late, late), "a write after the deadline."),
+  )
+  utc = Zone.new_utc()
+  now = sighting_with(early, later)
+  finding = Finding.took_name(now, :status_changed_late, Replacement { replaced, source: "a\nb" })
+  said = sentences(finding, Times { local: utc, deadline })
+  expect said[0].ends_with(`saw other contents under this name, and the present ones in "a\x0ab".`)
+  expect said[1].contains(wanted)
+  expect said[3..] == told(now)
+}

@@ -7,13 +7,13 @@ import ./mounts
 import ./sighting { Sighting }
 import ./survey { File, Group, Period, Survey }
 import ./sweeps { Sweep }
-import ./verdict { Finding, Verdict }
+import ./verdict { Finding, Replacement, Verdict }
 
 // What a group could demand before it accepts a verdict on `file`, or its classmates before they
 // do.
 pub spec fn is_fair(finding: Finding, file: File, case: Case) -> Bool {
   match finding {
-    :by_times(seen, _) => seen.file == file
+    :by_times(seen, _) | :took_name(seen, _, _) => seen.file == file
       and times_allow(
         finding.verdict(),
         file,
@@ -22,6 +22,9 @@ pub spec fn is_fair(finding: Finding, file: File, case: Case) -> Bool {
         was_ever_missed(case),
         case.deadline,
       )
+      and (if finding is :took_name(_, _, replacement) {
+        any saved in case.earlier { saw_replacement(replacement, saved, file, case) }
+      })
     :unexamined(_) => false
     else => any saved in case.earlier { rests_on(finding, saved, file, case) }
   }
@@ -60,8 +63,26 @@ pub spec fn rests_on(finding: Finding, saved: Survey, file: File, case: Case) ->
       and was_read_whole(part, saved)
       and not has_path(part, file.path)
       and not may_be_renamed(file, part, case)
-    :by_times(_, _) | :unexamined(_) => false
+    :by_times(_, _) | :took_name(_, _, _) | :unexamined(_) => false
   }
+}
+
+// `saved` has the replaced contents under this file's name, and the present ones at the source.
+pub spec fn saw_replacement(
+  replacement: Replacement,
+  saved: Survey,
+  file: File,
+  case: Case,
+) -> Bool {
+  part = part_of(saved, case) else return false
+  then = replacement.replaced
+  then.taken == saved.taken
+    and part.files.has(then.file)
+    and then.file.path == file.path
+    and has_other_contents(then.file, file)
+    and any source in part.files {
+      source.path == replacement.source and has_same_contents(source, file)
+    }
 }
 
 // Other work was under this file's name in the first survey after the deadline. Or `taken` is

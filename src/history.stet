@@ -8,7 +8,7 @@ import ./mounts
 import ./sighting { Sighting, Visit }
 import ./survey { File, Group, Identity, Period, Survey }
 import ./sweeps { Swept }
-import ./verdict { Look, Verdict }
+import ./verdict { Look, Replacement, Verdict }
 
 // An earlier survey, with what swept each of its groups.
 pub data Record { survey: read Survey, swept: List<Swept> }
@@ -267,7 +267,10 @@ fn Past.look(self, file: File, case: Case) -> Look? {
   if source is some(at)
       and not @accuses(at, deadline)
       and not then.file.status.is_same_inode(file.status) {
-    return :displaced(@visit.taken)
+    // Of several files with these contents, the one to name is the one that was renamed.
+    files = @visit.group.files
+    origin = if files[at].status.is_same_inode(file.status) { at } else { itself else at }
+    return :displaced(Replacement { replaced: then, source: files[origin].path })
   }
 
   :different(then)

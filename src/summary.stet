@@ -31,6 +31,7 @@ fn tally(found: GroupFindings) -> Text {
 fn finished_elsewhere(found: GroupFindings) -> List<Text> {
   count = found.files.count(
     file => file.finding is :by_times(_, :place_in_doubt(_))
+      | :took_name(_, :place_in_doubt(_), _)
       | :by_earlier_times(_, _, :place_in_doubt(_))
   )
   if count == 0 { return [] }

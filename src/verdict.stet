@@ -71,17 +71,17 @@ pub spec fn was_written_late(seen: Sighting, deadline: Instant) -> Bool {
     and (status.modified % 1_000_000_000 != 0 or status.changed % 1_000_000_000 == 0)
 }
 
+// A survey saw other contents under a file's name, while its present ones were at `source`.
+pub data Replacement { replaced: Sighting, source: Text }
+
 // What an earlier survey saw in place of the contents that a file has now.
-pub type Look =
-  | same(Sighting)
-  | different(Sighting)
-  | absent(Period)
-  | displaced(Period)  // other contents, while these were under another name
+pub type Look = same(Sighting) | different(Sighting) | absent(Period) | displaced(Replacement)
 
 pub fn Look.taken(self) -> Period {
   match self {
     :same(seen) | :different(seen) => seen.taken
-    :absent(taken) | :displaced(taken) => taken
+    :absent(taken) => taken
+    :displaced(replacement) => replacement.replaced.taken
   }
 }
 
@@ -96,6 +96,7 @@ pub spec fn are_oldest_first(looks: [Look]) -> Bool {
 // A verdict, as the evidence that it rests on.
 pub type Finding =
   | by_times(now: Sighting, Reading)
+  | took_name(now: Sighting, Reading, Replacement)
   | by_earlier_times(now: Sighting, then: Sighting, Reading)
   | altered(now: Sighting, then: Sighting)
   | added(absent_from: Period)
@@ -103,7 +104,8 @@ pub type Finding =
 
 pub fn Finding.verdict(self) -> Verdict {
   match self {
-    :by_times(_, reading) | :by_earlier_times(_, _, reading) => reading.verdict()
+    :by_times(_, reading) | :took_name(_, reading, _) | :by_earlier_times(_, _, reading) =>
+      reading.verdict()
     :altered(_, _) | :added(_) => :changed_later
     :unexamined(_) => :unsettled
   }
@@ -124,8 +126,8 @@ pub fn judge(earlier: [Look], now: Sighting, deadline: Instant) -> Finding {
   claim if earlier.is_empty() { result.verdict() == read_times(now, deadline).verdict() }
   claim match earlier.first_where(look => look.is_after(deadline)) {
     some(:same(then)) => if was_there(then, deadline) { result.verdict() == :on_time }
-    some(:displaced(_)) => result is not :by_earlier_times(_, _, _)
-    some(_) => result.verdict() == :changed_later
+    some(:displaced(_)) => result is not :by_times(_, _) | :by_earlier_times(_, _, _)
+    some(_) => result is :altered(_, _) | :added(_)
     none => if was_there(now, deadline) { result.verdict() == :on_time }
   }
 
@@ -150,6 +152,10 @@ pub fn judge(earlier: [Look], now: Sighting, deadline: Instant) -> Finding {
   // A finding holds no evidence but what it was given.
   claim match result {
     :by_times(seen, reading) => seen == now and reading == read_times(now, deadline)
+    :took_name(seen, reading, replacement) => seen == now
+      and reading == read_times(now, deadline)
+      and earlier.has(:displaced(replacement))
+      and replacement.replaced.taken.began > deadline
     :by_earlier_times(seen, then, reading) =>
       seen == now and earlier.has(:same(then)) and reading == read_times(then, deadline)
     :altered(seen, then) =>
@@ -162,7 +168,8 @@ pub fn judge(earlier: [Look], now: Sighting, deadline: Instant) -> Finding {
     some(:same(then)) => by_earlier_times(now, then, deadline)
     some(:different(then)) => return :altered(now, then)
     some(:absent(taken)) => return :added(taken)
-    some(:displaced(_)) | none => Finding.by_times(now, read_times(now, deadline))
+    some(:displaced(replacement)) => Finding.took_name(now, read_times(now, deadline), replacement)
+    none => Finding.by_times(now, read_times(now, deadline))
   }
 
   // An edit that has been undone leaves the work as it stood.

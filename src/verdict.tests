@@ -77,7 +77,8 @@ test "a file keeps the verdict that its times gave in the first survey after the
 }
 
 test "a file that was renamed onto a name is left to its own times, whatever other surveys saw" {
-  displaced = Look.displaced(seen_at(after, early, early).taken)
+  displaced =
+    Look.displaced(Replacement { replaced: seen_at(after, early, early), source: "draft" })
   draft = Look.same(seen_at(before, early, early))
   set_aside = Look.same(seen_at(late, early, early))
   expect verdict_of([draft, displaced, set_aside], early, later) == :unsettled

@@ -164,11 +164,8 @@ pub spec fn is_look_in(look: Look, saved: Survey, file: File, case: Case) -> Boo
       and fairness.was_read_whole(part, saved)
       and not fairness.has_path(part, file.path)
       and not fairness.may_be_renamed(file, part, case)
-    :displaced(taken) => taken == saved.taken
-      and fairness.saw_contents(file, saved, case)
-      and any then in part.files {
-        then.path == file.path and fairness.has_other_contents(then, file)
-      }
+    :displaced(replacement) => is_sighting_in(replacement.replaced, part, saved, case)
+      and fairness.saw_replacement(replacement, saved, file, case)
   }
 }
 
