@@ -431,7 +431,8 @@ test "a file that's renamed onto another's name isn't accused of an edit" with s
     expect verdicts(with_history)[..2] == ["unsettled: src/main.c", "on time: report.txt"]
     printed = run_command(with_history).stdout
     expect printed.contains("fits a rename or a move")
-    expect printed.contains(`shows that "src/util.c" was there on time`)
+    expect printed.contains(`shows that "src/main.c" was there on time, but it has been replaced.`)
+    expect not printed.contains("hasn't been found") and not printed.contains("none is missing")
   })
 }
 
@@ -520,5 +521,26 @@ test "loose files have a section only if there are some, or some have gone" with
     _ = verdicts("{survey_class} --save first.json")
     on_disk(() => io.remove("class/oak.zip"))
     expect run_command(with_history).stdout.contains(`shows that "oak.zip" was there then`)
+  })
+}
+
+test "a link, or a file that can't be read, isn't called missing after a rename" with scenarios {
+  after_the_deadline(() => {
+    on_disk(() => file_details.make_symlink("essay.txt", "class/elm/link"))
+    on_disk(() => file_details.chmod("class/elm/essay.txt", 0))
+    wait(hour)
+    expect run_command("{survey_class} --save first.json").exit_code == 1
+    rename(each("class/elm/link", "class/elm/essay.txt"), "class/elm/renamed")
+    expect not run_command(with_history).stdout.contains("hasn't been found")
+  })
+}
+
+test "a file that's renamed to where the survey can't look isn't called missing" with scenarios {
+  after_a_survey(() => {
+    rename("class/ash/report.txt", "class/ash/src/report.txt")
+    on_disk(() => file_details.chmod("class/ash/src", 0))
+    printed = run_command(with_history).stdout
+    expect printed.contains(`shows that "report.txt" was there on time`)
+    expect not printed.contains("hasn't been found")
   })
 }

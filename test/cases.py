@@ -96,12 +96,16 @@ def a_draft_is_renamed_onto_the_report():
     report = after_renames(("draft.txt", "report.txt"))
     report.expect(["ash/report.txt"], UNSETTLED,
                   "other contents under this name", '"draft.txt"', "it replaced was on time")
+    summary = report.summaries["ash"]
+    assert '"report.txt" was there on time, but it has been replaced' in summary, summary
+    assert "draft.txt" not in summary and "none is missing" not in summary, summary
 
 
 def two_files_swap_names():
     report = after_renames(("draft.txt", "spare"), ("report.txt", "draft.txt"), ("spare", "report.txt"))
     report.expect(["ash/report.txt"], UNSETTLED, '"draft.txt"')
     report.expect(["ash/draft.txt"], UNSETTLED, '"report.txt"')
+    assert "hasn't been found" not in report.text and "none is missing" in report.text, report.text
 
 
 two_groups_save_together()
