@@ -4,7 +4,7 @@
 Every write has contents of its own, but for copies and the starter file that all groups get. What
 happened is recorded as it's done, and never read from the file times.
 """
-import collections, datetime, itertools, os, pathlib, random, shutil, subprocess, time
+import collections, datetime, itertools, os, pathlib, random, re, shutil, subprocess, time
 
 rng = random.Random(1)
 serial = itertools.count()
@@ -110,9 +110,11 @@ class Group:
         self.written.clear()
         self.dated_late.clear()
 
+    def is_intact(self, file): return file in self.stood.values() and file.inode not in self.written
+
     def check(self, path, file, verdict, evidence, earlier):
         was_there = any(file.contents == then.contents for then in self.stood.values())
-        is_intact = file in self.stood.values() and file.inode not in self.written
+        is_intact = self.is_intact(file)
 
         # Rules 2 and 3.
         if verdict == ON_TIME: assert was_there
@@ -142,17 +144,29 @@ class Group:
         assert f'"{old_name}"' in evidence and "it replaced was on time" in evidence
 
     def check_summary(self, told, earlier):
-        held = {path: file.contents for path, file in self.held().items()}
+        now = self.held()
+        held = {path: file.contents for path, file in now.items()}
         stood = {path: file.contents for path, file in self.stood.items()}
         if self.is_idle and not self.was_moved: assert "This is exactly" in told
         if "This is exactly" in told: assert held == stood
         if "No file has been added" in told: assert held.keys() == stood.keys()
+
+        # A file that a survey saw, and that was only renamed, is never called missing.
+        views = [self.surveyed.get(name, {}) for name in earlier]
+        for path in re.findall('shows that "(.*?)".*hasn\'t been found', told):
+            assert any(path in view and view[path] not in now.values() for view in views), told
+
+        # If it took another's name, the summary says that the other has been replaced.
+        for path, file in now.items() if self.prompt in earlier else ():
+            if self.stood.get(path, file).contents != file.contents and self.is_intact(file):
+                assert re.search(f'shows that "{path}".*has been replaced', told), told
+
         if "none is missing" in told:
             assert len(held) >= len(stood)
             # A file that was edited and then renamed is still there, as a survey saw it.
-            views = [self.stood] + [self.surveyed.get(name, {}) for name in earlier]
             for path in stood.keys() - held.keys():
-                assert any(path in view and view[path].contents in held.values() for view in views)
+                assert any(path in view and view[path].contents in held.values()
+                           for view in [self.stood] + views)
 
 
 class Class:
