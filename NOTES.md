@@ -47,6 +47,7 @@ The spec is a short brief, so these were decided here.
 5. Every file gets exactly one verdict, even one that can't be read.
 6. The survey never changes the hand-ins, and never overwrites an earlier survey.
 7. An early date alone never shows that a touch of the class spared a group.
+8. A file that was only renamed within its group's folder is never called missing.
 
 ## Other rules
 - A deadline is an exact moment, and is itself on time: 23:59:30 is late for 23:59. It needs a time
@@ -84,6 +85,13 @@ The spec is a short brief, so these were decided here.
   times can't put its files on time. Contents that it saw in the other folder still count.
 - A survey shows that a file was absent only if it read all of the group, and no folder there
   changed meanwhile. For a file in no group's folder, it must also have opened every group's.
+- The summary names each file that a survey after the deadline saw, if its name has gone and no file
+  under a new name accounts for it. If part of the group can't be examined now, or a folder changes
+  during the run, it says that it can't tell, and not that the file hasn't been found.
+- It calls a file replaced if another from that survey has taken its name, and gives its new name if
+  it has one. Only then can it still say that none is missing.
+- For the summary, a file with no creation time or no checksum, such as a link, is known by its inode
+  and its date.
 - A survey that's inside the class folder, or dated in the future, is refused. So is one of a folder
   above or below the class folder, as far as inodes show. One of any other folder is taken to be of
   the hand-ins before they were copied, and the report says so.

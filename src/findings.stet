@@ -4,9 +4,9 @@ part proofs/findings
 import ./deadlines { Deadlines }
 import ./fairness
 import ./harms
-import ./history { Case, History }
+import ./history { Case, History, Loss }
 import ./instant { Instant }
-import ./sighting { Sighting, Visit }
+import ./sighting { Visit }
 import ./survey { File, Group, Period, Survey }
 import ./sweeps
 import ./verdict { Finding, Verdict }
@@ -16,8 +16,8 @@ pub data Judged { path: Text, finding: Finding }
 pub data GroupFindings {
   deadline: Instant,
   files: List<Judged>,
-  missing: List<Sighting>,  // files that were seen after the deadline, and haven't been found now
-  full_listing: Period?,    // an earlier survey that saw every name that stood at the deadline
+  losses: List<Loss>,
+  full_listing: Period?,  // an earlier survey that saw every name that stood at the deadline
 }
 
 pub fn GroupFindings.count(self, wanted: Verdict) -> Int {
@@ -181,7 +181,7 @@ fn judge_group(now: Visit, past: History) -> GroupFindings {
   GroupFindings {
     deadline,
     files: files + gaps,
-    missing: past.missing_from(now.group, deadline),
+    losses: past.losses(now.group, deadline),
     full_listing: past.full_listing(deadline),
   }
 }

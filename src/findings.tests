@@ -184,5 +184,6 @@ test "the files that are reported missing are those that were removed" (stories:
 
 fn missing_paths(now: [File], saved: survey.Survey) -> List<Text> {
   seen = survey_at(deadline + 2 * day, [group_with("ash", 1, now)])
-  judge_class(seen, [saved], Deadlines { common: deadline })[0].missing.map(then => then.file.path)
+  judge_class(seen, [saved], Deadlines { common: deadline })[0].losses
+    .map(loss => loss.then.file.path)
 }

@@ -284,50 +284,91 @@ fn Past.accuses(self, at: Size, deadline: Instant) -> Bool {
   verdict_of(@visit.group.files[at], @visit, deadline) is :changed_later
 }
 
-// Returns the files that a survey after the deadline saw, and that haven't been found now, even
-// under a new name. Each is as it was first seen.
-pub fn History.missing_from(self, now: Group, deadline: Instant) -> List<Sighting> {
-  var missing = Map<Text, Sighting>()
+// A file that a survey after the deadline saw, and that's missing now or has lost its name to
+// another.
+pub data Loss { then: Sighting, fate: Fate }
+
+pub type Fate = missing | replaced(new_name: Text?)
+
+pub fn Loss.is_gone(self) -> Bool { @fate is :missing | :replaced(none) }
+
+// Each file is as it was first seen.
+pub fn History.losses(self, now: Group, deadline: Instant) -> List<Loss> {
+  var losses = Map<Text, Loss>()
   for past in @pasts {
     if past.visit.taken.began <= deadline { continue }
-    for file in past.missing_from(now) {
-      if not missing.has(file.path) { missing[file.path] = past.visit.sight(file, deadline) }
+    for (at, fate) in past.losses(now) {
+      path = past.visit.group.files[at].path
+      if not losses.has(path) { losses[path] = Loss { then: past.sight(at, deadline), fate } }
     }
   }
 
-  missing.values()
+  losses.values()
 }
 
-// Each new name accounts for one old one: that of the same file if the survey has it, and otherwise
-// any with its contents.
-fn Past.missing_from(self, now: Group) -> List<File> {
-  known = Set.of(@visit.group.files.filter_map(file => file.identity()))
-  var renamed = Map<Identity, Int>(), copied = Map<Text, Int>()
+// Gives positions among the visit's files. Each file that has come under a name accounts for one
+// that has left a name: itself if the survey has it, and otherwise any with its contents.
+fn Past.losses(self, now: Group) -> List<(Size, Fate)> {
+  files = @visit.group.files
+  var by_inode = Map<Int, Size>()
+  for at, file in files { by_inode[file.status.inode] = at }
+
+  var arrivals = Arrivals {}, replaced = List<Size>()
   for file in now.files {
-    if @by_path.has(file.path) { continue }
-    if file.identity() is some(identity) and known.has(identity) {
-      renamed.increment(identity)
-    } else if file.sha256 is some(checksum) {
-      copied.increment(checksum)
+    is_known = by_inode.get(file.status.inode) is some(at) and files[at].is_same_file(file)
+    if @by_path.get(file.path) is some(named) {
+      if not @was_replaced(files[named], file, is_known) { continue }
+      replaced.push(named)
     }
+
+    arrivals.add(file, is_known)
   }
 
   present = Set.of(now.files.map(file => file.path))
-  var missing = List<File>()
-  for file in @visit.group.files {
+  var losses = List<(Size, Fate)>()
+  for at, file in files {
     if present.has(file.path) { continue }
-    if file.identity() is some(identity) and edit renamed.get(identity) is some(left) and left > 0 {
-      left -= 1
-    } else if file.sha256 is some(checksum)
-        and edit copied.get(checksum) is some(left)
-        and left > 0 {
-      left -= 1
-    } else {
-      missing.push(file)
-    }
+
+    // A file that was renamed during that survey may be in it twice.
+    last = by_inode[file.status.inode]
+    if last != at and file.status.links == 1 and files[last].is_same_file(file) { continue }
+    if arrivals.account_for(file) is none { losses.push((at, :missing)) }
   }
 
-  missing
+  for at in replaced {
+    losses.push((at, :replaced(arrivals.account_for(files[at]))))
+  }
+
+  losses
+}
+
+// Whether `file`, which has the name of `then`, is one that the survey saw under another.
+// `is_known` says that the survey has it by its inode.
+fn Past.was_replaced(self, then: File, file: File, is_known: Bool) -> Bool {
+  if then.is_same_file(file) or then.status.is_same_inode(file.status) { return false }
+  is_known
+    or (file.sha256 is some(checksum) and then.sha256 != checksum and @departed.has(checksum))
+}
+
+// The names that files have come under since a survey.
+type Arrivals { by_inode: Map<Int, List<Text>> = Map(), by_contents: Map<Text, List<Text>> = Map() }
+
+fn Arrivals.add(edit self, file: File, is_known: Bool) {
+  if is_known {
+    @by_inode.get_or_insert(file.status.inode, []).push(file.path)
+  } else if file.sha256 is some(checksum) {
+    @by_contents.get_or_insert(checksum, []).push(file.path)
+  }
+}
+
+// Returns the new name of a file that the survey saw, and uses that name up.
+fn Arrivals.account_for(edit self, then: File) -> Text? {
+  if edit @by_inode.get(then.status.inode) is some(names) and names.pop() is some(name) {
+    return name
+  }
+
+  edit names = @by_contents.get(try then.sha256) else return none
+  names.pop()
 }
 
 // Returns a survey that saw all the names that the group had at the deadline.

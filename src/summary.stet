@@ -1,6 +1,6 @@
 // Says what can be established about a group's work as a whole.
 import ./findings { GroupFindings }
-import ./sighting { Sighting }
+import ./history { Loss }
 import ./survey { Group, Status, Survey }
 import ./verdict { Finding, Verdict }
 import ./wording { Times }
@@ -15,9 +15,12 @@ pub fn sentences(found: GroupFindings, group: Group, now: Survey, times: Times) 
     ]
   }
 
+  // A file could be in what wasn't examined, or have been on its way between two folders.
+  saw_all_names =
+    group.gaps.is_empty() and group.folders.all(folder => folder.status.changed < now.taken.began)
   [tally(found)]
     + finished_elsewhere(found)
-    + found.missing.map(then => of_missing(then, times))
+    + found.losses.map(loss => of_loss(loss, saw_all_names, times))
     + [completeness(found, group, times)]
     + whereabouts(group, now.status, times)
 }
@@ -40,10 +43,18 @@ fn finished_elsewhere(found: GroupFindings) -> List<Text> {
   ]
 }
 
-fn of_missing(then: Sighting, times: Times) -> Text {
+fn of_loss(loss: Loss, saw_all_names: Bool, times: Times) -> Text {
+  then = loss.then
   was_on_time = verdict.read_times(then, times.deadline).verdict() is :on_time
   state = if was_on_time { "was there on time" } else { "was there then" }
-  "{times.survey(then.taken)}, shows that \"{wording.path(then.file.path)}\" {state}, but it hasn't been found now."
+  fate: Text = match loss.fate {
+    :missing if saw_all_names => "it hasn't been found now"
+    :missing => "this survey couldn't see enough to tell whether it still is"
+    :replaced(none) => "it has been replaced"
+    :replaced(some(name)) => "it has been replaced, and is now \"{wording.path(name)}\""
+  }
+
+  "{times.survey(then.taken)}, shows that \"{wording.path(then.file.path)}\" {state}, but {fate}."
 }
 
 // A removed file leaves no times of its own, so only its folder's or a survey can rule that out.
@@ -61,7 +72,7 @@ fn completeness(found: GroupFindings, group: Group, times: Times) -> Text {
   }
 
   if found.full_listing is some(taken) {
-    others = if found.missing.is_empty() { "none" } else { "no other" }
+    others = if found.losses.any(loss => loss.is_gone()) { "no other" } else { "none" }
     return "{times.survey(taken)}, lists every file that stood at the deadline, and {others} is missing."
   }
 

@@ -1,6 +1,6 @@
 import zone { Zone }
 import ./deadlines { Deadlines }
-import ./instant { day, second }
+import ./instant { day }
 import ./samples { deadline, early, group_with, late, later, survey_at, written }
 import ./survey { File }
 
@@ -71,4 +71,24 @@ test "the summary says what became of each file, whatever is renamed or removed"
     expect about.size == if ending is none { 0 } else { 1 }
     if ending is some(wanted) { expect about[0].ends_with(wanted) }
   }
+}
+
+test "a file that's renamed while either survey is being taken isn't called missing" {
+  first = surveyed(:a, :work, true)
+  second = File { ..first, path: "b" }
+  expect not told([first, second], group_with("ash", 1, [second]))
+    .any(sentence => sentence.contains("shows that"))
+
+  var busy = group_with("ash", 1, [])
+  busy.folders[0].status.changed = deadline + day + 1
+  expect told([first], busy)[1].ends_with("couldn't see enough to tell whether it still is.")
+}
+
+test "a file that was renamed onto another's name is known by its contents in a copy of the class" {
+  then: List<File> = [surveyed(:a, :work, true), surveyed(:b, :nothing, true)]
+  var copied = group_with("ash", 2, [written("b", "work", later)])
+  copied.folders[0].status.changed = later
+  said = told(then, copied)
+  expect said[1].ends_with(`"b" was there on time, but it has been replaced.`)
+  expect said[2].ends_with("and no other is missing.")
 }

@@ -87,6 +87,15 @@ pub fn File.identity(self) -> Identity? {
   Identity { inode: @status.inode, created: try @status.created, sha256: try @sha256 }
 }
 
+// Whether this is the same file with the same contents, under whatever name. A link or a file that
+// can't be opened has no identity, but a rename keeps its inode and its date.
+pub fn File.is_same_file(self, other: File) -> Bool {
+  if @identity() is some(own) and other.identity() is some(others) { return own == others }
+  (@kind, @status.inode, @status.modified)
+      == (other.kind, other.status.inode, other.status.modified)
+    and (@sha256 is none or other.sha256 is none or @sha256 == other.sha256)
+}
+
 pub data Status {
   modified: Instant,         // The file's owner can set this to anything.
   changed: Instant,          // The kernel sets this to the present at every change of any kind.
