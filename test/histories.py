@@ -8,7 +8,8 @@ import collections, datetime, itertools, os, pathlib, random, re, shutil, subpro
 
 rng = random.Random(1)
 serial = itertools.count()
-File = collections.namedtuple("File", "inode contents")
+File = collections.namedtuple("File", "inode birth contents")
+births = collections.Counter()  # how often each inode's number has been given to a new file
 ON_TIME, CHANGED, UNSETTLED = VERDICTS = "on time", "changed later", "unsettled"
 
 
@@ -43,15 +44,17 @@ class Group:
     def new_path(self): return rng.choice(folders(self.top)) / new_name()
 
     def held(self):
-        return {str(path.relative_to(self.top)): File(path.stat().st_ino, path.read_text())
-                for path in files(self.top)}
+        return {str(path.relative_to(self.top)): File(inode, births[inode], path.read_text())
+                for path in files(self.top) for inode in [path.stat().st_ino]}
 
     def stamp(self, path):
         self.written.add(path.stat().st_ino)
         self.dated_late.add(path.stat().st_ino)
 
     def write(self, path, contents=None):
+        is_new = not path.exists()
         path.write_text(contents or new_name())
+        if is_new: births[path.stat().st_ino] += 1
         self.stamp(path)
 
     def backdate(self, path):
