@@ -544,3 +544,38 @@ test "a file that's renamed to where the survey can't look isn't called missing"
     expect not printed.contains("hasn't been found")
   })
 }
+
+const class_due = "class --deadline '2027-01-08 17:00Z'"
+
+test "an extension that ends before the class's deadline is refused" with scenarios {
+  after_the_deadline(() => {
+    (group, time) = each(
+      ("elm", "2026-01-11 09:00Z"),
+      ("elm", "2027-01-08 16:59:59Z"),
+      ("ash", "2027-01-08 17:30+01:00"),
+    )
+    expect is_refused(
+      "{class_due} --extension '{group}={time}'",
+      "\"{group}={time}\": that extension ends before the class's deadline",
+    )
+  })
+}
+
+test "nothing is saved if any extension ends too early" with scenarios {
+  after_the_deadline(() => {
+    write_file("class/oak/report.txt", "oak")
+    extensions = "-e 'elm=2027-01-11 09:00Z' -e 'oak=2027-01-07 17:00Z'"
+    expect is_refused("{class_due} {extensions} --save friday.json", "oak")
+    expect is_refused("{class_due} --earlier friday.json", `"friday.json": no such file`)
+  })
+}
+
+test "an extension that ends at the class's deadline is accepted" with scenarios {
+  after_the_deadline(() => {
+    write_file("taken.json", "old\n")
+    arguments = "{class_due} --extension 'elm=2027-01-08 12:00-05:00'"
+    expect run_command(arguments).exit_code == 0
+    result = run_command("{arguments} --save taken.json")
+    expect (result.exit_code, result.stdout) == (3, "") and result.stderr.contains("exists")
+  })
+}
