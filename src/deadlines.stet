@@ -3,7 +3,9 @@ import zone { Zone }
 import ./instant { Instant }
 
 pub data Extension { group: Text, until: Instant }
+
 pub data Deadlines { common: Instant, extensions: List<Extension> = [] }
+  where every extension in extensions { extension.until >= common }
 
 pub data Mistake { about: Text, problem: Problem }
 

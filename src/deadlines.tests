@@ -48,3 +48,27 @@ test "an extension names one group, once" {
     berlin(),
   ) fails Mistake { problem: :repeated, .. }
 }
+
+type Minutes = Int where -90 <= it <= 90
+type Offset = Int where -2 <= it <= 2
+
+// Writes the moment that's `minutes` after 08:00 UTC, as a clock that's `offset` hours ahead shows
+// it.
+fn typed(minutes: Minutes, offset: Offset) -> Text {
+  shown = (8 + offset) * 60 + minutes
+  sign = if offset < 0 { "-" } else { "+" }
+  "2027-01-15 {(shown / 60).zero_pad(2)}:{(shown % 60).zero_pad(2)}{sign}{offset.abs().zero_pad(2)}:00"
+}
+
+test "extensions are accepted exactly if none ends before the deadline" (
+  offset: Offset,
+  ends: List<(Minutes, Offset)>,
+) {
+  extensions = List.filled_by(ends.size, at => "{at}={typed(ends[at].0, ends[at].1)}")
+  if ends.find_where(end => end.0 < 0) is some(first) {
+    expect parse(typed(0, offset), extensions, berlin()) fails Mistake { about, .. }
+      and about == extensions[first]
+  } else {
+    expect parse(typed(0, offset), extensions, berlin()) succeeds
+  }
+}

@@ -31,6 +31,9 @@ pub fn judge_class(now: Survey, earlier: [Survey], deadlines: Deadlines) -> List
     result[at].deadline == deadlines.for_group(group.name) and covers(result[at], group)
   }
 
+  // No group is judged against a moment before the class's deadline.
+  claim every found in result { found.deadline >= deadlines.common }
+
   claim every at, group in now.groups {
     result[at].files.size == group.files.size + group.gaps.size
   }
