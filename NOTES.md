@@ -27,8 +27,6 @@ The spec is a short brief, so these were decided here.
   were written late. The same goes for the files of a folder that takes another's name. If the first survey
   after the deadline shows the replacement, the evidence says so, with the file's old name and whether
   that survey shows the replaced version to be on time.
-- **Should an extension be allowed to end before the class's deadline?** It is, so a slip in the year
-  judges that group against the wrong deadline. Only the group's heading shows it.
 - **Should a group that has gone keep its extension?** It can't be given one, so in earlier surveys it
   counts as due at the class's deadline. In a small class, its work can then look like part of a
   change across the class, which leaves another group's late edit unsettled.
@@ -48,6 +46,7 @@ The spec is a short brief, so these were decided here.
 6. The survey never changes the hand-ins, and never overwrites an earlier survey.
 7. An early date alone never shows that a touch of the class spared a group.
 8. A file that was only renamed within its group's folder is never called missing.
+9. No group is judged against a moment before the class's deadline.
 
 ## Other rules
 - A deadline is an exact moment, and is itself on time: 23:59:30 is late for 23:59. It needs a time

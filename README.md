@@ -43,7 +43,8 @@ reports can see through permissions changes, renames, copies and backdating:
     stood class --deadline "2027-01-08 17:00" --earlier friday.json
 
 Keep surveys where no group can write. They hold no deadlines, so give the extensions on every run.
-`--earlier` and `--extension` can be repeated.
+`--earlier` and `--extension` can be repeated. An extension that ends before the class's deadline is
+refused.
 
 A touch of the whole class leaves its files unsettled, even if a few groups bring in early dates
 afterward. The price is that in a tiny class, groups that save together can pass for a touch.
@@ -64,7 +65,7 @@ which is a trusted one, and no folder between it and the group's can have been m
 
 Proved:
 - Each file that was found, and each that couldn't be examined, gets exactly one verdict, against
-  the deadline of its own group.
+  the deadline of its own group, which is never before the class's.
 - Earlier evidence comes from a survey that was given, and from the folder there that is the group's
   by inode, or else by name.
 - A file is on time only if it or its contents were seen by the deadline, or were seen undisturbed

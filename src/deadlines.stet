@@ -14,6 +14,7 @@ pub table Problem | message: Str {
   clock_change    | "the clocks change at that time, so add an offset, such as +01:00"
   no_group        | "expected GROUP=TIME"
   repeated        | "that group already has an extension"
+  too_early       | "that extension ends before the class's deadline"
   unknown_group   | "there's an extension for this group, but no folder of that name"
 }
 
@@ -38,7 +39,9 @@ pub fn parse(common: Str, extensions: [Text], local: Zone) -> Deadlines {
       fail Mistake { about: text, problem: :repeated }
     }
 
-    deadlines.extensions.push(Extension { group, until: parse_time(time, local) })
+    until = parse_time(time, local)
+    if until < deadlines.common { fail Mistake { about: text, problem: :too_early } }
+    deadlines.extensions.push(Extension { group, until })
   }
 
   deadlines
