@@ -579,3 +579,24 @@ test "an extension that ends at the class's deadline is accepted" with scenarios
     expect (result.exit_code, result.stdout) == (3, "") and result.stderr.contains("exists")
   })
 }
+
+test "a folder that's moved in while a survey is under way isn't on time" with scenarios {
+  after_the_deadline(() => {
+    parent: Path = each("class/ash", "class/ash/src")
+    for name in ["big", "work/old.c"] { write_file("{parent}/{name}", name) }
+    write_file("prepared/new.c", "prepared")
+    wait(2 * hour)
+
+    main_host().edit_disk(disk => { _ = disk.stall("{parent}/big") })
+    process = start_command("class -d '2027-03-01 12:00' --save first.json")
+    wait(1s)
+    rename("{parent}/work", "old")
+    rename("prepared", "{parent}/work")
+    main_host().edit_disk(disk => { _ = disk.stall(none) })
+    expect process.wait_for_exit(1m) == 0
+    expect verdicts("class -d '2027-03-01 12:00' --earlier first.json")
+        .filter(line => line.ends_with("new.c"))
+        .map(line => line.cut(':').0)
+      == ["unsettled"]
+  })
+}

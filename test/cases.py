@@ -1,9 +1,10 @@
 #!/usr/bin/env python3
 """Small classes with the kernel's own file times, each with one thing that happens after the deadline."""
-import collections, datetime, os, pathlib, subprocess, tempfile, time
+import collections, datetime, os, pathlib, signal, subprocess, tempfile, time
 
 ON_TIME, CHANGED, UNSETTLED = VERDICTS = "on time", "changed later", "unsettled"
 WORK = "report.txt", "main.c"
+LARGE = 1 << 31  # takes a second or two to read
 Told = collections.namedtuple("Told", "verdict evidence")
 
 
@@ -14,12 +15,13 @@ def work_of(*groups): return [f"{group}/{name}" for group in groups for name in 
 class Class:
     """Its files are written, each with contents of its own, and then its deadline passes."""
 
-    def __init__(self, names, outside=()):
+    def __init__(self, names, outside=(), large=()):
         self.home = pathlib.Path(tempfile.mkdtemp(dir="."))
         self.top = self.home / "class"
         for path in [self.top / name for name in names] + [self.home / name for name in outside]:
             path.parent.mkdir(parents=True, exist_ok=True)
             path.write_text(str(path))
+        for name in large: os.truncate(self.top / name, LARGE)
         pause()
         self.deadline = datetime.datetime.now(datetime.timezone.utc).isoformat()
         pause()
@@ -33,6 +35,24 @@ class Class:
 
     def report(self, *options):
         return Report(subprocess.run(self.command(*options), check=True, stdout=subprocess.PIPE, text=True).stdout)
+
+    def save_meanwhile(self, act):
+        """Saves a survey, and holds it up partway through the large file while `act` runs."""
+        with subprocess.Popen(self.command("--save", self.home / "survey.json"),
+                              stdout=subprocess.PIPE, stderr=subprocess.PIPE, text=True) as run:
+            def bytes_read(): return int(pathlib.Path(f"/proc/{run.pid}/io").read_text().split()[1])
+
+            while bytes_read() < 1 << 22:
+                assert run.poll() is None, run.stderr.read()
+                time.sleep(0.001)
+            run.send_signal(signal.SIGSTOP)
+            try:
+                act()
+                assert bytes_read() < LARGE, "the survey had already read the large file"
+            finally:
+                run.send_signal(signal.SIGCONT)
+            output, errors = run.communicate()
+        return run.returncode, Report(output), errors
 
 
 class Report:
@@ -108,8 +128,22 @@ def two_files_swap_names():
     assert "hasn't been found" not in report.text and "none is missing" in report.text, report.text
 
 
+def a_folder_is_swapped_in_during_a_survey():
+    school = Class(["ash/big", "ash/src/main.c"], outside=["prepared/main.c"], large=["ash/big"])
+
+    def swap():
+        (school.top / "ash/src").rename(school.home / "old")
+        (school.home / "prepared").rename(school.top / "ash/src")
+
+    code, report, errors = school.save_meanwhile(swap)
+    assert code == 0, errors
+    report.expect(["ash/src/main.c"], UNSETTLED, "may have been elsewhere")
+    report.expect(["ash/big"], ON_TIME)
+
+
 two_groups_save_together()
 one_group_backdates_after_a_touch()
 a_latecomer_arrives_after_a_touch()
 a_draft_is_renamed_onto_the_report()
 two_files_swap_names()
+a_folder_is_swapped_in_during_a_survey()
