@@ -74,3 +74,21 @@ test "contents are read only when they're wanted" {
     == "ba7816bf8f01cfea414140de5dae2223b00361a396177a9cb410ff61f20015ad"
   expect take_survey("class", :times_only).groups[1].files[0].sha256 is none
 }
+
+test "a checksum is of what the file held with that status, whenever it's overwritten" {
+  io.save("class/elm/d.txt", "abc")
+  before = take_survey("class/elm", :with_contents).groups[0].files[0]
+  _ = tasks.sleep(1h)
+  seen = simulate(only: [], () => {
+    (during, _) = tasks.all(
+      () => take_survey("class/elm", :with_contents),
+      () => io.open_to_write("class/elm/d.txt").write_at(0, "x"),
+    )
+    during.groups[0].files[0]
+  })
+
+  after = take_survey("class/elm", :with_contents).groups[0].files[0]
+  if seen.sha256 is not none {
+    expect [before, after].any(file => (file.status, file.sha256) == (seen.status, seen.sha256))
+  }
+}

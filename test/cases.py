@@ -4,7 +4,7 @@ import collections, datetime, os, pathlib, signal, subprocess, tempfile, time
 
 ON_TIME, CHANGED, UNSETTLED = VERDICTS = "on time", "changed later", "unsettled"
 WORK = "report.txt", "main.c"
-LARGE = 1 << 31  # takes a second or two to read
+LARGE = 1 << 29  # sparse, and slow enough to read that a survey can be stopped partway
 Told = collections.namedtuple("Told", "verdict evidence")
 
 
@@ -141,9 +141,23 @@ def a_folder_is_swapped_in_during_a_survey():
     report.expect(["ash/big"], ON_TIME)
 
 
+def a_file_is_overwritten_while_it_is_read():
+    school = Class(["ash/big"], large=["ash/big"])
+
+    def overwrite_the_start():
+        with open(school.top / "ash/big", "r+b") as file: file.write(b"!")
+
+    code, _, errors = school.save_meanwhile(overwrite_the_start)
+    assert code == 1 and '"ash/big" couldn\'t be read whole' in errors, (code, errors)
+    report = school.report("--earlier", school.home / "survey.json")
+    report.expect(["ash/big"], CHANGED, "It was written or touched")
+    assert "changed after that" not in report.text, report.text
+
+
 two_groups_save_together()
 one_group_backdates_after_a_touch()
 a_latecomer_arrives_after_a_touch()
 a_draft_is_renamed_onto_the_report()
 two_files_swap_names()
 a_folder_is_swapped_in_during_a_survey()
+a_file_is_overwritten_while_it_is_read()
