@@ -1,41 +1,12 @@
 # Notes
 
 ## Open questions
-The spec is a short brief, so these were decided here.
-
-- **Does work count if its folder was renamed or moved after the deadline?** File times can't tell
-  a rename from a folder that was moved in late. The group's own folder is taken to be the hand-in,
-  since teachers rename and move those, so its files stay on time and the report mentions the
-  change. Below it, such a folder leaves its files unsettled, and the report says that their
-  contents were certainly finished on time.
-- **Does a permissions change across the class clear the files?** No. It explains their late status
-  change, but it would also hide a backdated edit, so they're unsettled unless a survey settles them.
-- **Is a `touch` after the deadline a change?** It leaves the same times as a write, so the file is
-  called changed later unless a survey shows that its contents were there on time.
-- **Is a late date still a late edit once a later status change has covered it?** Yes, or locking the
-  class would hide every late edit. But a file that came on time with a date from a fast clock, and
-  had its status changed after that date, looks the same. The report says so, and a survey from before
-  that change clears it.
-- **Is a survey from before the deadline enough?** Yes, if it's the last one before the deadline,
-  the file has the same contents now, and no later survey saw anything else. That work was handed in
-  on time, though the file could have held something else at the very moment of the deadline.
-  A later survey that couldn't compare the file is passed over. So is one that didn't find the group's
-  folder, though a single file that's taken away and put back is changed later.
-- **Is renaming a file onto another's name a late edit?** No, since only its status changed (rule 1).
-  But it replaces the work under that name, so a survey from before the rename doesn't clear it
-  either. It's left to its own times, and so is unsettled, unless that survey shows that its contents
-  were written late. The same goes for the files of a folder that takes another's name. If the first survey
-  after the deadline shows the replacement, the evidence says so, with the file's old name and whether
-  that survey shows the replaced version to be on time.
-- **Should a group that has gone keep its extension?** It can't be given one, so in earlier surveys it
-  counts as due at the class's deadline. In a small class, its work can then look like part of a
-  change across the class, which leaves another group's late edit unsettled.
-- **Should a survey give up on a file?** It never does, so a group can hold it up, and with it the
-  evidence for the groups that follow. A file that its owner holds a lease on costs 45 seconds. A
-  sparse one takes no space, but `--save` and `--earlier` read it all, at about a second a gigabyte.
-- **What if a write leaves no time?** One through a mapping that was already open may not, nor one on
-  an overlay of tmpfs. The file is then on time, even if a survey from before the deadline saw other
-  contents with the same times. Only one from between the deadline and the write exposes it.
+- **Should a touch of the class excuse the group that brings in an older date afterward?** It doesn't,
+  since nothing shows that the touch reached that group. So a group that backdates one file has its
+  other touched files called changed later. It also no longer counts as reached, so in a class of
+  two, one group can still get the other accused. A survey from before the touch settles both.
+- **Should the report mention a replacement that only a survey from before the deadline shows?** It
+  doesn't, since the rename may have been on time. The file is left to its own times.
 
 ## Rules that always hold
 1. A late status change alone is never called a late edit.
@@ -53,11 +24,27 @@ The spec is a short brief, so these were decided here.
   of day, and is local unless it has an offset. A local time that the clocks skip or repeat is refused.
 - An extension for a group with no folder is refused, and so is a second one for the same group.
 - An extension names a group as it's called now, and applies to its folder in earlier surveys too.
+- A group that has gone can't be given an extension, so in earlier surveys it counts as due at the
+  class's deadline. In a small class, its work can then look like part of a change across the class,
+  which leaves another group's late edit unsettled.
 - Files that lie directly in the class folder are judged together, against the class's deadline.
 - Links aren't followed, even to a group's folder. A link, a pipe or a device is never on time.
 - A folder that can't be read gets one verdict, unsettled.
 - Times settle nothing on a file system that isn't listed in src/mounts.stet, such as FAT, SMB, FUSE
   or tmpfs, or on one that's mounted inside a hand-in. Surveys can still compare contents there.
+- A group's own folder is the hand-in, since teachers rename and move those. If it was renamed or
+  moved after the deadline, its files stay on time and the report mentions the change. Below it, such
+  a folder leaves its files unsettled, and the report says that their contents were finished on time.
+- A permissions change across the class explains a late status change, but would also hide a
+  backdated edit. So its files are unsettled unless a survey settles them.
+- A `touch` after the deadline leaves the times of a write, so the file is changed later, unless the
+  touch was across the class or a survey shows that its contents were there on time.
+- A late date is still a late edit once a later status change has covered it. A file that came on time
+  with a date from a fast clock, and had its status changed after that date, looks the same. The
+  report says so, and a survey from before that change clears it.
+- A write that leaves no time, as one through a mapping that was already open or on an overlay of
+  tmpfs may, leaves the file on time. That holds even if a survey from before the deadline saw other
+  contents with the same times. Only one from between the deadline and the write exposes it.
 - A late date isn't taken for a write if it's ahead of the status change, or is a whole second while
   the status change isn't.
 - Nor is it if it falls within an hour after the group's folder was created, itself after the
@@ -67,9 +54,17 @@ The spec is a short brief, so these were decided here.
   must also have spared none of those groups, and then its files are unsettled.
 - An older date shows that a group was spared only if the file, and each folder above it up to and
   including the group's own, has had no status change since the touch began. Those times have to be
-  on a file system that's trusted. A group with an older date isn't excused itself, either way.
+  on a file system that's trusted.
 - A touch of the class excuses the files in no group's folder as it would one more group's, so only
   if it reached them all. They never count for or against it.
+- The last survey before the deadline clears a file that has the same contents now, if no later survey
+  saw anything else. A later one that couldn't compare the file is passed over. So is one that didn't
+  find the group's folder, though a single file that's taken away and put back is changed later.
+- A file that's renamed onto another's name isn't cleared by a survey from before the rename. It's left
+  to its own times, and so is unsettled, unless that survey shows that its contents were written late.
+  The same goes for the files of a folder that takes another's name.
+- If the first survey after the deadline shows such a replacement, the evidence says so. It gives the
+  file's old name, and says whether that survey shows the replaced version to be on time.
 - If the first survey after the deadline shows that a file's contents were on time, an edit that has
   since been undone doesn't count.
 - Surveys are matched to a group by its folder's inode, or else by name, unless the folder that had
@@ -78,8 +73,8 @@ The spec is a short brief, so these were decided here.
   copy counts as a new file. If several files with those contents have left, the best verdict counts.
 - Where that finds nothing, or a late write, a file that the survey saw with the same inode and
   contents is judged as it was then. So a late hard link counts as the file itself.
-- Inodes identify nothing in a copy of the class, or on a disk that keeps no creation times. There a
-  renamed group counts as new, and so does a renamed file if a copy has taken its old name.
+- For a verdict, inodes identify nothing in a copy of the class, or on a disk that keeps no creation
+  times. There a renamed group counts as new, and so does a renamed file if a copy has taken its name.
 - If a survey after the deadline didn't find a group's folder, or found another under its name, later
   times can't put its files on time. Contents that it saw in the other folder still count.
 - A survey shows that a file was absent only if it read all of the group, and no folder there
@@ -88,10 +83,11 @@ The spec is a short brief, so these were decided here.
   under a new name accounts for it. If part of the group can't be examined now, or a folder changes
   during the run, it says that it can't tell, and not that the file hasn't been found.
 - It calls a file replaced if another from that survey has taken its name, and gives its new name if
-  it has one. Only then can it still say that none is missing.
+  it has one. If it has none, the summary doesn't say that none is missing.
 - For the summary, a file with no creation time or no checksum, such as a link, is known by its inode
   and its date.
 - A survey that's inside the class folder, or dated in the future, is refused. So is one of a folder
   above or below the class folder, as far as inodes show. One of any other folder is taken to be of
   the hand-ins before they were copied, and the report says so.
 - Contents are read only with `--save` or `--earlier`. Reading may update access times.
+- A survey never gives up on a file, however large it is or however long a lease delays it.

@@ -49,6 +49,13 @@ refused.
 A touch of the whole class leaves its files unsettled, even if a few groups bring in early dates
 afterward. The price is that in a tiny class, groups that save together can pass for a touch.
 
+Two things to watch for:
+- **A whole group folder that's moved in late is on time,** unless a survey after the deadline found it
+  absent. Its times are those of a folder that you renamed.
+- **A huge or leased file can hold up a survey,** and with it the evidence for the groups that follow.
+  A file that its owner holds a lease on costs 45 seconds. A sparse one takes no space, but `--save`
+  and `--earlier` read it all, at about a second a gigabyte.
+
 The exit code is 0 whatever the verdicts are. It's 1 if something couldn't be examined, 2 for bad
 input, and 3 if the survey or the report couldn't be written.
 
@@ -74,6 +81,9 @@ Proved:
 - A file with a late status change isn't on time if the first survey after the deadline saw other
   contents under its name. Nor does a survey from before the deadline clear a file if any later one
   saw other contents there.
+- If the first survey after the deadline saw other contents under a file's name, the evidence cites a
+  survey that shows a change. Where it's of a replacement, that survey saw other contents under this
+  name, and the present ones under the name that's given.
 - A file is changed later only if it or its contents were seen with a late date, or a survey after
   the deadline saw other contents under its name, or read the whole group and didn't find it. So a
   permissions change never accuses a file with an early date. It can accuse one that was dated ahead.
@@ -103,12 +113,13 @@ The proofs stop at the surveys on one side, and at the verdicts on the other. Th
 trusted file systems as given. These are only tested:
 - Reading the folders and the deadlines, telling which file system a file is on, and refusing a survey
   of a folder above or below the class's. A simulation fails the disk during a survey, and checks
-  that no file is lost or later accused.
+  that no file is lost or later accused. Other tests overwrite a file and swap a folder during one.
 - That the kernel stamps each kind of write. test/writes.py tries them, but only on the file systems
   that are at hand.
 - That a renamed file is cleared, that a survey from before the deadline clears one, and that a
-  change across the class is recognized in the other cases.
-- The groups' summaries, the lists of what has gone, and all of the report's wording and layout.
+  change across the class is recognized in the other cases, or excuses loose files.
+- The groups' summaries, the lists of what has gone or been replaced, and all of the report's wording
+  and layout. So it's only tested that a renamed file is never called missing.
 - The link between the times and what really happened. test/histories.py plays random edits,
   backdating, copies, renames and moves on a real disk, with extensions, renamed and late group
   folders, and a chmod, a touch and a copy of the class. It checks the verdicts against what was done.
