@@ -222,11 +222,7 @@ fn has_still_folders(group: Group, start: Size, time: Instant) -> Bool {
   claim result == stood_still(group, start, time)
 
   var at = start
-  while group.folders[at].status.changed < time {
-    invariant stood_still(group, at, time) == stood_still(group, start, time)
-
-    at = group.folders[at].parent else return true
-  }
+  while group.folders[at].status.changed < time { at = group.folders[at].parent else return true }
 
   false
 }

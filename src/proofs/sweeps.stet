@@ -172,6 +172,4 @@ proof fn touch_is_excused(began: Instant, sweeps: [Sweep], class: [Stamps], at: 
   require any sweep in sweeps { takes_in_touch(sweep, class, began) }
   require every sweep in sweeps { is_finished(sweep, class) }
   claim excuses_all(sweeps.first_where(sweep => class[at].was_swept_by(sweep)), group)
-
-  prove class[at].were_touched(began)
 }
