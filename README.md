@@ -103,9 +103,10 @@ Proved:
   the hour after the group's folder was created late, and a change across the class as NOTES.md
   defines it. In an earlier survey that's measured against today's deadlines, even for groups that
   have been renamed.
-- With no earlier survey, a touch accuses no regular file of a group that it reached, whatever dates
-  the other groups have. That's proved for a touch that reached two groups and most of the class within
-  10 seconds, if every group's regular files, or folders above them, have changed status since it began.
+- With no earlier survey, no regular file is accused in a group whose files all have the dates of a
+  touch, whatever dates the other groups have. That's proved if two groups and most of the class have
+  such dates, within 10 seconds of the first, and every regular file in a group's folder, or a folder
+  above it, has changed status since then.
 - A survey is saved only after a check has found its path to be outside the class folder. The
   compiler checks that nothing else is written, and that it's saved under a name that was free.
 
