@@ -1,12 +1,10 @@
 # Notes
 
 ## Open questions
-- **Should a touch of the class excuse the group that brings in an older date afterward?** It doesn't,
-  since nothing shows that the touch reached that group. So a group that backdates one file has its
-  other touched files called changed later. It also no longer counts as reached, so in a class of
-  two, one group can still get the other accused. A survey from before the touch settles both.
-- **Should the report mention a replacement that only a survey from before the deadline shows?** It
-  doesn't, since the rename may have been on time. The file is left to its own times.
+- **Is a pattern absent if a match could have lain behind a link that has since gone?** It's unsettled.
+  The survey lists the link, but not what it led to, so "absent" could break rule 11.
+- **Should a pattern with a trailing slash match only a folder?** The slash is ignored, so `src/` also
+  matches a file named src.
 
 ## Rules that always hold
 1. A late status change alone is never called a late edit.
@@ -18,15 +16,25 @@
 7. An early date alone never shows that a touch of the class spared a group.
 8. A file that was only renamed within its group's folder is never called missing.
 9. No group is judged against a moment before the class's deadline.
+10. A group stands on time only if every pattern matches a file, and every matching file is on time in
+    the report.
+11. A pattern that a group's file matched at its deadline is never called absent.
+12. Every group, listed or found, has exactly one row in the gradebook.
 
 ## Other rules
 - A deadline is an exact moment, and is itself on time: 23:59:30 is late for 23:59. It needs a time
   of day, and is local unless it has an offset. A local time that the clocks skip or repeat is refused.
-- An extension for a group with no folder is refused, and so is a second one for the same group.
+- An extension for a group that has no folder and isn't on the roster is refused. So is a second one for
+  the same group, whether they come from the roster or from `--extension`.
 - An extension names a group as it's called now, and applies to its folder in earlier surveys too.
-- A group that has gone can't be given an extension, so in earlier surveys it counts as due at the
-  class's deadline. In a small class, its work can then look like part of a change across the class,
-  which leaves another group's late edit unsettled.
+- A group that has gone keeps an extension in earlier surveys only if the roster lists it by the name
+  that it had there, and no folder has that name now. Otherwise it counts as due at the class's
+  deadline. In a small class, its work can then look like part of a change across the class, which
+  leaves another group's late edit unsettled.
+- A roster's line with an equals sign is an extension, and the time follows the last one. A slash at the
+  end of a group's name is dropped. A name has to be the folder's, byte for byte.
+- A roster that's inside the class folder is refused. So is a repeated group or a bad extension, with
+  its name and line number.
 - Files that lie directly in the class folder are judged together, against the class's deadline.
 - Links aren't followed, even to a group's folder. A link, a pipe or a device is never on time.
 - A folder that can't be read gets one verdict, unsettled.
@@ -55,6 +63,9 @@
 - An older date shows that a group was spared only if the file, and each folder above it up to and
   including the group's own, has had no status change since the touch began. Those times have to be
   on a file system that's trusted.
+- A touch of the class doesn't excuse a group that brings in an older date afterward, so its other
+  touched files are changed later. Nor does that group count as reached, so in a class of two it can
+  get the other accused. A survey from before the touch settles both.
 - A touch of the class excuses the files in no group's folder as it would one more group's, so only
   if it reached them all. They never count for or against it.
 - The last survey before the deadline clears a file that has the same contents now, if no later survey
@@ -65,6 +76,8 @@
   The same goes for the files of a folder that takes another's name.
 - If the first survey after the deadline shows such a replacement, the evidence says so. It gives the
   file's old name, and says whether that survey shows the replaced version to be on time.
+- A replacement that only a survey from before the deadline shows isn't mentioned, since the rename may
+  have been on time.
 - If the first survey after the deadline shows that a file's contents were on time, an edit that has
   since been undone doesn't count.
 - Surveys are matched to a group by its folder's inode, or else by name, unless the folder that had
@@ -91,3 +104,9 @@
   the hand-ins before they were copied, and the report says so.
 - Contents are read only with `--save` or `--earlier`. Reading may update access times.
 - A survey never gives up on a file, however large it is or however long a lease delays it.
+- In a pattern, only `*` is special. A pattern with an empty part, `.` or `..` is refused, and so is
+  either of `--gradebook` and `--require` without the other. Patterns change no verdict.
+- If a group's deadline passes during the run, it's not due, as in the report. A pattern that matches
+  nothing is then unsettled, since a file may have come or gone unseen.
+- A group that's only in an earlier survey has no row, unless the roster lists it.
+- The gradebook's lines end in LF. A pattern with a line break is quoted in the header.
