@@ -14,6 +14,7 @@ pub table Problem | message: Str {
   clock_change    | "the clocks change at that time, so add an offset, such as +01:00"
   no_group        | "expected GROUP=TIME"
   repeated        | "that group already has an extension"
+  listed_twice    | "that group is already on the roster"
   too_early       | "that extension ends before the class's deadline"
   unknown_group   | "there's an extension for this group, but no folder of that name"
 }
@@ -28,23 +29,26 @@ fn parse_time(text: Str, local: Zone) -> Instant {
   instant.of_moment(moment)
 }
 
-// Each extension is GROUP=TIME. A time has no equals sign, so a group's name may have one.
+// A shell adds a slash when it completes a folder's name.
+pub fn parse_group(text: Str) -> Str? {
+  group = text.trim_suffix("/")
+  if group.is_empty() { none } else { group }
+}
+
 pub fn parse(common: Str, extensions: [Text], local: Zone) -> Deadlines {
   var deadlines = Deadlines { common: parse_time(common, local) }
-  for text in extensions {
-    (name, some(time)) = text.cut_last('=') else fail Mistake { about: text, problem: :no_group }
-    group = name.trim_suffix("/")  // A shell adds the slash when it completes a folder's name.
-    if group.is_empty() { fail Mistake { about: text, problem: :no_group } }
-    if deadlines.extension_for(group) is not none {
-      fail Mistake { about: text, problem: :repeated }
-    }
-
-    until = parse_time(time, local)
-    if until < deadlines.common { fail Mistake { about: text, problem: :too_early } }
-    deadlines.extensions.push(Extension { group, until })
-  }
-
+  for text in extensions { deadlines.extend(text, local) }
   deadlines
+}
+
+// An extension is GROUP=TIME. A time has no equals sign, so a group's name may have one.
+pub fn Deadlines.extend(edit self, text: Str, local: Zone) {
+  (name, some(time)) = text.cut_last('=') else fail Mistake { about: text, problem: :no_group }
+  group = parse_group(name) else fail Mistake { about: text, problem: :no_group }
+  if @extension_for(group) is not none { fail Mistake { about: text, problem: :repeated } }
+  until = parse_time(time, local)
+  if until < @common { fail Mistake { about: text, problem: :too_early } }
+  @extensions.push(Extension { group, until })
 }
 
 pub fn Deadlines.extension_for(self, group: Str) -> Instant? {

@@ -2,11 +2,12 @@ import cli
 import io
 import json
 import system
-import zone
-import ./deadlines
+import zone { Zone }
+import ./deadlines { Deadlines }
 import ./inspect
 import ./instant
 import ./report
+import ./roster { Roster }
 import ./survey { Survey }
 import ./wording
 
@@ -16,6 +17,7 @@ data Options {
   class: cli.File,          // the folder that holds a folder for each group
   deadline: Text,           // such as "2027-01-08 17:00", in local time unless it has an offset
   extensions: List<Text>,   // a group's own deadline. Repeat it for each group that has one
+  roster: cli.File?,        // the groups, one to a line, as GROUP or as GROUP=TIME for an extension
   save: cli.File?,          // keep this survey in a new file, as evidence for later ones
   earlier: List<cli.File>,  // a survey that was saved before. Repeat it for each
 }
@@ -24,6 +26,7 @@ Options is cli.Cli {
   class as "CLASS"
   deadline as "-d --deadline TIME"
   extensions as "-e --extension GROUP=TIME"
+  roster as "--roster FILE"
   save as "-s --save FILE"
   earlier as "--earlier FILE"
 }
@@ -45,9 +48,13 @@ claim before io.save_new(path) {
 
 fn run(options: Options) {
   local = zone.local(system.time_zone()) catch e { fail refusal("{e}") }
-  due = deadlines.parse(options.deadline, options.extensions, local) catch e { fail mistaken(e) }
+  var due = deadlines.parse(options.deadline, options.extensions, local) catch e {
+    fail mistaken(e)
+  }
+
   class = options.class.path()
-  if options.save is some(file) { check_outside(file, class) }
+  listed = options.roster.map(file => load_roster(file, class, edit due, local))
+  if options.save is some(file) { check_outside("a survey", file, class) }
   earlier = options.earlier.map(file => load(file, class))
 
   depth: inspect.Depth = if options.save is none and earlier.is_empty() {
@@ -57,11 +64,12 @@ fn run(options: Options) {
   }
 
   now = inspect.take_survey(class, depth) catch e { fail refusal("{e}") }
-  due.check_groups(now.groups.map(group => group.name)) catch e { fail mistaken(e) }
+  known = now.folder_names() + (listed?.groups.keys() else [])
+  due.check_groups(known) catch e { fail mistaken(e) }
   for saved in earlier { check_level(saved, now) }
   if options.save is some(file) { save(now, file.path()) }
 
-  text = report.write(now, earlier, due, local)
+  text = report.write(now, earlier, due, listed, local)
   io.with_stdout(print => print(text)) catch e {
     fail Stop { exit_code: output_lost, message: "the report is incomplete: {e}" }
   }
@@ -69,18 +77,27 @@ fn run(options: Options) {
   check_complete(now, depth)
 }
 
-// Saving a survey in the class folder would change the times there, and the groups could forge it.
-fn check_outside(file: cli.File, class: Path) {
+// The groups could forge what's kept in the class folder, and saving there would change its times.
+fn check_outside(what: Str, file: cli.File, class: Path) {
   is_inside = io.is_within(file.path(), class) catch e { fail refusal("{e}") }
   if is_inside {
-    fail refusal(
-      "\"{wording.name(file.text())}\": a survey has to be kept outside the class folder"
-    )
+    fail refusal("\"{wording.name(file.text())}\": {what} has to be kept outside the class folder")
+  }
+}
+
+fn load_roster(file: cli.File, class: Path, edit due: Deadlines, local: Zone) -> Roster {
+  check_outside("a roster", file, class)
+  contents = io.read(file.path()) catch e { fail refusal("{e}") }
+
+  // It's decoded as folders' names are, so it can list one that isn't UTF-8.
+  roster.parse(system.decode_file_name(contents), edit due, local) catch bad {
+    place = "\"{wording.name(file.text())}\", line {bad.number}"
+    fail refusal("{place}: \"{wording.name(bad.line)}\": {bad.problem.message}")
   }
 }
 
 fn load(file: cli.File, class: Path) -> Survey {
-  check_outside(file, class)
+  check_outside("a survey", file, class)
   name = wording.name(file.text())
   contents = io.read(file.path()) catch e { fail refusal("{e}") }
   saved = json.decode_saved<Survey>(contents) catch e {

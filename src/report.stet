@@ -5,12 +5,19 @@ import ./evidence
 import ./findings { GroupFindings, Judged }
 import ./history
 import ./instant
+import ./roster { Roster }
 import ./summary
 import ./survey { Group, Survey }
 import ./verdict { Verdict }
 import ./wording { Times }
 
-pub fn write(now: Survey, earlier: [Survey], deadlines: Deadlines, local: Zone) -> Text {
+pub fn write(
+  now: Survey,
+  earlier: [Survey],
+  deadlines: Deadlines,
+  roster: Roster?,
+  local: Zone,
+) -> Text {
   var report =
     "Survey of {wording.name(now.class_folder)} at {instant.show(now.taken.began, local)}\n"
   for saved in earlier {
@@ -32,6 +39,8 @@ pub fn write(now: Survey, earlier: [Survey], deadlines: Deadlines, local: Zone) 
     report.add("The class folder is empty.\n")
   }
 
+  if roster is some(listed) { report.add(roll_call(listed, now)) }
+
   for at, found in findings.judge_class(now, earlier, deadlines) {
     group = now.groups[at]
     if is_empty_loose_group(group) and found.losses.is_empty() { continue }
@@ -42,6 +51,15 @@ pub fn write(now: Survey, earlier: [Survey], deadlines: Deadlines, local: Zone) 
   }
 
   report
+}
+
+fn roll_call(roster: Roster, now: Survey) -> Text {
+  folders = Set.of(now.folder_names())
+  missing = roster.groups.difference(folders)
+    .map(name => "The listed group {wording.name(name)} has no folder.\n")
+  unlisted = folders.difference(roster.groups)
+    .map(name => "The folder {wording.name(name)} isn't on the roster.\n")
+  (missing + unlisted).join("")
 }
 
 // A group's empty folder is worth reporting, but it's usual to have no loose files.

@@ -21,6 +21,10 @@ pub fn Survey.encloses(self, inner: Survey) -> Bool {
   })
 }
 
+pub fn Survey.folder_names(self) -> List<Text> {
+  @groups.map(group => group.name).filter(name => name != loose_files)
+}
+
 pub data Period { began: Instant, ended: Instant }
 
 // A folder in the class folder, with all that's below it. Paths start inside it, so its own is "".
