@@ -331,11 +331,14 @@ pub spec fn may_have_been_swept(then: File, saved: Survey, case: Case) -> Bool {
   may_be_swept(then, saved, deadlines_in(saved, case.now, case.deadlines), at)
 }
 
-// The groups of `saved` are due when the groups that they've become are.
+// The groups of `saved` are due when the groups that they've become are. One that has gone keeps
+// the deadline for its name, if no group has that name now.
 pub spec fn deadlines_in(saved: Survey, now: Survey, deadlines: Deadlines) -> [Instant] {
   saved.groups.map(then => {
     if place_of(then, saved, now) is some(at) and now.groups.get(at) is some(group) {
       deadlines.for_group(group.name)
+    } else if every group in now.groups { group.name != then.name } {
+      deadlines.for_group(then.name)
     } else {
       deadlines.common
     }

@@ -52,6 +52,23 @@ test "an extension stays with its folder when two groups trade names" {
     == [[:on_time], [:unsettled], [:unsettled]]
 }
 
+test "work within an extension excuses no other group, even if its folder has gone" {
+  ash = group_with("ash", 1, [written("a", "ash's", late)])
+  elm = group_with("elm", 2, [written("a", "elm's", late)])
+  saved = survey_at(later, [ash, elm])
+  expect verdicts([ash], [saved], [extension_for("elm")]) == [[:changed_later]]
+  expect verdicts([ash], [saved]) == [[:unsettled]]
+}
+
+test "a group that has gone doesn't get the extension of one that has taken its name" {
+  ash = group_with("ash", 1, [written("a", "ash's", late)])
+  elm = group_with("elm", 2, [written("a", "elm's", late)])
+  oak = group_with("oak", 3, [written("a", "oak's", late)])
+  now: List<survey.Group> = [ash, survey.Group { ..oak, name: "elm" }]
+  expect verdicts(now, [survey_at(later, [ash, elm, oak])], [extension_for("elm")])
+    == [[:unsettled], [:on_time]]
+}
+
 test "a group that takes over another's name doesn't take over its evidence" {
   elm = group_with("elm", 1, [written("a", "shared", early)])
   saved = survey_at(late, [survey.Group { ..elm, name: "ash" }])

@@ -32,8 +32,11 @@ fn record_of(saved: Survey, now: Survey, deadlines: Deadlines) -> Record {
 
 // Extensions go by the names that the groups have now, which an earlier survey may not know.
 fn deadline_today(then: Group, saved: Survey, now: Survey, deadlines: Deadlines) -> Instant {
-  at = find_group(then, saved, now) else return deadlines.common
-  deadlines.for_group(now.groups[at].name)
+  if find_group(then, saved, now) is some(at) { return deadlines.for_group(now.groups[at].name) }
+
+  // A roster can give an extension to a group that has gone, unless another has taken its name.
+  if now.groups.any(group => group.name == then.name) { return deadlines.common }
+  deadlines.for_group(then.name)
 }
 
 // One group of the survey `now`, with all that it's judged by.
