@@ -15,9 +15,7 @@ pub fn sentences(found: GroupFindings, group: Group, now: Survey, times: Times) 
     ]
   }
 
-  // A file could be in what wasn't examined, or have been on its way between two folders.
-  saw_all_names =
-    group.gaps.is_empty() and group.folders.all(folder => folder.status.changed < now.taken.began)
+  saw_all_names = now.saw_all_names(group)
   [tally(found)]
     + finished_elsewhere(found)
     + found.losses.map(loss => of_loss(loss, saw_all_names, times))

@@ -25,6 +25,11 @@ pub fn Survey.folder_names(self) -> List<Text> {
   @groups.map(group => group.name).filter(name => name != loose_files)
 }
 
+// A file could be in what wasn't examined, or have been on its way between two folders.
+pub fn Survey.saw_all_names(self, group: Group) -> Bool {
+  group.gaps.is_empty() and group.folders.all(folder => folder.status.changed < @taken.began)
+}
+
 pub data Period { began: Instant, ended: Instant }
 
 // A folder in the class folder, with all that's below it. Paths start inside it, so its own is "".

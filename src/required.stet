@@ -1,0 +1,60 @@
+// Says what became of the work that a pattern asks of one group.
+import ./findings { GroupFindings }
+import ./history { Case }
+import ./pattern { Pattern }
+import ./survey { Group, Survey }
+
+// From the worst to the best.
+pub table Cell  | label: Str {
+  absent        | "absent"
+  changed_later | "changed later"
+  unsettled     | "unsettled"
+  on_time       | "on time"
+}
+
+pub fn cell(wanted: Pattern, found: GroupFindings, case: Case) -> Cell {
+  verdicts =
+    found.files.filter(file => wanted.matches(file.path)).map(file => file.finding.verdict())
+  fates = found.losses.filter(loss => wanted.matches(loss.then.file.path)).map(loss => loss.fate)
+  is_lost = fates.any(fate => fate is :replaced(_) or case.now.saw_all_names(case.group))
+  if verdicts.has(:changed_later) or is_lost { return :changed_later }
+  if verdicts.has(:unsettled) or not fates.is_empty() or may_hide(case.group, wanted) {
+    return :unsettled
+  }
+
+  if not verdicts.is_empty() { return :on_time }
+  if case.now.taken.ended <= case.deadline or is_ruled_out(wanted, case) {
+    :absent
+  } else {
+    :unsettled
+  }
+}
+
+// Whether a match could lie behind a link, or in something that couldn't be examined.
+fn may_hide(group: Group, wanted: Pattern) -> Bool {
+  group.gaps.any(gap => wanted.may_match_within(gap.path))
+    or group.files.any(file => file.kind is :link and wanted.may_match_within(file.path))
+}
+
+// Some survey, which may be this one, lists the files that stood at the deadline, and none that
+// does has a match.
+fn is_ruled_out(wanted: Pattern, case: Case) -> Bool {
+  answers = case.earlier.map(saved => stood_in_earlier(wanted, saved, case))
+    + [stood(wanted, case.group, case.now, case)]
+  answers.has(false) and not answers.has(true)
+}
+
+fn stood_in_earlier(wanted: Pattern, saved: Survey, case: Case) -> Bool? {
+  at = try history.find_group(case.group, case.now, saved)
+  stood(wanted, saved.groups[at], saved, case)
+}
+
+// Whether a match may have stood at the deadline. It's none unless `seen` lists every file that
+// did.
+fn stood(wanted: Pattern, group: Group, seen: Survey, case: Case) -> Bool? {
+  if seen.taken.began <= case.deadline or not group.has_same_names_since(case.deadline) {
+    return none
+  }
+
+  group.files.any(file => wanted.matches(file.path)) or may_hide(group, wanted)
+}

@@ -1,0 +1,85 @@
+import ./deadlines { Deadlines }
+import ./instant { Instant, day }
+import ./samples { deadline, early, group_with, late, later, survey_at, written }
+import ./survey { File, Gap }
+
+fn cell_for(
+  text: Str,
+  take now: Group,
+  earlier: [Survey] = [],
+  at: Instant = deadline + day,
+) -> Cell {
+  seen = survey_at(at, [now])
+  deadlines = Deadlines { common: deadline }
+  found = findings.judge_class(seen, earlier, deadlines)[0]
+  wanted = pattern.parse(text) else panic("a valid pattern")
+  cell(wanted, found, Case { group: seen.groups[0], now: seen, earlier, deadlines, deadline })
+}
+
+fn work(path: Str) -> File { written(path, path, early) }
+fn link(path: Str) -> File { File { ..work(path), kind: :link, sha256: none } }
+
+// A group whose names haven't changed since the deadline, and one whose names may have.
+fn quiet(files: [File]) -> Group { group_with("ash", 1, files) }
+
+fn busy(files: [File]) -> Group {
+  var group = quiet(files)
+  group.folders[0].status.changed = later
+  group
+}
+
+fn with_gap(path: Str, take group: Group) -> Group {
+  Group { ..group, gaps: [Gap { path, reason: "access is denied" }] }
+}
+
+test "a cell has the worst verdict of the files that match, and of no others" {
+  var locked = work("b.h")
+  locked.status.changed = late
+  group = quiet([work("a.c"), locked, written("b.o", "built", late)])
+  expect cell_for("*.c", group) == :on_time
+  expect cell_for("*.h", group) == :unsettled
+  expect cell_for(each("b.*", "*"), group) == :changed_later
+}
+
+test "a link or a gap unsettles only a pattern whose match it could hide" {
+  group = each(quiet([work("a"), link("src")]), with_gap("src", quiet([work("a")])))
+  expect cell_for(each("src/*.c", "src", "*", "*/a"), group) == :unsettled
+  expect cell_for("a", group) == :on_time
+  expect cell_for("*", with_gap(".git", quiet([work("a"), link(".cache")]))) == :on_time
+  expect cell_for("a", with_gap("", Group { name: "ash" }), at: each(early, late)) == :unsettled
+}
+
+test "work is absent only if the times or a survey show that it didn't stand" {
+  expect cell_for("a", quiet([])) == :absent
+  expect cell_for("a", busy([]), [survey_at(late, [quiet([work("b")])])]) == :absent
+  expect cell_for("a", each(busy([]), Group { ..quiet([]), file_system: "vfat" })) == :unsettled
+  expect cell_for("a", with_gap("b", quiet([]))) == :unsettled
+
+  of_no_use = each(
+    survey_at(early, [quiet([])]),
+    survey_at(later + 1, [busy([])]),
+    survey_at(late, [group_with("elm", 2, [])]),
+  )
+  expect cell_for("a", busy([]), [of_no_use]) == :unsettled
+}
+
+test "work isn't absent if it was renamed, or lay behind a link that has gone" {
+  saved = survey_at(late, [quiet([work("a"), link("src")])])
+  now = busy([File { ..work("a"), path: "b" }])
+  expect cell_for(each("a", "src/*.c"), now, [saved]) == :unsettled
+}
+
+test "work that hasn't come yet is absent, unless the deadline passes during the run" {
+  expect cell_for("a", Group { ..quiet([]), file_system: "vfat" }, at: early) == :absent
+  expect cell_for("a", quiet([]), at: each(deadline - 1, deadline)) == :unsettled
+}
+
+test "work that has gone or been replaced changed later, if the report can tell" {
+  saved = survey_at(late, [quiet([work("a.c"), work("b.c")])])
+  expect cell_for("*.c", busy([work("a.c")]), [saved]) == :changed_later
+  expect cell_for("a.c", busy([work("a.c")]), [saved]) == :on_time
+  expect cell_for("*.c", with_gap("src", busy([work("a.c")])), [saved]) == :unsettled
+
+  renamed = busy([File { ..work("a.c"), path: "b.c" }])
+  expect cell_for("b.c", each(renamed, with_gap("src", renamed)), [saved]) == :changed_later
+}
