@@ -4,8 +4,10 @@ import json
 import system
 import zone { Zone }
 import ./deadlines { Deadlines }
+import ./gradebook { Gradebook }
 import ./inspect
 import ./instant
+import ./pattern { Pattern }
 import ./report
 import ./roster { Roster }
 import ./survey { Survey }
@@ -20,6 +22,8 @@ data Options {
   roster: cli.File?,        // the groups, one to a line, as GROUP or as GROUP=TIME for an extension
   save: cli.File?,          // keep this survey in a new file, as evidence for later ones
   earlier: List<cli.File>,  // a survey that was saved before. Repeat it for each
+  gradebook: Bool,          // print CSV with a standing for each group, in place of the report
+  patterns: List<Text>,     // work for the gradebook, such as "src/*.c". Repeat it for each column
 }
 
 Options is cli.Cli {
@@ -29,6 +33,8 @@ Options is cli.Cli {
   roster as "--roster FILE"
   save as "-s --save FILE"
   earlier as "--earlier FILE"
+  gradebook as "--gradebook"
+  patterns as "--require PATTERN"
 }
 
 const incomplete: u8 = 1
@@ -47,6 +53,7 @@ claim before io.save_new(path) {
 }
 
 fn run(options: Options) {
+  patterns = parse_patterns(options)
   local = zone.local(system.time_zone()) catch e { fail refusal("{e}") }
   var due = deadlines.parse(options.deadline, options.extensions, local) catch e {
     fail mistaken(e)
@@ -69,12 +76,37 @@ fn run(options: Options) {
   for saved in earlier { check_level(saved, now) }
   if options.save is some(file) { save(now, file.path()) }
 
-  text = report.write(now, earlier, due, listed, local)
+  text = if options.gradebook {
+    Gradebook { now, earlier, deadlines: due, roster: listed, patterns }.write(local)
+  } else {
+    report.write(now, earlier, due, listed, local)
+  }
+
   io.with_stdout(print => print(text)) catch e {
     fail Stop { exit_code: output_lost, message: "the report is incomplete: {e}" }
   }
 
+  if options.gradebook { mention_loose_files(now) }
   check_complete(now, depth)
+}
+
+fn parse_patterns(options: Options) -> List<Pattern> {
+  if options.gradebook == options.patterns.is_empty() {
+    fail refusal("--gradebook and --require have to be given together")
+  }
+
+  options.patterns.map(text => {
+    pattern.parse(text)
+      else fail refusal("\"{wording.name(text)}\": no part of a pattern may be empty, . or ..")
+  })
+}
+
+fn mention_loose_files(now: Survey) {
+  loose = now.groups.first_where(group => group.name == survey.loose_files) else return
+  count = loose.files.size + loose.gaps.size
+  if count > 0 {
+    io.print_error("stood: the gradebook leaves out {count.with_noun("file")} in no group's folder")
+  }
 }
 
 // The groups could forge what's kept in the class folder, and saving there would change its times.
