@@ -1,8 +1,9 @@
 #!/usr/bin/env python3
 """Small classes with the kernel's own file times, each with one thing that happens after the deadline."""
-import collections, datetime, os, pathlib, signal, subprocess, tempfile, time
+import collections, csv, datetime, os, pathlib, signal, subprocess, tempfile, time
 
 ON_TIME, CHANGED, UNSETTLED = VERDICTS = "on time", "changed later", "unsettled"
+ABSENT = "absent"
 WORK = "report.txt", "main.c"
 LARGE = 1 << 29  # sparse, and slow enough to read that a survey can be stopped partway
 Told = collections.namedtuple("Told", "verdict evidence")
@@ -20,7 +21,7 @@ class Class:
         self.top = self.home / "class"
         for path in [self.top / name for name in names] + [self.home / name for name in outside]:
             path.parent.mkdir(parents=True, exist_ok=True)
-            path.write_text(str(path))
+            path.write_bytes(bytes(path))
         for name in large: os.truncate(self.top / name, LARGE)
         pause()
         self.deadline = datetime.datetime.now(datetime.timezone.utc).isoformat()
@@ -35,6 +36,12 @@ class Class:
 
     def report(self, *options):
         return Report(subprocess.run(self.command(*options), check=True, stdout=subprocess.PIPE, text=True).stdout)
+
+    def gradebook(self, *options):
+        """Returns each group's standing, and its cells for report.txt and src/*.c."""
+        command = self.command("--gradebook", "--require", "report.txt", "--require", "src/*.c", *options)
+        lines = subprocess.run(command, check=True, stdout=subprocess.PIPE, text=True).stdout.splitlines()
+        return {group: tuple(rest) for group, _, *rest in csv.reader(lines[1:])}
 
     def save_meanwhile(self, act):
         """Saves a survey, and holds it up partway through the large file while `act` runs."""
@@ -154,6 +161,54 @@ def a_file_is_overwritten_while_it_is_read():
     assert "changed after that" not in report.text, report.text
 
 
+def surveyed_class(groups, extra=()):
+    school = Class([f"{group}/{name}" for group in groups for name in ("report.txt", "src/a.c")] + list(extra))
+    school.report("--save", survey := school.home / "survey.json")
+    pause()
+    return school, survey
+
+
+def only_required_work_counts():
+    school, survey = surveyed_class(["ash", "elm", "yew"], ["oak/src/a.c"])
+    for name in "ash/.DS_Store", "ash/src/a.o", "elm/src/a.c": (school.top / name).write_text(name)
+    (school.top / "yew/report.txt").unlink()
+    pause()
+    either_way = {"elm": (CHANGED, ON_TIME, CHANGED), "oak": (ABSENT, ABSENT, ON_TIME)}
+    assert school.gradebook("--earlier", survey) == either_way | {
+        "ash": (ON_TIME, ON_TIME, ON_TIME), "yew": (CHANGED, CHANGED, ON_TIME)}
+    assert school.gradebook() == either_way | {
+        "ash": (UNSETTLED, ON_TIME, UNSETTLED), "yew": (UNSETTLED, UNSETTLED, ON_TIME)}
+
+
+def required_work_is_renamed():
+    school, survey = surveyed_class(["ash"])
+    (school.top / "ash/report.txt").rename(school.top / "ash/final.txt")
+    pause()
+    assert school.gradebook("--earlier", survey) == school.gradebook() == {"ash": (UNSETTLED, UNSETTLED, ON_TIME)}
+
+
+def one_of_two_sources_is_removed():
+    school, survey = surveyed_class(["ash"], ["ash/src/b.c"])
+    (school.top / "ash/src/b.c").unlink()
+    pause()
+    assert school.gradebook("--earlier", survey) == {"ash": (CHANGED, ON_TIME, CHANGED)}
+    assert school.gradebook() == {"ash": (ON_TIME, ON_TIME, ON_TIME)}
+
+
+def the_roster_and_the_folders_differ():
+    school = Class(work_of("ash", "yew"))
+    (roster := school.home / "roster.txt").write_text("ash\nfir\n")
+    report = school.report("--roster", roster)
+    assert "fir has no folder" in report.text and "yew isn't on the roster" in report.text, report.text
+    report.expect(work_of("ash", "yew"), ON_TIME)
+
+
+def a_listed_name_is_not_utf8():
+    school = Class([os.fsdecode(b"Ren\xe9/report.txt")])
+    (roster := school.home / "roster.txt").write_bytes(b"Ren\xe9\n")
+    assert school.gradebook("--roster", roster) == {r"Ren\xe9": (ABSENT, ON_TIME, ABSENT)}
+
+
 two_groups_save_together()
 one_group_backdates_after_a_touch()
 a_latecomer_arrives_after_a_touch()
@@ -161,3 +216,8 @@ a_draft_is_renamed_onto_the_report()
 two_files_swap_names()
 a_folder_is_swapped_in_during_a_survey()
 a_file_is_overwritten_while_it_is_read()
+only_required_work_counts()
+required_work_is_renamed()
+one_of_two_sources_is_removed()
+the_roster_and_the_folders_differ()
+a_listed_name_is_not_utf8()

@@ -4,19 +4,22 @@
 Every write has contents of its own, but for copies and the starter file that all groups get. What
 happened is recorded as it's done, and never read from the file times.
 """
-import collections, datetime, itertools, os, pathlib, random, re, shutil, subprocess, time
+import collections, csv, datetime, itertools, os, pathlib, random, re, shutil, subprocess, time
 
 rng = random.Random(1)
 serial = itertools.count()
 File = collections.namedtuple("File", "inode birth contents")
 births = collections.Counter()  # how often each inode's number has been given to a new file
 ON_TIME, CHANGED, UNSETTLED = VERDICTS = "on time", "changed later", "unsettled"
+ABSENT = "absent"
+PATTERNS = ["starter", "n*1", "n*2/", "*/n*3", "*/*/*", "*/inner/prepared"]
 
 
 def files(top): return sorted(path for path in top.rglob("*") if path.is_file())
 def folders(top): return [top] + sorted(path for path in top.rglob("*") if path.is_dir())
 def new_name(): return f"n{next(serial)}"
 def pause(): time.sleep(0.05)  # for the disk's clock to tick
+def matches(pattern, path): return re.match(pattern.rstrip("/").replace("*", "[^/]*") + "(/|$)", path)
 
 
 class Group:
@@ -171,6 +174,19 @@ class Group:
                 assert any(path in view and view[path].contents in held.values()
                            for view in [self.stood] + views)
 
+    def check_cell(self, pattern, cell, verdicts, told, earlier):
+        given = {verdict for path, verdict in verdicts.items() if matches(pattern, path)}
+        did_stand = any(matches(pattern, path) for path in self.stood)
+
+        # Rules 10 and 11.
+        if cell == ON_TIME: assert given == {ON_TIME}
+        if cell == ABSENT: assert not did_stand
+
+        lost = re.findall('shows that "(.*?)".*(?:hasn\'t been found|has been replaced)', told)
+        assert (cell == CHANGED) == (CHANGED in given or any(matches(pattern, path) for path in lost))
+        if given == {ON_TIME}: assert cell in (ON_TIME, CHANGED)
+        if not given and not did_stand and self.prompt in earlier: assert cell in (ABSENT, CHANGED)
+
 
 class Class:
     def __init__(self, name, size):
@@ -205,17 +221,20 @@ class Class:
         return [(path, status.st_mtime_ns, status.st_ctime_ns)
                 for path in [self.top, *sorted(self.top.rglob("*"))] for status in [path.stat()]]
 
-    def survey(self, *options):
-        """Returns each group's verdicts by path, and keeps its part of the report in `told` and
-        the sentences on each file in `evidence`."""
+    def run(self, *options):
         extensions = [f"--extension={group.top.name}={group.extension}"
                       for group in self.groups if group.extension]
         before = self.all_times()
         run = subprocess.run([os.environ["PROGRAM"], self.top, "-d", self.deadline, *extensions, *options],
                              check=True, stdout=subprocess.PIPE, text=True)
         assert self.all_times() == before, "the survey changed a hand-in"
+        return run.stdout
+
+    def survey(self, *options):
+        """Returns each group's verdicts by path, and keeps its part of the report in `told` and
+        the sentences on each file in `evidence`."""
         verdicts, self.told, self.evidence = {}, {}, {}
-        for told in run.stdout.split("\nGroup ")[1:]:
+        for told in self.run(*options).split("\nGroup ")[1:]:
             top = self.top / told.split(",")[0]
             assert top not in verdicts, f"{top} is reported twice"
             found = verdicts[top] = {}
@@ -237,7 +256,9 @@ class Class:
 
     def check(self, *earlier):
         """Checks every verdict, and returns those that were given."""
-        verdicts = self.survey(*(f"--earlier={self.home / name}" for name in earlier))
+        options = [f"--earlier={self.home / name}" for name in earlier]
+        verdicts = self.survey(*options)
+        self.check_gradebook(verdicts, options, earlier)
         for group in self.groups:
             group.check_summary(self.told[group.top], earlier)
             for path, file in group.held().items():
@@ -246,6 +267,19 @@ class Class:
                 except AssertionError as failure:
                     raise AssertionError(f"{group.top}/{path} is {verdict}, with {earlier}") from failure
         return {verdict for found in verdicts.values() for verdict in found.values()}
+
+    def check_gradebook(self, verdicts, options, earlier):
+        printed = self.run("--gradebook", *(f"--require={pattern}" for pattern in PATTERNS), *options)
+        _, *rows = csv.reader(printed.splitlines())
+        groups = sorted(self.groups, key=lambda group: group.top.name)
+        assert [row[0] for row in rows] == [group.top.name for group in groups]  # Rule 12.
+        for group, (_, deadline, standing, *cells) in zip(groups, rows):
+            assert f", due {deadline}" in self.told[group.top]
+            assert standing == min(cells, key=[ABSENT, CHANGED, UNSETTLED, ON_TIME].index)
+            for pattern, cell in zip(PATTERNS, cells, strict=True):
+                try: group.check_cell(pattern, cell, verdicts[group.top], self.told[group.top], earlier)
+                except AssertionError as failure:
+                    raise AssertionError(f"{group.top}: {pattern} is {cell}, with {earlier}") from failure
 
 
 def one_deadline():

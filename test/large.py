@@ -30,6 +30,11 @@ subprocess.run(["chmod", "-R", "go-rx", "large"], check=True)
 expect_on_time(0, "large", "-d", deadline)
 expect_on_time(50_000, "large", "-d", deadline, "--earlier", "large.json")
 
+pathlib.Path("roster.txt").write_text("".join(f"g{group}={deadline}\n" for group in range(5000)))
+rows = stood("large", "-d", deadline, "--earlier", "large.json", "--roster", "roster.txt", "--gradebook",
+             "--require=*", "--require=d1*/f*9", "--require=report.txt").stdout
+assert rows.count(",absent,on time,on time,absent\n") == 100 and rows.count(",no folder,,,\n") == 4900, rows[:2000]
+
 # This path is longer than any that the system accepts whole.
 os.makedirs("deep/ash")
 level = os.open("deep/ash", os.O_RDONLY)
