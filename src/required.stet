@@ -1,5 +1,6 @@
 // Says what became of the work that a pattern asks of one group.
 import ./findings { GroupFindings }
+import ./grading
 import ./history { Case }
 import ./pattern { Pattern }
 import ./survey { Group, Survey }
@@ -13,6 +14,8 @@ pub table Cell  | label: Str {
 }
 
 pub fn cell(wanted: Pattern, found: GroupFindings, case: Case) -> Cell {
+  claim grading.is_right(result, wanted, found, case)
+
   verdicts =
     found.files.filter(file => wanted.matches(file.path)).map(file => file.finding.verdict())
   fates = found.losses.filter(loss => wanted.matches(loss.then.file.path)).map(loss => loss.fate)
@@ -39,6 +42,8 @@ fn may_hide(group: Group, wanted: Pattern) -> Bool {
 // Some survey, which may be this one, lists the files that stood at the deadline, and none that
 // does has a match.
 fn is_ruled_out(wanted: Pattern, case: Case) -> Bool {
+  claim result == grading.never_stood(wanted, case)
+
   answers = case.earlier.map(saved => stood_in_earlier(wanted, saved, case))
     + [stood(wanted, case.group, case.now, case)]
   answers.has(false) and not answers.has(true)
