@@ -33,8 +33,8 @@
   leaves another group's late edit unsettled.
 - A roster's line with an equals sign is an extension, and the time follows the last one. A slash at the
   end of a group's name is dropped. A name has to be the folder's, byte for byte.
-- A roster that's inside the class folder is refused. So is a repeated group or a bad extension, with
-  its name and line number.
+- A roster that's inside the class folder, once links are followed, is refused. So is a repeated group
+  or a bad extension, with its name and line number.
 - Files that lie directly in the class folder are judged together, against the class's deadline.
 - Links aren't followed, even to a group's folder. A link, a pipe or a device is never on time.
 - A folder that can't be read gets one verdict, unsettled.

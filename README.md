@@ -59,16 +59,70 @@ Two things to watch for:
 The exit code is 0 whatever the verdicts are. It's 1 if something couldn't be examined, 2 for bad
 input, and 3 if the survey or the report couldn't be written.
 
+## A gradebook
+`--gradebook` prints CSV in place of the report, with a row for each group and a column for each
+`--require` pattern. A whole run starts with a roster, which is optional. Keep it outside the class
+folder, and give each line as `GROUP`, or as `GROUP=TIME` for an extension:
+
+    # Spring
+    ash
+    elm=2027-01-11 09:00
+    fir
+    oak
+
+Save a survey just after each deadline, and then print the gradebook:
+
+    stood class -d "2027-01-08 17:00" --roster roster.txt --save friday.json
+    stood class -d "2027-01-08 17:00" --roster roster.txt --save monday.json
+    stood class -d "2027-01-08 17:00" --roster roster.txt --earlier friday.json --earlier monday.json \
+        --gradebook --require report.txt --require 'src/*.c' > grades.csv
+
+grades.csv then holds:
+
+    group,deadline,standing,report.txt,src/*.c
+    ash,2027-01-08 17:00:00 UTC,on time,on time,on time
+    elm,2027-01-11 09:00:00 UTC,changed later,on time,changed later
+    fir,2027-01-08 17:00:00 UTC,no folder,,
+    oak,2027-01-08 17:00:00 UTC,absent,absent,on time
+    yew,2027-01-08 17:00:00 UTC,not on roster,on time,on time
+
+For the evidence, run it again without `--gradebook` and `--require`. That report also names the listed
+groups that have no folder and the folders that aren't listed, and only it warns of a survey that was
+of another folder.
+
+**Without a survey, a late removal can go unnoticed.** A group that removes src/b.c after the deadline
+still stands on time if src/a.c was.
+
+A pattern is a path within a group's folder, where `*` stands for any run of characters within one
+name. Case matters. If it matches a folder, it matches the files below it. A name that begins with a dot
+is matched only by a part that does too, so `*` leaves out .git and src/.DS_Store.
+
+A pattern's cell is the first that applies:
+
+| Cell | Meaning |
+|-|-|
+| changed later | A matching file has that verdict, hasn't been found or has been replaced. |
+| unsettled | A matching file has that verdict or may have gone, or a match could lie behind a link or in something that couldn't be examined. |
+| on time | Some file matches. |
+| absent | The deadline hasn't passed, or the times or a survey show that no match stood at it. |
+| unsettled | Nothing matches now, but something may have at the deadline. |
+
+The standing is the first that applies: `no folder`, `not on roster`, `not due`, and then any cell's
+`absent`, `changed later`, `unsettled` or `on time`. Rows are in the byte order of their names. Files
+in no group's folder have no row, and standard error counts them. A field that begins with `=`, `+`,
+`-`, `@` or an apostrophe gets an apostrophe before it, so that no spreadsheet runs it.
+
 ## What it takes for granted
 The clocks are right, and no group has root. The kernel stamps times up to a few milliseconds early,
 and may not stamp a write through a memory mapping that was already open. Only a survey from
 between the deadline and that write catches it. NOTES.md has the finer rules and the open questions.
 
 ## What's proved, and what's tested
-The proofs are about the verdicts for whatever the surveys hold, this run's and the earlier ones.
-src/fairness.stet and src/harms.stet have the exact terms. Here a file is *undisturbed* if it's a
-regular one, its status change is no later than the deadline, it's on the group's own file system,
-which is a trusted one, and no folder between it and the group's can have been moved since.
+The proofs are about the verdicts and the gradebook's rows for whatever the surveys hold, this run's
+and the earlier ones. src/fairness.stet, src/harms.stet and src/grading.stet have the exact terms. Here
+a file is *undisturbed* if it's a regular one, its status change is no later than the deadline, it's on
+the group's own file system, which is a trusted one, and no folder between it and the group's can have
+been moved since.
 
 Proved:
 - Each file that was found, and each that couldn't be examined, gets exactly one verdict, against
@@ -107,14 +161,23 @@ Proved:
   touch, whatever dates the other groups have. That's proved if two groups and most of the class have
   such dates, within 10 seconds of the first, and every regular file in a group's folder, or a folder
   above it, has changed status since then.
+- Every group that's listed or found has exactly one row in the gradebook, with its own deadline, and
+  nothing else has any. Its cells and its standing follow the rules above, given the report's verdicts
+  and its list of what has gone or been replaced. Which paths a pattern matches is only tested.
+- A group stands on time only if every pattern matches a file, and every matching file is on time.
+- Once the deadline has passed, a pattern is absent only if this survey or an earlier one saw all of the
+  group after the deadline, with trusted times that show no name to have changed since. No survey that
+  did so has a match, or a link that could hide one.
 - A survey is saved only after a check has found its path to be outside the class folder. The
   compiler checks that nothing else is written, and that it's saved under a name that was free.
 
-The proofs stop at the surveys on one side, and at the verdicts on the other. They take the list of
-trusted file systems as given. These are only tested:
+The proofs stop at the surveys on one side, and at the verdicts and the rows on the other. They take
+the list of trusted file systems as given. These are only tested:
 - Reading the folders and the deadlines, telling which file system a file is on, and refusing a survey
   of a folder above or below the class's. A simulation fails the disk during a survey, and checks
   that no file is lost or later accused. Other tests overwrite a file and swap a folder during one.
+- Reading the roster and the patterns, and the gradebook's order and its CSV. Matching a pattern is
+  compared with a slow model.
 - That the kernel stamps each kind of write. test/writes.py tries them, but only on the file systems
   that are at hand.
 - That a renamed file is cleared, that a survey from before the deadline clears one, and that a
@@ -123,6 +186,7 @@ trusted file systems as given. These are only tested:
   and layout. So it's only tested that a renamed file is never called missing.
 - The link between the times and what really happened. test/histories.py plays random edits,
   backdating, copies, renames and moves on a real disk, with extensions, renamed and late group
-  folders, and a chmod, a touch and a copy of the class. It checks the verdicts against what was done.
+  folders, and a chmod, a touch and a copy of the class. It checks the verdicts against what was done,
+  and that a pattern that a file really matched at the deadline is never called absent.
 
 A saved survey's structure is checked each time that it's read. Nothing checks that it's genuine.
