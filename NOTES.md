@@ -1,10 +1,10 @@
 # Notes
 
 ## Open questions
-- **Is a pattern absent if a match could have lain behind a link that has since gone?** It's unsettled.
-  The survey lists the link, but not what it led to, so "absent" could break rule 11.
-- **Should a pattern with a trailing slash match only a folder?** The slash is ignored, so `src/` also
-  matches a file named src.
+- **Should `--output` replace a survey, or write in the class folder?** The ticket has FILE replaced
+  without asking, but rule 6 outranks it, so both are refused.
+- **Should `--output` replace the run's own roster?** It does, like any other file, since no rule
+  protects a roster.
 
 ## Rules that always hold
 1. A late status change alone is never called a late edit.
@@ -20,6 +20,9 @@
     the report.
 11. A pattern that a group's file matched at its deadline is never called absent.
 12. Every group, listed or found, has exactly one row in the gradebook.
+13. The file that `--output` names holds either what it held before or the whole new result, never a
+    part of it.
+14. A refused run leaves that file as it was, and doesn't create it.
 
 ## Other rules
 - A deadline is an exact moment, and is itself on time: 23:59:30 is late for 23:59. It needs a time
@@ -106,7 +109,15 @@
 - A survey never gives up on a file, however large it is or however long a lease delays it.
 - In a pattern, only `*` is special. A pattern with an empty part, `.` or `..` is refused, and so is
   either of `--gradebook` and `--require` without the other. Patterns change no verdict.
+- A pattern's trailing slash is ignored, so `src/` also matches a file named src.
+- A pattern is unsettled, and not absent, if a match could have lain behind a link that a survey lists
+  and that has since gone.
 - If a group's deadline passes during the run, it's not due, as in the report. A pattern that matches
   nothing is then unsettled, since a file may have come or gone unseen.
 - A group that's only in an earlier survey has no row, unless the roster lists it.
 - The gradebook's lines end in LF. A pattern with a line break is quoted in the header.
+- `--output` is refused if its file is in the class folder once links are followed, is a hard link to
+  a hand-in's file, is the one that `--save` names, or holds a survey, even one that the run wasn't given.
+- An output file that can't be read may be a survey, so it counts as one that can't be written.
+- If the survey can't be saved, there's no result, and the output file is left as it was.
+- Exit code 3 outranks 1.
