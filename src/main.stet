@@ -24,6 +24,7 @@ data Options {
   earlier: List<cli.File>,  // a survey that was saved before. Repeat it for each
   gradebook: Bool,          // print CSV with a standing for each group, in place of the report
   patterns: List<Text>,     // work for the gradebook, such as "src/*.c". Repeat it for each column
+  output: cli.FileOrDash?,  // replace this file with the report or the gradebook, and print neither
 }
 
 Options is cli.Cli {
@@ -35,6 +36,7 @@ Options is cli.Cli {
   earlier as "--earlier FILE"
   gradebook as "--gradebook"
   patterns as "--require PATTERN"
+  output as "-o --output FILE"
 }
 
 const incomplete: u8 = 1
@@ -43,9 +45,10 @@ const output_lost: u8 = 3
 
 data Stop { exit_code: u8, message: Text }
 
-// Nothing is written but a survey, under a name that was free and lies outside the class folder.
-claim never uses files except [files.read, io.save_new]
+// Nothing is written but the survey and the result, each whole or not at all.
+claim never uses files except [files.read, io.save_new, io.save_or_print]
 
+// A survey's name was free, and lies outside the class folder.
 claim before io.save_new(path) {
   any inspect.take_survey(class, _) returned _ {
     any io.is_within(checked, folder) returned false { checked == path and folder == class }
@@ -82,10 +85,7 @@ fn run(options: Options) {
     report.write(now, earlier, due, listed, local)
   }
 
-  io.with_stdout(print => print(text)) catch e {
-    fail Stop { exit_code: output_lost, message: "the report is incomplete: {e}" }
-  }
-
+  if options.output?.file() is some(file) { write_result(text, file) } else { print_result(text) }
   if options.gradebook { mention_loose_files(now) }
   check_complete(now, depth)
 }
@@ -156,6 +156,18 @@ fn check_level(saved: Survey, now: Survey) {
 fn save(now: Survey, path: Path) {
   io.save_new(path, json.encode(now)) catch e {
     fail Stop { exit_code: output_lost, message: "the survey wasn't saved: {e}" }
+  }
+}
+
+fn print_result(text: Str) {
+  io.with_stdout(print => print(text)) catch e {
+    fail Stop { exit_code: output_lost, message: "the report is incomplete: {e}" }
+  }
+}
+
+fn write_result(text: Str, file: cli.File) {
+  io.save_or_print(file.path(), add => add(text)) catch e {
+    fail Stop { exit_code: output_lost, message: "the result couldn't be written: {e}" }
   }
 }
 

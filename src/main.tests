@@ -3,8 +3,8 @@ import file_details
 import system { FileTime }
 import tasks
 import server/scenarios {
-  CommandResult, hour, main_host, move_clock, read_file, run_command, start_command, wait,
-  write_file,
+  CommandResult, check_all_or_nothing, hour, main_host, move_clock, read_file, run_command,
+  start_command, wait, write_file,
 }
 import ./samples
 
@@ -768,5 +768,125 @@ test "a gradebook saves the whole survey, whatever its patterns are" with scenar
     wait(hour)
     lock_the_class()
     expect verdicts(with_history) == all_on_time
+  })
+}
+
+const grade_reports = "{gradebook_not_due} --require report.txt"
+const two_hand_ins: [Str] = ["ash/report.txt", "elm/notes.txt"]
+const last_week = "last week's gradebook, which was longer than this one\n".repeat(4)
+const grades = """
+  group,deadline,standing,report.txt
+  ash,2099-01-08 17:00:00 UTC,not due,on time
+  elm,2099-01-08 17:00:00 UTC,not due,absent
+
+  """
+
+test "an output file is replaced by the gradebook, and kept by a run that's refused"
+    with scenarios {
+  with_files(two_hand_ins, () => {
+    write_file("grades.csv", last_week)
+    expect run_command("{grade_reports} --output grades.csv") == CommandResult {}
+    expect read_file("grades.csv") == grades
+
+    expect is_refused("{grade_reports} --earlier typo.json --output grades.csv", "typo.json")
+    expect read_file("grades.csv") == grades
+
+    stdout = """
+      group,deadline,standing,report.txt
+      ash,2099-01-08 17:00:00 UTC,not on roster,on time
+      "ash,2099-01-08 17:00:00 UTC,not due,on time",2099-01-08 17:00:00 UTC,no folder,
+      elm,2099-01-08 17:00:00 UTC,not on roster,absent
+      "elm,2099-01-08 17:00:00 UTC,not due,absent",2099-01-08 17:00:00 UTC,no folder,
+      "group,deadline,standing,report.txt",2099-01-08 17:00:00 UTC,no folder,
+
+      """
+    expect run_command("{grade_reports} --roster grades.csv") == CommandResult { stdout }
+  })
+}
+
+test "an output file is created with the report that would have been printed" with scenarios {
+  after_the_deadline(() => {
+    write_file("class/ash/report.txt", "final")
+    write_file("class/ash/src/util.c", "int better;")
+    backdate("class/ash/src/util.c")
+    expect run_command("{survey_class} -o friday.txt") == CommandResult {}
+    expect read_file("friday.txt") == plain_report
+  })
+}
+
+test "an output of - is standard output" with scenarios {
+  with_files(two_hand_ins, () => {
+    expect run_command("{grade_reports} --output -") == CommandResult { stdout: grades }
+    expect read_file("-") is none
+  })
+}
+
+test "a refused run neither creates its output file nor changes it" with scenarios {
+  with_files(two_hand_ins, () => {
+    if each(false, true) { write_file("a.txt", last_week) }
+    had = read_file("a.txt")
+    (options, message) = each(
+      ("--output b.txt", "output"),
+      ("-o -", "-o"),
+      ("--gradebook", "--require"),
+      ("--roster typo.txt", "typo.txt"),
+      ("-e 'yew=2099-01-11 09:00Z'", "yew"),  // This one is only found after the survey.
+    )
+    expect is_refused("class --deadline '2099-01-08 17:00Z' --output a.txt {options}", message)
+    expect read_file("a.txt") == had and read_file("b.txt") is none
+  })
+}
+
+fn is_lost(arguments: Str, message: Str) -> Bool {
+  result = run_command(arguments)
+  result.exit_code == 3 and result.stdout == "" and result.stderr.contains(message)
+}
+
+test "an output file that can't be written is named and kept, and the survey is still saved"
+    with scenarios {
+  with_files(two_hand_ins, () => {
+    write_file("locked.csv", last_week)
+    write_file("closed/grades.csv", last_week)
+    on_disk(() => file_details.chmod("locked.csv", 0o444))
+    on_disk(() => file_details.chmod("closed", 0))
+    on_disk(() => file_details.make_symlink("loop", "loop"))
+    name =
+      each("marks/grades.csv", "locked.csv", "locked.csv/x", "closed", "closed/grades.csv", "loop")
+    expect is_lost("{grade_reports} --save friday.json -o {name}", name)
+    expect run_command("{grade_reports} --earlier friday.json") == CommandResult { stdout: grades }
+
+    on_disk(() => file_details.chmod("closed", 0o755))
+    expect read_file("locked.csv") == last_week and read_file("closed/grades.csv") == last_week
+    on_disk(() => { expect not io.exists("marks") })
+  })
+}
+
+test "an output file is kept if the survey can't be saved" with scenarios {
+  with_files(two_hand_ins, () => {
+    write_file("grades.csv", last_week)
+    write_file("taken.json", "old\n")
+    expect is_lost("{grade_reports} --save taken.json -o grades.csv", "the survey wasn't saved")
+    expect read_file("grades.csv") == last_week
+  })
+}
+
+test "a run that couldn't examine something writes its output file, with the same messages"
+    with scenarios {
+  with_files(["ash/report.txt", "ash/src/a.c", "fir.zip"], () => {
+    on_disk(() => file_details.chmod("class/ash/src", 0))
+    printed = run_command(grade_reports)
+    expect run_command("{grade_reports} -o grades.csv")
+      == CommandResult { exit_code: 1, stderr: printed.stderr }
+    expect read_file("grades.csv") == printed.stdout
+    expect is_lost("{grade_reports} -o marks/grades.csv", "marks/grades.csv")
+  })
+}
+
+// The class is empty, since a fault while a hand-in is examined would rightly change the result.
+test "whatever fails, an output file is written whole or not at all" with scenarios {
+  with_files([], () => {
+    on_disk(() => io.make_folders("class"))
+    if each(false, true) { write_file("grades.csv", last_week) }
+    check_all_or_nothing("{grade_reports} -o grades.csv")
   })
 }
