@@ -7,6 +7,7 @@ import ./deadlines { Deadlines }
 import ./gradebook { Gradebook }
 import ./inspect
 import ./instant
+import ./output { Clash }
 import ./pattern { Pattern }
 import ./report
 import ./roster { Roster }
@@ -77,6 +78,10 @@ fn run(options: Options) {
   known = now.folder_names() + (listed?.groups.keys() else [])
   due.check_groups(known) catch e { fail mistaken(e) }
   for saved in earlier { check_level(saved, now) }
+  destination = options.output?.file()
+  if destination is some(file) { check_output(file, class, now) }
+
+  // Nothing is refused from here on.
   if options.save is some(file) { save(now, file.path()) }
 
   text = if options.gradebook {
@@ -85,7 +90,7 @@ fn run(options: Options) {
     report.write(now, earlier, due, listed, local)
   }
 
-  if options.output?.file() is some(file) { write_result(text, file) } else { print_result(text) }
+  if destination is some(file) { write_result(text, file, class, now) } else { print_result(text) }
   if options.gradebook { mention_loose_files(now) }
   check_complete(now, depth)
 }
@@ -153,6 +158,15 @@ fn check_level(saved: Survey, now: Survey) {
   }
 }
 
+fn check_output(file: cli.File, class: Path, now: Survey) {
+  // A file that can't be examined isn't refused, so the survey is still saved. The write checks
+  // again, and reports it.
+  found = output.find_clash(file.path(), class, now) catch _ { return }
+  if found is some(clash) {
+    fail refusal("\"{wording.name(file.text())}\": {clash.message}")
+  }
+}
+
 fn save(now: Survey, path: Path) {
   io.save_new(path, json.encode(now)) catch e {
     fail Stop { exit_code: output_lost, message: "the survey wasn't saved: {e}" }
@@ -165,9 +179,15 @@ fn print_result(text: Str) {
   }
 }
 
-fn write_result(text: Str, file: cli.File) {
-  io.save_or_print(file.path(), add => add(text)) catch e {
-    fail Stop { exit_code: output_lost, message: "the result couldn't be written: {e}" }
+fn write_result(text: Str, file: cli.File, class: Path, now: Survey) {
+  output.write(text, file.path(), class, now) catch e {
+    reason: Text = match e {
+      Clash(clash) => clash.message
+      io.Error(failure) => "{failure.reason.error()}"
+    }
+
+    message = "\"{wording.name(file.text())}\" couldn't be written: {reason}"
+    fail Stop { exit_code: output_lost, message }
   }
 }
 

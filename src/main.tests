@@ -890,3 +890,50 @@ test "whatever fails, an output file is written whole or not at all" with scenar
     check_all_or_nothing("{grade_reports} -o grades.csv")
   })
 }
+
+test "an output file in the class folder is refused, whatever link leads to it" with scenarios {
+  after_the_deadline(() => {
+    on_disk(() => {
+      file_details.make_symlink("class/ash", "shortcut")
+      file_details.make_symlink("class/ash/report.txt", "to_work")
+      file_details.make_symlink("shortcut/new.txt", "to_nothing")
+      file_details.make_symlink("to_nothing", "to_link")
+    })
+
+    name = each(
+      "class/grades.csv",
+      "class/ash/report.txt",
+      "shortcut/new.txt",
+      "to_work",
+      "to_nothing",
+      "to_link",
+    )
+    expect is_refused(
+      "{survey_class} --save first.json -o {name}",
+      "\"{name}\": the output has to be kept outside the class folder",
+    )
+    expect verdicts(survey_class) == all_on_time and read_file("first.json") is none
+  })
+}
+
+test "an output file that's a link to somewhere else is written through" with scenarios {
+  with_files(two_hand_ins, () => {
+    if each(false, true) { write_file("class.csv", last_week) }
+    on_disk(() => file_details.make_symlink("class.csv", "latest"))
+    expect run_command("{grade_reports} -o latest") == CommandResult {}
+    expect read_file("class.csv") == grades
+  })
+}
+
+test "an output file that's a hard link is refused only if a hand-in shares it" with scenarios {
+  with_files(two_hand_ins, () => {
+    write_file("backup.csv", last_week)
+    on_disk(() => file_details.make_hard_link("backup.csv", "grades.csv"))
+    on_disk(() => file_details.make_hard_link("class/ash/report.txt", "work.txt"))
+    expect is_refused("{grade_reports} -o work.txt", `"work.txt": the output can't be a hard link`)
+    on_disk(() => { expect io.is_same_file("work.txt", "class/ash/report.txt") })
+    expect read_file("class/ash/report.txt") == "ash/report.txt"
+    expect run_command("{grade_reports} -o grades.csv") == CommandResult {}
+    expect read_file("grades.csv") == grades
+  })
+}
