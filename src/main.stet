@@ -49,7 +49,7 @@ data Stop { exit_code: u8, message: Text }
 // Nothing is written but the survey and the result, each whole or not at all.
 claim never uses files except [files.read, io.save_new, io.save_or_print]
 
-// A survey's name was free, and lies outside the class folder.
+// A new file's name was free, and lies outside the class folder.
 claim before io.save_new(path) {
   any inspect.take_survey(class, _) returned _ {
     any io.is_within(checked, folder) returned false { checked == path and folder == class }
@@ -79,7 +79,7 @@ fn run(options: Options) {
   due.check_groups(known) catch e { fail mistaken(e) }
   for saved in earlier { check_level(saved, now) }
   destination = options.output?.file()
-  if destination is some(file) { check_output(file, class, now) }
+  if destination is some(file) { check_output(file, options.save, class, now) }
 
   // Nothing is refused from here on.
   if options.save is some(file) { save(now, file.path()) }
@@ -158,12 +158,19 @@ fn check_level(saved: Survey, now: Survey) {
   }
 }
 
-fn check_output(file: cli.File, class: Path, now: Survey) {
-  // A file that can't be examined isn't refused, so the survey is still saved. The write checks
-  // again, and reports it.
-  found = output.find_clash(file.path(), class, now) catch _ { return }
-  if found is some(clash) {
-    fail refusal("\"{wording.name(file.text())}\": {clash.message}")
+fn check_output(file: cli.File, new_survey: cli.File?, class: Path, now: Survey) {
+  name = wording.name(file.text())
+  {
+    if new_survey is some(other) and output.leads_to(file.path(), other.path()) {
+      fail refusal("\"{name}\": --save and --output name the same file")
+    }
+
+    if output.find_clash(file.path(), class, now) is some(clash) {
+      fail refusal("\"{name}\": {clash.message}")
+    }
+  } catch io.Error(_) {
+    // A file that can't be examined isn't refused, so the survey is still saved. The write checks
+    // again, and reports it.
   }
 }
 

@@ -3,8 +3,8 @@ import file_details
 import system { FileTime }
 import tasks
 import server/scenarios {
-  CommandResult, check_all_or_nothing, hour, main_host, move_clock, read_file, run_command,
-  start_command, wait, write_file,
+  CommandResult, check_all_or_nothing, check_concurrent, hour, main_host, move_clock, read_file,
+  run_command, start_command, wait, write_file,
 }
 import ./samples
 
@@ -935,5 +935,68 @@ test "an output file that's a hard link is refused only if a hand-in shares it" 
     expect read_file("class/ash/report.txt") == "ash/report.txt"
     expect run_command("{grade_reports} -o grades.csv") == CommandResult {}
     expect read_file("grades.csv") == grades
+  })
+}
+
+test "an output file never replaces a survey, even one that the run wasn't given" with scenarios {
+  after_a_survey(() => {
+    saved = each("", "\n  ", "\u{feff}") + (read_file("first.json") else panic("it was saved"))
+    write_file("first.json", saved)
+    on_disk(() => file_details.make_symlink("first.json", "latest"))
+    arguments =
+      "{each(survey_class, with_history)} -s second.json -o {each("first.json", "latest")}"
+    expect is_refused(arguments, "the output can't replace a survey")
+    expect read_file("first.json") == saved and read_file("second.json") is none
+  })
+}
+
+test "an output file that may be a survey, but can't be read, is kept" with scenarios {
+  after_a_survey(() => {
+    on_disk(() => file_details.chmod("first.json", 0o200))
+    expect is_lost("{survey_class} -o first.json", `"first.json" couldn't be written`)
+    expect saved_survey("first.json") is not none
+  })
+}
+
+test "an output file that's no survey is replaced, even if it's the roster" with scenarios {
+  with_files(two_hand_ins, () => {
+    write_file("grades.csv", each("", "\{", `{"groups": []}`))
+    expect run_command("{grade_reports} -o grades.csv") == CommandResult {}
+    expect read_file("grades.csv") == grades
+
+    write_file("roster.txt", "ash\nelm\n")
+    expect run_command("{grade_reports} --roster roster.txt -o roster.txt") == CommandResult {}
+    expect read_file("roster.txt") == grades
+  })
+}
+
+test "a survey and the output can't share a name, however it's spelled" with scenarios {
+  after_the_deadline(() => {
+    on_disk(() => file_details.make_symlink("first.json", "latest"))
+    name = each("first.json", "./first.json", "class/../first.json", "latest")
+    expect is_refused("{survey_class} --save first.json -o {name}", "name the same file")
+    expect read_file("first.json") is none
+  })
+}
+
+test "a survey that another run saves meanwhile isn't replaced by the output" with scenarios {
+  with_files(two_hand_ins, () => {
+    check_concurrent(
+      "{grade_reports} -o both",
+      "{grade_reports} --save both",
+      reads: ["{grade_reports} --earlier both"],
+      busy: ["couldn't be written: the output can't replace a survey"],
+    )
+  })
+}
+
+test "of two runs with one output file, both succeed, and it holds one's whole result"
+    with scenarios {
+  with_files(two_hand_ins, () => {
+    if each(false, true) { write_file("grades.csv", last_week) }
+    check_concurrent(
+      "{grade_reports} -o grades.csv",
+      "{gradebook_not_due} --require notes.txt -o grades.csv",
+    )
   })
 }

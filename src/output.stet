@@ -1,19 +1,28 @@
 // Writes a run's result to the file that the teacher named, unless that would destroy evidence.
 import file_details
 import io
+import json
 import ./instant
 import ./survey { Survey }
 
 pub table Clash  | message: Str {
   in_class       | "the output has to be kept outside the class folder"
   linked_hand_in | "the output can't be a hard link to a file in the class folder"
+  survey         | "the output can't replace a survey"
 }
 
 // `now` is this run's survey of `class`.
 pub fn find_clash(path: Path, class: Path, now: Survey) -> Clash? {
   // A save follows a link even to a name that's free, but is_within doesn't.
   if io.is_within(file_details.resolve_link(path), class) { return :in_class }
-  if is_linked_to_hand_in(path, now) { :linked_hand_in } else { none }
+  if is_linked_to_hand_in(path, now) { return :linked_hand_in }
+  if holds_survey(path) { :survey } else { none }
+}
+
+// Whether a save to `path` would go to `other`. Neither has to exist yet.
+pub fn leads_to(path: Path, other: Path) -> Bool {
+  target = file_details.resolve_link(path)
+  io.is_within(target, other) and io.is_within(other, target)
 }
 
 // Replacing one of a file's names changes its status, whose old time may be all that clears it.
@@ -27,7 +36,31 @@ fn is_linked_to_hand_in(path: Path, now: Survey) -> Bool {
   })
 }
 
+// Whether --earlier could read the file. A pipe or a device isn't opened.
+fn holds_survey(path: Path) -> Bool {
+  if io.stat(path)?.kind != :file { return false }
+
+  // The file may be of any size, so it's only read whole if it begins as a JSON object may.
+  first = io.open(path).read_exact(0, 1) else return false
+  if not "\{ \t\r\n\u{feff}".bytes.has(first[0]) { return false }
+  contents = io.read(path)
+  _ = json.decode_saved<Survey>(contents) catch _ { return false }
+  true
+}
+
 pub fn write(text: Str, path: Path, class: Path, now: Survey) {
+  // Another run may save a survey under a name that's free now, and a plain save would replace it.
+  if not io.exists(path) {
+    if find_clash(path, class, now) is some(clash) { fail clash }
+    if create(path, text) { return }
+  }
+
   if find_clash(path, class, now) is some(clash) { fail clash }
   io.save_or_print(path, add => add(text))
+}
+
+// Returns false if the name has been taken.
+fn create(path: Path, text: Str) -> Bool {
+  io.save_new(path, text) catch io.Error { reason: :exists, .. } { return false }
+  true
 }
