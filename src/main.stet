@@ -1,4 +1,5 @@
 import cli
+import file_details
 import io
 import json
 import system
@@ -49,11 +50,23 @@ data Stop { exit_code: u8, message: Text }
 // Nothing is written but the survey and the result, each whole or not at all.
 claim never uses files except [files.read, io.save_new, io.save_or_print]
 
-// A new file's name was free, and lies outside the class folder.
-claim before io.save_new(path) {
+// A check has found that the path lies outside the surveyed folder.
+spec fn is_outside_class(path: Path) -> Bool {
   any inspect.take_survey(class, _) returned _ {
     any io.is_within(checked, folder) returned false { checked == path and folder == class }
   }
+}
+
+// A new file's name was free, and lies outside the class folder.
+claim before io.save_new(path) { is_outside_class(path) }
+
+// What's replaced, once links are followed, is neither a hand-in nor a survey.
+claim before io.save_or_print(out) {
+  out is some(path)
+    and file_details.resolve_link returned path
+    and is_outside_class(path)
+    and last output.is_linked_to_hand_in(path) returned false
+    and last output.holds_survey(path) returned false
 }
 
 fn run(options: Options) {
@@ -161,11 +174,12 @@ fn check_level(saved: Survey, now: Survey) {
 fn check_output(file: cli.File, new_survey: cli.File?, class: Path, now: Survey) {
   name = wording.name(file.text())
   {
-    if new_survey is some(other) and output.leads_to(file.path(), other.path()) {
+    target = output.target_of(file.path())
+    if new_survey is some(other) and output.is_same_name(target, other.path()) {
       fail refusal("\"{name}\": --save and --output name the same file")
     }
 
-    if output.find_clash(file.path(), class, now) is some(clash) {
+    if output.find_clash(target, class, now) is some(clash) {
       fail refusal("\"{name}\": {clash.message}")
     }
   } catch io.Error(_) {
@@ -225,6 +239,9 @@ fn mistaken(mistake: deadlines.Mistake) -> Stop {
 }
 
 fn main() -> u8 {
+  // A refused run writes no file.
+  claim if result == bad_input { io.save_new never called and io.save_or_print never called }
+
   options = cli.read<Options>("stood", reject_repeats: true) catch e { return cli.report(e) }
   run(options) catch stop {
     return io.report(stop.exit_code, "stood: {system.unquoted_line(stop.message)}")

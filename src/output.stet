@@ -11,18 +11,19 @@ pub table Clash  | message: Str {
   survey         | "the output can't replace a survey"
 }
 
+// Where a save would go. It follows a link even to a name that's free, which is_within doesn't.
+pub fn target_of(path: Path) -> Path { file_details.resolve_link(path) }
+
 // `now` is this run's survey of `class`.
-pub fn find_clash(path: Path, class: Path, now: Survey) -> Clash? {
-  // A save follows a link even to a name that's free, but is_within doesn't.
-  if io.is_within(file_details.resolve_link(path), class) { return :in_class }
-  if is_linked_to_hand_in(path, now) { return :linked_hand_in }
-  if holds_survey(path) { :survey } else { none }
+pub fn find_clash(target: Path, class: Path, now: Survey) -> Clash? {
+  if io.is_within(target, class) { return :in_class }
+  if is_linked_to_hand_in(target, now) { return :linked_hand_in }
+  if holds_survey(target) { :survey } else { none }
 }
 
-// Whether a save to `path` would go to `other`. Neither has to exist yet.
-pub fn leads_to(path: Path, other: Path) -> Bool {
-  target = file_details.resolve_link(path)
-  io.is_within(target, other) and io.is_within(other, target)
+// Neither has to exist yet.
+pub fn is_same_name(first: Path, second: Path) -> Bool {
+  io.is_within(first, second) and io.is_within(second, first)
 }
 
 // Replacing one of a file's names changes its status, whose old time may be all that clears it.
@@ -49,14 +50,16 @@ fn holds_survey(path: Path) -> Bool {
 }
 
 pub fn write(text: Str, path: Path, class: Path, now: Survey) {
+  target = target_of(path)
+
   // Another run may save a survey under a name that's free now, and a plain save would replace it.
-  if not io.exists(path) {
-    if find_clash(path, class, now) is some(clash) { fail clash }
-    if create(path, text) { return }
+  if not io.exists(target) {
+    if find_clash(target, class, now) is some(clash) { fail clash }
+    if create(target, text) { return }
   }
 
-  if find_clash(path, class, now) is some(clash) { fail clash }
-  io.save_or_print(path, add => add(text))
+  if find_clash(target, class, now) is some(clash) { fail clash }
+  io.save_or_print(target, add => add(text))
 }
 
 // Returns false if the name has been taken.
