@@ -1,6 +1,6 @@
 #!/usr/bin/env python3
 """Small classes with the kernel's own file times, each with one thing that happens after the deadline."""
-import collections, csv, datetime, os, pathlib, signal, subprocess, tempfile, time
+import collections, csv, datetime, os, pathlib, resource, signal, subprocess, tempfile, time
 
 ON_TIME, CHANGED, UNSETTLED = VERDICTS = "on time", "changed later", "unsettled"
 ABSENT = "absent"
@@ -42,6 +42,12 @@ class Class:
         command = self.command("--gradebook", "--require", "report.txt", "--require", "src/*.c", *options)
         lines = subprocess.run(command, check=True, stdout=subprocess.PIPE, text=True).stdout.splitlines()
         return {group: tuple(rest) for group, _, *rest in csv.reader(lines[1:])}
+
+    def exit_code(self, *options, **how):
+        """Runs a command that's to print nothing."""
+        run = subprocess.run(self.command(*options), capture_output=True, **how)
+        assert run.stdout == b"", run.stdout
+        return run.returncode
 
     def save_meanwhile(self, act):
         """Saves a survey, and holds it up partway through the large file while `act` runs."""
@@ -209,6 +215,44 @@ def a_listed_name_is_not_utf8():
     assert school.gradebook("--roster", roster) == {r"Ren\xe9": (ABSENT, ON_TIME, ABSENT)}
 
 
+def the_output_is_aimed_at_the_evidence():
+    school, survey = surveyed_class(["ash"])
+    os.link(school.top / "ash/report.txt", school.home / "hard")
+    (school.home / "dangling").symlink_to("class/ash/new.txt")
+
+    def evidence(): return {path: path.stat().st_ctime_ns for path in [survey, school.top, *school.top.rglob("*")]}
+
+    before = evidence()
+    pause()
+    for name in "class/grades.csv", "class/ash/src/a.c", "hard", "dangling", "survey.json":
+        assert school.exit_code("-o", school.home / name) == 2, name
+    assert evidence() == before
+
+
+def the_output_is_a_link_or_a_pipe():
+    school = Class(work_of("ash"), outside=["marks/old.txt"])
+    for name in "old.txt", "new.txt":
+        (link := school.home / name).symlink_to(f"marks/{name}")
+        assert school.exit_code("-o", link) == 0 and link.is_symlink()
+        Report((school.home / "marks" / name).read_text()).expect(work_of("ash"), ON_TIME)
+    school.report("-o", "/dev/stdout").expect(work_of("ash"), ON_TIME)
+
+
+def the_output_cannot_be_written():
+    school = Class(work_of("ash"), outside=["marks/old.txt"])
+    assert school.exit_code("--save", survey := school.home / "survey.json", "-o", school.home / "none/new.txt") == 3
+    school.report("--earlier", survey).expect(work_of("ash"), ON_TIME)
+
+    def allow_only_a_part():
+        signal.signal(signal.SIGXFSZ, signal.SIG_IGN)
+        resource.setrlimit(resource.RLIMIT_FSIZE, (100, 100))
+
+    had = (old := school.home / "marks/old.txt").read_bytes()
+    for path in old, old.with_name("new.txt"):
+        assert school.exit_code("-o", path, preexec_fn=allow_only_a_part) == 3
+    assert list(old.parent.iterdir()) == [old] and old.read_bytes() == had
+
+
 two_groups_save_together()
 one_group_backdates_after_a_touch()
 a_latecomer_arrives_after_a_touch()
@@ -221,3 +265,6 @@ required_work_is_renamed()
 one_of_two_sources_is_removed()
 the_roster_and_the_folders_differ()
 a_listed_name_is_not_utf8()
+the_output_is_aimed_at_the_evidence()
+the_output_is_a_link_or_a_pipe()
+the_output_cannot_be_written()

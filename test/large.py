@@ -35,6 +35,12 @@ rows = stood("large", "-d", deadline, "--earlier", "large.json", "--roster", "ro
              "--require=*", "--require=d1*/f*9", "--require=report.txt").stdout
 assert rows.count(",absent,on time,on time,absent\n") == 100 and rows.count(",no folder,,,\n") == 4900, rows[:2000]
 
+# The report is written as a new file and then over itself, but not over the survey.
+for _ in range(2):
+    expect_on_time(0, "large", "-d", deadline, "--earlier", "large.json", "-o", "large.txt")
+    assert pathlib.Path("large.txt").read_text().count("\n  on time  ") == 50_000
+assert stood("large", "-d", deadline, "-o", "large.json").returncode == 2
+
 # This path is longer than any that the system accepts whole.
 os.makedirs("deep/ash")
 level = os.open("deep/ash", os.O_RDONLY)
