@@ -47,8 +47,10 @@ const output_lost: u8 = 3
 
 data Stop { exit_code: u8, message: Text }
 
-// Nothing is written but the survey and the result, each whole or not at all.
+// Nothing is written but the survey and the result, each whole or not at all. Only the result may
+// replace a file.
 claim never uses files except [files.read, io.save_new, io.save_or_print]
+claim never uses io.save_or_print except [write_result]
 
 // A check has found that the path lies outside the surveyed folder.
 spec fn is_outside_class(path: Path) -> Bool {
@@ -189,6 +191,9 @@ fn check_output(file: cli.File, new_survey: cli.File?, class: Path, now: Survey)
 }
 
 fn save(now: Survey, path: Path) {
+  // A survey is only saved under a name that was free.
+  claim never uses files except [io.save_new]
+
   io.save_new(path, json.encode(now)) catch e {
     fail Stop { exit_code: output_lost, message: "the survey wasn't saved: {e}" }
   }
