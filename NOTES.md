@@ -119,5 +119,9 @@
 - `--output` is refused if its file is in the class folder once links are followed, is a hard link to
   a hand-in's file, is the one that `--save` names, or holds a survey, even one that the run wasn't given.
 - An output file that can't be read may be a survey, so it counts as one that can't be written.
+- If the disk fails just after the output file has been replaced, the exit code is 3, though the file may
+  hold the whole new result. The message says that it may or may not have been done.
+- An output file that's a link stays one, and what it leads to is replaced. A named pipe or a standard
+  stream is written in order, so its reader may get only a part.
 - If the survey can't be saved, there's no result, and the output file is left as it was.
 - Exit code 3 outranks 1.

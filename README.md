@@ -56,8 +56,14 @@ Two things to watch for:
   A file that its owner holds a lease on costs 45 seconds. A sparse one takes no space, but `--save`
   and `--earlier` read it all, at about a second a gigabyte.
 
+`--output FILE`, or `-o FILE`, writes the report or the gradebook to FILE in place of printing it.
+`--output -` prints it. FILE is created or replaced without asking, but its folder has to exist. Unlike
+with the shell's `>`, FILE holds either what it held before or the whole new result, and a refused run
+leaves it alone. A FILE that's in the class folder, or that's a survey, is refused.
+
 The exit code is 0 whatever the verdicts are. It's 1 if something couldn't be examined, 2 for bad
-input, and 3 if the survey or the report couldn't be written.
+input, and 3 if the survey, the report or the gradebook couldn't be written. FILE is still written with
+code 1, and the survey is still saved if FILE can't be written.
 
 ## A gradebook
 `--gradebook` prints CSV in place of the report, with a row for each group and a column for each
@@ -70,12 +76,12 @@ folder, and give each line as `GROUP`, or as `GROUP=TIME` for an extension:
     fir
     oak
 
-Save a survey just after each deadline, and then print the gradebook:
+Save a survey just after each deadline, and then write the gradebook:
 
     stood class -d "2027-01-08 17:00" --roster roster.txt --save friday.json
     stood class -d "2027-01-08 17:00" --roster roster.txt --save monday.json
     stood class -d "2027-01-08 17:00" --roster roster.txt --earlier friday.json --earlier monday.json \
-        --gradebook --require report.txt --require 'src/*.c' > grades.csv
+        --gradebook --require report.txt --require 'src/*.c' --output grades.csv
 
 grades.csv then holds:
 
@@ -86,9 +92,9 @@ grades.csv then holds:
     oak,2027-01-08 17:00:00 UTC,absent,absent,on time
     yew,2027-01-08 17:00:00 UTC,not on roster,on time,on time
 
-For the evidence, run it again without `--gradebook` and `--require`. That report also names the listed
-groups that have no folder and the folders that aren't listed, and only it warns of a survey that was
-of another folder.
+For the evidence, run it again without `--gradebook` and `--require`, and with another `--output` or
+none. That report also names the listed groups that have no folder and the folders that aren't listed,
+and only it warns of a survey that was of another folder.
 
 **Without a survey, a late removal can go unnoticed.** A group that removes src/b.c after the deadline
 still stands on time if src/a.c was.
@@ -168,8 +174,11 @@ Proved:
 - Once the deadline has passed, a pattern is absent only if this survey or an earlier one saw all of the
   group after the deadline, with trusted times that show no name to have changed since. No survey that
   did so has a match, or a link that could hide one.
-- A survey is saved only after a check has found its path to be outside the class folder. The
-  compiler checks that nothing else is written, and that it's saved under a name that was free.
+- A file is written only after a check has found its path to be outside the class folder. One is
+  replaced only after checks have also found it to be neither a survey nor a hard link to a hand-in.
+  That those checks recognize them is only tested. The compiler checks that files are written only by
+  the library's calls that save all or nothing, and that a survey is saved under a name that was free.
+- A run that's refused, with exit code 2, writes no file.
 
 The proofs stop at the surveys on one side, and at the verdicts and the rows on the other. They take
 the list of trusted file systems as given. These are only tested:
@@ -178,6 +187,9 @@ the list of trusted file systems as given. These are only tested:
   that no file is lost or later accused. Other tests overwrite a file and swap a folder during one.
 - Reading the roster and the patterns, and the gradebook's order and its CSV. Matching a pattern is
   compared with a slow model.
+- That the output file gets what would have been printed. A simulation kills the run, cuts the power and
+  fails the disk at each step of writing it, and checks that it's whole or as it was. Other tests run two
+  commands that write one file at the same time.
 - That the kernel stamps each kind of write. test/writes.py tries them, but only on the file systems
   that are at hand.
 - That a renamed file is cleared, that a survey from before the deadline clears one, and that a
