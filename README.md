@@ -124,61 +124,81 @@ and may not stamp a write through a memory mapping that was already open. Only a
 between the deadline and that write catches it. NOTES.md has the finer rules and the open questions.
 
 ## What's proved, and what's tested
-The proofs are about the verdicts and the gradebook's rows for whatever the surveys hold, this run's
-and the earlier ones. src/fairness.stet, src/harms.stet and src/grading.stet have the exact terms. Here
-a file is *undisturbed* if it's a regular one, its status change is no later than the deadline, it's on
-the group's own file system, which is a trusted one, and no folder between it and the group's can have
-been moved since.
+The proofs are about the verdicts and the gradebook's rows, given what this run's survey and the earlier
+ones hold. src/fairness.stet, src/harms.stet and src/grading.stet have the exact terms. In this section:
+- *Early* means by the group's deadline, and *late* means after it. A file's *date* is its modification
+  time, and to *accuse* a file is to call it changed later.
+- A file is *undisturbed* if it's a regular file with an early status change, and no folder above it can
+  have been moved late. The group's own folder doesn't count. The file has to be on that folder's file
+  system, which has to be a trusted one.
 
-Proved:
-- Each file that was found, and each that couldn't be examined, gets exactly one verdict, against
-  the deadline of its own group, which is never before the class's.
-- Earlier evidence comes from a survey that was given, and from the folder there that is the group's
-  by inode, or else by name.
-- A file is on time only if it or its contents were seen by the deadline, or were seen undisturbed
-  before any survey after the deadline had missed the group's folder. So an early date alone never
-  does it.
+**The rules on contents apply only to a regular file that both surveys could read.** A file that's now a
+link, or can't be read, is judged by its own times alone. So it can be unsettled even though a survey
+shows that it changed.
+
+Proved of every verdict:
+- Each file that was found, or couldn't be examined, gets exactly one verdict. It's judged against its
+  own group's deadline, which is never before the class's.
+- Earlier evidence comes only from the surveys that were given, and from the group's own folder in them.
+  That folder is found by its inode, or else by its name.
+
+Proved of "on time":
+- A file is on time only if a survey saw it or its contents by the deadline, or saw them undisturbed.
+  Being undisturbed doesn't count once a survey after the deadline has missed the group's folder. So an
+  early date alone is never enough.
 - A file with a late status change isn't on time if the first survey after the deadline saw other
-  contents under its name. Nor does a survey from before the deadline clear a file if any later one
-  saw other contents there.
-- If the first survey after the deadline saw other contents under a file's name, the evidence cites a
-  survey that shows a change. Where it's of a replacement, that survey saw other contents under this
-  name, and the present ones under the name that's given.
-- A file is changed later only if it or its contents were seen with a late date, or a survey after
-  the deadline saw other contents under its name, or read the whole group and didn't find it. So a
+  contents under its name.
+- A survey from before the deadline doesn't clear a file if a later one saw other contents under its name.
+- A file is on time if the first survey after the deadline saw it undisturbed, with the same path and
+  contents.
+- In a run after the deadline with no earlier survey, a file is on time exactly when it's undisturbed.
+
+Proved of who isn't accused:
+- A file is accused only if it or its contents were seen with a late date, or if a survey after the
+  deadline saw other contents under its name, or read the whole group and didn't find it. So a
   permissions change never accuses a file with an early date. It can accuse one that was dated ahead.
-- A file with an early date isn't accused if every survey of its group has that very file, by its
-  inode, with the same contents and an early date, under whatever name.
-- If a survey has a file's contents with an early date, at a path that they've since left, it doesn't
-  accuse the file. The exceptions are that it saw this very file with other contents, or saw these
-  contents under this name with a late date.
-- A file has to be on time if the first survey after the deadline saw it undisturbed, with the same
-  path and contents. With no earlier survey, a file that's seen after the deadline is on time exactly
-  when it's undisturbed.
-- A file has to be changed later if a survey after the deadline could compare its path, and none
-  after the deadline saw its contents in the group.
-- So does a file with the times of a late write, on a trusted file system, if no earlier survey saw
-  its contents in the group. The same goes if the first survey after the deadline saw it with those
-  times, under every name that it had, and none before that saw its contents. The only excuses are
-  the hour after the group's folder was created late, and a change across the class as NOTES.md
-  defines it. In an earlier survey that's measured against today's deadlines, even for groups that
+- A file with an early date isn't accused if every survey of its group saw that very file, under any name,
+  with the same contents and an early date.
+- A survey doesn't accuse a file if it saw its contents with an early date, at a path that they've since
+  left. It still may if it saw this very file with other contents, or these contents under this name
+  with a late date.
+- With no earlier survey, a late touch of the class accuses no regular file in a group whose files all
+  still have the touch's dates. That's proved if such groups are at least two and most of the class,
+  and the touch took at most 10 seconds. The other groups may have any dates, but each of their regular
+  files, or a folder above it, must have changed status since the touch began.
+
+Proved of who is accused:
+- A file is accused if no survey that was saved after the deadline has its contents in the group, and one
+  of them read other contents under its name, or read the whole group and found no such name.
+- A file with the times of a late write, on a trusted file system, is accused if no earlier survey saw
+  its contents in the group.
+- So is one that the first survey after the deadline saw with those times, under every name that it
+  had, unless a survey before that saw its contents.
+- Those two rules have only two excuses. One is a date in the hour after the group's folder was created
+  late. The other is a change across the class, as NOTES.md defines it, where a file that has a later
+  date counts as reached. An earlier survey is weighed against today's deadlines, even for groups that
   have been renamed.
-- With no earlier survey, no regular file is accused in a group whose files all have the dates of a
-  touch, whatever dates the other groups have. That's proved if two groups and most of the class have
-  such dates, within 10 seconds of the first, and every regular file in a group's folder, or a folder
-  above it, has changed status since then.
-- Every group that's listed or found has exactly one row in the gradebook, with its own deadline, and
-  nothing else has any. Its cells and its standing follow the rules above, given the report's verdicts
-  and its list of what has gone or been replaced. Which paths a pattern matches is only tested.
+- If the first survey after the deadline saw other contents under a file's name, the evidence cites a
+  survey that shows a change. If it says that the file came from another name, that survey saw its
+  contents there.
+
+Proved of the gradebook:
+- Every group that's listed or found has exactly one row, with its own deadline. There are no other rows.
+- Cells and standings follow the rules above, given the verdicts and the report's list of what has gone
+  or been replaced. That list is only tested, and it can make a cell changed later even if every
+  matching file is on time. Which paths a pattern matches is only tested too.
 - A group stands on time only if every pattern matches a file, and every matching file is on time.
-- Once the deadline has passed, a pattern is absent only if this survey or an earlier one saw all of the
-  group after the deadline, with trusted times that show no name to have changed since. No survey that
-  did so has a match, or a link that could hide one.
-- A file is written only after a check has found its path to be outside the class folder. One is
-  replaced only after checks have also found it to be neither a survey nor a hard link to a hand-in.
-  That those checks recognize them is only tested. The compiler checks that files are written only by
-  the library's calls that save all or nothing, and that a survey is saved under a name that was free.
+- After the deadline, a pattern is absent only if a survey, this one or an earlier one, shows every name
+  that the group had at the deadline. No such survey has a match, or a link that could hide one.
+
+Proved of the files that a run writes:
 - A run that's refused, with exit code 2, writes no file.
+- A file is written only after a check has found it to be outside the class folder. It's replaced only
+  after checks have also found it to be neither a survey nor a hard link to a hand-in. That the checks
+  recognize those is only tested. They follow links first, so a link that leads out of the class folder
+  passes, and `--output` replaces what it leads to.
+- A survey is saved only under a name that was free. Files are written only by library calls that save
+  a regular file whole or not at all.
 
 The proofs stop at the surveys on one side, and at the verdicts and the rows on the other. They take
 the list of trusted file systems as given. These are only tested:
