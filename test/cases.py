@@ -5,12 +5,22 @@ import collections, csv, datetime, os, pathlib, resource, signal, subprocess, te
 ON_TIME, CHANGED, UNSETTLED = VERDICTS = "on time", "changed later", "unsettled"
 ABSENT = "absent"
 WORK = "report.txt", "main.c"
+SOURCES = "report.txt", "src/a.c", "src/b.c"
+ALL_ON_TIME = ON_TIME, ON_TIME, ON_TIME
 LARGE = 1 << 29  # sparse, and slow enough to read that a survey can be stopped partway
 Told = collections.namedtuple("Told", "verdict evidence")
 
 
 def pause(): time.sleep(0.05)  # for the disk's clock to tick
 def work_of(*groups): return [f"{group}/{name}" for group in groups for name in WORK]
+def sources_of(*groups): return [f"{group}/{name}" for group in groups for name in SOURCES]
+
+
+def present():
+    pause()
+    moment = datetime.datetime.now(datetime.timezone.utc).isoformat()
+    pause()
+    return moment
 
 
 class Class:
@@ -23,9 +33,7 @@ class Class:
             path.parent.mkdir(parents=True, exist_ok=True)
             path.write_bytes(bytes(path))
         for name in large: os.truncate(self.top / name, LARGE)
-        pause()
-        self.deadline = datetime.datetime.now(datetime.timezone.utc).isoformat()
-        pause()
+        self.deadline = present()
 
     def touch(self, names):
         for name in names:
@@ -34,13 +42,16 @@ class Class:
 
     def command(self, *options): return [os.environ["PROGRAM"], self.top, "-d", self.deadline, *options]
 
-    def report(self, *options):
-        return Report(subprocess.run(self.command(*options), check=True, stdout=subprocess.PIPE, text=True).stdout)
+    def printed(self, *options, code):
+        run = subprocess.run(self.command(*options), capture_output=True, text=True)
+        assert run.returncode == code, (run.returncode, run.stderr)
+        return run.stdout
 
-    def gradebook(self, *options):
+    def report(self, *options, code=0): return Report(self.printed(*options, code=code))
+
+    def gradebook(self, *options, code=0):
         """Returns each group's standing, and its cells for report.txt and src/*.c."""
-        command = self.command("--gradebook", "--require", "report.txt", "--require", "src/*.c", *options)
-        lines = subprocess.run(command, check=True, stdout=subprocess.PIPE, text=True).stdout.splitlines()
+        lines = self.printed("--gradebook", "--require=report.txt", "--require=src/*.c", *options, code=code).splitlines()
         return {group: tuple(rest) for group, _, *rest in csv.reader(lines[1:])}
 
     def exit_code(self, *options, **how):
@@ -253,6 +264,28 @@ def the_output_cannot_be_written():
     assert list(old.parent.iterdir()) == [old] and old.read_bytes() == had
 
 
+def one_hand_in_is_very_deep():
+    school, name = Class(sources_of("ash", "elm")), "d" * 255
+    level = os.open(school.top / "ash", os.O_RDONLY)
+    for _ in range(3000):
+        os.mkdir(name, dir_fd=level)
+        above, level = level, os.open(name, os.O_RDONLY, dir_fd=level)
+        os.close(above)
+    os.close(level)
+    school.deadline = present()
+    try:
+        report = school.report("--save", survey := school.home / "survey.json", code=1)
+        fifth = "/".join(["ash"] + [name] * 5)
+        assert report.files.keys() == {fifth, *sources_of("ash", "elm")}
+        report.expect([fifth], UNSETTLED, "over 1,024 bytes")
+        assert survey.stat().st_size < 20_000
+        subprocess.run(["chmod", "-R", "a-w", school.top], check=True)
+        assert school.gradebook("--earlier", survey, code=1) == {"ash": ALL_ON_TIME, "elm": ALL_ON_TIME}
+    finally:
+        subprocess.run(["chmod", "-R", "u+w", school.top], check=True)
+        subprocess.run(["rm", "-rf", school.top], check=True)
+
+
 two_groups_save_together()
 one_group_backdates_after_a_touch()
 a_latecomer_arrives_after_a_touch()
@@ -268,3 +301,4 @@ a_listed_name_is_not_utf8()
 the_output_is_aimed_at_the_evidence()
 the_output_is_a_link_or_a_pipe()
 the_output_cannot_be_written()
+one_hand_in_is_very_deep()
