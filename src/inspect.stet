@@ -59,6 +59,11 @@ type Level { handle: io.Folder, index: Size, names: List<Text> }
 
 // The levels are in a list and not on the call stack, since a hand-in chooses how deep it goes.
 fn inspect_tree(name: Str, take top: io.Folder, names: [Text], job: Job) -> Group {
+  // However deep that is, no folder with a long path is entered.
+  claim if succeeds {
+    every folder in result.folders { system.raw_name_bytes(folder.path).size <= 1024 }
+  }
+
   home = facts_of_folder(top).location
   var folders: List<Folder> = [
     Folder { path: "", parent: none, status: facts_of_folder(top).status(home) },

@@ -92,3 +92,33 @@ test "a checksum is of what the file held with that status, whenever it's overwr
     expect [before, after].any(file => (file.status, file.sha256) == (seen.status, seen.sha256))
   }
 }
+
+// Names are measured in bytes, which one that isn't UTF-8 has fewer of than its text does.
+type Letter = ascii | accented | stray_byte
+type NameSize = Int where 1 <= it <= 255
+
+fn name_of(letter: Letter, size: NameSize) -> Text {
+  match letter {
+    :ascii => "d".repeat(size)
+    :accented => "é".repeat(size / 2) + "d".repeat(size % 2)
+    :stray_byte => system.decode_file_name(List.filled(size, u8(0xff)))
+  }
+}
+
+test "a hand-in is surveyed down to the limit, and its depth costs the others nothing" (
+  names: [(Letter, NameSize); 12],
+) {
+  var path = "", bytes = -1, opened: List<Text> = [""], too_deep = List<Text>()
+  for (letter, size) in names {
+    path = "{path}/{name_of(letter, size)}".trim_prefix("/")
+    bytes += 1 + size
+    if bytes <= 1024 { opened.push(path) } else { too_deep.push(path) }
+  }
+
+  others = take_survey("class", :with_contents).groups[..2]
+  io.Folder.open_to_edit("class").make_folders("fir/{path}")
+  groups = take_survey("class", :with_contents).groups
+  expect groups[2].folders.map(folder => folder.path) == opened
+  expect groups[2].gaps.map(gap => gap.path) == too_deep.first_items(1)
+  expect groups[..2] == others
+}
