@@ -23,6 +23,7 @@
 13. The file that `--output` names holds either what it held before or the whole new result, never a
     part of it.
 14. A refused run leaves that file as it was, and doesn't create it.
+15. No depth of folders in one hand-in keeps the other groups from being surveyed.
 
 ## Other rules
 - A deadline is an exact moment, and is itself on time: 23:59:30 is late for 23:59. It needs a time

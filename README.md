@@ -49,12 +49,14 @@ refused.
 A touch of the whole class leaves its files unsettled, even if a few groups bring in early dates
 afterward. The price is that in a tiny class, groups that save together can pass for a touch.
 
-Two things to watch for:
+Three things to watch for:
 - **A whole group folder that's moved in late is on time,** unless a survey after the deadline found it
   absent. Its times are those of a folder that you renamed.
 - **A huge or leased file can hold up a survey,** and with it the evidence for the groups that follow.
   A file that its owner holds a lease on costs 45 seconds. A sparse one takes no space, but `--save`
   and `--earlier` read it all, at about a second a gigabyte.
+- **A folder isn't opened if its path within the group's folder is over 1,024 bytes.** Like one that
+  can't be read, it gets one verdict, unsettled, and the exit code is 1.
 
 `--output FILE`, or `-o FILE`, writes the report or the gradebook to FILE in place of printing it.
 `--output -` prints it. FILE is created or replaced without asking, but its folder has to exist. Unlike

@@ -13,6 +13,10 @@ import ./survey { File, Folder, Gap, Group, Period, Status, Survey }
 // Reading every file is slow, and only helps where surveys are compared.
 pub type Depth = times_only | with_contents
 
+// The most bytes in a folder's path within its group's. Each entry keeps its whole path, so memory
+// would otherwise grow with the square of a hand-in's depth.
+const longest_path = 1024
+
 data Job { depth: Depth, mountinfo: Text }
 
 // Fails only if the class folder itself can't be read. Any other failure becomes a gap.
@@ -84,7 +88,9 @@ fn inspect_tree(name: Str, take top: io.Folder, names: [Text], job: Job) -> Grou
     {
       metadata =
         file_details.metadata_in(level.handle, entry) else fail level.handle.error(entry, :missing)
-      if metadata.kind is :folder {
+      if metadata.kind is :folder and system.raw_name_bytes(path).size > longest_path {
+        gaps.push(Gap { path, reason: "its path is over {longest_path.with_commas()} bytes" })
+      } else if metadata.kind is :folder {
         handle = level.handle.subfolder(entry)
         status = facts_of_folder(handle).status(home)
         inner = handle.list_names().reversed()

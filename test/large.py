@@ -41,16 +41,17 @@ for _ in range(2):
     assert pathlib.Path("large.txt").read_text().count("\n  on time  ") == 50_000
 assert stood("large", "-d", deadline, "-o", "large.json").returncode == 2
 
-# This path is longer than any that the system accepts whole.
+# There's work at each level, down to a path that's longer than any that the system accepts whole.
 os.makedirs("deep/ash")
 level = os.open("deep/ash", os.O_RDONLY)
-for _ in range(800):
-    os.mkdir("0123456789", dir_fd=level)
-    below = os.open("0123456789", os.O_RDONLY, dir_fd=level)
+for _ in range(4400):
+    os.mkdir("d", dir_fd=level)
+    below = os.open("d", os.O_RDONLY, dir_fd=level)
     os.close(level)
     level = below
-os.close(os.open("work", os.O_CREAT, dir_fd=level))
-expect_on_time(1, "deep", "-d", deadline_now())
+    os.close(os.open("work", os.O_CREAT, dir_fd=level))
+run = stood("deep", "-d", deadline_now())
+assert run.returncode == 1 and "513 files: 0 changed later, 1 unsettled, 512 on time." in run.stdout, run.stdout[:2000]
 subprocess.run(["rm", "-rf", "deep", "large"], check=True)
 
 # The writer starts as the survey does. If the survey sees an early status change, it has to have
