@@ -1050,3 +1050,47 @@ test "a survey that was saved with longer paths still opens" with scenarios {
     expect run_command(with_history).stdout.contains("d/d/src/main.c")
   })
 }
+
+const three_files: [Str] = ["report.txt", "src/a.c", "src/b.c"]
+const grade_sources = "{survey_class} --gradebook --require report.txt --require 'src/*.c'"
+
+fn touch_groups(groups: [Str]) {
+  for group in groups {
+    for name in three_files { write_file("class/{group}/{name}", "{group}/{name}") }
+  }
+}
+
+// At 11:01 the teacher touches four groups, and halfway through spends 13 seconds on fir or on
+// nothing. Returns the standing and the cells of each of the four.
+fn after_a_slow_touch(reaches_fir: Bool, options: Str) -> List<Text> {
+  touch_groups(["ash", "elm", "fir", "oak", "yew"])
+  for at in 0..13 { write_file("class/fir/{at}", "") }
+  wait(2 * hour)
+  touch_groups(["ash", "elm"])
+  for at in 0..13 {
+    wait(1s)
+    if reaches_fir { write_file("class/fir/{at}", "") }
+  }
+
+  touch_groups(["oak", "yew"])
+  wait(hour)
+  run_command("{grade_sources} {options}").stdout
+    .lines()[1..]
+    .filter(line => not line.starts_with("fir"))
+    .map(line => copy line.split_text("UTC,").list()[1])
+}
+
+test "a touch that's slow in a group with an extension accuses none of the others" with scenarios {
+  with_files([], () => {
+    until = each("2099-01-11 09:00", "2027-03-01 11:30")
+    expect after_a_slow_touch(true, "-e 'fir={until}'")
+      == List.filled(4, "unsettled,unsettled,unsettled")
+  })
+}
+
+test "a pause in which nothing is touched still splits a touch" with scenarios {
+  with_files([], () => {
+    expect after_a_slow_touch(false, "-e 'fir=2099-01-11 09:00'")
+      == List.filled(4, "changed later,changed later,changed later")
+  })
+}
