@@ -116,3 +116,55 @@ test "loose files never count for or against a sweep" (
   expect found[..class.size] == without
   if without.all(group => group.writes is none) { expect found[class.size] == Swept {} }
 }
+
+// The seconds before each file that a touch reaches in one group. None is a pause.
+type Step = Int where 0 <= it <= 10
+type Steps = List<Step> where 1 <= it.size <= 4
+
+// A group that the touch comes to within its extension, which ends `spare` seconds after it leaves.
+data Working { steps: Steps, spare: Step?, has_untouched_file: Bool }
+
+test "however long a touch spends in groups that aren't due, it's one sweep of the others" (
+  between: List<Working>,
+  others: [Steps; 3],
+  is_before_last: Bool,
+) {
+  var class = List<Group>(), extensions = List<Extension>(), reached = List<Instant>()
+  var time: Instant = late
+  for at, steps in others {
+    for working in if at == 1 + Int(is_before_last) { between[..] } else { [] } {
+      var times = touch_times(working.steps, edit time)
+      if working.has_untouched_file { times.push(early) }
+      until = time + (working.spare else 1_000_000) * second
+      extensions.push(Extension { group: "{class.size}", until })
+      class.push(written_at("{class.size}", times))
+    }
+
+    times = touch_times(steps, edit time)
+    reached.extend(times)
+    class.push(written_at("{class.size}", times))
+  }
+
+  sweep = Sweep { from: reached[0], to: time, groups: 3, due: 3 }
+  for at, found in swept_among(class, extensions) {
+    is_extended = extensions.any(extension => extension.group == "{at}")
+    expect found == if is_extended { Swept {} } else { Swept { status: sweep, writes: sweep } }
+  }
+}
+
+fn touch_times(steps: Steps, edit time: Instant) -> List<Instant> {
+  var times = List<Instant>()
+  for step in steps {
+    time += step * second
+    times.push(time)
+  }
+
+  times
+}
+
+test "work within an extension doesn't lengthen a sweep, or join two across a pause" {
+  extension = Extension { group: "0", until: deadline + day }
+  working: List<Instant> = [late - 5 * second, late + 5 * second, late + 16 * second]
+  expect swept([working, [late], [late, late + 20 * second]], [extension])[2].writes
+    == Sweep { from: late, to: late, groups: 2, due: 2 }
+}
