@@ -64,6 +64,10 @@
 - A change is across the class if, with no pause of over 10 seconds, it reached every file of at
   least two groups, and of most groups whose deadlines had passed. For new modification dates, it
   must also have spared none of those groups, and then its files are unsettled.
+- Time that such a change spends in a group that isn't yet due is no pause. That group's own work looks
+  the same, so it can join a classmate's late edit to the change, which leaves the edit unsettled.
+- Such a change begins at the first late time that it left. A group whose deadline hadn't passed by
+  then never counts against it, even if that deadline passed before the change ended.
 - An older date shows that a group was spared only if the file, and each folder above it up to and
   including the group's own, has had no status change since the touch began. Those times have to be
   on a file system that's trusted.

@@ -80,11 +80,11 @@ spec fn rewrote_groups(sweep: Sweep, seen: Survey, deadlines: [Instant]) -> Bool
   places = range_list(0, deadlines.size)
   reached =
     places.count(at => has_work(seen.groups[at]) and rewrote(sweep, seen.groups[at], deadlines[at]))
-  due = places.count(at => was_due(sweep, seen.groups[at], deadlines[at]))
+  missed = places.count(at => was_missed(sweep, seen.groups[at], deadlines[at]))
   reached >= 2
-    and 2 * reached > due
+    and reached > missed
     and (every at, group in seen.groups {
-      if was_due(sweep, group, deadlines[at]) { not has_spared_file(group, sweep.from) }
+      if was_missed(sweep, group, deadlines[at]) { not has_spared_file(group, sweep.from) }
     })
     and (every time: Instant {
       if sweep.from <= time <= sweep.to {
@@ -98,8 +98,8 @@ spec fn rewrote(sweep: Sweep, group: Group, deadline: Instant) -> Bool {
     and any file in group.files { file.kind == :regular and file.status.modified <= sweep.to }
 }
 
-spec fn was_due(sweep: Sweep, group: Group, deadline: Instant) -> Bool {
-  has_work(group) and deadline < sweep.to
+spec fn was_missed(sweep: Sweep, group: Group, deadline: Instant) -> Bool {
+  has_work(group) and deadline < sweep.from and not rewrote(sweep, group, deadline)
 }
 
 spec fn is_dated_from(group: Group, time: i128) -> Bool {
@@ -202,7 +202,10 @@ fn Stamps.was_swept_by(self, sweep: Sweep) -> Bool {
   @times.first() is some(earliest) and earliest > @deadline and sweep.covers(earliest)
 }
 
-fn Stamps.was_due_at(self, time: Instant) -> Bool { @deadline < time and not @times.is_empty() }
+// A group that wasn't due when the sweep began doesn't count against it.
+fn Stamps.was_missed_by(self, sweep: Sweep) -> Bool {
+  @deadline < sweep.from and not @times.is_empty() and not @was_swept_by(sweep)
+}
 
 // An older date may have been set or moved in since the sweep, unless status changes rule that out.
 fn was_spared_by(sweep: Sweep, group: Group) -> Bool {
@@ -280,11 +283,11 @@ fn stretched_to_loose(
 fn spared_a_group(sweep: Sweep, seen: Survey, class: [Stamps]) -> Bool {
   require class.size == seen.groups.size
   claim result == any at, group in seen.groups {
-    class[at].was_due_at(sweep.to) and has_spared_file(group, sweep.from)
+    class[at].was_missed_by(sweep) and has_spared_file(group, sweep.from)
   }
 
   for at, group in seen.groups {
-    if class[at].was_due_at(sweep.to) and was_spared_by(sweep, group) { return true }
+    if class[at].was_missed_by(sweep) and was_spared_by(sweep, group) { return true }
   }
 
   false
@@ -301,10 +304,9 @@ fn sweeps_among(class: [Stamps]) -> List<Sweep> {
   }
 
   bursts = bursts_among(class)
-  counted = bursts.map(burst => Sweep {
-    ..burst,
-    groups: class.count(group => group.was_swept_by(burst)),
-    due: class.count(group => group.was_due_at(burst.to)),
+  counted = bursts.map(burst => {
+    groups = class.count(group => group.was_swept_by(burst))
+    Sweep { ..burst, groups, due: groups + class.count(group => group.was_missed_by(burst)) }
   })
 
   prove every began: Instant {
@@ -322,7 +324,8 @@ fn sweeps_among(class: [Stamps]) -> List<Sweep> {
   counted.filter(sweep => sweep.groups >= 2 and 2 * sweep.groups > sweep.due)
 }
 
-// Splits the class's late times at each long pause. The groups aren't counted yet.
+// Splits the class's late times at each long pause. Time that's spent in a group that isn't due is
+// no pause, but a burst doesn't begin or end there. The groups aren't counted yet.
 fn bursts_among(class: [Stamps]) -> List<Sweep> {
   claim every burst in result { is_unbroken_in(burst, class) and is_finished(burst, class) }
   claim every group in class {
@@ -333,28 +336,59 @@ fn bursts_among(class: [Stamps]) -> List<Sweep> {
     }
   }
 
+  times = class.flat_map(group => group.times).sorted()
   late = class.flat_map(group => group.times.filter(time => time > group.deadline)).sorted()
-  var bursts = List<Sweep>()
-  prove every time in late {
+  prove every time in times {
     any group in class { group.times.has(time) }
   }
 
   prove every group in class {
     every time in group.times {
-      if time > group.deadline { late.has(time) }
+      times.has(time) and (if time > group.deadline { late.has(time) })
     }
   }
 
-  for done, time in late {
-    invariant every burst in bursts { is_unbroken(burst, late) and late.has(burst.to) }
-    invariant are_bursts_so_far(bursts, late, done)
-
-    if edit bursts.last() is some(burst) and time - burst.to <= longest_pause {
-      burst.to = time
-    } else {
-      bursts.push(Sweep { from: time, to: time, groups: 0, due: 0 })
-    }
+  runs = runs_among(times)
+  bursts = runs.filter_map(run => trimmed(run, late))
+  prove every run in runs {
+    if trimmed(run, late) is some(burst) { bursts.has(burst) }
   }
 
   bursts
+}
+
+// Splits the times at each long pause.
+fn runs_among(times: [Instant]) -> List<Sweep> {
+  proved require times.is_sorted()
+  claim every run in result { is_unbroken(run, times) and ends_in_pause(run, times) }
+  claim every time in times {
+    any run in result { run.covers(time) }
+  }
+
+  var runs = List<Sweep>()
+  for done, time in times {
+    invariant every run in runs { is_unbroken(run, times) and times.has(run.to) }
+    invariant are_runs_so_far(runs, times, done)
+
+    if edit runs.last() is some(run) and time - run.to <= longest_pause {
+      run.to = time
+    } else {
+      runs.push(Sweep { from: time, to: time, groups: 0, due: 0 })
+    }
+  }
+
+  runs
+}
+
+// Returns the part of the run from its first late time to its last.
+fn trimmed(run: Sweep, late: [Instant]) -> Sweep? {
+  proved require late.is_sorted()
+  claim if result is some(burst) { run.covers(burst.from) and run.covers(burst.to) }
+  claim every time in late {
+    if run.covers(time) { result is some(burst) and burst.covers(time) }
+  }
+
+  start = late.partition_point(time => time < run.from)
+  end = late.partition_point(time => time <= run.to)
+  if start < end { Sweep { ..run, from: late[start], to: late[end - 1] } } else { none }
 }

@@ -23,7 +23,7 @@ spec fn are_dates_of(class: [Stamps], seen: Survey, deadlines: [Instant]) -> Boo
 spec fn is_sweep_of(sweep: Sweep, class: [Stamps]) -> Bool {
   reached = class.count(group => group.was_swept_by(sweep))
   reached >= 2
-    and 2 * reached > class.count(group => group.was_due_at(sweep.to))
+    and reached > class.count(group => group.was_missed_by(sweep))
     and is_unbroken_in(sweep, class)
 }
 
@@ -44,22 +44,24 @@ spec fn is_finished(burst: Sweep, class: [Stamps]) -> Bool {
   }
 }
 
-// The bursts cover the first `done` times, and all but the last are finished.
-spec fn are_bursts_so_far(bursts: [Sweep], times: [Instant], done: Int) -> Bool {
-  (if bursts.last() is some(last) {
+spec fn ends_in_pause(run: Sweep, times: [Instant]) -> Bool {
+  every time in times { not (0 < time - run.to <= longest_pause) }
+}
+
+// The runs cover the first `done` times, and all but the last are finished.
+spec fn are_runs_so_far(runs: [Sweep], times: [Instant], done: Int) -> Bool {
+  (if runs.last() is some(last) {
     0 < done <= times.size and last.from <= last.to and last.to == times[done - 1]
   } else {
     done == 0
   })
     and (every at, time in times {
       if at < done {
-        any burst in bursts { burst.covers(time) }
+        any run in runs { run.covers(time) }
       }
     })
-    and (every at, burst in bursts {
-      every time in times {
-        if at < bursts.size - 1 { not (0 < time - burst.to <= longest_pause) }
-      }
+    and (every at, run in runs {
+      if at < runs.size - 1 { ends_in_pause(run, times) }
     })
 }
 
@@ -76,7 +78,7 @@ spec fn is_unbroken(burst: Sweep, times: [Instant]) -> Bool {
 proof fn sweep_rewrote_class(sweep: Sweep, class: [Stamps], seen: Survey, deadlines: [Instant]) {
   require are_dates_of(class, seen, deadlines) and is_sweep_of(sweep, class)
   require every at, group in seen.groups {
-    if class[at].was_due_at(sweep.to) { not has_spared_file(group, sweep.from) }
+    if class[at].was_missed_by(sweep) { not has_spared_file(group, sweep.from) }
   }
 
   claim rewrote_groups(sweep, seen, deadlines)
@@ -87,13 +89,13 @@ proof fn sweep_rewrote_class(sweep: Sweep, class: [Stamps], seen: Survey, deadli
   prove every at, stamps in class {
     stamps.was_swept_by(sweep)
         == (has_work(seen.groups[at]) and rewrote(sweep, seen.groups[at], deadlines[at]))
-      and stamps.was_due_at(sweep.to) == was_due(sweep, seen.groups[at], deadlines[at])
+      and stamps.was_missed_by(sweep) == was_missed(sweep, seen.groups[at], deadlines[at])
   }
 
   prove class.count(group => group.was_swept_by(sweep)) == range_list(0, deadlines.size)
     .count(at => has_work(seen.groups[at]) and rewrote(sweep, seen.groups[at], deadlines[at]))
-  prove class.count(group => group.was_due_at(sweep.to))
-    == range_list(0, deadlines.size).count(at => was_due(sweep, seen.groups[at], deadlines[at]))
+  prove class.count(group => group.was_missed_by(sweep))
+    == range_list(0, deadlines.size).count(at => was_missed(sweep, seen.groups[at], deadlines[at]))
   prove every time: Instant {
     if sweep.from <= time <= sweep.to {
       any group in seen.groups { has_work(group) and was_busy(group, time) }
@@ -125,7 +127,8 @@ proof fn burst_takes_in_touch(burst: Sweep, class: [Stamps], began: Instant) {
   claim takes_in_touch(burst, class, began)
   claim class.count(group => group.was_swept_by(burst))
     >= class.count(group => group.were_touched(began))
-  claim class.count(group => group.was_due_at(burst.to))
+  claim class.count(group => group.was_swept_by(burst))
+      + class.count(group => group.was_missed_by(burst))
     <= class.count(group => group.times.size > 0)
 }
 
