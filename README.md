@@ -165,9 +165,10 @@ Proved of who isn't accused:
   left. It still may if it saw this very file with other contents, or these contents under this name
   with a late date.
 - With no earlier survey, a late touch of the class accuses no regular file in a group whose files all
-  still have the touch's dates. That's proved if such groups are at least two and most of the class,
-  and the touch took at most 10 seconds. The other groups may have any dates, but each of their regular
-  files, or a folder above it, must have changed status since the touch began.
+  still have the touch's dates. That's proved if such groups are at least two, and most of those that
+  were due when it began. The touch may take any time, but its dates have to show no pause of over 10
+  seconds, counting those in groups that weren't due. The other due groups may have any dates, but each of
+  their regular files, or a folder above it, must have changed status since the touch began.
 
 Proved of who is accused:
 - A file is accused if no survey that was saved after the deadline has its contents in the group, and one

@@ -104,16 +104,16 @@ pub fn judge_class(now: Survey, earlier: [Survey], deadlines: Deadlines) -> List
   }
 
   // A touch of the class gets no group that it reached accused, whatever dates the others bring in.
-  claim every began: Instant {
+  claim every touch: Period {
     every at, group in now.groups {
       every index, file in group.files {
         if earlier.is_empty()
             and sweeps.touched_class(
-              began,
+              touch,
               now,
               now.groups.map(each => deadlines.for_group(each.name)),
             )
-            and sweeps.was_touched(group, result[at].deadline, began)
+            and sweeps.was_touched(group, result[at].deadline, touch)
             and file.kind == :regular {
           result[at].files[index].finding.verdict() != :changed_later
         }

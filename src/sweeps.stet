@@ -4,7 +4,7 @@ part proofs/sweeps
 
 import ./instant { Instant }
 import ./mounts
-import ./survey { File, Group, Status, Survey }
+import ./survey { File, Group, Period, Status, Survey }
 
 // A command may pause this long between two files, as on a large one.
 const longest_pause = 10 * instant.second
@@ -26,9 +26,9 @@ pub fn find(seen: Survey, deadlines: [Instant]) -> List<Swept> {
   }
 
   // Whatever dates are brought in afterward, the groups that a touch reached keep their excuse.
-  claim every began: Instant {
+  claim every touch: Period {
     every at, group in seen.groups {
-      if touched_class(began, seen, deadlines) and was_touched(group, deadlines[at], began) {
+      if touched_class(touch, seen, deadlines) and was_touched(group, deadlines[at], touch) {
         excuses_all(result[at].writes, group)
       }
     }
@@ -38,14 +38,15 @@ pub fn find(seen: Survey, deadlines: [Instant]) -> List<Swept> {
   writes = stamps_of(seen, deadlines, status => status.modified)
   status_sweeps = sweeps_among(changes)
   write_sweeps = rewrites_among(writes, seen, deadlines)
-  prove every began: Instant {
+  prove every touch: Period {
     every at, group in seen.groups {
-      if touched_class(began, seen, deadlines) and was_touched(group, deadlines[at], began) {
+      if touched_class(touch, seen, deadlines) and was_touched(group, deadlines[at], touch) {
         excuses_all(write_sweeps.first_where(sweep => writes[at].was_swept_by(sweep)), group)
       }
     }
   } by {
-    touch_is_excused(began, write_sweeps, writes, at, group)
+    touch_shows_in_dates(touch, writes, seen, deadlines)
+    touch_is_excused(touch, write_sweeps, writes, at, group)
   }
 
   List.filled_by(seen.groups.size, at => Swept {
@@ -122,28 +123,47 @@ spec fn was_busy(group: Group, time: Instant) -> Bool {
   any file in group.files { 0 <= time - file.status.modified <= 10_000_000_000 }
 }
 
-// In the 10 seconds from `began`, every file of at least two groups and of most groups got a late
-// date. The other groups' files may have any dates, but none has lain still since.
-pub spec fn touched_class(began: Instant, seen: Survey, deadlines: [Instant]) -> Bool {
+// During `touch`, every file of at least two groups, and of most that were due, got a late date. It
+// took any time, but never paused for over 10 seconds, counting what it did in groups that weren't
+// due. The other due groups' files may have any dates, but none has lain still since.
+pub spec fn touched_class(touch: Period, seen: Survey, deadlines: [Instant]) -> Bool {
   if deadlines.size != seen.groups.size { return false }
   places = range_list(0, deadlines.size)
-  touched = places.count(at => was_touched(seen.groups[at], deadlines[at], began))
+  touched = places.count(at => was_touched(seen.groups[at], deadlines[at], touch))
   touched >= 2
-    and 2 * touched > places.count(at => has_work(seen.groups[at]))
+    and touched > places.count(at => was_left_out(seen.groups[at], deadlines[at], touch))
     and (any at, group in seen.groups {
-      was_touched(group, deadlines[at], began)
-        and any file in group.files { file.kind == :regular and file.status.modified == began }
+      was_touched(group, deadlines[at], touch) and any file in group.files {
+        file.kind == :regular and file.status.modified == touch.began
+      }
     })
-    and (every group in seen.groups {
+    and (every time: Instant {
+      if touch.began <= time < touch.ended {
+        any group in seen.groups { has_work(group) and was_just_written(group, time) }
+      }
+    })
+    and (every at, group in seen.groups {
       every file in group.files {
-        if has_work(group) and file.kind == :regular { not lay_still(file, group, began) }
+        if has_work(group) and deadlines[at] < touch.began and file.kind == :regular {
+          not lay_still(file, group, touch.began)
+        }
       }
     })
 }
 
-pub spec fn was_touched(group: Group, deadline: Instant, began: Instant) -> Bool {
-  has_work(group) and deadline < began and every file in group.files {
-    if file.kind == :regular { 0 <= file.status.modified - began <= 10_000_000_000 }
+pub spec fn was_touched(group: Group, deadline: Instant, touch: Period) -> Bool {
+  has_work(group) and deadline < touch.began and every file in group.files {
+    if file.kind == :regular { touch.began <= file.status.modified <= touch.ended }
+  }
+}
+
+spec fn was_left_out(group: Group, deadline: Instant, touch: Period) -> Bool {
+  has_work(group) and deadline < touch.began and not was_touched(group, deadline, touch)
+}
+
+spec fn was_just_written(group: Group, time: Instant) -> Bool {
+  any file in group.files {
+    file.kind == :regular and 0 <= time - file.status.modified < 10_000_000_000
   }
 }
 
@@ -243,12 +263,12 @@ fn rewrites_among(class: [Stamps], seen: Survey, deadlines: [Instant]) -> List<S
     sweep_rewrote_class(sweep, class, seen, deadlines)
   }
 
-  claim every began: Instant {
-    if touched_class(began, seen, deadlines) {
-      any sweep in result { takes_in_touch(sweep, class, began) }
+  claim every touch: Period {
+    if touched_class(touch, seen, deadlines) {
+      any sweep in result { takes_in_touch(sweep, class, touch) }
     }
   } by {
-    touch_shows_in_dates(began, class, seen, deadlines)
+    touch_shows_in_dates(touch, class, seen, deadlines)
   }
 
   sweeps_among(class).filter(sweep => not spared_a_group(sweep, seen, class))
@@ -297,9 +317,9 @@ fn spared_a_group(sweep: Sweep, seen: Survey, class: [Stamps]) -> Bool {
 // due.
 fn sweeps_among(class: [Stamps]) -> List<Sweep> {
   claim every sweep in result { is_sweep_of(sweep, class) and is_finished(sweep, class) }
-  claim every began: Instant {
-    if shows_touch(class, began) {
-      any sweep in result { takes_in_touch(sweep, class, began) }
+  claim every touch: Period {
+    if shows_touch(class, touch) {
+      any sweep in result { takes_in_touch(sweep, class, touch) }
     }
   }
 
@@ -309,16 +329,16 @@ fn sweeps_among(class: [Stamps]) -> List<Sweep> {
     Sweep { ..burst, groups, due: groups + class.count(group => group.was_missed_by(burst)) }
   })
 
-  prove every began: Instant {
+  prove every touch: Period {
     every at, burst in bursts {
-      if shows_touch(class, began) and burst.covers(began) {
-        takes_in_touch(counted[at], class, began)
+      if shows_touch(class, touch) and burst.covers(touch.began) {
+        takes_in_touch(counted[at], class, touch)
           and counted[at].groups >= 2
           and 2 * counted[at].groups > counted[at].due
       }
     }
   } by {
-    burst_takes_in_touch(burst, class, began)
+    burst_takes_in_touch(burst, class, touch)
   }
 
   counted.filter(sweep => sweep.groups >= 2 and 2 * sweep.groups > sweep.due)
@@ -352,6 +372,18 @@ fn bursts_among(class: [Stamps]) -> List<Sweep> {
   bursts = runs.filter_map(run => trimmed(run, late))
   prove every run in runs {
     if trimmed(run, late) is some(burst) { bursts.has(burst) }
+  }
+
+  prove every run in runs {
+    if trimmed(run, late) is some(burst) {
+      is_unbroken_in(burst, class) and is_finished(burst, class)
+    }
+  } by {
+    if trimmed(run, late) is some(burst) { pause_finishes_burst(burst, run.to, class) }
+  }
+
+  prove every burst in bursts {
+    any run in runs { trimmed(run, late) == burst }
   }
 
   bursts

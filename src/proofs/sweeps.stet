@@ -39,9 +39,29 @@ spec fn is_unbroken_in(burst: Sweep, class: [Stamps]) -> Bool {
 spec fn is_finished(burst: Sweep, class: [Stamps]) -> Bool {
   every group in class {
     every time in group.times {
-      if time > group.deadline { not (0 < time - burst.to <= longest_pause) }
+      if time > group.deadline and time > burst.to {
+        any pause: Instant { burst.to <= pause < time and is_idle(class, pause) }
+      }
     }
   }
+}
+
+spec fn is_idle(class: [Stamps], time: Instant) -> Bool {
+  every group in class {
+    every stamp in group.times { not (0 <= time - stamp < longest_pause) }
+  }
+}
+
+proof fn pause_finishes_burst(burst: Sweep, end: Instant, class: [Stamps]) {
+  require burst.to <= end and every group in class {
+    every time in group.times {
+      not (0 < time - end <= longest_pause) and not (max(group.deadline, burst.to) < time <= end)
+    }
+  }
+
+  claim is_finished(burst, class)
+
+  if Instant.of(end + longest_pause) is some(pause) { prove is_idle(class, pause) }
 }
 
 spec fn ends_in_pause(run: Sweep, times: [Instant]) -> Bool {
@@ -103,59 +123,74 @@ proof fn sweep_rewrote_class(sweep: Sweep, class: [Stamps], seen: Survey, deadli
   }
 }
 
-spec fn Stamps.were_touched(self, began: Instant) -> Bool {
+spec fn Stamps.were_touched(self, touch: Period) -> Bool {
   @times.size > 0
-    and @deadline < began
-    and every time in @times { 0 <= time - began <= longest_pause }
+    and @deadline < touch.began
+    and every time in @times { touch.began <= time <= touch.ended }
 }
 
-spec fn shows_touch(class: [Stamps], began: Instant) -> Bool {
-  touched = class.count(group => group.were_touched(began))
+spec fn Stamps.were_left_out(self, touch: Period) -> Bool {
+  @times.size > 0 and @deadline < touch.began and not @were_touched(touch)
+}
+
+spec fn shows_touch(class: [Stamps], touch: Period) -> Bool {
+  touched = class.count(group => group.were_touched(touch))
   touched >= 2
-    and 2 * touched > class.count(group => group.times.size > 0)
-    and any group in class { group.were_touched(began) and group.times.has(began) }
+    and touched > class.count(group => group.were_left_out(touch))
+    and (any group in class { group.were_touched(touch) and group.times.has(touch.began) })
+    and never_paused(class, touch)
 }
 
-spec fn takes_in_touch(sweep: Sweep, class: [Stamps], began: Instant) -> Bool {
-  sweep.from <= began and every group in class {
-    if group.were_touched(began) { group.was_swept_by(sweep) }
+spec fn never_paused(class: [Stamps], touch: Period) -> Bool {
+  every time: Instant {
+    if touch.began <= time < touch.ended { not is_idle(class, time) }
   }
 }
 
-proof fn burst_takes_in_touch(burst: Sweep, class: [Stamps], began: Instant) {
-  require shows_touch(class, began) and burst.covers(began) and is_finished(burst, class)
-  claim takes_in_touch(burst, class, began)
-  claim class.count(group => group.was_swept_by(burst))
-    >= class.count(group => group.were_touched(began))
-  claim class.count(group => group.was_swept_by(burst))
-      + class.count(group => group.was_missed_by(burst))
-    <= class.count(group => group.times.size > 0)
+spec fn takes_in_touch(sweep: Sweep, class: [Stamps], touch: Period) -> Bool {
+  sweep.from <= touch.began and every group in class {
+    if group.were_touched(touch) { group.was_swept_by(sweep) }
+  }
 }
 
-proof fn touch_shows_in_dates(began: Instant, class: [Stamps], seen: Survey, deadlines: [Instant]) {
-  require are_dates_of(class, seen, deadlines) and touched_class(began, seen, deadlines)
-  claim shows_touch(class, began)
+proof fn burst_takes_in_touch(burst: Sweep, class: [Stamps], touch: Period) {
+  require shows_touch(class, touch) and burst.covers(touch.began) and is_finished(burst, class)
+  claim takes_in_touch(burst, class, touch)
+  claim class.count(group => group.was_swept_by(burst))
+    >= class.count(group => group.were_touched(touch))
+  claim class.count(group => group.was_missed_by(burst))
+    <= class.count(group => group.were_left_out(touch))
+
+  prove takes_in_touch(burst, class, touch)
+}
+
+proof fn touch_shows_in_dates(touch: Period, class: [Stamps], seen: Survey, deadlines: [Instant]) {
+  require are_dates_of(class, seen, deadlines) and touched_class(touch, seen, deadlines)
+  claim shows_touch(class, touch)
   claim every time: Instant {
-    every group in seen.groups {
-      if time <= began and has_work(group) { not has_spared_file(group, time) }
+    every at, group in seen.groups {
+      if deadlines[at] < time <= touch.began and has_work(group) {
+        not has_spared_file(group, time)
+      }
     }
   } by {
     prove every file in group.files {
-      if stood_still(group, file.folder, time) { stood_still(group, file.folder, began) }
+      if stood_still(group, file.folder, time) { stood_still(group, file.folder, touch.began) }
     } by {
-      stood_still_since_later(group, file.folder, time, began)
+      stood_still_since_later(group, file.folder, time, touch.began)
     }
   }
 
+  prove never_paused(class, touch)
   prove every at, stamps in class {
-    stamps.were_touched(began) == was_touched(seen.groups[at], deadlines[at], began)
-      and (stamps.times.size > 0) == has_work(seen.groups[at])
+    stamps.were_touched(touch) == was_touched(seen.groups[at], deadlines[at], touch)
+      and stamps.were_left_out(touch) == was_left_out(seen.groups[at], deadlines[at], touch)
   }
 
-  prove class.count(group => group.were_touched(began))
-    == range_list(0, deadlines.size).count(at => was_touched(seen.groups[at], deadlines[at], began))
-  prove class.count(group => group.times.size > 0)
-    == range_list(0, deadlines.size).count(at => has_work(seen.groups[at]))
+  prove class.count(group => group.were_touched(touch))
+    == range_list(0, deadlines.size).count(at => was_touched(seen.groups[at], deadlines[at], touch))
+  prove class.count(group => group.were_left_out(touch)) == range_list(0, deadlines.size)
+    .count(at => was_left_out(seen.groups[at], deadlines[at], touch))
 }
 
 proof fn stood_still_since_later(group: Group, at: Int, time: Instant, later: Instant) {
@@ -168,11 +203,11 @@ proof fn stood_still_since_later(group: Group, at: Int, time: Instant, later: In
   }
 }
 
-proof fn touch_is_excused(began: Instant, sweeps: [Sweep], class: [Stamps], at: Int, group: Group) {
+proof fn touch_is_excused(touch: Period, sweeps: [Sweep], class: [Stamps], at: Int, group: Group) {
   require 0 <= at < class.size
     and has_dates_of(class[at], group)
-    and was_touched(group, class[at].deadline, began)
-  require any sweep in sweeps { takes_in_touch(sweep, class, began) }
+    and was_touched(group, class[at].deadline, touch)
+  require never_paused(class, touch) and any sweep in sweeps { takes_in_touch(sweep, class, touch) }
   require every sweep in sweeps { is_finished(sweep, class) }
   claim excuses_all(sweeps.first_where(sweep => class[at].was_swept_by(sweep)), group)
 }
