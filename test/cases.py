@@ -1,6 +1,6 @@
 #!/usr/bin/env python3
 """Small classes with the kernel's own file times, each with one thing that happens after the deadline."""
-import collections, csv, datetime, os, pathlib, resource, signal, subprocess, tempfile, time
+import collections, csv, datetime, os, pathlib, resource, shutil, signal, subprocess, tempfile, time
 
 ON_TIME, CHANGED, UNSETTLED = VERDICTS = "on time", "changed later", "unsettled"
 ABSENT = "absent"
@@ -286,6 +286,28 @@ def one_hand_in_is_very_deep():
         subprocess.run(["rm", "-rf", school.top], check=True)
 
 
+def names_keep_their_contents():
+    school = Class(sources_of("ash", "elm", "oak", "yew") + ["yew/final.txt"])
+    top = school.top
+    shutil.copy(top / "ash/report.txt", top / "ash/final.txt")
+    shutil.copytree(top / "elm/src", top / "elm/backup")
+    shutil.copy(top / "oak/src/a.c", top / "oak/src/b.c")
+    school.deadline = present()
+    school.report("--save", survey := school.home / "survey.json")
+    pause()
+    for group in "ash", "yew": (top / group / "final.txt").replace(top / group / "report.txt")
+    shutil.rmtree(top / "elm/src")
+    (top / "elm/backup").rename(top / "elm/src")
+    (top / "oak/src/b.c").unlink()
+    os.link(top / "oak/src/a.c", top / "oak/src/b.c")
+    pause()
+    assert school.gradebook("--earlier", survey) == {
+        "ash": ALL_ON_TIME, "elm": ALL_ON_TIME, "oak": ALL_ON_TIME, "yew": (CHANGED, CHANGED, ON_TIME)}
+    report = school.report("--earlier", survey)
+    assert [group for group, told in report.summaries.items() if "has been replaced" in told] == ["yew"], report.text
+    assert "hasn't been found" not in report.text, report.text
+
+
 two_groups_save_together()
 one_group_backdates_after_a_touch()
 a_latecomer_arrives_after_a_touch()
@@ -302,3 +324,4 @@ the_output_is_aimed_at_the_evidence()
 the_output_is_a_link_or_a_pipe()
 the_output_cannot_be_written()
 one_hand_in_is_very_deep()
+names_keep_their_contents()
