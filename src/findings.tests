@@ -2,6 +2,7 @@
 import ./deadlines { Deadlines, Extension }
 import ./instant { day }
 import ./samples { deadline, early, group_with, late, later, survey_at, written }
+import ./stories { Contents, Step }
 import ./survey
 import ./verdict
 
@@ -203,4 +204,21 @@ fn missing_paths(now: [File], saved: survey.Survey) -> List<Text> {
   seen = survey_at(deadline + 2 * day, [group_with("ash", 1, now)])
   judge_class(seen, [saved], Deadlines { common: deadline })[0].losses
     .map(loss => loss.then.file.path)
+}
+
+test "nothing has gone from a name that holds what the first survey saw there" (
+  work: [Contents?; 5],
+  steps: List<Step>,
+  is_copied: Bool,
+) {
+  var story = stories.handed_in(work)
+  story.play([:save_survey])
+  story.play(steps)
+  if is_copied { story.copy_files() }
+  first = story.surveys[0].groups[0].files
+  for loss in judge_class(story.seen(), story.surveys, Deadlines { common: deadline })[0].losses {
+    now = story.files.first_where(file => file.path == loss.then.file.path) else continue
+    expect now.sha256 != loss.then.file.sha256
+    expect not first.any(then => (then.path, then.sha256) == (now.path, now.sha256))
+  }
 }

@@ -58,9 +58,10 @@ test "the summary says what became of each file, whatever is renamed or removed"
   said = told(then, group_with("ash", 1, now))
   for file in then {
     about = said.filter(sentence => sentence.contains("shows that \"{file.path}\""))
-    holder = now.first_where(other => other.path == file.path)?.status.inode
+    holder = now.first_where(other => other.path == file.path)
     new_name = now.first_where(other => other.status.inode == file.status.inode)?.path
     ending: Text? = match (holder, new_name) {
+      (some(other), _) if file.sha256 is not none and other.sha256 == file.sha256 => none
       (none, none) => "but it hasn't been found now."
       (some(_), none) => "but it has been replaced."
       (some(_), some(name)) if name != file.path =>
