@@ -79,9 +79,9 @@
 - The last survey before the deadline clears a file that has the same contents now, if no later survey
   saw anything else. A later one that couldn't compare the file is passed over. So is one that didn't
   find the group's folder, though a single file that's taken away and put back is changed later.
-- A file that's renamed onto another's name isn't cleared by a survey from before the rename. It's left
-  to its own times, and so is unsettled, unless that survey shows that its contents were written late.
-  The same goes for the files of a folder that takes another's name.
+- A file that's renamed onto the name of one with other contents isn't cleared by a survey from before
+  the rename. It's left to its own times, and so is unsettled, unless that survey shows that its contents
+  were written late. The same goes for the files of a folder that takes another's name.
 - If the first survey after the deadline shows such a replacement, the evidence says so. It gives the
   file's old name, and says whether that survey shows the replaced version to be on time.
 - A replacement that only a survey from before the deadline shows isn't mentioned, since the rename may
@@ -105,6 +105,8 @@
   during the run, it says that it can't tell, and not that the file hasn't been found.
 - It calls a file replaced if another from that survey has taken its name, and gives its new name if
   it has one. If it has none, the summary doesn't say that none is missing.
+- If a name holds the contents that a survey after the deadline saw under it, that file hasn't been
+  replaced or renamed away, whatever its inode. Nor has any that a later survey saw under that name.
 - For the summary, a file with no creation time or no checksum, such as a link, is known by its inode
   and its date.
 - A survey that's inside the class folder, or dated in the future, is refused. So is one of a folder

@@ -295,12 +295,17 @@ pub type Fate = missing | replaced(new_name: Text?)
 
 pub fn Loss.is_gone(self) -> Bool { @fate is :missing | :replaced(none) }
 
-// Each file is as it was first seen.
+// Each file is as it was first seen. A name that holds what one survey saw there has lost nothing,
+// whatever its inode is and whatever later surveys saw.
 pub fn History.losses(self, now: Group, deadline: Instant) -> List<Loss> {
-  var losses = Map<Text, Loss>()
+  var losses = Map<Text, Loss>(), is_kept = List.filled(now.files.size, false)
   for past in @pasts {
     if past.visit.taken.began <= deadline { continue }
-    for (at, fate) in past.losses(now) {
+    for at, file in now.files {
+      if past.saw_in_place(file) { is_kept[at] = true }
+    }
+
+    for (at, fate) in past.losses(now, is_kept) {
       path = past.visit.group.files[at].path
       if not losses.has(path) { losses[path] = Loss { then: past.sight(at, deadline), fate } }
     }
@@ -309,19 +314,24 @@ pub fn History.losses(self, now: Group, deadline: Instant) -> List<Loss> {
   losses.values()
 }
 
+fn Past.saw_in_place(self, file: File) -> Bool {
+  named = @by_path.get(file.path) else return false
+  file.sha256 is not none and @visit.group.files[named].sha256 == file.sha256
+}
+
 // Gives positions among the visit's files. Each file that has come under a name accounts for one
 // that has left a name: itself if the survey has it, and otherwise any with its contents.
-fn Past.losses(self, now: Group) -> List<(Size, Fate)> {
+fn Past.losses(self, now: Group, is_kept: [Bool]) -> List<(Size, Fate)> {
   files = @visit.group.files
   var by_inode = Map<Int, Size>()
   for at, file in files { by_inode[file.status.inode] = at }
 
   var arrivals = Arrivals {}, replaced = List<Size>()
-  for file in now.files {
+  for index, file in now.files {
     is_known = by_inode.get(file.status.inode) is some(at) and files[at].is_same_file(file)
     if @by_path.get(file.path) is some(named) {
       if not @was_replaced(files[named], file, is_known) { continue }
-      replaced.push(named)
+      if not is_kept[index] { replaced.push(named) }
     }
 
     arrivals.add(file, is_known)

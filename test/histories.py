@@ -168,7 +168,10 @@ class Group:
                 assert re.search(f'shows that "{path}".*has been replaced', told), told
 
         if "none is missing" in told:
-            assert len(held) >= len(stood)
+            # A file hasn't gone if a twin has been renamed onto it.
+            merged = {path for view in views for path in view.keys() & now.keys() & stood.keys()
+                      if view[path].contents == held[path] and view[path] != now[path] and now[path] in view.values()}
+            assert len(held) + len(merged) >= len(stood)
             # A file that was edited and then renamed is still there, as a survey saw it.
             for path in stood.keys() - held.keys():
                 assert any(path in view and view[path].contents in held.values()
