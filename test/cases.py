@@ -308,6 +308,20 @@ def names_keep_their_contents():
     assert "hasn't been found" not in report.text, report.text
 
 
+def scratch_files_come_between_two_surveys():
+    school = Class(sources_of("ash", "elm", "yew") + ["oak/src/a.c", "oak/src/b.c"])
+    top = school.top
+    school.report("--save", first := school.home / "first.json")
+    for name in "oak/report.txt", "ash/src/try.c", "elm/src/try.c", "yew/src/try.c": (top / name).write_text(name)
+    pause()
+    school.report("--save", second := school.home / "second.json")
+    for name in "ash/src/try.c", "oak/report.txt": (top / name).unlink()
+    (top / "elm/src/try.c").rename(top / "elm/try.bak")
+    pause()
+    assert school.gradebook("--earlier", second, "--earlier", first) == {
+        "ash": ALL_ON_TIME, "elm": ALL_ON_TIME, "oak": (ABSENT, ABSENT, ON_TIME), "yew": (CHANGED, ON_TIME, CHANGED)}
+
+
 two_groups_save_together()
 one_group_backdates_after_a_touch()
 a_latecomer_arrives_after_a_touch()
@@ -325,3 +339,4 @@ the_output_is_a_link_or_a_pipe()
 the_output_cannot_be_written()
 one_hand_in_is_very_deep()
 names_keep_their_contents()
+scratch_files_come_between_two_surveys()
