@@ -1,6 +1,7 @@
 import ./deadlines { Deadlines }
 import ./instant { Instant, day }
 import ./samples { deadline, early, group_with, late, later, survey_at, written }
+import ./stories { Contents, Name, Step, Story }
 import ./survey { File, Gap }
 
 fn cell_for(
@@ -82,4 +83,75 @@ test "work that has gone or been replaced changed later, if the report can tell"
 
   renamed = busy([File { ..work("a.c"), path: "b.c" }])
   expect cell_for("b.c", each(renamed, with_gap("src", renamed)), [saved]) == :changed_later
+}
+
+// The cell for *.c at the end of the story.
+fn cell_after(story: Story, surveys: [Survey]) -> Cell {
+  seen = story.seen()
+  cell_for("*.c", seen.groups[0], surveys, at: seen.taken.began)
+}
+
+const sources: [Name] = [:a, :b, :c]
+
+// How a name is given back its contents, or left free again.
+type Undoing = afresh | by_renaming | by_linking
+
+test "work that's back as the first survey saw it is on time, whatever later ones saw" (
+  work: [Contents?; 5],
+  steps: List<Step>,
+  undoing: [Undoing; 3],
+  is_copied: Bool,
+) {
+  var story = stories.handed_in(work)
+  story.play([:save_survey])
+  story.play(steps)
+  story.play([:save_survey])
+  for at, name in sources {
+    contents = work[at] else {
+      story.play([if undoing[at] is :afresh { :remove(name) } else { :rename(name, :y) }])
+      continue
+    }
+
+    if story.at(name)?.sha256 == contents.name { continue }
+    if story.at(:x)?.sha256 != contents.name { story.play([:put(:x, contents)]) }
+    story.play(match undoing[at] {
+      :afresh => [:put(name, contents)]
+      :by_renaming => [:rename(:x, name)]
+      :by_linking => [:hard_link(:x, name)]
+    })
+  }
+
+  if is_copied { story.copy_files() }
+  has_work = sources.any(name => work[Int(name)] is not none)
+  expect cell_after(story, story.surveys) == if has_work { :on_time } else { :unsettled }
+}
+
+test "a survey that saw only one more file, which has left its name, changes no cell" (
+  work: [Contents?; 5],
+  contents: Contents,
+  linked_to: Name?,
+  steps: List<Step>,
+  is_copied: Bool,
+) {
+  var start = work
+  start[Int(Name.a)] = none
+  var story = stories.handed_in(start)
+  story.play([:save_survey, :put(:a, contents)])
+  if linked_to is some(name) { story.play([:hard_link(name, :a)]) }
+  story.play([:save_survey, :remove(:a)])
+  story.play(steps)
+  story.play([:remove(:a)])
+  if is_copied { story.copy_files() }
+  expect cell_after(story, story.surveys[..2]) == cell_after(story, story.surveys[..1])
+}
+
+test "a file that has gone still counts unless the first survey shows that its name was free" {
+  second = survey_at(later + 1, [busy([work("a.c"), written("try.c", "try", later)])])
+  first = each(
+    survey_at(late, [with_gap("src", quiet([work("a.c")]))]),
+    survey_at(late, [busy([work("a.c")])]),
+    survey_at(late, [group_with("elm", 2, [])]),
+    survey_at(early, [quiet([work("a.c")])]),
+  )
+  expect cell_for("*.c", busy([work("a.c")]), [first, second]) == :changed_later
 }
