@@ -24,6 +24,8 @@
     part of it.
 14. A refused run leaves that file as it was, and doesn't create it.
 15. No depth of folders in one hand-in keeps the other groups from being surveyed.
+16. If the first survey after a group's deadline saw the whole group, and a pattern's files have just the
+    names and contents that it showed to be on time, that cell isn't changed later.
 
 ## Other rules
 - A deadline is an exact moment, and is itself on time: 23:59:30 is late for 23:59. It needs a time
@@ -116,6 +118,9 @@
 - A survey never gives up on a file, however large it is or however long a lease delays it.
 - In a pattern, only `*` is special. A pattern with an empty part, `.` or `..` is refused, and so is
   either of `--gradebook` and `--require` without the other. Patterns change no verdict.
+- A file that has left a name still counts under it, unless the first survey after the deadline shows
+  that name to be absent. That survey doesn't if it found no folder for the group, or couldn't read all
+  of it. The summary names the file either way.
 - A pattern's trailing slash is ignored, so `src/` also matches a file named src.
 - A pattern is unsettled, and not absent, if a match could have lain behind a link that a survey lists
   and that has since gone.

@@ -115,6 +115,9 @@ A pattern's cell is the first that applies:
 | absent | The deadline hasn't passed, or the times or a survey show that no match stood at it. |
 | unsettled | Nothing matches now, but something may have at the deadline. |
 
+If the first survey after the deadline shows that a name was absent, a file that has since had that name
+and left it, such as a scratch file, doesn't count under it.
+
 The standing is the first that applies: `no folder`, `not on roster`, `not due`, and then any cell's
 `absent`, `changed later`, `unsettled` or `on time`. Rows are in the byte order of their names. Files
 in no group's folder have no row, and standard error counts them. A field that begins with `=`, `+`,

@@ -2,7 +2,7 @@
 // is built: gradebook's rows claim it.
 import ./fairness
 import ./findings { GroupFindings }
-import ./history { Case }
+import ./history { Case, Loss }
 import ./instant { Instant }
 import ./mounts
 import ./pattern { Pattern }
@@ -28,14 +28,17 @@ spec fn has_changed(wanted: Pattern, found: GroupFindings, case: Case) -> Bool {
     wanted.matches(file.path) and file.finding.verdict() == :changed_later
   })
     or any loss in found.losses {
-      wanted.matches(loss.then.file.path) and (loss.fate != :missing or saw_everything)
+      counts(loss, wanted) and (loss.fate != :missing or saw_everything)
     }
 }
 
 // No match has gone or been replaced, and none could be out of sight.
 spec fn is_certain(wanted: Pattern, found: GroupFindings, case: Case) -> Bool {
-  hides_nothing(case.group, wanted)
-    and every loss in found.losses { not wanted.matches(loss.then.file.path) }
+  hides_nothing(case.group, wanted) and every loss in found.losses { not counts(loss, wanted) }
+}
+
+spec fn counts(loss: Loss, wanted: Pattern) -> Bool {
+  wanted.matches(loss.then.file.path) and not loss.is_scratch
 }
 
 spec fn hides_nothing(group: Group, wanted: Pattern) -> Bool {

@@ -289,7 +289,11 @@ fn Past.accuses(self, at: Size, deadline: Instant) -> Bool {
 
 // A file that a survey after the deadline saw, and that's missing now or has lost its name to
 // another.
-pub data Loss { then: Sighting, fate: Fate }
+pub data Loss {
+  then: Sighting,
+  fate: Fate,
+  is_scratch: Bool,  // The first survey after the deadline shows that no file had its name.
+}
 
 pub type Fate = missing | replaced(new_name: Text?)
 
@@ -305,13 +309,20 @@ pub fn History.losses(self, now: Group, deadline: Instant) -> List<Loss> {
       if past.saw_in_place(file) { is_kept[at] = true }
     }
 
-    for (at, fate) in past.losses(now, is_kept) {
+    for (at, fate) in past.losses(now, is_kept, path => @shows_absent(path)) {
       path = past.visit.group.files[at].path
-      if not losses.has(path) { losses[path] = Loss { then: past.sight(at, deadline), fate } }
+      if losses.has(path) { continue }
+      losses[path] = Loss { then: past.sight(at, deadline), fate, is_scratch: @shows_absent(path) }
     }
   }
 
   losses.values()
+}
+
+// Whether the first survey after the deadline shows that no file had this name.
+fn History.shows_absent(self, path: Str) -> Bool {
+  first = @pasts.first_where(past => past.visit.taken.began > @case.deadline) else return false
+  first.visit.missed_by is none and first.is_complete and not first.by_path.has(path)
 }
 
 fn Past.saw_in_place(self, file: File) -> Bool {
@@ -321,7 +332,12 @@ fn Past.saw_in_place(self, file: File) -> Bool {
 
 // Gives positions among the visit's files. Each file that has come under a name accounts for one
 // that has left a name: itself if the survey has it, and otherwise any with its contents.
-fn Past.losses(self, now: Group, is_kept: [Bool]) -> List<(Size, Fate)> {
+fn Past.losses(
+  self,
+  now: Group,
+  is_kept: [Bool],
+  is_scratch: fn(Str) -> Bool,
+) -> List<(Size, Fate)> {
   files = @visit.group.files
   var by_inode = Map<Int, Size>()
   for at, file in files { by_inode[file.status.inode] = at }
@@ -338,14 +354,20 @@ fn Past.losses(self, now: Group, is_kept: [Bool]) -> List<(Size, Fate)> {
   }
 
   present = Set.of(now.files.map(file => file.path))
-  var losses = List<(Size, Fate)>()
+  var gone = List<Size>()
   for at, file in files {
     if present.has(file.path) { continue }
 
     // A file that was renamed during that survey may be in it twice.
     last = by_inode[file.status.inode]
     if last != at and file.status.links == 1 and files[last].is_same_file(file) { continue }
-    if arrivals.account_for(file) is none { losses.push((at, :missing)) }
+    gone.push(at)
+  }
+
+  // A scratch file mustn't use up the new name of real work that has the same contents.
+  var losses = List<(Size, Fate)>()
+  for at in gone.sorted_by(at => is_scratch(files[at].path)) {
+    if arrivals.account_for(files[at]) is none { losses.push((at, :missing)) }
   }
 
   for at in replaced {

@@ -18,7 +18,9 @@ pub fn cell(wanted: Pattern, found: GroupFindings, case: Case) -> Cell {
 
   verdicts =
     found.files.filter(file => wanted.matches(file.path)).map(file => file.finding.verdict())
-  fates = found.losses.filter(loss => wanted.matches(loss.then.file.path)).map(loss => loss.fate)
+  fates = found.losses
+    .filter(loss => not loss.is_scratch and wanted.matches(loss.then.file.path))
+    .map(loss => loss.fate)
   is_lost = fates.any(fate => fate is :replaced(_) or case.now.saw_all_names(case.group))
   if verdicts.has(:changed_later) or is_lost { return :changed_later }
   if verdicts.has(:unsettled) or not fates.is_empty() or may_hide(case.group, wanted) {

@@ -112,7 +112,7 @@ class Group:
     def move(self, to): self.top, self.was_moved = self.top.rename(to), True
 
     def pass_deadline(self):
-        self.stood = self.held()
+        self.stood, self.early_surveys = self.held(), set(self.surveyed)
         self.written.clear()
         self.dated_late.clear()
 
@@ -185,10 +185,12 @@ class Group:
         if cell == ON_TIME: assert given == {ON_TIME}
         if cell == ABSENT: assert not did_stand
 
+        views = [view for name, view in self.surveyed.items() if name in earlier and name not in self.early_surveys]
         lost = re.findall('shows that "(.*?)".*(?:hasn\'t been found|has been replaced)', told)
+        if views: lost = [path for path in lost if path in views[0] or self.missed_by.intersection(earlier)]
         assert (cell == CHANGED) == (CHANGED in given or any(matches(pattern, path) for path in lost))
         if given == {ON_TIME}: assert cell in (ON_TIME, CHANGED)
-        if not given and not did_stand and self.prompt in earlier: assert cell in (ABSENT, CHANGED)
+        if not given and not did_stand and self.prompt in earlier: assert cell == ABSENT
 
 
 class Class:
