@@ -322,6 +322,21 @@ def scratch_files_come_between_two_surveys():
         "ash": ALL_ON_TIME, "elm": ALL_ON_TIME, "oak": (ABSENT, ABSENT, ON_TIME), "yew": (CHANGED, ON_TIME, CHANGED)}
 
 
+def a_source_is_renamed_after_a_survey():
+    new_names = {"ash": ".b", "elm": "src/b.c.off", "oak": "src/c.c", "yew": "b.bak"}
+    school = Class(sources_of(*new_names))
+    top = school.top
+    (top / "ash/src/b.c").write_text("late")
+    pause()
+    school.report("--save", survey := school.home / "survey.json")
+    for group, name in new_names.items(): (top / group / "src/b.c").rename(top / group / name)
+    shutil.copy(top / "yew/b.bak", top / "yew/src/b.c")
+    pause()
+    assert school.gradebook("--earlier", survey) == {
+        "ash": (CHANGED, ON_TIME, CHANGED), "elm": (UNSETTLED, ON_TIME, UNSETTLED), "oak": ALL_ON_TIME, "yew": ALL_ON_TIME}
+    assert "shows that" not in school.report("--earlier", survey).text
+
+
 two_groups_save_together()
 one_group_backdates_after_a_touch()
 a_latecomer_arrives_after_a_touch()
@@ -340,3 +355,4 @@ the_output_cannot_be_written()
 one_hand_in_is_very_deep()
 names_keep_their_contents()
 scratch_files_come_between_two_surveys()
+a_source_is_renamed_after_a_survey()
