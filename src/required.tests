@@ -155,3 +155,80 @@ test "a file that has gone still counts unless the first survey shows that its n
   )
   expect cell_for("*.c", busy([work("a.c")]), [first, second]) == :changed_later
 }
+
+fn is_source(file: File) -> Bool { file.path.ends_with(".c") }
+
+test "a cell is on time only if all that the first survey read still has a matching name" (
+  work: [Contents?; 5],
+  before: List<Step>,
+  after: List<Step>,
+  is_copied: Bool,
+) {
+  var story = stories.handed_in(work)
+  story.play(before.first_items(2))
+  story.play([:save_survey])
+  for step in after {
+    story.play([step])
+    var now = copy story
+    if is_copied { now.copy_files() }
+    if cell_after(now, now.surveys) is not :on_time { continue }
+    for then in now.surveys[0].groups[0].files.filter(is_source) {
+      expect now.files.any(file => is_source(file) and file.sha256 == then.sha256)
+    }
+  }
+}
+
+test "a file counts for its cell wherever it's renamed to, and is on time only if it still matches" (
+  are_twins: Bool,
+  edited: Name?,
+  renames: List<(Name, Name, Bool)>,
+) {
+  var story = stories.handed_in([:one, if are_twins { :one } else { :two }, none, :two, none])
+  if edited is some(name) { story.play([:edit_in_place(name, :three)]) }
+  story.play([:save_survey])
+  first = copy story.files
+  for (from, to, is_surveyed) in renames {
+    // Taking a name that a survey saw would be a replacement.
+    if story.surveys.any(saved => saved.groups[0].files.any(file => file.path == to.path)) {
+      continue
+    }
+
+    if story.at(to) is none { story.play([:rename(from, to)]) }
+    if is_surveyed { story.play([:save_survey]) }
+  }
+
+  var expected = Cell.on_time
+  for then in first {
+    now = story.files.first_where(file => file.status.inode == then.status.inode)
+      else panic("nothing is removed")
+    if not is_source(then) and not is_source(now) { continue }
+    if then.status.modified > deadline { expected = :changed_later }
+    if not is_source(now) and expected is :on_time { expected = :unsettled }
+  }
+
+  expect cell_after(story, story.surveys) == expected
+}
+
+test "a late edit that's renamed out still counts if a link takes its name" {
+  edited = written("b.c", "late", late - 1)
+  saved = survey_at(late, [quiet([edited])])
+  var stand_in = link("b.c")
+  stand_in.status.inode = 1
+  expect cell_for("*.c", busy([File { ..edited, path: ".b" }, stand_in]), [saved]) == :changed_later
+}
+
+test "a file that was renamed during a survey counts under both of its names" {
+  var twice = work("b.c")
+  twice.status.inode = 1
+  (path, expected) = each(("c.c", Cell.on_time), (".b", Cell.unsettled))
+  files: List<File> = [work("a.c"), File { ..twice, path }]
+  expect cell_for("*.c", busy(files), [survey_at(late, [quiet([twice] + files)])]) == expected
+}
+
+test "in a copy of the class, twins have left a pattern only if fewer match than did" {
+  var story = stories.handed_in([:one, :one, none, :one, none])
+  (twin, expected) = each((Name.x, Cell.on_time), (Name.a, Cell.unsettled))
+  story.play([:save_survey, :rename(:b, :c), :rename(twin, :y)])
+  story.copy_files()
+  expect cell_after(story, story.surveys) == expected
+}
