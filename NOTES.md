@@ -26,6 +26,8 @@
 15. No depth of folders in one hand-in keeps the other groups from being surveyed.
 16. If the first survey after a group's deadline saw the whole group, and a pattern's files have just the
     names and contents that it showed to be on time, that cell isn't changed later.
+17. A cell is on time only if every matching file that that survey read still has its contents under a
+    matching name.
 
 ## Other rules
 - A deadline is an exact moment, and is itself on time: 23:59:30 is late for 23:59. It needs a time
@@ -121,6 +123,11 @@
 - A file that has left a name still counts under it, unless the first survey after the deadline shows
   that name to be absent. That survey doesn't if it found no folder for the group, or couldn't read all
   of it. The summary names the file either way.
+- A file that's been renamed out of a pattern is followed by its inode, or else by its contents. So it
+  counts even if a copy has a new name that matches. If another file from the survey has taken its old
+  name, the cell is changed later, as for any replacement.
+- Where twins or hard links can't be told apart, one has been renamed out of a pattern only if fewer of
+  them match than did. It's changed later if any of them is.
 - A pattern's trailing slash is ignored, so `src/` also matches a file named src.
 - A pattern is unsettled, and not absent, if a match could have lain behind a link that a survey lists
   and that has since gone.

@@ -115,8 +115,12 @@ A pattern's cell is the first that applies:
 | absent | The deadline hasn't passed, or the times or a survey show that no match stood at it. |
 | unsettled | Nothing matches now, but something may have at the deadline. |
 
-If the first survey after the deadline shows that a name was absent, a file that has since had that name
-and left it, such as a scratch file, doesn't count under it.
+A file that a survey after the deadline saw under a matching name still counts once it's been renamed out
+of the pattern. It counts as changed later if that's its verdict, and otherwise as unsettled. A file that
+has left a name doesn't count under it in just two cases:
+- The first survey after the deadline shows that the name was absent, as for a scratch file.
+- The name holds the same contents that a survey saw under it, in whatever file. That has to be the
+  survey that saw this file there, or an earlier one from after the deadline.
 
 The standing is the first that applies: `no folder`, `not on roster`, `not due`, and then any cell's
 `absent`, `changed later`, `unsettled` or `on time`. Rows are in the byte order of their names. Files

@@ -4,7 +4,7 @@ part proofs/findings
 import ./deadlines { Deadlines }
 import ./fairness
 import ./harms
-import ./history { Case, History, Loss }
+import ./history { Case, History, Loss, Move }
 import ./instant { Instant }
 import ./sighting { Visit }
 import ./survey { File, Group, Period, Survey }
@@ -17,6 +17,7 @@ pub data GroupFindings {
   deadline: Instant,
   files: List<Judged>,
   losses: List<Loss>,
+  moves: List<Move>,
   full_listing: Period?,  // an earlier survey that saw every name that stood at the deadline
 }
 
@@ -181,10 +182,12 @@ fn judge_group(now: Visit, past: History) -> GroupFindings {
   deadline = past.case.deadline
   files = now.group.files.map(file => judge_file(file, now, past))
   gaps = now.group.gaps.map(gap => Judged { path: gap.path, finding: :unexamined(gap) })
+  history.Departures { losses, moves } = past.departures(now.group, deadline)
   GroupFindings {
     deadline,
     files: files + gaps,
-    losses: past.losses(now.group, deadline),
+    losses,
+    moves,
     full_listing: past.full_listing(deadline),
   }
 }

@@ -2,7 +2,7 @@
 // is built: gradebook's rows claim it.
 import ./fairness
 import ./findings { GroupFindings }
-import ./history { Case, Loss }
+import ./history { Case, Loss, Move }
 import ./instant { Instant }
 import ./mounts
 import ./pattern { Pattern }
@@ -27,14 +27,29 @@ spec fn has_changed(wanted: Pattern, found: GroupFindings, case: Case) -> Bool {
   (any file in found.files {
     wanted.matches(file.path) and file.finding.verdict() == :changed_later
   })
+    or (any move in found.moves { is_withdrawal(move, wanted) and was_changed(move, found) })
     or any loss in found.losses {
       counts(loss, wanted) and (loss.fate != :missing or saw_everything)
     }
 }
 
-// No match has gone or been replaced, and none could be out of sight.
+// No match has gone, been replaced or been renamed out, and none could be out of sight.
 spec fn is_certain(wanted: Pattern, found: GroupFindings, case: Case) -> Bool {
-  hides_nothing(case.group, wanted) and every loss in found.losses { not counts(loss, wanted) }
+  hides_nothing(case.group, wanted)
+    and (every loss in found.losses { not counts(loss, wanted) })
+    and every move in found.moves { not is_withdrawal(move, wanted) }
+}
+
+// Fewer of these files have a matching name than did.
+spec fn is_withdrawal(move: Move, wanted: Pattern) -> Bool {
+  move.new_names.count(name => wanted.matches(name))
+    < move.old_names.count(name => wanted.matches(name))
+}
+
+pub spec fn was_changed(move: Move, found: GroupFindings) -> Bool {
+  any file in found.files {
+    move.new_names.has(file.path) and file.finding.verdict() == :changed_later
+  }
 }
 
 spec fn counts(loss: Loss, wanted: Pattern) -> Bool {

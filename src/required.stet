@@ -1,7 +1,7 @@
 // Says what became of the work that a pattern asks of one group.
 import ./findings { GroupFindings }
 import ./grading
-import ./history { Case }
+import ./history { Case, Move }
 import ./pattern { Pattern }
 import ./survey { Group, Survey }
 
@@ -22,8 +22,15 @@ pub fn cell(wanted: Pattern, found: GroupFindings, case: Case) -> Cell {
     .filter(loss => not loss.is_scratch and wanted.matches(loss.then.file.path))
     .map(loss => loss.fate)
   is_lost = fates.any(fate => fate is :replaced(_) or case.now.saw_all_names(case.group))
-  if verdicts.has(:changed_later) or is_lost { return :changed_later }
-  if verdicts.has(:unsettled) or not fates.is_empty() or may_hide(case.group, wanted) {
+  withdrawn = found.moves.filter(move => leaves(move, wanted))
+  if verdicts.has(:changed_later) or is_lost or any_changed_later(withdrawn, found) {
+    return :changed_later
+  }
+
+  if verdicts.has(:unsettled)
+      or not fates.is_empty()
+      or not withdrawn.is_empty()
+      or may_hide(case.group, wanted) {
     return :unsettled
   }
 
@@ -33,6 +40,19 @@ pub fn cell(wanted: Pattern, found: GroupFindings, case: Case) -> Cell {
   } else {
     :unsettled
   }
+}
+
+// Whether one of the files has been renamed out of the pattern.
+fn leaves(move: Move, wanted: Pattern) -> Bool {
+  move.old_names.count(name => wanted.matches(name))
+    > move.new_names.count(name => wanted.matches(name))
+}
+
+fn any_changed_later(moves: [Move], found: GroupFindings) -> Bool {
+  claim result == any move in moves { grading.was_changed(move, found) }
+
+  names = Set.of(moves.flat_map(move => move.new_names))
+  found.files.any(file => file.finding.verdict() is :changed_later and names.has(file.path))
 }
 
 // Whether a match could lie behind a link, or in something that couldn't be examined.

@@ -186,10 +186,31 @@ class Group:
         if cell == ABSENT: assert not did_stand
 
         views = [view for name, view in self.surveyed.items() if name in earlier and name not in self.early_surveys]
+        def counts(path): return path in views[0] or self.missed_by.intersection(earlier)
+
         lost = re.findall('shows that "(.*?)".*(?:hasn\'t been found|has been replaced)', told)
-        if views: lost = [path for path in lost if path in views[0] or self.missed_by.intersection(earlier)]
-        assert (cell == CHANGED) == (CHANGED in given or any(matches(pattern, path) for path in lost))
-        if given == {ON_TIME}: assert cell in (ON_TIME, CHANGED)
+        has_changed = CHANGED in given or any(matches(pattern, path) and counts(path) for path in lost)
+
+        # What a survey saw under a matching name counts where it is now. So may a copy that's all
+        # that's left of it.
+        now = self.held()
+        left = [then for at, view in enumerate(views) for path, then in view.items()
+                if matches(pattern, path) and counts(path)
+                and not any(path in now and path in seen and seen[path].contents == now[path].contents
+                            for seen in views[:at + 1])]
+        others = {path: file for path, file in now.items() if not matches(pattern, path)}
+        withdrawn = {verdicts[path] for path, file in others.items() if file in left}
+        copies = {verdicts[path] for path, file in others.items() for then in left
+                  if then.contents == file.contents and then not in now.values()}
+        if has_changed or CHANGED in withdrawn: assert cell == CHANGED
+        elif cell == CHANGED: assert CHANGED in copies
+        elif withdrawn: assert cell == UNSETTLED
+        elif given == {ON_TIME} and not copies: assert cell == ON_TIME
+
+        # Rule 17.
+        if cell == ON_TIME and views:
+            kept = {file.contents for path, file in now.items() if matches(pattern, path)}
+            assert all(then.contents in kept for path, then in views[0].items() if matches(pattern, path))
         if not given and not did_stand and self.prompt in earlier: assert cell == ABSENT
 
 
