@@ -1,10 +1,7 @@
 # Notes
 
 ## Open questions
-- **Should `--output` replace a survey, or write in the class folder?** The ticket has FILE replaced
-  without asking, but rule 6 outranks it, so both are refused.
-- **Should `--output` replace the run's own roster?** It does, like any other file, since no rule
-  protects a roster.
+None.
 
 ## Rules that always hold
 1. A late status change alone is never called a late edit.
@@ -137,6 +134,7 @@
 - The gradebook's lines end in LF. A pattern with a line break is quoted in the header.
 - `--output` is refused if its file is in the class folder once links are followed, is a hard link to
   a hand-in's file, is the one that `--save` names, or holds a survey, even one that the run wasn't given.
+  So is the run's own roster, under any name or link, unless that's a pipe or a terminal.
 - An output file that can't be read may be a survey, so it counts as one that can't be written.
 - If the disk fails just after the output file has been replaced, the exit code is 3, though the file may
   hold the whole new result. The message says that it may or may not have been done.

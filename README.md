@@ -61,7 +61,8 @@ Three things to watch for:
 `--output FILE`, or `-o FILE`, writes the report or the gradebook to FILE in place of printing it.
 `--output -` prints it. FILE is created or replaced without asking, but its folder has to exist. Unlike
 with the shell's `>`, FILE holds either what it held before or the whole new result, and a refused run
-leaves it alone. A FILE that's in the class folder, or that's a survey, is refused.
+leaves it alone. A FILE that's in the class folder, or that's a survey or the run's own roster, is
+refused.
 
 The exit code is 0 whatever the verdicts are. It's 1 if something couldn't be examined, 2 for bad
 input, and 3 if the survey, the report or the gradebook couldn't be written. FILE is still written with
@@ -204,9 +205,9 @@ Proved of the gradebook:
 Proved of the files that a run writes:
 - A run that's refused, with exit code 2, writes no file.
 - A file is written only after a check has found it to be outside the class folder. It's replaced only
-  after checks have also found it to be neither a survey nor a hard link to a hand-in. That the checks
-  recognize those is only tested. They follow links first, so a link that leads out of the class folder
-  passes, and `--output` replaces what it leads to.
+  after checks have also found it to be neither a survey, the roster nor a hard link to a hand-in. That
+  the checks recognize those is only tested. They follow links first, so a link that leads out of the
+  class folder passes, and `--output` replaces what it leads to.
 - A survey is saved only under a name that was free. Files are written only by library calls that save
   a regular file whole or not at all.
 

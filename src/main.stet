@@ -62,12 +62,13 @@ spec fn is_outside_class(path: Path) -> Bool {
 // A new file's name was free, and lies outside the class folder.
 claim before io.save_new(path) { is_outside_class(path) }
 
-// What's replaced, once links are followed, is neither a hand-in nor a survey.
+// What's replaced, once links are followed, is neither a hand-in, the roster nor a survey.
 claim before io.save_or_print(out) {
   out is some(path)
     and file_details.resolve_link returned path
     and is_outside_class(path)
     and last output.is_linked_to_hand_in(path) returned false
+    and last output.is_roster(path, _) returned false
     and last output.holds_survey(path) returned false
 }
 
@@ -94,7 +95,7 @@ fn run(options: Options) {
   due.check_groups(known) catch e { fail mistaken(e) }
   for saved in earlier { check_level(saved, now) }
   destination = options.output?.file()
-  if destination is some(file) { check_output(file, options.save, class, now) }
+  if destination is some(file) { check_output(file, options, now) }
 
   // Nothing is refused from here on.
   if options.save is some(file) { save(now, file.path()) }
@@ -105,7 +106,12 @@ fn run(options: Options) {
     report.write(now, earlier, due, listed, local)
   }
 
-  if destination is some(file) { write_result(text, file, class, now) } else { print_result(text) }
+  if destination is some(file) {
+    write_result(text, file, options, now)
+  } else {
+    print_result(text)
+  }
+
   if options.gradebook { mention_loose_files(now) }
   check_complete(now, depth)
 }
@@ -173,17 +179,20 @@ fn check_level(saved: Survey, now: Survey) {
   }
 }
 
-fn check_output(file: cli.File, new_survey: cli.File?, class: Path, now: Survey) {
+fn check_output(file: cli.File, options: Options, now: Survey) {
   name = wording.name(file.text())
   {
     target = output.target_of(file.path())
-    if new_survey is some(other) and output.is_same_name(target, other.path()) {
+    if options.save is some(other) and output.is_same_name(target, other.path()) {
       fail refusal("\"{name}\": --save and --output name the same file")
     }
 
-    if output.find_clash(target, class, now) is some(clash) {
-      fail refusal("\"{name}\": {clash.message}")
+    clash = output.find_clash(target, options.class.path(), now, options.roster?.path()) else return
+    if clash is :roster and options.roster is some(listed) {
+      fail refusal("\"{name}\": {clash.message}, \"{wording.name(listed.text())}\"")
     }
+
+    fail refusal("\"{name}\": {clash.message}")
   } catch io.Error(_) {
     // A file that can't be examined isn't refused, so the survey is still saved. The write checks
     // again, and reports it.
@@ -205,8 +214,8 @@ fn print_result(text: Str) {
   }
 }
 
-fn write_result(text: Str, file: cli.File, class: Path, now: Survey) {
-  output.write(text, file.path(), class, now) catch e {
+fn write_result(text: Str, file: cli.File, options: Options, now: Survey) {
+  output.write(text, file.path(), options.class.path(), now, options.roster?.path()) catch e {
     reason: Text = match e {
       Clash(clash) => clash.message
       io.Error(failure) => "{failure.reason.error()}"

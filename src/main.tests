@@ -958,15 +958,43 @@ test "an output file that may be a survey, but can't be read, is kept" with scen
   })
 }
 
-test "an output file that's no survey is replaced, even if it's the roster" with scenarios {
+test "an output file that's no survey is replaced, even if it was another run's roster"
+    with scenarios {
   with_files(two_hand_ins, () => {
     write_file("grades.csv", each("", "\{", `{"groups": []}`))
     expect run_command("{grade_reports} -o grades.csv") == CommandResult {}
     expect read_file("grades.csv") == grades
 
     write_file("roster.txt", "ash\nelm\n")
-    expect run_command("{grade_reports} --roster roster.txt -o roster.txt") == CommandResult {}
+    write_file("copy.txt", "ash\nelm\n")
+    expect run_command("{grade_reports} --roster copy.txt -o roster.txt") == CommandResult {}
     expect read_file("roster.txt") == grades
+  })
+}
+
+test "an output file never replaces the run's roster, under any name" with scenarios {
+  with_files(["ash/report.txt", "elm/report.txt"], () => {
+    listed = "ash\nelm=2099-01-11 09:00Z\n"
+    write_file("roster.txt", listed)
+    on_disk(() => file_details.make_symlink("roster.txt", "soft"))
+    on_disk(() => file_details.make_hard_link("roster.txt", "hard"))
+    given = each("roster.txt", "soft", "hard")
+    name = each("roster.txt", "./class/../roster.txt", "soft", "hard")
+    expect is_refused(
+      "{each(grade_reports, survey_class)} --roster {given} --save first.json -o {name}",
+      "\"{name}\": the output can't replace the roster, \"{given}\"",
+    )
+    on_disk(() => {
+      expect io.read_text("soft") == listed and io.read_text("hard") == listed
+    })
+
+    expect read_file("first.json") is none
+    expect run_command("{grade_reports} --roster roster.txt").stdout == """
+      group,deadline,standing,report.txt
+      ash,2099-01-08 17:00:00 UTC,not due,on time
+      elm,2099-01-11 09:00:00 UTC,not due,on time
+
+      """
   })
 }
 

@@ -9,15 +9,17 @@ pub table Clash  | message: Str {
   in_class       | "the output has to be kept outside the class folder"
   linked_hand_in | "the output can't be a hard link to a file in the class folder"
   survey         | "the output can't replace a survey"
+  roster         | "the output can't replace the roster"
 }
 
 // Where a save would go. It follows a link even to a name that's free, which is_within doesn't.
 pub fn target_of(path: Path) -> Path { file_details.resolve_link(path) }
 
 // `now` is this run's survey of `class`.
-pub fn find_clash(target: Path, class: Path, now: Survey) -> Clash? {
+pub fn find_clash(target: Path, class: Path, now: Survey, roster: Path?) -> Clash? {
   if io.is_within(target, class) { return :in_class }
   if is_linked_to_hand_in(target, now) { return :linked_hand_in }
+  if is_roster(target, roster) { return :roster }
   if holds_survey(target) { :survey } else { none }
 }
 
@@ -37,6 +39,11 @@ fn is_linked_to_hand_in(path: Path, now: Survey) -> Bool {
   })
 }
 
+// A terminal can serve as both, since writing to it replaces nothing.
+fn is_roster(path: Path, roster: Path?) -> Bool {
+  roster is some(own) and io.stat(path)?.kind == :file and io.is_same_file(path, own)
+}
+
 // Whether --earlier could read the file. A pipe or a device isn't opened.
 fn holds_survey(path: Path) -> Bool {
   if io.stat(path)?.kind != :file { return false }
@@ -49,16 +56,16 @@ fn holds_survey(path: Path) -> Bool {
   true
 }
 
-pub fn write(text: Str, path: Path, class: Path, now: Survey) {
+pub fn write(text: Str, path: Path, class: Path, now: Survey, roster: Path?) {
   target = target_of(path)
 
   // Another run may save a survey under a name that's free now, and a plain save would replace it.
   if not io.exists(target) {
-    if find_clash(target, class, now) is some(clash) { fail clash }
+    if find_clash(target, class, now, roster) is some(clash) { fail clash }
     if create(target, text) { return }
   }
 
-  if find_clash(target, class, now) is some(clash) { fail clash }
+  if find_clash(target, class, now, roster) is some(clash) { fail clash }
   io.save_or_print(target, add => add(text))
 }
 

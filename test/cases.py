@@ -240,6 +240,16 @@ def the_output_is_aimed_at_the_evidence():
     assert evidence() == before
 
 
+def the_roster_comes_from_standard_input():
+    school = Class(work_of("ash"), outside=["old.txt"])
+    (roster := school.home / "roster.txt").write_text("ash\n")
+    for name, code in ("roster.txt", 2), ("old.txt", 0):
+        with open(roster) as stdin:
+            assert school.exit_code("--roster", "/dev/stdin", "-o", school.home / name, stdin=stdin) == code, name
+    assert school.exit_code("--roster", "/dev/stdin", "-o", school.home / "old.txt", input=b"ash\n") == 0
+    assert roster.read_text() == "ash\n"
+
+
 def the_output_is_a_link_or_a_pipe():
     school = Class(work_of("ash"), outside=["marks/old.txt"])
     for name in "old.txt", "new.txt":
@@ -350,6 +360,7 @@ one_of_two_sources_is_removed()
 the_roster_and_the_folders_differ()
 a_listed_name_is_not_utf8()
 the_output_is_aimed_at_the_evidence()
+the_roster_comes_from_standard_input()
 the_output_is_a_link_or_a_pipe()
 the_output_cannot_be_written()
 one_hand_in_is_very_deep()
