@@ -1,7 +1,12 @@
 # Notes
 
 ## Open questions
-None.
+- **Should a first survey that couldn't read all of a group show that a name was absent?** It doesn't,
+  even if what it missed is far from that name. So a scratch file can still make a group changed later if
+  the group also has an unreadable file or a folder that's too deep.
+- **What if a touch begins in a group whose extension ends before the touch has left it?** The files that
+  it reached first look spared, so the other groups are changed later. The times are those of a group
+  that handed in at the last moment.
 
 ## Rules that always hold
 1. A late status change alone is never called a late edit.

@@ -110,8 +110,8 @@ A pattern's cell is the first that applies:
 
 | Cell | Meaning |
 |-|-|
-| changed later | A matching file has that verdict, hasn't been found or has been replaced. |
-| unsettled | A matching file has that verdict or may have gone, or a match could lie behind a link or in something that couldn't be examined. |
+| changed later | A matching file has that verdict, even if it's been renamed out since, or hasn't been found or has been replaced. |
+| unsettled | A matching file has that verdict, has been renamed out or may have gone, or a match could lie behind a link or in something that couldn't be examined. |
 | on time | Some file matches. |
 | absent | The deadline hasn't passed, or the times or a survey show that no match stood at it. |
 | unsettled | Nothing matches now, but something may have at the deadline. |
@@ -195,12 +195,16 @@ Proved of who is accused:
 
 Proved of the gradebook:
 - Every group that's listed or found has exactly one row, with its own deadline. There are no other rows.
-- Cells and standings follow the rules above, given the verdicts and the report's list of what has gone
-  or been replaced. That list is only tested, and it can make a cell changed later even if every
-  matching file is on time. Which paths a pattern matches is only tested too.
+- Cells and standings follow the rules above, given the verdicts and the lists of what has gone, been
+  replaced or been renamed. Those lists are only tested, with both cases of a file that doesn't count, and
+  they can make a cell changed later even if every matching file is on time. Which paths a pattern matches
+  is only tested too.
 - A group stands on time only if every pattern matches a file, and every matching file is on time.
 - After the deadline, a pattern is absent only if a survey, this one or an earlier one, shows every name
   that the group had at the deadline. No such survey has a match, or a link that could hide one.
+
+Proved of a survey: it holds no folder whose path within its group's is over 1,024 bytes,
+except as one that couldn't be examined.
 
 Proved of the files that a run writes:
 - A run that's refused, with exit code 2, writes no file.
@@ -211,8 +215,8 @@ Proved of the files that a run writes:
 - A survey is saved only under a name that was free. Files are written only by library calls that save
   a regular file whole or not at all.
 
-The proofs stop at the surveys on one side, and at the verdicts and the rows on the other. They take
-the list of trusted file systems as given. These are only tested:
+Otherwise the proofs stop at the surveys on one side, and at the verdicts and the rows on the other. They
+take the list of trusted file systems as given. These are only tested:
 - Reading the folders and the deadlines, telling which file system a file is on, and refusing a survey
   of a folder above or below the class's. A simulation fails the disk during a survey, and checks
   that no file is lost or later accused. Other tests overwrite a file and swap a folder during one.
@@ -227,6 +231,10 @@ the list of trusted file systems as given. These are only tested:
   change across the class is recognized in the other cases, or excuses loose files.
 - The groups' summaries, the lists of what has gone or been replaced, and all of the report's wording
   and layout. So it's only tested that a renamed file is never called missing.
+- That a cell is on time only if every matching file that the first survey after the deadline read still
+  has its contents under a matching name, and that work which is just as that survey showed it on time
+  isn't changed later. Tests play drawn edits, renames, links and removals between surveys.
+- That a deep hand-in doesn't keep the other groups from being surveyed.
 - The link between the times and what really happened. test/histories.py plays random edits,
   backdating, copies, renames and moves on a real disk, with extensions, renamed and late group
   folders, and a chmod, a touch and a copy of the class. It checks the verdicts against what was done,
