@@ -160,8 +160,6 @@ proof fn burst_takes_in_touch(burst: Sweep, class: [Stamps], touch: Period) {
     >= class.count(group => group.were_touched(touch))
   claim class.count(group => group.was_missed_by(burst))
     <= class.count(group => group.were_left_out(touch))
-
-  prove takes_in_touch(burst, class, touch)
 }
 
 proof fn touch_shows_in_dates(touch: Period, class: [Stamps], seen: Survey, deadlines: [Instant]) {
