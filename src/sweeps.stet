@@ -297,6 +297,17 @@ fn stretched_to_loose(
   if sweeps.is_empty() or loose.times.is_empty() { return none }
   burst = try bursts_among(class + [loose]).first_where(burst => loose.was_swept_by(burst))
   inner = try sweeps.first_where(sweep => burst.covers(sweep.from))
+
+  // The prover takes much longer to get from the sorted times back to the files by itself.
+  prove every time: Instant {
+    if burst.from <= time <= burst.to {
+      any group in seen.groups { was_busy(group, time) }
+    }
+  } by {
+    prove has_just_before(loose.times, time)
+      or any stamps in class { has_just_before(stamps.times, time) }
+  }
+
   Sweep { ..inner, from: burst.from, to: burst.to }
 }
 
