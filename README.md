@@ -131,7 +131,37 @@ in no group's folder have no row, and standard error counts them. A field that b
 ## What it takes for granted
 The clocks are right, and no group has root. The kernel stamps times up to a few milliseconds early,
 and may not stamp a write through a memory mapping that was already open. Only a survey from
-between the deadline and that write catches it. NOTES.md has the finer rules and the open questions.
+between the deadline and that write catches it. NOTES.md has the finer rules.
+
+## Known limits
+A group can be marked down wrongly:
+- A survey of another assignment can make the whole gradebook changed later, with no warning.
+- A hidden folder such as .git is a group, so a touch of `class/*` that spares it gets the others accused.
+- A misspelled name on a roster isn't refused, so its group loses any extension on that line.
+- Decomposed accents, as a Mac may write them, don't match composed ones.
+- A renamed link is called missing in a copy of the class, which is an exception to NOTES.md's rule 8. A
+  restore from a backup can get links called replaced, and `touch -h` of the class can accuse the links
+  that it reaches last.
+- A touch of the class gets groups accused if it began in a group whose extension ended before the touch
+  had left it. So can a slow one, if a group then removes the files that it spent over 10 seconds on.
+- A first survey that couldn't read all of a group shows no name to be absent, so a scratch file can make
+  that group changed later.
+
+Late work can pass:
+- A required name that's first used after the deadline can be on time, as after `mv draft.txt report.txt`.
+- With no survey from after the deadline, contents that one saw before it can come back late and be on
+  time. That goes for an old draft, and for any empty file if another has gone.
+- A late removal that comes before the first survey after the deadline goes unnoticed in the gradebook,
+  even if an older survey saw the file.
+- A group that makes its folder late, or swaps it for a copy, is only unsettled for what it writes in the
+  next hour. A link that takes a file's name is only unsettled too, and the summary can say that no file
+  is missing.
+
+And these change no verdict:
+- `--output` replaces a survey that's been cut short.
+- The evidence for a plain copy can say that it kept its date.
+- The shell's `<(…)` and `>(…)` fail with "access is denied", and so does an `--output` that's a link to
+  /dev/stdout. /dev/stdin and /dev/stdout themselves work.
 
 ## What's proved, and what's tested
 The proofs are about the verdicts and the gradebook's rows, given what this run's survey and the earlier

@@ -181,7 +181,7 @@ class Group:
         given = {verdict for path, verdict in verdicts.items() if matches(pattern, path)}
         did_stand = any(matches(pattern, path) for path in self.stood)
 
-        # Rules 10 and 11.
+        # Rules 9 and 10.
         if cell == ON_TIME: assert given == {ON_TIME}
         if cell == ABSENT: assert not did_stand
 
@@ -207,7 +207,7 @@ class Group:
         elif withdrawn: assert cell == UNSETTLED
         elif given == {ON_TIME} and not copies: assert cell == ON_TIME
 
-        # Rule 17.
+        # The last part of rule 9.
         if cell == ON_TIME and views:
             kept = {file.contents for path, file in now.items() if matches(pattern, path)}
             assert all(then.contents in kept for path, then in views[0].items() if matches(pattern, path))
@@ -298,7 +298,7 @@ class Class:
         printed = self.run("--gradebook", *(f"--require={pattern}" for pattern in PATTERNS), *options)
         _, *rows = csv.reader(printed.splitlines())
         groups = sorted(self.groups, key=lambda group: group.top.name)
-        assert [row[0] for row in rows] == [group.top.name for group in groups]  # Rule 12.
+        assert [row[0] for row in rows] == [group.top.name for group in groups]  # Rule 11.
         for group, (_, deadline, standing, *cells) in zip(groups, rows):
             assert f", due {deadline}" in self.told[group.top]
             assert standing == min(cells, key=[ABSENT, CHANGED, UNSETTLED, ON_TIME].index)
