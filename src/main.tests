@@ -1122,3 +1122,45 @@ test "a pause in which nothing is touched still splits a touch" with scenarios {
       == List.filled(4, "changed later,changed later,changed later")
   })
 }
+
+const two_reports: [Str] = ["ash/report.txt", "elm/report.txt"]
+
+test "a date alone, a stray extension, an output among the work and other JSON are refused"
+    with scenarios {
+  with_files(two_reports, () => {
+    write_file("notes.json", "\{\"groups\": []}\n")
+    due = "class --deadline '2099-01-08 17:00Z'"
+    expect is_refused("class --deadline 2027-01-08", "time of day")
+    expect is_refused("{due} --extension 'yew=2099-01-11 09:00Z'", "yew")
+    expect is_refused("{due} --output class/ash/report.txt", "outside")
+    expect is_refused("{due} --earlier notes.json", "notes.json")
+  })
+}
+
+test "only * is special in a pattern, with a survey or without" with scenarios {
+  with_files(["ash/a?.txt", "ash/[ab].c", "elm/ab.txt", "elm/a.c"], () => {
+    arguments = "{gradebook_not_due} --require 'a?.txt' --require '[ab].c' --require 'a*'"
+    stdout = """
+      group,deadline,standing,a?.txt,[ab].c,a*
+      ash,2099-01-08 17:00:00 UTC,not due,on time,on time,on time
+      elm,2099-01-08 17:00:00 UTC,not due,absent,absent,on time
+
+      """
+    expect run_command("{arguments} --save friday.json") == CommandResult { stdout }
+    expect is_refused("{arguments} --output friday.json", "survey")
+    expect run_command("{arguments} --earlier friday.json") == CommandResult { stdout }
+  })
+}
+
+test "a name on a roster may end in a slash, and may have an equals sign" with scenarios {
+  with_files(["ash/report.txt", "e=mc2/report.txt"], () => {
+    write_file("roster.txt", "ash/\ne=mc2/=2099-01-11 09:00+01:00\n")
+    stdout = """
+      group,deadline,standing,report.txt
+      ash,2099-01-08 17:00:00 UTC,not due,on time
+      e=mc2,2099-01-11 08:00:00 UTC,not due,on time
+
+      """
+    expect run_command("{grade_reports} --roster roster.txt") == CommandResult { stdout }
+  })
+}
