@@ -6,6 +6,7 @@ import ./fairness
 import ./harms
 import ./history { Case, History, Loss, Move }
 import ./instant { Instant }
+import ./matching
 import ./sighting { Visit }
 import ./survey { File, Group, Period, Survey }
 import ./sweeps
@@ -122,7 +123,7 @@ pub fn judge_class(now: Survey, earlier: [Survey], deadlines: Deadlines) -> List
     }
   }
 
-  records = history.records_of(earlier, now, deadlines)
+  records = matching.records_of(earlier, now, deadlines)
   swept = sweeps.find(now, now.groups.map(group => deadlines.for_group(group.name)))
   List.filled_by(now.groups.size, at => {
     group = now.groups[at]

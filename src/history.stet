@@ -1,43 +1,15 @@
-// Finds a group's folder and its files in earlier surveys, even if they've been renamed since.
+// Looks up each of a group's files in the earlier surveys, even if it's been renamed since.
 part proofs/history
 
 import ./deadlines { Deadlines }
 import ./fairness
 import ./instant { Instant }
+import ./matching { Record }
 import ./mounts
 import ./sighting { Sighting, Visit }
 import ./survey { File, Group, Identity, Period, Survey }
 import ./sweeps { Swept }
 import ./verdict { Look, Replacement, Verdict }
-
-// An earlier survey, with what swept each of its groups.
-pub data Record { survey: read Survey, swept: List<Swept> }
-
-// Returns the records in the order that they were taken.
-pub fn records_of(earlier: [Survey], now: Survey, deadlines: Deadlines) -> List<Record> {
-  claim result.size == earlier.size and are_records_of(result, earlier, now, deadlines)
-
-  var records = earlier.map(saved => record_of(saved, now, deadlines))
-  records.sort_by(record => record.survey.taken.began)
-  records
-}
-
-fn record_of(saved: Survey, now: Survey, deadlines: Deadlines) -> Record {
-  claim result.survey == saved and has_true_sweeps(result, now, deadlines)
-
-  due = saved.groups.map(group => deadline_today(group, saved, now, deadlines))
-  prove due == fairness.deadlines_in(saved, now, deadlines)
-  Record { survey: saved, swept: sweeps.find(saved, due) }
-}
-
-// Extensions go by the names that the groups have now, which an earlier survey may not know.
-fn deadline_today(then: Group, saved: Survey, now: Survey, deadlines: Deadlines) -> Instant {
-  if find_group(then, saved, now) is some(at) { return deadlines.for_group(now.groups[at].name) }
-
-  // A roster can give an extension to a group that has gone, unless another has taken its name.
-  if now.groups.any(group => group.name == then.name) { return deadlines.common }
-  deadlines.for_group(then.name)
-}
 
 // One group of the survey `now`, with all that it's judged by.
 pub data Case {
@@ -75,11 +47,14 @@ type Past {
 }
 
 pub fn of_group(case: Case, records: [Record]) -> History {
-  proved require are_records_of(records, case.earlier, case.now, case.deadlines)
+  proved require matching.are_records_of(records, case.earlier, case.now, case.deadlines)
   claim result.case == case
 
   missed = records
-    .filter(record => record.survey.taken.began > case.deadline and misses(record.survey, case))
+    .filter(
+      record => record.survey.taken.began > case.deadline
+        and matching.is_missed(case.group, case.now, record.survey)
+    )
     .map(record => record.survey.taken)
   prove every taken in missed {
     any saved in case.earlier { saved.taken == taken and fairness.was_missed_by(saved, case) }
@@ -106,7 +81,7 @@ pub fn of_group(case: Case, records: [Record]) -> History {
       any saved in case.earlier { past.is_from(saved, case) }
     }
 
-    at = find_group(case.group, case.now, record.survey) else continue
+    at = matching.find_group(case.group, case.now, record.survey) else continue
     taken = record.survey.taken
     missed_by = missed.last_where(other => other.began < taken.began)
     visit = Visit { group: record.survey.groups[at], taken, swept: record.swept[at], missed_by }
@@ -117,24 +92,6 @@ pub fn of_group(case: Case, records: [Record]) -> History {
   }
 
   History { pasts, missed_by: missed.last(), case }
-}
-
-// A namesake can vouch for the contents that it held, but not for where this folder was.
-fn misses(saved: Survey, case: Case) -> Bool {
-  if case.group.name == survey.loose_files { return false }
-  at = find_group(case.group, case.now, saved) else return true
-  saved.groups[at].is_other_folder(case.group)
-}
-
-// Finds a group of the survey `from` among those of another. A renamed folder is known by its
-// inode, and a copied one by its name, unless the folder of that name is another group's.
-pub fn find_group(wanted: Group, from: Survey, among: Survey) -> Size? {
-  claim result == fairness.place_of(wanted, from, among)
-
-  if among.groups.find_where(group => group.is_same_folder(wanted)) is some(at) { return at }
-  among.groups.find_where(group => {
-    group.name == wanted.name and not from.groups.any(rival => rival.is_same_folder(group))
-  })
 }
 
 fn past_of(take visit: Visit, saved: Survey, case: Case) -> Past {

@@ -3,8 +3,8 @@ import zone { Zone }
 import ./deadlines { Deadlines }
 import ./evidence
 import ./findings { GroupFindings, Judged }
-import ./history
 import ./instant
+import ./matching
 import ./roster { Roster }
 import ./summary
 import ./survey { Group, Survey }
@@ -23,7 +23,7 @@ pub fn write(
   for saved in earlier {
     report.add("{comparison(saved, now, local)}\n")
     for group in saved.groups {
-      if history.find_group(group, saved, now) is not none { continue }
+      if matching.find_group(group, saved, now) is not none { continue }
       report.add(
         "  {title(group)}: in that survey with {group.files.size.with_noun("file")}, but gone now.\n"
       )

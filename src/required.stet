@@ -2,6 +2,7 @@
 import ./findings { GroupFindings }
 import ./grading
 import ./history { Case, Move }
+import ./matching
 import ./pattern { Pattern }
 import ./survey { Group, Survey }
 
@@ -72,7 +73,7 @@ fn is_ruled_out(wanted: Pattern, case: Case) -> Bool {
 }
 
 fn stood_in_earlier(wanted: Pattern, saved: Survey, case: Case) -> Bool? {
-  at = try history.find_group(case.group, case.now, saved)
+  at = try matching.find_group(case.group, case.now, saved)
   stood(wanted, saved.groups[at], saved, case)
 }
 

@@ -1,39 +1,6 @@
 // Ties the indexes and looks of a History to the surveys that it was made from.
 part of history
 
-spec fn are_records_of(
-  records: [Record],
-  earlier: [Survey],
-  now: Survey,
-  deadlines: Deadlines,
-) -> Bool {
-  (every j in 0..records.size {
-    every i in 0..j {
-      records[i].survey.taken.began <= records[j].survey.taken.began
-    }
-  })
-    and (every record in records { has_true_sweeps(record, now, deadlines) })
-    and (every record in records { earlier.has(record.survey) })
-    and (every saved in earlier {
-      any record in records { record.survey == saved }
-    })
-}
-
-spec fn has_true_sweeps(record: Record, now: Survey, deadlines: Deadlines) -> Bool {
-  opaque
-
-  every at, swept in record.swept {
-    if swept.writes is some(sweep) {
-      sweeps.rewrote_class(
-        sweep,
-        record.survey,
-        fairness.deadlines_in(record.survey, now, deadlines),
-        at,
-      )
-    }
-  }
-}
-
 spec fn are_in_order(pasts: [Past]) -> Bool {
   every j in 0..pasts.size {
     every i in 0..j { pasts[i].visit.taken.began <= pasts[j].visit.taken.began }
