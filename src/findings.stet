@@ -43,13 +43,7 @@ pub fn judge_class(now: Survey, earlier: [Survey], deadlines: Deadlines) -> List
   // Each verdict rests on the file's own times, or on its group's part of a survey that was given.
   claim every at, group in now.groups {
     every index, file in group.files {
-      fairness.is_fair(result[at].files[index].finding, file, Case {
-        group,
-        now,
-        earlier,
-        deadlines,
-        deadline: result[at].deadline,
-      })
+      fairness.is_fair(result[at].files[index].finding, file, Case(group, now, earlier, deadlines))
     }
   }
 
@@ -65,7 +59,7 @@ pub fn judge_class(now: Survey, earlier: [Survey], deadlines: Deadlines) -> List
           now.groups.map(each => deadlines.for_group(each.name)),
           at,
         ),
-        Case { group, now, earlier, deadlines, deadline: result[at].deadline },
+        Case(group, now, earlier, deadlines),
       )
     }
   }
@@ -73,13 +67,11 @@ pub fn judge_class(now: Survey, earlier: [Survey], deadlines: Deadlines) -> List
   // No status change gets a file accused, no date clears late work, and no classmate excuses it.
   claim every at, group in now.groups {
     every index, file in group.files {
-      harms.is_harmless(result[at].files[index].finding.verdict(), file, Case {
-        group,
-        now,
-        earlier,
-        deadlines,
-        deadline: result[at].deadline,
-      })
+      harms.is_harmless(
+        result[at].files[index].finding.verdict(),
+        file,
+        Case(group, now, earlier, deadlines),
+      )
     }
   }
 
@@ -95,13 +87,11 @@ pub fn judge_class(now: Survey, earlier: [Survey], deadlines: Deadlines) -> List
   // The teacher is told if other work was under a file's name just after the deadline.
   claim every at, group in now.groups {
     every index, file in group.files {
-      harms.hides_no_replacement(result[at].files[index].finding, file, Case {
-        group,
-        now,
-        earlier,
-        deadlines,
-        deadline: result[at].deadline,
-      })
+      harms.hides_no_replacement(
+        result[at].files[index].finding,
+        file,
+        Case(group, now, earlier, deadlines),
+      )
     }
   }
 
@@ -127,8 +117,7 @@ pub fn judge_class(now: Survey, earlier: [Survey], deadlines: Deadlines) -> List
   swept = sweeps.find(now, now.groups.map(group => deadlines.for_group(group.name)))
   List.filled_by(now.groups.size, at => {
     group = now.groups[at]
-    deadline = deadlines.for_group(group.name)
-    past = history.of_group(Case { group, now, earlier, deadlines, deadline }, records)
+    past = history.of_group(Case(group, now, earlier, deadlines), records)
     judge_group(
       Visit { group, taken: now.taken, swept: swept[at], missed_by: past.missed_by },
       past,

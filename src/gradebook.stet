@@ -61,7 +61,7 @@ spec fn Gradebook.is_right(self, row: Row, found: [GroupFindings]) -> Bool {
 }
 
 spec fn Gradebook.is_graded(self, row: Row, group: Group, found: GroupFindings) -> Bool {
-  case = Case { group, now: @now, earlier: @earlier, deadlines: @deadlines, deadline: row.deadline }
+  case = Case(group, @now, @earlier, @deadlines)
   is_unlisted = @roster is some(listed) and not listed.groups.has(group.name)
   row.cells.size == @patterns.size
     and (every at, wanted in @patterns { grading.is_right(row.cells[at], wanted, found, case) })
@@ -91,14 +91,7 @@ fn Gradebook.row(self, name: Str, found: [GroupFindings]) -> Row {
   deadline = @deadlines.for_group(name)
   at = @now.groups.find_where(group => group.name == name)
     else return Row { group: name, deadline, standing: :no_folder, cells: [] }
-  case = Case {
-    group: @now.groups[at],
-    now: @now,
-    earlier: @earlier,
-    deadlines: @deadlines,
-    deadline,
-  }
-
+  case = Case(@now.groups[at], @now, @earlier, @deadlines)
   cells = @patterns.map(wanted => required.cell(wanted, found[at], case))
   row = Row { group: name, deadline, standing: @standing(name, deadline, cells), cells }
   prove every index, wanted in @patterns {

@@ -20,6 +20,14 @@ pub data Case {
   deadline: Instant,
 }
 
+pub fn Case.new(group: Group, now: Survey, earlier: [Survey], deadlines: Deadlines) -> Case {
+  // The claims on the findings and the gradebook make their cases here too.
+  claim result.group == group and result.now == now and result.earlier == earlier
+  claim result.deadlines == deadlines and result.deadline == deadlines.for_group(group.name)
+
+  Case { group, now, earlier, deadlines, deadline: deadlines.for_group(group.name) }
+}
+
 // One group's part of the earlier surveys.
 pub type History {
   pasts: List<Past>,

@@ -14,7 +14,7 @@ fn cell_for(
   deadlines = Deadlines { common: deadline }
   found = findings.judge_class(seen, earlier, deadlines)[0]
   wanted = pattern.parse(text) else panic("a valid pattern")
-  cell(wanted, found, Case { group: seen.groups[0], now: seen, earlier, deadlines, deadline })
+  cell(wanted, found, Case(seen.groups[0], seen, earlier, deadlines))
 }
 
 fn work(path: Str) -> File { written(path, path, early) }
