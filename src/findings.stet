@@ -169,15 +169,14 @@ fn judge_group(now: Visit, past: History) -> GroupFindings {
     is_right(result.files[index].finding, file, now, past.case)
   }
 
-  deadline = past.case.deadline
   files = now.group.files.map(file => judge_file(file, now, past))
   gaps = now.group.gaps.map(gap => Judged { path: gap.path, finding: :unexamined(gap) })
-  history.Departures { losses, moves } = past.departures(now.group, deadline)
+  history.Departures { losses, moves } = past.departures()
   GroupFindings {
-    deadline,
+    deadline: past.case.deadline,
     files: files + gaps,
     losses,
     moves,
-    full_listing: past.full_listing(deadline),
+    full_listing: past.full_listing(),
   }
 }

@@ -49,7 +49,7 @@ pub type History {
 type Past {
   visit: Visit,
   by_path: Map<Text, Size>,
-  departed: Map<Text, Size>,       // by checksum, for contents that are no longer at their old path
+  dislodged: Map<Text, Size>,      // by checksum, for contents that are no longer at their old path
   unaccused: Map<Identity, Size>,  // the files that weren't seen as late writes
   is_complete: Bool,
 }
@@ -106,10 +106,10 @@ fn past_of(take visit: Visit, saved: Survey, case: Case) -> Past {
   claim result.visit == old visit
     and result.is_complete == fairness.was_read_whole(result.visit.group, saved)
   claim is_index(result.by_path, result.visit.group.files, result.visit.group.files.size)
-  claim has_departures(
-    result.departed, result.visit.group.files, result.visit.group.files.size, case,
+  claim has_dislodged(
+    result.dislodged, result.visit.group.files, result.visit.group.files.size, case,
   )
-  claim every _, at in result.departed {
+  claim every _, at in result.dislodged {
     speaks_fairly(at, result.visit, result.visit.group.files.size, case)
   }
 
@@ -117,28 +117,28 @@ fn past_of(take visit: Visit, saved: Survey, case: Case) -> Past {
 
   present = Map.of(case.group.files, file => (file.path, file.sha256))
   files = visit.group.files
-  var by_path = Map<Text, Size>(), departed = Map<Text, Size>()
+  var by_path = Map<Text, Size>(), dislodged = Map<Text, Size>()
   for at, file in files {
-    invariant has_departures(departed, files, at, case)
-    invariant every _, place in departed { speaks_fairly(place, visit, at, case) }
+    invariant has_dislodged(dislodged, files, at, case)
+    invariant every _, place in dislodged { speaks_fairly(place, visit, at, case) }
 
     by_path[file.path] = at
     checksum = file.sha256 else continue
     if present.get(file.path) is some(kept) and kept == checksum { continue }
 
     // Files with the same contents can't be told apart, so none may answer for a later one.
-    if departed.get(checksum) is some(rival)
+    if dislodged.get(checksum) is some(rival)
         and Int(verdict_of(files[rival], visit, case.deadline))
           >= Int(verdict_of(file, visit, case.deadline)) {
       continue
     }
 
-    departed[checksum] = at
+    dislodged[checksum] = at
   }
 
   is_complete = saw_everything(visit.group, saved)
   unaccused = unaccused_in(visit, case.deadline)
-  Past { visit, by_path, departed, unaccused, is_complete }
+  Past { visit, by_path, dislodged, unaccused, is_complete }
 }
 
 fn unaccused_in(visit: Visit, deadline: Instant) -> Map<Identity, Size> {
@@ -215,7 +215,7 @@ fn Past.look(self, file: File, case: Case) -> Look? {
   itself = if file.identity() is some(identity) { @unaccused.get(identity) } else { none }
 
   // A late copy never answers for a file that the survey saw under another name.
-  source = match @departed.get(checksum) {
+  source = match @dislodged.get(checksum) {
     some(twin) => if @accuses(twin, deadline) { itself else twin } else { twin }
     none => itself
   }
@@ -272,7 +272,9 @@ pub data Departures { losses: List<Loss>, moves: List<Move> }
 
 // Each lost file is as it was first seen, and no move is from a scratch file's name. A name that
 // holds what one survey saw there has lost nothing, whatever its inode or later surveys say.
-pub fn History.departures(self, now: Group, deadline: Instant) -> Departures {
+pub fn History.departures(self) -> Departures {
+  now = @case.group
+  deadline = @case.deadline
   var losses = Map<Text, Loss>(), moves = List<Move>(), is_kept = List.filled(now.files.size, false)
   for past in @pasts {
     if past.visit.taken.began <= deadline { continue }
@@ -370,7 +372,7 @@ fn Past.departures(
 fn Past.was_replaced(self, then: File, file: File, is_known: Bool) -> Bool {
   if then.is_same_file(file) or then.status.is_same_inode(file.status) { return false }
   is_known
-    or (file.sha256 is some(checksum) and then.sha256 != checksum and @departed.has(checksum))
+    or (file.sha256 is some(checksum) and then.sha256 != checksum and @dislodged.has(checksum))
 }
 
 // The names that files have come under since a survey, with the old ones that they account for.
@@ -403,7 +405,7 @@ fn Move.pair(edit self, old_name: Str) -> Text? {
 }
 
 // Returns a survey that saw all the names that the group had at the deadline.
-pub fn History.full_listing(self, deadline: Instant) -> Period? {
-  past = try @pasts.first_where(past => past.visit.taken.began > deadline)
-  if past.visit.group.has_same_names_since(deadline) { past.visit.taken } else { none }
+pub fn History.full_listing(self) -> Period? {
+  past = try @pasts.first_where(past => past.visit.taken.began > @case.deadline)
+  if past.visit.group.has_same_names_since(@case.deadline) { past.visit.taken } else { none }
 }

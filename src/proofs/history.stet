@@ -22,8 +22,8 @@ spec fn Past.is_from(self, saved: Survey, case: Case) -> Bool {
         })
     and @is_complete == fairness.was_read_whole(@visit.group, saved)
     and is_index(@by_path, @visit.group.files, @visit.group.files.size)
-    and has_departures(@departed, @visit.group.files, @visit.group.files.size, case)
-    and (every _, at in @departed { speaks_fairly(at, @visit, @visit.group.files.size, case) })
+    and has_dislodged(@dislodged, @visit.group.files, @visit.group.files.size, case)
+    and (every _, at in @dislodged { speaks_fairly(at, @visit, @visit.group.files.size, case) })
     and has_unaccused(@unaccused, @visit, @visit.group.files.size, case.deadline)
 }
 
@@ -47,12 +47,12 @@ spec fn has_unaccused(
     })
 }
 
-// `departed` has the contents of those of the first `count` files that have left their paths.
-spec fn has_departures(departed: Map<Text, Size>, files: [File], count: Int, case: Case) -> Bool {
-  (every checksum, at in departed { at < files.size and files[at].sha256 == checksum })
+// `dislodged` has the contents of those of the first `count` files that have left their paths.
+spec fn has_dislodged(dislodged: Map<Text, Size>, files: [File], count: Int, case: Case) -> Bool {
+  (every checksum, at in dislodged { at < files.size and files[at].sha256 == checksum })
     and (every at, file in files {
       if at < count and file.sha256 is some(checksum) and fairness.has_left(file, case.group) {
-        departed.has(checksum)
+        dislodged.has(checksum)
       }
     })
 }
