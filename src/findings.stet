@@ -2,9 +2,10 @@
 part proofs/findings
 
 import ./deadlines { Deadlines }
+import ./departures { Departures, Loss, Move }
 import ./fairness
 import ./harms
-import ./history { Case, History, Loss, Move }
+import ./history { Case, History }
 import ./instant { Instant }
 import ./matching
 import ./sighting { Visit }
@@ -171,7 +172,7 @@ fn judge_group(now: Visit, past: History) -> GroupFindings {
 
   files = now.group.files.map(file => judge_file(file, now, past))
   gaps = now.group.gaps.map(gap => Judged { path: gap.path, finding: :unexamined(gap) })
-  history.Departures { losses, moves } = past.departures()
+  Departures { losses, moves } = departures.of_group(past)
   GroupFindings {
     deadline: past.case.deadline,
     files: files + gaps,

@@ -1,8 +1,9 @@
 // What a cell of the gradebook has to rest on, stated on the findings and the surveys. Nothing here
 // is built: gradebook's rows claim it.
+import ./departures { Loss, Move }
 import ./fairness
 import ./findings { GroupFindings }
-import ./history { Case, Loss, Move }
+import ./history { Case }
 import ./instant { Instant }
 import ./mounts
 import ./pattern { Pattern }

@@ -45,13 +45,14 @@ pub type History {
   }
   claim are_in_order(@pasts)
 
-// The maps give positions among the visit's files.
-type Past {
-  visit: Visit,
-  by_path: Map<Text, Size>,
-  dislodged: Map<Text, Size>,      // by checksum, for contents that are no longer at their old path
+// One group's part of one earlier survey. The maps give positions among the visit's files.
+pub type Past {
+  pub readonly visit: Visit,
+  pub readonly by_path: Map<Text, Size>,
+  // by checksum, for contents that are no longer at their old path
+  pub readonly dislodged: Map<Text, Size>,
   unaccused: Map<Identity, Size>,  // the files that weren't seen as late writes
-  is_complete: Bool,
+  pub readonly is_complete: Bool,
 }
 
 pub fn of_group(case: Case, records: [Record]) -> History {
@@ -175,6 +176,17 @@ fn saw_everything(group: Group, saved: Survey) -> Bool {
     and group.folders.all(folder => folder.status.changed < saved.taken.began)
 }
 
+// Returns the surveys from after the deadline, oldest first.
+pub fn History.after_deadline(self) -> [Past] {
+  @pasts[@pasts.count(past => past.visit.taken.began <= @case.deadline)..]
+}
+
+// Returns a survey that saw all the names that the group had at the deadline.
+pub fn History.full_listing(self) -> Period? {
+  first = try @after_deadline().first()
+  if first.visit.group.has_same_names_since(@case.deadline) { first.visit.taken } else { none }
+}
+
 // Returns the oldest look first, and leaves out a survey that can't tell.
 pub fn History.looks(self, file: File) -> List<Look> {
   claim are_looks_at(result, file, @case)
@@ -244,168 +256,10 @@ fn Past.look(self, file: File, case: Case) -> Look? {
   :different(then)
 }
 
-fn Past.sight(self, at: Size, deadline: Instant) -> Sighting {
+pub fn Past.sight(self, at: Size, deadline: Instant) -> Sighting {
   @visit.sight(@visit.group.files[at], deadline)
 }
 
 fn Past.accuses(self, at: Size, deadline: Instant) -> Bool {
   verdict_of(@visit.group.files[at], @visit, deadline) is :changed_later
-}
-
-// A file that a survey after the deadline saw, and that's missing now or has lost its name to
-// another.
-pub data Loss {
-  then: Sighting,
-  fate: Fate,
-  is_scratch: Bool,  // The first survey after the deadline shows that no file had its name.
-}
-
-pub type Fate = missing | replaced(new_name: Text?)
-
-pub fn Loss.is_gone(self) -> Bool { @fate is :missing | :replaced(none) }
-
-// The names that files have left since a survey after the deadline, and those that they may have
-// now. Several share a move if they can't be told apart, as hard links can't.
-pub data Move { old_names: List<Text> = [], new_names: List<Text> = [] }
-
-pub data Departures { losses: List<Loss>, moves: List<Move> }
-
-// Each lost file is as it was first seen, and no move is from a scratch file's name. A name that
-// holds what one survey saw there has lost nothing, whatever its inode or later surveys say.
-pub fn History.departures(self) -> Departures {
-  now = @case.group
-  deadline = @case.deadline
-  var losses = Map<Text, Loss>(), moves = List<Move>(), is_kept = List.filled(now.files.size, false)
-  for past in @pasts {
-    if past.visit.taken.began <= deadline { continue }
-    for at, file in now.files {
-      if past.saw_in_place(file) { is_kept[at] = true }
-    }
-
-    (lost, moved) = past.departures(now, is_kept, path => @shows_absent(path))
-    for (at, fate) in lost {
-      path = past.visit.group.files[at].path
-      if losses.has(path) { continue }
-      losses[path] = Loss { then: past.sight(at, deadline), fate, is_scratch: @shows_absent(path) }
-    }
-
-    for move in take moved {
-      old_names = move.old_names.filter(path => not @shows_absent(path))
-      if not old_names.is_empty() { moves.push(Move { ..move, old_names }) }
-    }
-  }
-
-  Departures { losses: losses.values(), moves }
-}
-
-// Whether the first survey after the deadline shows that no file had this name.
-fn History.shows_absent(self, path: Str) -> Bool {
-  first = @pasts.first_where(past => past.visit.taken.began > @case.deadline) else return false
-  first.visit.missed_by is none and first.is_complete and not first.by_path.has(path)
-}
-
-fn Past.saw_in_place(self, file: File) -> Bool {
-  named = @by_path.get(file.path) else return false
-  file.sha256 is not none and @visit.group.files[named].sha256 == file.sha256
-}
-
-// Gives the losses by their positions among the visit's files. Each file that has come under a name
-// accounts for one that has left a name: itself if the survey has it, or else any with its
-// contents.
-fn Past.departures(
-  self,
-  now: Group,
-  is_kept: [Bool],
-  is_scratch: fn(Str) -> Bool,
-) -> (List<(Size, Fate)>, List<Move>) {
-  files = @visit.group.files
-  var by_inode = Map<Int, Size>()
-  for at, file in files { by_inode[file.status.inode] = at }
-
-  var arrivals = Arrivals {}, replaced = List<Size>(), overwritten = List<Size>()
-  for index, file in now.files {
-    is_known = by_inode.get(file.status.inode) is some(at) and files[at].is_same_file(file)
-    if @by_path.get(file.path) is some(named) {
-      if not @was_replaced(files[named], file, is_known) {
-        if not is_kept[index] and not files[named].is_same_file(file) { overwritten.push(named) }
-        continue
-      }
-
-      if not is_kept[index] { replaced.push(named) }
-    }
-
-    arrivals.add(file, is_known)
-  }
-
-  present = Set.of(now.files.map(file => file.path))
-  var gone = List<Size>(), moves = List<Move>()
-  for at, file in files {
-    if present.has(file.path) { continue }
-
-    // A file that was renamed during that survey may be in it twice.
-    last = by_inode[file.status.inode]
-    if last != at and file.status.links == 1 and files[last].is_same_file(file) {
-      moves.push(Move { old_names: [file.path], new_names: [files[last].path] })
-    } else {
-      gone.push(at)
-    }
-  }
-
-  // A scratch file mustn't use up the new name of real work that has the same contents.
-  var losses = List<(Size, Fate)>()
-  for at in gone.sorted_by(at => is_scratch(files[at].path)) {
-    if arrivals.account_for(files[at]) is none { losses.push((at, :missing)) }
-  }
-
-  for at in replaced {
-    losses.push((at, :replaced(arrivals.account_for(files[at]))))
-  }
-
-  // Such a file is no loss, since its name has a verdict, but it may have been renamed first.
-  for at in overwritten { _ = arrivals.account_for(files[at]) }
-
-  (losses, moves + arrivals.by_inode.values() + arrivals.by_contents.values())
-}
-
-// Whether `file`, which has the name of `then`, is one that the survey saw under another.
-// `is_known` says that the survey has it by its inode.
-fn Past.was_replaced(self, then: File, file: File, is_known: Bool) -> Bool {
-  if then.is_same_file(file) or then.status.is_same_inode(file.status) { return false }
-  is_known
-    or (file.sha256 is some(checksum) and then.sha256 != checksum and @dislodged.has(checksum))
-}
-
-// The names that files have come under since a survey, with the old ones that they account for.
-type Arrivals { by_inode: Map<Int, Move> = Map(), by_contents: Map<Text, Move> = Map() }
-
-fn Arrivals.add(edit self, file: File, is_known: Bool) {
-  if is_known {
-    @by_inode.get_or_insert(file.status.inode, Move {}).new_names.push(file.path)
-  } else if file.sha256 is some(checksum) {
-    @by_contents.get_or_insert(checksum, Move {}).new_names.push(file.path)
-  }
-}
-
-// Returns the new name of a file that the survey saw, and uses that name up.
-fn Arrivals.account_for(edit self, then: File) -> Text? {
-  if edit @by_inode.get(then.status.inode) is some(move) and move.pair(then.path) is some(name) {
-    return name
-  }
-
-  edit move = @by_contents.get(try then.sha256) else return none
-  move.pair(then.path)
-}
-
-// Adds an old name if a new one is left for it, and returns that.
-fn Move.pair(edit self, old_name: Str) -> Text? {
-  unused = @new_names.size - @old_names.size
-  if unused <= 0 { return none }
-  @old_names.push(old_name)
-  @new_names[unused - 1]
-}
-
-// Returns a survey that saw all the names that the group had at the deadline.
-pub fn History.full_listing(self) -> Period? {
-  past = try @pasts.first_where(past => past.visit.taken.began > @case.deadline)
-  if past.visit.group.has_same_names_since(@case.deadline) { past.visit.taken } else { none }
 }

@@ -1,7 +1,8 @@
 // Says what became of the work that a pattern asks of one group.
+import ./departures { Move }
 import ./findings { GroupFindings }
 import ./grading
-import ./history { Case, Move }
+import ./history { Case }
 import ./matching
 import ./pattern { Pattern }
 import ./survey { Group, Survey }

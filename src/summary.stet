@@ -1,6 +1,6 @@
 // Says what can be established about a group's work as a whole.
+import ./departures { Loss }
 import ./findings { GroupFindings }
-import ./history { Loss }
 import ./survey { Group, Status, Survey }
 import ./verdict { Finding, Verdict }
 import ./wording { Times }
