@@ -5,11 +5,7 @@ import ./survey { File, Group }
 
 // A file that a survey after the deadline saw, and that's missing now or has lost its name to
 // another.
-pub data Loss {
-  then: Sighting,
-  fate: Fate,
-  is_scratch: Bool,  // The first survey after the deadline shows that no file had its name.
-}
+pub data Loss { then: Sighting, fate: Fate }
 
 pub type Fate = missing | replaced(new_name: Text?)
 
@@ -19,43 +15,51 @@ pub fn Loss.is_gone(self) -> Bool { @fate is :missing | :replaced(none) }
 // now. Several share a move if they can't be told apart, as hard links can't.
 pub data Move { old_names: List<Text> = [], new_names: List<Text> = [] }
 
-pub data Departures { losses: List<Loss>, moves: List<Move> }
+pub data Departures {
+  losses: List<Loss> = [],
+  moves: List<Move> = [],
+  // Later surveys saw these names, but the first one after the deadline shows that no file had
+  // them.
+  scratch_names: Set<Text> = Set(),
+}
 
-// Each lost file is as it was first seen, and no move is from a scratch file's name. A name that
-// holds what one survey saw there has lost nothing, whatever its inode or later surveys say.
+// Each lost file is as it was first seen. A name that holds what one survey saw there has lost
+// nothing, whatever its inode or later surveys say.
 pub fn of_group(history: History) -> Departures {
+  pasts = history.after_deadline()
+  if pasts.is_empty() { return Departures {} }
+  scratch_names = names_absent_from(pasts[0], pasts[1..])
   now = history.case.group
-  deadline = history.case.deadline
   var losses = Map<Text, Loss>(), moves = List<Move>(), is_kept = List.filled(now.files.size, false)
-  for past in history.after_deadline() {
+  for past in pasts {
     for at, file in now.files {
       if saw_in_place(past, file) { is_kept[at] = true }
     }
 
-    (lost, moved) = since(past, now, is_kept, path => shows_absent(history, path))
+    (lost, moved) = since(past, now, is_kept, scratch_names)
     for (at, fate) in lost {
       path = past.visit.group.files[at].path
       if losses.has(path) { continue }
-      losses[path] = Loss {
-        then: past.sight(at, deadline),
-        fate,
-        is_scratch: shows_absent(history, path),
-      }
+      losses[path] = Loss { then: past.sight(at, history.case.deadline), fate }
     }
 
-    for move in take moved {
-      old_names = move.old_names.filter(path => not shows_absent(history, path))
-      if not old_names.is_empty() { moves.push(Move { ..move, old_names }) }
+    moves += moved.filter(move => not move.old_names.is_empty())
+  }
+
+  Departures { losses: losses.values(), moves, scratch_names }
+}
+
+// Returns the names in the `later` surveys that `first` shows no file to have had.
+fn names_absent_from(first: Past, later: [Past]) -> Set<Text> {
+  var names = Set<Text>()
+  if first.visit.missed_by is not none or not first.is_complete { return names }
+  for past in later {
+    for file in past.visit.group.files {
+      if not first.by_path.has(file.path) { names.add(file.path) }
     }
   }
 
-  Departures { losses: losses.values(), moves }
-}
-
-// Whether the first survey after the deadline shows that no file had this name.
-fn shows_absent(history: History, path: Str) -> Bool {
-  first = history.after_deadline().first() else return false
-  first.visit.missed_by is none and first.is_complete and not first.by_path.has(path)
+  names
 }
 
 fn saw_in_place(past: Past, file: File) -> Bool {
@@ -70,7 +74,7 @@ fn since(
   past: Past,
   now: Group,
   is_kept: [Bool],
-  is_scratch: fn(Str) -> Bool,
+  scratch_names: Set<Text>,
 ) -> (List<(Size, Fate)>, List<Move>) {
   files = past.visit.group.files
   var by_inode = Map<Int, Size>()
@@ -107,7 +111,7 @@ fn since(
 
   // A scratch file mustn't use up the new name of real work that has the same contents.
   var losses = List<(Size, Fate)>()
-  for at in gone.sorted_by(at => is_scratch(files[at].path)) {
+  for at in gone.sorted_by(at => scratch_names.has(files[at].path)) {
     if arrivals.account_for(files[at]) is none { losses.push((at, :missing)) }
   }
 

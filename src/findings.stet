@@ -2,7 +2,7 @@
 part proofs/findings
 
 import ./deadlines { Deadlines }
-import ./departures { Departures, Loss, Move }
+import ./departures { Departures }
 import ./fairness
 import ./harms
 import ./history { Case, History }
@@ -18,8 +18,7 @@ pub data Judged { path: Text, finding: Finding }
 pub data GroupFindings {
   deadline: Instant,
   files: List<Judged>,
-  losses: List<Loss>,
-  moves: List<Move>,
+  departures: Departures,
   full_listing: Period?,  // an earlier survey that saw every name that stood at the deadline
 }
 
@@ -172,12 +171,10 @@ fn judge_group(now: Visit, past: History) -> GroupFindings {
 
   files = now.group.files.map(file => judge_file(file, now, past))
   gaps = now.group.gaps.map(gap => Judged { path: gap.path, finding: :unexamined(gap) })
-  Departures { losses, moves } = departures.of_group(past)
   GroupFindings {
     deadline: past.case.deadline,
     files: files + gaps,
-    losses,
-    moves,
+    departures: departures.of_group(past),
     full_listing: past.full_listing(),
   }
 }

@@ -202,7 +202,7 @@ test "the files that are reported missing are those that were removed" (stories:
 
 fn missing_paths(now: [File], saved: survey.Survey) -> List<Text> {
   seen = survey_at(deadline + 2 * day, [group_with("ash", 1, now)])
-  judge_class(seen, [saved], Deadlines { common: deadline })[0].losses
+  judge_class(seen, [saved], Deadlines { common: deadline })[0].departures.losses
     .map(loss => loss.then.file.path)
 }
 
@@ -216,7 +216,9 @@ test "nothing has gone from a name that holds what the first survey saw there" (
   story.play(steps)
   if is_copied { story.copy_files() }
   first = story.surveys[0].groups[0].files
-  for loss in judge_class(story.seen(), story.surveys, Deadlines { common: deadline })[0].losses {
+  for loss in judge_class(story.seen(), story.surveys, Deadlines {
+    common: deadline,
+  })[0].departures.losses {
     now = story.files.first_where(file => file.path == loss.then.file.path) else continue
     expect now.sha256 != loss.then.file.sha256
     expect not first.any(then => (then.path, then.sha256) == (now.path, now.sha256))

@@ -1,6 +1,6 @@
 // What a cell of the gradebook has to rest on, stated on the findings and the surveys. Nothing here
 // is built: gradebook's rows claim it.
-import ./departures { Loss, Move }
+import ./departures { Move }
 import ./fairness
 import ./findings { GroupFindings }
 import ./history { Case }
@@ -28,23 +28,25 @@ spec fn has_changed(wanted: Pattern, found: GroupFindings, case: Case) -> Bool {
   (any file in found.files {
     wanted.matches(file.path) and file.finding.verdict() == :changed_later
   })
-    or (any move in found.moves { is_withdrawal(move, wanted) and was_changed(move, found) })
-    or any loss in found.losses {
-      counts(loss, wanted) and (loss.fate != :missing or saw_everything)
+    or (any move in found.departures.moves {
+      is_withdrawal(move, wanted, found) and was_changed(move, found)
+    })
+    or any loss in found.departures.losses {
+      counts(loss.then.file.path, wanted, found) and (loss.fate != :missing or saw_everything)
     }
 }
 
 // No match has gone, been replaced or been renamed out, and none could be out of sight.
 spec fn is_certain(wanted: Pattern, found: GroupFindings, case: Case) -> Bool {
   hides_nothing(case.group, wanted)
-    and (every loss in found.losses { not counts(loss, wanted) })
-    and every move in found.moves { not is_withdrawal(move, wanted) }
+    and (every loss in found.departures.losses { not counts(loss.then.file.path, wanted, found) })
+    and every move in found.departures.moves { not is_withdrawal(move, wanted, found) }
 }
 
 // Fewer of these files have a matching name than did.
-spec fn is_withdrawal(move: Move, wanted: Pattern) -> Bool {
+spec fn is_withdrawal(move: Move, wanted: Pattern, found: GroupFindings) -> Bool {
   move.new_names.count(name => wanted.matches(name))
-    < move.old_names.count(name => wanted.matches(name))
+    < move.old_names.count(name => counts(name, wanted, found))
 }
 
 pub spec fn was_changed(move: Move, found: GroupFindings) -> Bool {
@@ -53,8 +55,8 @@ pub spec fn was_changed(move: Move, found: GroupFindings) -> Bool {
   }
 }
 
-spec fn counts(loss: Loss, wanted: Pattern) -> Bool {
-  wanted.matches(loss.then.file.path) and not loss.is_scratch
+spec fn counts(old_name: Text, wanted: Pattern, found: GroupFindings) -> Bool {
+  wanted.matches(old_name) and not found.departures.scratch_names.has(old_name)
 }
 
 spec fn hides_nothing(group: Group, wanted: Pattern) -> Bool {

@@ -43,7 +43,7 @@ pub fn write(
 
   for at, found in findings.judge_class(now, earlier, deadlines) {
     group = now.groups[at]
-    if is_empty_loose_group(group) and found.losses.is_empty() { continue }
+    if is_empty_loose_group(group) and found.departures.losses.is_empty() { continue }
     times = Times { local, deadline: found.deadline }
     report.add("\n{heading(group, deadlines, times)}\n")
     for sentence in summary.sentences(found, group, now, times) { report.add("  {sentence}\n") }

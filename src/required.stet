@@ -20,11 +20,11 @@ pub fn cell(wanted: Pattern, found: GroupFindings, case: Case) -> Cell {
 
   verdicts =
     found.files.filter(file => wanted.matches(file.path)).map(file => file.finding.verdict())
-  fates = found.losses
-    .filter(loss => not loss.is_scratch and wanted.matches(loss.then.file.path))
+  fates = found.departures.losses
+    .filter(loss => counts(loss.then.file.path, wanted, found))
     .map(loss => loss.fate)
   is_lost = fates.any(fate => fate is :replaced(_) or case.now.saw_all_names(case.group))
-  withdrawn = found.moves.filter(move => leaves(move, wanted))
+  withdrawn = found.departures.moves.filter(move => leaves(move, wanted, found))
   if verdicts.has(:changed_later) or is_lost or any_changed_later(withdrawn, found) {
     return :changed_later
   }
@@ -44,9 +44,14 @@ pub fn cell(wanted: Pattern, found: GroupFindings, case: Case) -> Cell {
   }
 }
 
+// Whether a file that has left this name still counts for the pattern.
+fn counts(old_name: Str, wanted: Pattern, found: GroupFindings) -> Bool {
+  not found.departures.scratch_names.has(old_name) and wanted.matches(old_name)
+}
+
 // Whether one of the files has been renamed out of the pattern.
-fn leaves(move: Move, wanted: Pattern) -> Bool {
-  move.old_names.count(name => wanted.matches(name))
+fn leaves(move: Move, wanted: Pattern, found: GroupFindings) -> Bool {
+  move.old_names.count(name => counts(name, wanted, found))
     > move.new_names.count(name => wanted.matches(name))
 }
 

@@ -18,7 +18,7 @@ pub fn sentences(found: GroupFindings, group: Group, now: Survey, times: Times) 
   saw_all_names = now.saw_all_names(group)
   [tally(found)]
     + finished_elsewhere(found)
-    + found.losses.map(loss => of_loss(loss, saw_all_names, times))
+    + found.departures.losses.map(loss => of_loss(loss, saw_all_names, times))
     + [completeness(found, group, times)]
     + whereabouts(group, now.status, times)
 }
@@ -70,7 +70,7 @@ fn completeness(found: GroupFindings, group: Group, times: Times) -> Text {
   }
 
   if found.full_listing is some(taken) {
-    others = if found.losses.any(loss => loss.is_gone()) { "no other" } else { "none" }
+    others = if found.departures.losses.any(loss => loss.is_gone()) { "no other" } else { "none" }
     return "{times.survey(taken)}, lists every file that stood at the deadline, and {others} is missing."
   }
 
