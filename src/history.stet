@@ -48,7 +48,7 @@ pub type History {
 // One group's part of one earlier survey. The maps give positions among the visit's files.
 pub type Past {
   pub readonly visit: Visit,
-  pub readonly by_path: Map<Text, Size>,
+  by_path: Map<Text, Size>,
   // by checksum, for contents that are no longer at their old path
   pub readonly dislodged: Map<Text, Size>,
   unaccused: Map<Identity, Size>,  // the files that weren't seen as late writes
@@ -256,7 +256,9 @@ fn Past.look(self, file: File, case: Case) -> Look? {
   :different(then)
 }
 
-pub fn Past.sight(self, at: Size, deadline: Instant) -> Sighting {
+pub fn Past.file_at(self, path: Str) -> read File? { @visit.group.files[try @by_path.get(path)] }
+
+fn Past.sight(self, at: Size, deadline: Instant) -> Sighting {
   @visit.sight(@visit.group.files[at], deadline)
 }
 
