@@ -7,6 +7,7 @@ import ./mounts
 import ./sighting { Sighting }
 import ./survey { File, Group, Period, Survey }
 import ./sweeps { Sweep }
+import ./touches
 import ./verdict { Finding, Replacement, Verdict }
 
 // What a group could demand before it accepts a verdict on `file`, or its classmates before they
@@ -322,7 +323,7 @@ pub spec fn is_late_write(file: File, group: Group, taken: Period, deadline: Ins
 // The date of `file`, in the group at `at`, may come from a command that rewrote the class.
 pub spec fn may_be_swept(file: File, seen: Survey, due: [Instant], at: Int) -> Bool {
   any sweep: Sweep {
-    sweep.from <= file.status.modified <= sweep.to and sweeps.rewrote_class(sweep, seen, due, at)
+    sweep.from <= file.status.modified <= sweep.to and touches.rewrote_class(sweep, seen, due, at)
   }
 }
 

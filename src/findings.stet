@@ -11,6 +11,7 @@ import ./matching
 import ./sighting { Visit }
 import ./survey { File, Group, Period, Survey }
 import ./sweeps
+import ./touches
 import ./verdict { Finding, Verdict }
 
 pub data Judged { path: Text, finding: Finding }
@@ -100,12 +101,12 @@ pub fn judge_class(now: Survey, earlier: [Survey], deadlines: Deadlines) -> List
     every at, group in now.groups {
       every index, file in group.files {
         if earlier.is_empty()
-            and sweeps.touched_class(
+            and touches.touched_class(
               touch,
               now,
               now.groups.map(each => deadlines.for_group(each.name)),
             )
-            and sweeps.was_touched(group, result[at].deadline, touch)
+            and touches.was_touched(group, result[at].deadline, touch)
             and file.kind == :regular {
           result[at].files[index].finding.verdict() != :changed_later
         }

@@ -8,7 +8,7 @@ import ./matching { Record }
 import ./mounts
 import ./sighting { Sighting, Visit }
 import ./survey { File, Group, Identity, Period, Survey }
-import ./sweeps { Swept }
+import ./touches
 import ./verdict { Look, Replacement, Verdict }
 
 // One group of the survey `now`, with all that it's judged by.

@@ -5,6 +5,7 @@ import ./fairness
 import ./instant { Instant }
 import ./survey { Group, Survey }
 import ./sweeps { Swept }
+import ./touches
 
 // Finds a group of the survey `from` among those of another. A renamed folder is known by its
 // inode, and a copied one by its name, unless the folder of that name is another group's.
@@ -77,7 +78,7 @@ spec fn has_true_sweeps(record: Record, now: Survey, deadlines: Deadlines) -> Bo
 
   every at, swept in record.swept {
     if swept.writes is some(sweep) {
-      sweeps.rewrote_class(
+      touches.rewrote_class(
         sweep,
         record.survey,
         fairness.deadlines_in(record.survey, now, deadlines),

@@ -13,7 +13,7 @@ spec fn Past.is_from(self, saved: Survey, case: Case) -> Bool {
     and (@visit.missed_by is not none) == fairness.was_missed_before(saved, case)
     and (if @visit.swept.writes is some(sweep)
         and fairness.place_of(case.group, case.now, saved) is some(at) {
-          sweeps.rewrote_class(
+          touches.rewrote_class(
             sweep,
             saved,
             fairness.deadlines_in(saved, case.now, case.deadlines),
