@@ -7,7 +7,7 @@ import ./mounts
 import ./survey { File, Group, Period, Status, Survey }
 import ./touches {
   excuses_all, has_spared_file, has_work, rewrote, rewrote_class, rewrote_groups, stood_still,
-  touched_class, was_busy, was_left_out, was_missed, was_touched,
+  touched_class, was_busy, was_left_out, was_passed_over, was_touched,
 }
 
 // A command may pause this long between two files, as on a large one.
@@ -95,7 +95,7 @@ fn Stamps.was_swept_by(self, sweep: Sweep) -> Bool {
 }
 
 // A group that wasn't due when the sweep began doesn't count against it.
-fn Stamps.was_missed_by(self, sweep: Sweep) -> Bool {
+fn Stamps.was_passed_over_by(self, sweep: Sweep) -> Bool {
   @deadline < sweep.from and not @times.is_empty() and not @was_swept_by(sweep)
 }
 
@@ -186,11 +186,11 @@ fn stretched_to_loose(
 fn spared_a_group(sweep: Sweep, seen: Survey, class: [Stamps]) -> Bool {
   require class.size == seen.groups.size
   claim result == any at, group in seen.groups {
-    class[at].was_missed_by(sweep) and has_spared_file(group, sweep.from)
+    class[at].was_passed_over_by(sweep) and has_spared_file(group, sweep.from)
   }
 
   for at, group in seen.groups {
-    if class[at].was_missed_by(sweep) and was_spared_by(sweep, group) { return true }
+    if class[at].was_passed_over_by(sweep) and was_spared_by(sweep, group) { return true }
   }
 
   false
@@ -209,7 +209,7 @@ fn sweeps_among(class: [Stamps]) -> List<Sweep> {
   bursts = bursts_among(class)
   counted = bursts.map(burst => {
     groups = class.count(group => group.was_swept_by(burst))
-    Sweep { ..burst, groups, due: groups + class.count(group => group.was_missed_by(burst)) }
+    Sweep { ..burst, groups, due: groups + class.count(group => group.was_passed_over_by(burst)) }
   })
 
   prove every touch: Period {

@@ -27,11 +27,11 @@ pub spec fn rewrote_groups(sweep: Sweep, seen: Survey, deadlines: [Instant]) -> 
   places = range_list(0, deadlines.size)
   reached =
     places.count(at => has_work(seen.groups[at]) and rewrote(sweep, seen.groups[at], deadlines[at]))
-  missed = places.count(at => was_missed(sweep, seen.groups[at], deadlines[at]))
+  passed_over = places.count(at => was_passed_over(sweep, seen.groups[at], deadlines[at]))
   reached >= 2
-    and reached > missed
+    and reached > passed_over
     and (every at, group in seen.groups {
-      if was_missed(sweep, group, deadlines[at]) { not has_spared_file(group, sweep.from) }
+      if was_passed_over(sweep, group, deadlines[at]) { not has_spared_file(group, sweep.from) }
     })
     and (every time: Instant {
       if sweep.from <= time <= sweep.to {
@@ -45,7 +45,7 @@ pub spec fn rewrote(sweep: Sweep, group: Group, deadline: Instant) -> Bool {
     and any file in group.files { file.kind == :regular and file.status.modified <= sweep.to }
 }
 
-pub spec fn was_missed(sweep: Sweep, group: Group, deadline: Instant) -> Bool {
+pub spec fn was_passed_over(sweep: Sweep, group: Group, deadline: Instant) -> Bool {
   has_work(group) and deadline < sweep.from and not rewrote(sweep, group, deadline)
 }
 

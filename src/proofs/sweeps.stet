@@ -23,7 +23,7 @@ spec fn are_dates_of(class: [Stamps], seen: Survey, deadlines: [Instant]) -> Boo
 spec fn is_sweep_of(sweep: Sweep, class: [Stamps]) -> Bool {
   reached = class.count(group => group.was_swept_by(sweep))
   reached >= 2
-    and reached > class.count(group => group.was_missed_by(sweep))
+    and reached > class.count(group => group.was_passed_over_by(sweep))
     and is_unbroken_in(sweep, class)
 }
 
@@ -98,7 +98,7 @@ spec fn is_unbroken(burst: Sweep, times: [Instant]) -> Bool {
 proof fn sweep_rewrote_class(sweep: Sweep, class: [Stamps], seen: Survey, deadlines: [Instant]) {
   require are_dates_of(class, seen, deadlines) and is_sweep_of(sweep, class)
   require every at, group in seen.groups {
-    if class[at].was_missed_by(sweep) { not has_spared_file(group, sweep.from) }
+    if class[at].was_passed_over_by(sweep) { not has_spared_file(group, sweep.from) }
   }
 
   claim rewrote_groups(sweep, seen, deadlines)
@@ -109,13 +109,14 @@ proof fn sweep_rewrote_class(sweep: Sweep, class: [Stamps], seen: Survey, deadli
   prove every at, stamps in class {
     stamps.was_swept_by(sweep)
         == (has_work(seen.groups[at]) and rewrote(sweep, seen.groups[at], deadlines[at]))
-      and stamps.was_missed_by(sweep) == was_missed(sweep, seen.groups[at], deadlines[at])
+      and stamps.was_passed_over_by(sweep) == was_passed_over(sweep, seen.groups[at], deadlines[at])
   }
 
   prove class.count(group => group.was_swept_by(sweep)) == range_list(0, deadlines.size)
     .count(at => has_work(seen.groups[at]) and rewrote(sweep, seen.groups[at], deadlines[at]))
-  prove class.count(group => group.was_missed_by(sweep))
-    == range_list(0, deadlines.size).count(at => was_missed(sweep, seen.groups[at], deadlines[at]))
+  prove class.count(group => group.was_passed_over_by(sweep))
+    == range_list(0, deadlines.size)
+      .count(at => was_passed_over(sweep, seen.groups[at], deadlines[at]))
   prove every time: Instant {
     if sweep.from <= time <= sweep.to {
       any group in seen.groups { has_work(group) and was_busy(group, time) }
@@ -158,7 +159,7 @@ proof fn burst_takes_in_touch(burst: Sweep, class: [Stamps], touch: Period) {
   claim takes_in_touch(burst, class, touch)
   claim class.count(group => group.was_swept_by(burst))
     >= class.count(group => group.were_touched(touch))
-  claim class.count(group => group.was_missed_by(burst))
+  claim class.count(group => group.was_passed_over_by(burst))
     <= class.count(group => group.were_left_out(touch))
 }
 
