@@ -1,6 +1,7 @@
 import zone { Zone }
 import ./samples { deadline, early, late, later, sighting_with, status_at }
 import ./survey { Folder, Status }
+import ./sweeps { Span }
 
 fn told(seen: Sighting) -> List<Text> {
   utc = Zone.new_utc()
@@ -38,7 +39,7 @@ test "a late status change gets the innocent explanation that fits best" {
   expect told(seen)[2].contains("hard links")
   seen.folder = status_at(late)
   expect told(seen)[2].contains("a rename or a move")
-  seen.status_sweep = Sweep { from: late, to: late, groups: 3, due: 4 }
+  seen.status_sweep = Sweep { span: Span { from: late, to: late }, groups: 3, due: 4 }
   expect told(seen)[2].contains("every file of 3 out of 4 groups")
   seen.file.status.created = late
   expect told(seen)[2].contains("a copy")

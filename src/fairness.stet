@@ -6,7 +6,7 @@ import ./instant { Instant }
 import ./mounts
 import ./sighting { Sighting }
 import ./survey { File, Group, Period, Survey }
-import ./sweeps { Sweep }
+import ./sweeps { Span }
 import ./touches
 import ./verdict { Finding, Replacement, Verdict }
 
@@ -322,8 +322,8 @@ pub spec fn is_late_write(file: File, group: Group, taken: Period, deadline: Ins
 
 // The date of `file`, in the group at `at`, may come from a command that rewrote the class.
 pub spec fn may_be_swept(file: File, seen: Survey, due: [Instant], at: Int) -> Bool {
-  any sweep: Sweep {
-    sweep.from <= file.status.modified <= sweep.to and touches.rewrote_class(sweep, seen, due, at)
+  any span: Span {
+    span.from <= file.status.modified <= span.to and touches.rewrote_class(span, seen, due, at)
   }
 }
 

@@ -144,7 +144,8 @@ spec fn is_visit_for(now: Visit, past: History) -> Bool {
 }
 
 spec fn is_right(finding: Finding, file: File, now: Visit, case: Case) -> Bool {
-  is_swept = now.swept.writes is some(sweep) and sweep.from <= file.status.modified <= sweep.to
+  is_swept =
+    now.swept.writes is some(sweep) and sweep.span.from <= file.status.modified <= sweep.span.to
   fairness.is_fair(finding, file, case)
     and fairness.is_firm(finding.verdict(), file, is_swept, case)
     and harms.is_harmless(finding.verdict(), file, case)

@@ -79,7 +79,7 @@ spec fn has_true_sweeps(record: Record, now: Survey, deadlines: Deadlines) -> Bo
   every at, swept in record.swept {
     if swept.writes is some(sweep) {
       touches.rewrote_class(
-        sweep,
+        sweep.span,
         record.survey,
         fairness.deadlines_in(record.survey, now, deadlines),
         at,

@@ -44,7 +44,8 @@ pub fn Visit.sight(self, file: File, deadline: Instant) -> Sighting {
     == (@missed_by is none and stayed_in_place(@group, file.folder, deadline))
   claim (result.excuse is not none)
     == (may_be_copied(@group, file.status.modified, deadline)
-      or (@swept.writes is some(sweep) and sweep.from <= file.status.modified <= sweep.to))
+      or (@swept.writes is some(sweep)
+        and sweep.span.from <= file.status.modified <= sweep.span.to))
 
   Sighting {
     taken: @taken,
@@ -63,7 +64,7 @@ fn Visit.doubt_for(self, folder: Size, deadline: Instant) -> Doubt? {
 }
 
 fn sweep_at(sweep: Sweep?, time: Instant) -> Sweep? {
-  if sweep is some(found) and found.covers(time) { found } else { none }
+  if sweep is some(found) and found.span.covers(time) { found } else { none }
 }
 
 fn Visit.excuse_for(self, modified: Instant, deadline: Instant) -> Excuse? {

@@ -13,10 +13,15 @@ import ./touches {
 // A command may pause this long between two files, as on a large one.
 const longest_pause = 10 * instant.second
 
-// It reached every file in `groups` of the `due` groups whose deadlines had passed.
-pub data Sweep { from: Instant, to: Instant, groups: Int, due: Int }
+// Finding a sweep takes three steps. The class's times are split into runs at each long pause. The
+// part of a run from its first late time to its last is a burst, and a burst that reached enough
+// groups makes a sweep. Runs and bursts are only spans of time.
+pub data Span { from: Instant, to: Instant }
 
-pub fn Sweep.covers(self, time: Instant) -> Bool { @from <= time <= @to }
+pub fn Span.covers(self, time: Instant) -> Bool { @from <= time <= @to }
+
+// It reached every file in `groups` of the `due` groups whose deadlines had passed.
+pub data Sweep { span: Span, groups: Int, due: Int }
 
 // The sweeps that reached all of one group's files.
 pub data Swept { status: Sweep? = none, writes: Sweep? = none }
@@ -26,7 +31,7 @@ pub fn find(seen: Survey, deadlines: [Instant]) -> List<Swept> {
   require deadlines.size == seen.groups.size
   claim result.size == seen.groups.size
   claim every at, swept in result {
-    if swept.writes is some(sweep) { rewrote_class(sweep, seen, deadlines, at) }
+    if swept.writes is some(sweep) { rewrote_class(sweep.span, seen, deadlines, at) }
   }
 
   // Whatever dates are brought in afterward, the groups that a touch reached keep their excuse.
@@ -45,7 +50,7 @@ pub fn find(seen: Survey, deadlines: [Instant]) -> List<Swept> {
   prove every touch: Period {
     every at, group in seen.groups {
       if touched_class(touch, seen, deadlines) and was_touched(group, deadlines[at], touch) {
-        excuses_all(write_sweeps.first_where(sweep => writes[at].was_swept_by(sweep)), group)
+        excuses_all(write_sweeps.first_where(sweep => writes[at].was_swept_by(sweep.span)), group)
       }
     }
   } by {
@@ -54,11 +59,11 @@ pub fn find(seen: Survey, deadlines: [Instant]) -> List<Swept> {
   }
 
   List.filled_by(seen.groups.size, at => Swept {
-    status: status_sweeps.first_where(sweep => changes[at].was_swept_by(sweep)),
+    status: status_sweeps.first_where(sweep => changes[at].was_swept_by(sweep.span)),
     writes: if seen.groups[at].name == survey.loose_files {
       stretched_to_loose(write_sweeps, writes, seen, deadlines, at)
     } else {
-      write_sweeps.first_where(sweep => writes[at].was_swept_by(sweep))
+      write_sweeps.first_where(sweep => writes[at].was_swept_by(sweep.span))
     },
   })
 }
@@ -90,24 +95,24 @@ fn times_of(group: Group, pick: fn(Status) -> Instant) -> List<Instant> {
 }
 
 // A sweep leaves no earlier time behind, though later work may have replaced some of its own.
-fn Stamps.was_swept_by(self, sweep: Sweep) -> Bool {
-  @times.first() is some(earliest) and earliest > @deadline and sweep.covers(earliest)
+fn Stamps.was_swept_by(self, span: Span) -> Bool {
+  @times.first() is some(earliest) and earliest > @deadline and span.covers(earliest)
 }
 
 // A group that wasn't due when the sweep began doesn't count against it.
-fn Stamps.was_passed_over_by(self, sweep: Sweep) -> Bool {
-  @deadline < sweep.from and not @times.is_empty() and not @was_swept_by(sweep)
+fn Stamps.was_passed_over_by(self, span: Span) -> Bool {
+  @deadline < span.from and not @times.is_empty() and not @was_swept_by(span)
 }
 
 // An older date may have been set or moved in since the sweep, unless status changes rule that out.
-fn was_spared_by(sweep: Sweep, group: Group) -> Bool {
-  claim result == has_spared_file(group, sweep.from)
+fn was_spared_by(span: Span, group: Group) -> Bool {
+  claim result == has_spared_file(group, span.from)
 
   mounts.keeps_true_times(group.file_system) and group.files.any(file => {
     file.kind is :regular
       and not file.status.is_mounted
-      and max(file.status.modified, file.status.changed) < sweep.from
-      and has_still_folders(group, file.folder, sweep.from)
+      and max(file.status.modified, file.status.changed) < span.from
+      and has_still_folders(group, file.folder, span.from)
   })
 }
 
@@ -126,24 +131,24 @@ fn has_still_folders(group: Group, start: Size, time: Instant) -> Bool {
 fn rewrites_among(class: [Stamps], seen: Survey, deadlines: [Instant]) -> List<Sweep> {
   proved require are_dates_of(class, seen, deadlines)
   claim every sweep in result {
-    is_finished(sweep, class)
-      and rewrote_groups(sweep, seen, deadlines)
+    is_finished(sweep.span, class)
+      and rewrote_groups(sweep.span, seen, deadlines)
       and every at, stamps in class {
-        if stamps.was_swept_by(sweep) { rewrote_class(sweep, seen, deadlines, at) }
+        if stamps.was_swept_by(sweep.span) { rewrote_class(sweep.span, seen, deadlines, at) }
       }
   } by {
-    sweep_rewrote_class(sweep, class, seen, deadlines)
+    sweep_rewrote_class(sweep.span, class, seen, deadlines)
   }
 
   claim every touch: Period {
     if touched_class(touch, seen, deadlines) {
-      any sweep in result { takes_in_touch(sweep, class, touch) }
+      any sweep in result { takes_in_touch(sweep.span, class, touch) }
     }
   } by {
     touch_shows_in_dates(touch, class, seen, deadlines)
   }
 
-  sweeps_among(class).filter(sweep => not spared_a_group(sweep, seen, class))
+  sweeps_among(class).filter(sweep => not spared_a_group(sweep.span, seen, class))
 }
 
 // Returns the sweep that reached the loose files, which are the group at `own`. It lasts as long as
@@ -158,8 +163,8 @@ fn stretched_to_loose(
   proved require are_dates_of(class, seen, deadlines)
     and own < class.size
     and seen.groups[own].name == survey.loose_files
-  proved require every sweep in sweeps { rewrote_groups(sweep, seen, deadlines) }
-  claim if result is some(sweep) { rewrote_class(sweep, seen, deadlines, own) }
+  proved require every sweep in sweeps { rewrote_groups(sweep.span, seen, deadlines) }
+  claim if result is some(sweep) { rewrote_class(sweep.span, seen, deadlines, own) }
 
   loose = Stamps {
     deadline: deadlines[own],
@@ -168,7 +173,7 @@ fn stretched_to_loose(
 
   if sweeps.is_empty() or loose.times.is_empty() { return none }
   burst = try bursts_among(class + [loose]).first_where(burst => loose.was_swept_by(burst))
-  inner = try sweeps.first_where(sweep => burst.covers(sweep.from))
+  inner = try sweeps.first_where(sweep => burst.covers(sweep.span.from))
 
   // The prover takes much longer to get from the sorted times back to the files by itself.
   prove every time: Instant {
@@ -180,17 +185,17 @@ fn stretched_to_loose(
       or any stamps in class { has_just_before(stamps.times, time) }
   }
 
-  Sweep { ..inner, from: burst.from, to: burst.to }
+  Sweep { ..inner, span: burst }
 }
 
-fn spared_a_group(sweep: Sweep, seen: Survey, class: [Stamps]) -> Bool {
+fn spared_a_group(span: Span, seen: Survey, class: [Stamps]) -> Bool {
   require class.size == seen.groups.size
   claim result == any at, group in seen.groups {
-    class[at].was_passed_over_by(sweep) and has_spared_file(group, sweep.from)
+    class[at].was_passed_over_by(span) and has_spared_file(group, span.from)
   }
 
   for at, group in seen.groups {
-    if class[at].was_passed_over_by(sweep) and was_spared_by(sweep, group) { return true }
+    if class[at].was_passed_over_by(span) and was_spared_by(span, group) { return true }
   }
 
   false
@@ -199,23 +204,27 @@ fn spared_a_group(sweep: Sweep, seen: Survey, class: [Stamps]) -> Bool {
 // A burst of late times is a sweep if it reached at least two groups, and most of those that were
 // due.
 fn sweeps_among(class: [Stamps]) -> List<Sweep> {
-  claim every sweep in result { is_sweep_of(sweep, class) and is_finished(sweep, class) }
+  claim every sweep in result {
+    is_sweep_of(sweep.span, class) and is_finished(sweep.span, class)
+  }
+
   claim every touch: Period {
     if shows_touch(class, touch) {
-      any sweep in result { takes_in_touch(sweep, class, touch) }
+      any sweep in result { takes_in_touch(sweep.span, class, touch) }
     }
   }
 
   bursts = bursts_among(class)
   counted = bursts.map(burst => {
     groups = class.count(group => group.was_swept_by(burst))
-    Sweep { ..burst, groups, due: groups + class.count(group => group.was_passed_over_by(burst)) }
+    due = groups + class.count(group => group.was_passed_over_by(burst))
+    Sweep { span: burst, groups, due }
   })
 
   prove every touch: Period {
     every at, burst in bursts {
       if shows_touch(class, touch) and burst.covers(touch.began) {
-        takes_in_touch(counted[at], class, touch)
+        takes_in_touch(counted[at].span, class, touch)
           and counted[at].groups >= 2
           and 2 * counted[at].groups > counted[at].due
       }
@@ -228,8 +237,8 @@ fn sweeps_among(class: [Stamps]) -> List<Sweep> {
 }
 
 // Splits the class's late times at each long pause. Time that's spent in a group that isn't due is
-// no pause, but a burst doesn't begin or end there. The groups aren't counted yet.
-fn bursts_among(class: [Stamps]) -> List<Sweep> {
+// no pause, but a burst doesn't begin or end there.
+fn bursts_among(class: [Stamps]) -> List<Span> {
   claim every burst in result { is_unbroken_in(burst, class) and is_finished(burst, class) }
   claim every group in class {
     every time in group.times {
@@ -273,14 +282,14 @@ fn bursts_among(class: [Stamps]) -> List<Sweep> {
 }
 
 // Splits the times at each long pause.
-fn runs_among(times: [Instant]) -> List<Sweep> {
+fn runs_among(times: [Instant]) -> List<Span> {
   proved require times.is_sorted()
   claim every run in result { is_unbroken(run, times) and ends_in_pause(run, times) }
   claim every time in times {
     any run in result { run.covers(time) }
   }
 
-  var runs = List<Sweep>()
+  var runs = List<Span>()
   for done, time in times {
     invariant every run in runs { is_unbroken(run, times) and times.has(run.to) }
     invariant are_runs_so_far(runs, times, done)
@@ -288,7 +297,7 @@ fn runs_among(times: [Instant]) -> List<Sweep> {
     if edit runs.last() is some(run) and time - run.to <= longest_pause {
       run.to = time
     } else {
-      runs.push(Sweep { from: time, to: time, groups: 0, due: 0 })
+      runs.push(Span { from: time, to: time })
     }
   }
 
@@ -296,7 +305,7 @@ fn runs_among(times: [Instant]) -> List<Sweep> {
 }
 
 // Returns the part of the run from its first late time to its last.
-fn trimmed(run: Sweep, late: [Instant]) -> Sweep? {
+fn trimmed(run: Span, late: [Instant]) -> Span? {
   proved require late.is_sorted()
   claim if result is some(burst) { run.covers(burst.from) and run.covers(burst.to) }
   claim every time in late {
@@ -305,5 +314,5 @@ fn trimmed(run: Sweep, late: [Instant]) -> Sweep? {
 
   start = late.partition_point(time => time < run.from)
   end = late.partition_point(time => time <= run.to)
-  if start < end { Sweep { ..run, from: late[start], to: late[end - 1] } } else { none }
+  if start < end { Span { from: late[start], to: late[end - 1] } } else { none }
 }

@@ -19,7 +19,7 @@ fn swept_among(groups: [Group], extensions: [Extension] = []) -> List<Swept> {
 }
 
 test "a slow command over the whole class is one sweep, and later work isn't part of it" {
-  sweep = Sweep { from: late, to: late + 20 * second, groups: 2, due: 2 }
+  sweep = Sweep { span: Span { from: late, to: late + 20 * second }, groups: 2, due: 2 }
   expect swept([[late, late + 10 * second], [later, late + 20 * second], []])
     == [Swept { status: sweep, writes: sweep }, Swept { status: sweep, writes: sweep }, Swept {}]
 }
@@ -34,7 +34,7 @@ test "one group, part of each group, half the class or separate moments make no 
 test "two groups that save at the same moment aren't excused if another was spared" {
   found = swept([[late], [late], [early]])
   expect found[0].writes is none
-  expect found[0].status == Sweep { from: late, to: late, groups: 2, due: 3 }
+  expect found[0].status == Sweep { span: Span { from: late, to: late }, groups: 2, due: 3 }
   expect found[2] == Swept {}
 }
 
@@ -88,7 +88,7 @@ fn at_ticks(name: Str, ticks: [Tick]) -> Group {
 fn excused_in_last(class: [Group]) -> List<Bool> {
   writes = swept_among(class)[class.size - 1].writes
   class[class.size - 1].files.map(
-    file => writes is some(sweep) and sweep.covers(file.status.modified)
+    file => writes is some(sweep) and sweep.span.covers(file.status.modified)
   )
 }
 
@@ -145,7 +145,7 @@ test "however long a touch spends in groups that aren't due, it's one sweep of t
     class.push(written_at("{class.size}", times))
   }
 
-  sweep = Sweep { from: reached[0], to: time, groups: 3, due: 3 }
+  sweep = Sweep { span: Span { from: reached[0], to: time }, groups: 3, due: 3 }
   for at, found in swept_among(class, extensions) {
     is_extended = extensions.any(extension => extension.group == "{at}")
     expect found == if is_extended { Swept {} } else { Swept { status: sweep, writes: sweep } }
@@ -166,5 +166,5 @@ test "work within an extension doesn't lengthen a sweep, or join two across a pa
   extension = Extension { group: "0", until: deadline + day }
   working: List<Instant> = [late - 5 * second, late + 5 * second, late + 16 * second]
   expect swept([working, [late], [late, late + 20 * second]], [extension])[2].writes
-    == Sweep { from: late, to: late, groups: 2, due: 2 }
+    == Sweep { span: Span { from: late, to: late }, groups: 2, due: 2 }
 }

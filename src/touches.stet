@@ -3,50 +3,51 @@
 import ./instant { Instant }
 import ./mounts
 import ./survey { File, Group, Period, Survey }
-import ./sweeps { Sweep }
+import ./sweeps { Span, Sweep }
 
-// What has to be true of the dates before a sweep may excuse the late ones of the group `own`.
-pub spec fn rewrote_class(sweep: Sweep, seen: Survey, deadlines: [Instant], own: Int) -> Bool {
+// What has to be true of the dates before a sweep over `span` may excuse the late ones of the group
+// `own`.
+pub spec fn rewrote_class(span: Span, seen: Survey, deadlines: [Instant], own: Int) -> Bool {
   if deadlines.size != seen.groups.size or not (0 <= own < deadlines.size) { return false }
-  if not rewrote(sweep, seen.groups[own], deadlines[own]) { return false }
-  if seen.groups[own].name != survey.loose_files { return rewrote_groups(sweep, seen, deadlines) }
+  if not rewrote(span, seen.groups[own], deadlines[own]) { return false }
+  if seen.groups[own].name != survey.loose_files { return rewrote_groups(span, seen, deadlines) }
 
   // Loose files may have come first or last, but the groups have to show the sweep without them.
-  (any inner: Sweep {
-    sweep.from <= inner.from <= sweep.to and rewrote_groups(inner, seen, deadlines)
+  (any inner: Span {
+    span.from <= inner.from <= span.to and rewrote_groups(inner, seen, deadlines)
   })
     and (every time: Instant {
-      if sweep.from <= time <= sweep.to {
+      if span.from <= time <= span.to {
         any group in seen.groups { was_busy(group, time) }
       }
     })
 }
 
-pub spec fn rewrote_groups(sweep: Sweep, seen: Survey, deadlines: [Instant]) -> Bool {
+pub spec fn rewrote_groups(span: Span, seen: Survey, deadlines: [Instant]) -> Bool {
   if deadlines.size != seen.groups.size { return false }
   places = range_list(0, deadlines.size)
   reached =
-    places.count(at => has_work(seen.groups[at]) and rewrote(sweep, seen.groups[at], deadlines[at]))
-  passed_over = places.count(at => was_passed_over(sweep, seen.groups[at], deadlines[at]))
+    places.count(at => has_work(seen.groups[at]) and rewrote(span, seen.groups[at], deadlines[at]))
+  passed_over = places.count(at => was_passed_over(span, seen.groups[at], deadlines[at]))
   reached >= 2
     and reached > passed_over
     and (every at, group in seen.groups {
-      if was_passed_over(sweep, group, deadlines[at]) { not has_spared_file(group, sweep.from) }
+      if was_passed_over(span, group, deadlines[at]) { not has_spared_file(group, span.from) }
     })
     and (every time: Instant {
-      if sweep.from <= time <= sweep.to {
+      if span.from <= time <= span.to {
         any group in seen.groups { has_work(group) and was_busy(group, time) }
       }
     })
 }
 
-pub spec fn rewrote(sweep: Sweep, group: Group, deadline: Instant) -> Bool {
-  is_dated_from(group, max(sweep.from, deadline + 1))
-    and any file in group.files { file.kind == :regular and file.status.modified <= sweep.to }
+pub spec fn rewrote(span: Span, group: Group, deadline: Instant) -> Bool {
+  is_dated_from(group, max(span.from, deadline + 1))
+    and any file in group.files { file.kind == :regular and file.status.modified <= span.to }
 }
 
-pub spec fn was_passed_over(sweep: Sweep, group: Group, deadline: Instant) -> Bool {
-  has_work(group) and deadline < sweep.from and not rewrote(sweep, group, deadline)
+pub spec fn was_passed_over(span: Span, group: Group, deadline: Instant) -> Bool {
+  has_work(group) and deadline < span.from and not rewrote(span, group, deadline)
 }
 
 spec fn is_dated_from(group: Group, time: i128) -> Bool {
@@ -115,7 +116,7 @@ spec fn was_just_written(group: Group, time: Instant) -> Bool {
 
 pub spec fn excuses_all(writes: Sweep?, group: Group) -> Bool {
   writes is some(sweep) and every file in group.files {
-    if file.kind == :regular { sweep.from <= file.status.modified <= sweep.to }
+    if file.kind == :regular { sweep.span.from <= file.status.modified <= sweep.span.to }
   }
 }
 

@@ -74,7 +74,7 @@ proof fn judge_is_right(
   harms.rules_do_no_harm(
     finding,
     file,
-    now.swept.writes is some(sweep) and sweep.from <= file.status.modified <= sweep.to,
+    now.swept.writes is some(sweep) and sweep.span.from <= file.status.modified <= sweep.span.to,
     case,
   )
 }

@@ -14,7 +14,7 @@ spec fn Past.is_from(self, saved: Survey, case: Case) -> Bool {
     and (if @visit.swept.writes is some(sweep)
         and fairness.place_of(case.group, case.now, saved) is some(at) {
           touches.rewrote_class(
-            sweep,
+            sweep.span,
             saved,
             fairness.deadlines_in(saved, case.now, case.deadlines),
             at,
@@ -79,7 +79,8 @@ spec fn is_accused(file: File, visit: Visit, deadline: Instant) -> Bool {
     and mounts.keeps_true_times(visit.group.file_system)
     and not status.is_mounted
     and not sighting.may_be_copied(visit.group, status.modified, deadline)
-    and not (visit.swept.writes is some(sweep) and sweep.from <= status.modified <= sweep.to)
+    and not (visit.swept.writes is some(sweep)
+      and sweep.span.from <= status.modified <= sweep.span.to)
 }
 
 spec fn is_index(by_path: Map<Text, Size>, files: [File], count: Int) -> Bool {

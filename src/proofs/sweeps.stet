@@ -20,14 +20,14 @@ spec fn are_dates_of(class: [Stamps], seen: Survey, deadlines: [Instant]) -> Boo
   }
 }
 
-spec fn is_sweep_of(sweep: Sweep, class: [Stamps]) -> Bool {
-  reached = class.count(group => group.was_swept_by(sweep))
+spec fn is_sweep_of(span: Span, class: [Stamps]) -> Bool {
+  reached = class.count(group => group.was_swept_by(span))
   reached >= 2
-    and reached > class.count(group => group.was_passed_over_by(sweep))
-    and is_unbroken_in(sweep, class)
+    and reached > class.count(group => group.was_passed_over_by(span))
+    and is_unbroken_in(span, class)
 }
 
-spec fn is_unbroken_in(burst: Sweep, class: [Stamps]) -> Bool {
+spec fn is_unbroken_in(burst: Span, class: [Stamps]) -> Bool {
   every time: Instant {
     if burst.from <= time <= burst.to {
       any group in class { has_just_before(group.times, time) }
@@ -36,7 +36,7 @@ spec fn is_unbroken_in(burst: Sweep, class: [Stamps]) -> Bool {
 }
 
 // No late time follows the burst without a long pause.
-spec fn is_finished(burst: Sweep, class: [Stamps]) -> Bool {
+spec fn is_finished(burst: Span, class: [Stamps]) -> Bool {
   every group in class {
     every time in group.times {
       if time > group.deadline and time > burst.to {
@@ -52,7 +52,7 @@ spec fn is_idle(class: [Stamps], time: Instant) -> Bool {
   }
 }
 
-proof fn pause_finishes_burst(burst: Sweep, end: Instant, class: [Stamps]) {
+proof fn pause_finishes_burst(burst: Span, end: Instant, class: [Stamps]) {
   require burst.to <= end and every group in class {
     every time in group.times {
       not (0 < time - end <= longest_pause) and not (max(group.deadline, burst.to) < time <= end)
@@ -64,12 +64,12 @@ proof fn pause_finishes_burst(burst: Sweep, end: Instant, class: [Stamps]) {
   if Instant.of(end + longest_pause) is some(pause) { prove is_idle(class, pause) }
 }
 
-spec fn ends_in_pause(run: Sweep, times: [Instant]) -> Bool {
+spec fn ends_in_pause(run: Span, times: [Instant]) -> Bool {
   every time in times { not (0 < time - run.to <= longest_pause) }
 }
 
 // The runs cover the first `done` times, and all but the last are finished.
-spec fn are_runs_so_far(runs: [Sweep], times: [Instant], done: Int) -> Bool {
+spec fn are_runs_so_far(runs: [Span], times: [Instant], done: Int) -> Bool {
   (if runs.last() is some(last) {
     0 < done <= times.size and last.from <= last.to and last.to == times[done - 1]
   } else {
@@ -89,36 +89,35 @@ spec fn has_just_before(times: [Instant], time: Instant) -> Bool {
   any stamp in times { 0 <= time - stamp <= longest_pause }
 }
 
-spec fn is_unbroken(burst: Sweep, times: [Instant]) -> Bool {
+spec fn is_unbroken(burst: Span, times: [Instant]) -> Bool {
   every time: Instant {
     if burst.from <= time <= burst.to { has_just_before(times, time) }
   }
 }
 
-proof fn sweep_rewrote_class(sweep: Sweep, class: [Stamps], seen: Survey, deadlines: [Instant]) {
-  require are_dates_of(class, seen, deadlines) and is_sweep_of(sweep, class)
+proof fn sweep_rewrote_class(span: Span, class: [Stamps], seen: Survey, deadlines: [Instant]) {
+  require are_dates_of(class, seen, deadlines) and is_sweep_of(span, class)
   require every at, group in seen.groups {
-    if class[at].was_passed_over_by(sweep) { not has_spared_file(group, sweep.from) }
+    if class[at].was_passed_over_by(span) { not has_spared_file(group, span.from) }
   }
 
-  claim rewrote_groups(sweep, seen, deadlines)
+  claim rewrote_groups(span, seen, deadlines)
   claim every own, stamps in class {
-    if stamps.was_swept_by(sweep) { rewrote_class(sweep, seen, deadlines, own) }
+    if stamps.was_swept_by(span) { rewrote_class(span, seen, deadlines, own) }
   }
 
   prove every at, stamps in class {
-    stamps.was_swept_by(sweep)
-        == (has_work(seen.groups[at]) and rewrote(sweep, seen.groups[at], deadlines[at]))
-      and stamps.was_passed_over_by(sweep) == was_passed_over(sweep, seen.groups[at], deadlines[at])
+    stamps.was_swept_by(span)
+        == (has_work(seen.groups[at]) and rewrote(span, seen.groups[at], deadlines[at]))
+      and stamps.was_passed_over_by(span) == was_passed_over(span, seen.groups[at], deadlines[at])
   }
 
-  prove class.count(group => group.was_swept_by(sweep)) == range_list(0, deadlines.size)
-    .count(at => has_work(seen.groups[at]) and rewrote(sweep, seen.groups[at], deadlines[at]))
-  prove class.count(group => group.was_passed_over_by(sweep))
-    == range_list(0, deadlines.size)
-      .count(at => was_passed_over(sweep, seen.groups[at], deadlines[at]))
+  prove class.count(group => group.was_swept_by(span)) == range_list(0, deadlines.size)
+    .count(at => has_work(seen.groups[at]) and rewrote(span, seen.groups[at], deadlines[at]))
+  prove class.count(group => group.was_passed_over_by(span)) == range_list(0, deadlines.size)
+    .count(at => was_passed_over(span, seen.groups[at], deadlines[at]))
   prove every time: Instant {
-    if sweep.from <= time <= sweep.to {
+    if span.from <= time <= span.to {
       any group in seen.groups { has_work(group) and was_busy(group, time) }
     }
   }
@@ -148,13 +147,13 @@ spec fn never_paused(class: [Stamps], touch: Period) -> Bool {
   }
 }
 
-spec fn takes_in_touch(sweep: Sweep, class: [Stamps], touch: Period) -> Bool {
-  sweep.from <= touch.began and every group in class {
-    if group.were_touched(touch) { group.was_swept_by(sweep) }
+spec fn takes_in_touch(span: Span, class: [Stamps], touch: Period) -> Bool {
+  span.from <= touch.began and every group in class {
+    if group.were_touched(touch) { group.was_swept_by(span) }
   }
 }
 
-proof fn burst_takes_in_touch(burst: Sweep, class: [Stamps], touch: Period) {
+proof fn burst_takes_in_touch(burst: Span, class: [Stamps], touch: Period) {
   require shows_touch(class, touch) and burst.covers(touch.began) and is_finished(burst, class)
   claim takes_in_touch(burst, class, touch)
   claim class.count(group => group.was_swept_by(burst))
@@ -206,7 +205,8 @@ proof fn touch_is_excused(touch: Period, sweeps: [Sweep], class: [Stamps], at: I
   require 0 <= at < class.size
     and has_dates_of(class[at], group)
     and was_touched(group, class[at].deadline, touch)
-  require never_paused(class, touch) and any sweep in sweeps { takes_in_touch(sweep, class, touch) }
-  require every sweep in sweeps { is_finished(sweep, class) }
-  claim excuses_all(sweeps.first_where(sweep => class[at].was_swept_by(sweep)), group)
+  require never_paused(class, touch)
+    and any sweep in sweeps { takes_in_touch(sweep.span, class, touch) }
+  require every sweep in sweeps { is_finished(sweep.span, class) }
+  claim excuses_all(sweeps.first_where(sweep => class[at].was_swept_by(sweep.span)), group)
 }
