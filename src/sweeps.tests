@@ -31,6 +31,11 @@ test "one group, part of each group, half the class or separate moments make no 
   expect swept([[late], [late + 11 * second]]).all(group => group == Swept {})
 }
 
+test "a pause may last exactly 10 seconds, and no longer" {
+  expect swept([[late], [late + 10 * second]])[0].writes is not none
+  expect swept([[late], [late + 10 * second + 1]])[0] == Swept {}
+}
+
 test "two groups that save at the same moment aren't excused if another was spared" {
   found = swept([[late], [late], [early]])
   expect found[0].writes is none

@@ -65,9 +65,13 @@ pub spec fn has_spared_file(group: Group, began: Instant) -> Bool {
   }
 }
 
-// Some file of the group was written in the 10 seconds up to `time`.
+// A file of the group was written at `time`, or less than 10 seconds before. That holds at every
+// instant between two writes just if they're at most 10 seconds apart, since the later one counts
+// for its own instant.
 pub spec fn was_busy(group: Group, time: Instant) -> Bool {
-  any file in group.files { 0 <= time - file.status.modified <= 10_000_000_000 }
+  any file in group.files {
+    file.kind == :regular and 0 <= time - file.status.modified < 10_000_000_000
+  }
 }
 
 // During `touch`, every file of at least two groups, and of most that were due, got a late date. It
@@ -86,7 +90,7 @@ pub spec fn touched_class(touch: Period, seen: Survey, deadlines: [Instant]) -> 
     })
     and (every time: Instant {
       if touch.began <= time < touch.ended {
-        any group in seen.groups { has_work(group) and was_just_written(group, time) }
+        any group in seen.groups { has_work(group) and was_busy(group, time) }
       }
     })
     and (every at, group in seen.groups {
@@ -106,12 +110,6 @@ pub spec fn was_touched(group: Group, deadline: Instant, touch: Period) -> Bool 
 
 pub spec fn was_left_out(group: Group, deadline: Instant, touch: Period) -> Bool {
   has_work(group) and deadline < touch.began and not was_touched(group, deadline, touch)
-}
-
-spec fn was_just_written(group: Group, time: Instant) -> Bool {
-  any file in group.files {
-    file.kind == :regular and 0 <= time - file.status.modified < 10_000_000_000
-  }
 }
 
 pub spec fn excuses_all(writes: Sweep?, group: Group) -> Bool {

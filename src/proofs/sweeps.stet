@@ -86,7 +86,7 @@ spec fn are_runs_so_far(runs: [Span], times: [Instant], done: Int) -> Bool {
 }
 
 spec fn has_just_before(times: [Instant], time: Instant) -> Bool {
-  any stamp in times { 0 <= time - stamp <= longest_pause }
+  any stamp in times { 0 <= time - stamp < longest_pause }
 }
 
 spec fn is_unbroken(burst: Span, times: [Instant]) -> Bool {
