@@ -8,7 +8,7 @@ import ./deadlines { Deadlines }
 import ./gradebook { Gradebook }
 import ./inspect
 import ./instant
-import ./output { Clash }
+import ./output { Clash, Protected }
 import ./pattern { Pattern }
 import ./report
 import ./roster { Roster }
@@ -68,7 +68,7 @@ claim before io.save_or_print(out) {
     and file_details.resolve_link returned path
     and is_outside_class(path)
     and last output.is_linked_to_hand_in(path) returned false
-    and last output.is_roster(path, _) returned false
+    and last output.roster_at(path, _) returned none
     and last output.holds_survey(path) returned false
 }
 
@@ -95,7 +95,8 @@ fn run(options: Options) {
   due.check_groups(known) catch e { fail mistaken(e) }
   for saved in earlier { check_level(saved, now) }
   destination = options.output?.file()
-  if destination is some(file) { check_output(file, options, now) }
+  protected = Protected { class, now, roster: options.roster, save: options.save }
+  if destination is some(file) { check_output(file, protected) }
 
   // Nothing is refused from here on.
   if options.save is some(file) { save(now, file.path()) }
@@ -106,11 +107,7 @@ fn run(options: Options) {
     report.write(now, earlier, due, listed, local)
   }
 
-  if destination is some(file) {
-    write_result(text, file, options, now)
-  } else {
-    print_result(text)
-  }
+  if destination is some(file) { write_result(text, file, protected) } else { print_result(text) }
 
   if options.gradebook { mention_loose_files(now) }
   check_complete(now, depth)
@@ -179,24 +176,9 @@ fn check_level(saved: Survey, now: Survey) {
   }
 }
 
-fn check_output(file: cli.File, options: Options, now: Survey) {
-  name = wording.name(file.text())
-  {
-    target = output.target_of(file.path())
-    if options.save is some(other) and output.is_same_name(target, other.path()) {
-      fail refusal("\"{name}\": --save and --output name the same file")
-    }
-
-    clash = output.find_clash(target, options.class.path(), now, options.roster?.path()) else return
-    if clash is :roster and options.roster is some(listed) {
-      fail refusal("\"{name}\": {clash.message}, \"{wording.name(listed.text())}\"")
-    }
-
-    fail refusal("\"{name}\": {clash.message}")
-  } catch io.Error(_) {
-    // A file that can't be examined isn't refused, so the survey is still saved. The write checks
-    // again, and reports it.
-  }
+fn check_output(file: cli.File, protected: Protected) {
+  clash = output.find_clash(file.path(), protected) else return
+  fail refusal("\"{wording.name(file.text())}\": {clash.refusal()}")
 }
 
 fn save(now: Survey, path: Path) {
@@ -214,10 +196,10 @@ fn print_result(text: Str) {
   }
 }
 
-fn write_result(text: Str, file: cli.File, options: Options, now: Survey) {
-  output.write(text, file.path(), options.class.path(), now, options.roster?.path()) catch e {
+fn write_result(text: Str, file: cli.File, protected: Protected) {
+  output.write(text, file.path(), protected) catch e {
     reason: Text = match e {
-      Clash(clash) => clash.message
+      Clash(clash) => clash.rule()
       io.Error(failure) => "{failure.reason.error()}"
     }
 

@@ -1,30 +1,69 @@
 // Writes a run's result to the file that the teacher named, unless that would destroy evidence.
+import cli
 import file_details
 import io
 import json
 import ./instant
 import ./survey { Survey }
+import ./wording
 
-pub table Clash  | message: Str {
-  in_class       | "the output has to be kept outside the class folder"
-  linked_hand_in | "the output can't be a hard link to a file in the class folder"
-  survey         | "the output can't replace a survey"
-  roster         | "the output can't replace the roster"
+// What a run's output mustn't touch. `now` is the run's survey of `class`.
+pub data Protected { class: Path, now: read Survey, roster: cli.File?, save: cli.File? }
+
+pub type Clash = same_as_save | in_class | linked_hand_in | roster(name: Text) | survey
+
+pub fn Clash.rule(self) -> Str {
+  match self {
+    :same_as_save => "--save and --output name the same file"
+    :in_class => "the output has to be kept outside the class folder"
+    :linked_hand_in => "the output can't be a hard link to a file in the class folder"
+    :roster(_) => "the output can't replace the roster"
+    :survey => "the output can't replace a survey"
+  }
+}
+
+// Why a run is refused. The roster is named, since the output may be another name for it.
+pub fn Clash.refusal(self) -> Text {
+  if self is :roster(name) { "{@rule()}, \"{wording.name(name)}\"" } else { @rule() }
+}
+
+// Checks the output's name before the run has written anything.
+pub fn find_clash(path: Path, protected: Protected) -> Clash? {
+  // A file that can't be examined isn't refused, so the survey is still saved. The write checks
+  // again, and reports it.
+  {
+    target = target_of(path)
+    if protected.save is some(file) and is_same_name(target, file.path()) { return :same_as_save }
+    clash_at(target, protected)
+  } catch io.Error(_) {
+    none
+  }
+}
+
+pub fn write(text: Str, path: Path, protected: Protected) {
+  target = target_of(path)
+
+  // Another run may save a survey under a name that's free now, and a plain save would replace it.
+  if not io.exists(target) and not io.is_within(target, protected.class) and create(target, text) {
+    return
+  }
+
+  if clash_at(target, protected) is some(clash) { fail clash }
+  io.save_or_print(target, add => add(text))
 }
 
 // Where a save would go. It follows a link even to a name that's free, which is_within doesn't.
-pub fn target_of(path: Path) -> Path { file_details.resolve_link(path) }
+fn target_of(path: Path) -> Path { file_details.resolve_link(path) }
 
-// `now` is this run's survey of `class`.
-pub fn find_clash(target: Path, class: Path, now: Survey, roster: Path?) -> Clash? {
-  if io.is_within(target, class) { return :in_class }
-  if is_linked_to_hand_in(target, now) { return :linked_hand_in }
-  if is_roster(target, roster) { return :roster }
+fn clash_at(target: Path, protected: Protected) -> Clash? {
+  if io.is_within(target, protected.class) { return :in_class }
+  if is_linked_to_hand_in(target, protected.now) { return :linked_hand_in }
+  if roster_at(target, protected.roster) is some(name) { return :roster(name) }
   if holds_survey(target) { :survey } else { none }
 }
 
 // Neither has to exist yet.
-pub fn is_same_name(first: Path, second: Path) -> Bool {
+fn is_same_name(first: Path, second: Path) -> Bool {
   io.is_within(first, second) and io.is_within(second, first)
 }
 
@@ -39,9 +78,15 @@ fn is_linked_to_hand_in(path: Path, now: Survey) -> Bool {
   })
 }
 
-// A terminal can serve as both, since writing to it replaces nothing.
-fn is_roster(path: Path, roster: Path?) -> Bool {
-  roster is some(own) and io.stat(path)?.kind == :file and io.is_same_file(path, own)
+// Returns the name that the roster was given by, if it's this file. A terminal can serve as both,
+// since writing to it replaces nothing.
+fn roster_at(path: Path, roster: cli.File?) -> Text? {
+  file = try roster
+  if io.stat(path)?.kind == :file and io.is_same_file(path, file.path()) {
+    file.text()
+  } else {
+    none
+  }
 }
 
 // Whether --earlier could read the file. A pipe or a device isn't opened.
@@ -54,19 +99,6 @@ fn holds_survey(path: Path) -> Bool {
   contents = io.read(path)
   _ = json.decode_saved<Survey>(contents) catch _ { return false }
   true
-}
-
-pub fn write(text: Str, path: Path, class: Path, now: Survey, roster: Path?) {
-  target = target_of(path)
-
-  // Another run may save a survey under a name that's free now, and a plain save would replace it.
-  if not io.exists(target) {
-    if find_clash(target, class, now, roster) is some(clash) { fail clash }
-    if create(target, text) { return }
-  }
-
-  if find_clash(target, class, now, roster) is some(clash) { fail clash }
-  io.save_or_print(target, add => add(text))
 }
 
 // Returns false if the name has been taken.
