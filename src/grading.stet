@@ -23,7 +23,7 @@ pub spec fn is_all_on_time(wanted: Pattern, found: GroupFindings) -> Bool {
 }
 
 spec fn has_changed(wanted: Pattern, found: GroupFindings, case: Case) -> Bool {
-  saw_everything = case.group.gaps.is_empty()
+  saw_all_names = case.group.gaps.is_empty()
     and every folder in case.group.folders { folder.status.changed < case.now.taken.began }
   (any file in found.files {
     wanted.matches(file.path) and file.finding.verdict() == :changed_later
@@ -32,7 +32,7 @@ spec fn has_changed(wanted: Pattern, found: GroupFindings, case: Case) -> Bool {
       is_withdrawal(move, wanted, found) and was_changed(move, found)
     })
     or any loss in found.departures.losses {
-      counts(loss.then.file.path, wanted, found) and (loss.fate != :missing or saw_everything)
+      counts(loss.then.file.path, wanted, found) and (loss.fate != :missing or saw_all_names)
     }
 }
 

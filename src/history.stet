@@ -137,7 +137,7 @@ fn past_of(take visit: Visit, saved: Survey, case: Case) -> Past {
     dislodged[checksum] = at
   }
 
-  is_complete = saw_everything(visit.group, saved)
+  is_complete = is_read_whole(visit.group, saved)
   unaccused = unaccused_in(visit, case.deadline)
   Past { visit, by_path, dislodged, unaccused, is_complete }
 }
@@ -162,8 +162,8 @@ fn verdict_of(file: File, visit: Visit, deadline: Instant) -> Verdict {
   verdict.read_times(visit.sight(file, deadline), deadline).verdict()
 }
 
-// A file could have been in what wasn't read, or on its way between two folders.
-fn saw_everything(group: Group, saved: Survey) -> Bool {
+// Whether the survey saw all of the group's names, and the contents of each file too.
+fn is_read_whole(group: Group, saved: Survey) -> Bool {
   claim result == fairness.was_read_whole(group, saved)
 
   // A name in the class folder that couldn't be examined is listed as a group, but may be a file.
@@ -171,9 +171,7 @@ fn saw_everything(group: Group, saved: Survey) -> Bool {
     return false
   }
 
-  group.gaps.is_empty()
-    and group.unread().is_empty()
-    and group.folders.all(folder => folder.status.changed < saved.taken.began)
+  saved.saw_all_names(group) and group.unread().is_empty()
 }
 
 // Returns the surveys from after the deadline, oldest first.
