@@ -66,6 +66,7 @@ pub spec fn are_records_of(
       records[i].survey.taken.began <= records[j].survey.taken.began
     }
   })
+    and (every record in records { record.swept.size == record.survey.groups.size })
     and (every record in records { has_true_sweeps(record, now, deadlines) })
     and (every record in records { earlier.has(record.survey) })
     and (every saved in earlier {
