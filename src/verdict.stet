@@ -210,8 +210,13 @@ spec fn shows_change(look: Look, deadline: Instant) -> Bool {
   }
 }
 
+// No other proof uses the two below, but each says something that judge_class's claims don't. Those
+// let a twin, which is another file with the same contents, speak for a file in a survey. These
+// hold the verdict to the file's own looks.
+
 // Whatever its status change times, a file that was never seen with a late date or with other
-// contents isn't accused.
+// contents isn't accused. Where inodes are unknown, judge_class's claims would let a twin with a
+// late date accuse it.
 pub proof fn late_status_alone_is_no_edit(earlier: [Look], now: Sighting, deadline: Instant) {
   require now.file.status.modified <= deadline
   require every look in earlier {
@@ -222,7 +227,8 @@ pub proof fn late_status_alone_is_no_edit(earlier: [Look], now: Sighting, deadli
 }
 
 // Whatever its dates, a file that was only ever seen after the deadline, and after a late status
-// change, isn't cleared.
+// change, isn't cleared. judge_class's claims would let a twin that was on time clear a backdated
+// late copy.
 pub proof fn early_date_alone_is_no_proof(earlier: [Look], now: Sighting, deadline: Instant) {
   require now.taken.ended > deadline and now.file.status.changed > deadline
   require every look in earlier {
