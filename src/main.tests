@@ -12,20 +12,38 @@ const plain_report: Str = embed "../test/reports/plain.txt"
 const history_report: Str = embed "../test/reports/history.txt"
 const survey_class = "class --deadline '2027-03-01 10:00'"
 
-// Two groups hand in an hour before the deadline, and the scene starts an hour after it.
-fn after_the_deadline(scene: fn()) {
-  files: [(Str, [u8])] = [
-    ("/proc/self/mountinfo", samples.mountinfo),
-    ("class/ash/report.txt", "draft"),
-    ("class/ash/src/main.c", "int main;"),
-    ("class/ash/src/util.c", "int util;"),
-    ("class/elm/essay.txt", "essay"),
-  ]
+// Writes these files of the class, or writes them again. Each holds its own path.
+fn write_work(paths: [Str]) {
+  for path in paths { write_file("class/{path}", path) }
+}
+
+// The scene starts a minute after the files were written.
+fn with_files(paths: [Str], scene: fn()) {
+  files: [(Str, [u8])] = [("/proc/self/mountinfo", samples.mountinfo)]
   scenarios.run(main, autostart: false, files: files, () => {
-    wait(2 * hour)
+    write_work(paths)
+    wait(1m)
     scene()
   })
 }
+
+const class_files: [Str] = ["ash/report.txt", "ash/src/main.c", "ash/src/util.c", "elm/essay.txt"]
+
+// Two groups hand in an hour before the deadline, and the scene starts an hour after it.
+fn after_the_deadline(scene: fn()) {
+  with_files(class_files, () => {
+    wait(2 * hour - 1m)
+    scene()
+  })
+}
+
+// Whether the run prints nothing, and ends with this code and this in its message.
+fn stops_with(exit_code: Int, arguments: Str, message: Str) -> Bool {
+  result = run_command(arguments)
+  result.exit_code == exit_code and result.stdout == "" and result.stderr.contains(message)
+}
+
+fn is_refused(arguments: Str, message: Str) -> Bool { stops_with(2, arguments, message) }
 
 fn on_disk(act: fn()) { main_host().run_function(act) }
 
@@ -115,8 +133,6 @@ test "a file system that's mounted inside a hand-in isn't trusted" with scenario
     ]
   })
 }
-
-const class_files: [Str] = ["ash/report.txt", "ash/src/main.c", "ash/src/util.c", "elm/essay.txt"]
 
 fn lock_the_class() {
   on_disk(
@@ -264,11 +280,6 @@ test "a survey says when it lacks a file's contents" with scenarios {
   })
 }
 
-fn is_refused(arguments: Str, message: Str) -> Bool {
-  result = run_command(arguments)
-  result.exit_code == 2 and result.stdout == "" and result.stderr.contains(message)
-}
-
 test "a mistake on the command line prints no report" with scenarios {
   after_the_deadline(() => {
     expect is_refused("class", "--deadline")
@@ -301,7 +312,7 @@ fn after_a_survey(scene: fn()) {
 
 test "an earlier survey tells a permissions change from a backdated edit" with scenarios {
   after_a_survey(() => {
-    write_file("class/ash/src/util.c", "int util!")
+    write_file("class/ash/src/util.c", "ash/src/util.!")  // Its size is as it was.
     backdate("class/ash/src/util.c")
     write_file("class/ash/new.txt", "new")
     backdate("class/ash/new.txt")
@@ -316,7 +327,7 @@ test "an earlier survey follows work that was renamed, but not work that was cop
     with scenarios {
   after_a_survey(() => {
     rename("class/ash/src", "class/ash/code")
-    write_file("class/elm/second.txt", "essay")
+    write_file("class/elm/second.txt", "elm/essay.txt")
     expect verdicts(with_history) == [
       "on time: code/main.c",
       "on time: code/util.c",
@@ -356,7 +367,7 @@ test "surveys are weighed in the order that they were taken, and against today's
     write_file("class/elm/essay.txt", "final")
     wait(hour)
     _ = verdicts("{survey_class} --save second.json")
-    write_file("class/elm/essay.txt", "essay")
+    write_work(["elm/essay.txt"])
     both = "{survey_class} --earlier second.json --earlier first.json"
     expect verdicts(both).last() == "on time: essay.txt"
     expect verdicts("{both} -e 'elm=2027-03-01 12:30'").last() == "changed later: essay.txt"
@@ -406,7 +417,7 @@ test "a survey from before the deadline clears work, but doesn't show all that s
     _ = verdicts("{due_later} --save first.json")
     on_disk(() => io.remove("class/ash/src/util.c"))
     wait(2 * hour)
-    write_file("class/elm/essay.txt", "essay")
+    write_work(["elm/essay.txt"])
     expect verdicts(due_later).last() == "changed later: essay.txt"
     expect verdicts("{due_later} --earlier first.json").last() == "on time: essay.txt"
 
@@ -653,20 +664,6 @@ test "a roster is refused if it's missing or in the class folder, even through a
   })
 }
 
-// Each file holds its own path, and the scene starts a minute after they were written.
-fn with_files(paths: [Str], scene: fn()) {
-  scenarios.run(
-    main,
-    autostart: false,
-    files: [("/proc/self/mountinfo", samples.mountinfo)],
-    () => {
-      for path in paths { write_file("class/{path}", path) }
-      wait(1m)
-      scene()
-    },
-  )
-}
-
 const gradebook_not_due = "class --deadline '2099-01-08 17:00Z' --gradebook"
 
 test "a gradebook has a row for each group, and only counts the loose files" with scenarios {
@@ -837,11 +834,6 @@ test "a refused run neither creates its output file nor changes it" with scenari
   })
 }
 
-fn is_lost(arguments: Str, message: Str) -> Bool {
-  result = run_command(arguments)
-  result.exit_code == 3 and result.stdout == "" and result.stderr.contains(message)
-}
-
 test "an output file that can't be written is named and kept, and the survey is still saved"
     with scenarios {
   with_files(two_hand_ins, () => {
@@ -852,7 +844,7 @@ test "an output file that can't be written is named and kept, and the survey is 
     on_disk(() => file_details.make_symlink("loop", "loop"))
     name =
       each("marks/grades.csv", "locked.csv", "locked.csv/x", "closed", "closed/grades.csv", "loop")
-    expect is_lost("{grade_reports} --save friday.json -o {name}", name)
+    expect stops_with(3, "{grade_reports} --save friday.json -o {name}", name)
     expect run_command("{grade_reports} --earlier friday.json") == CommandResult { stdout: grades }
 
     on_disk(() => file_details.chmod("closed", 0o755))
@@ -865,7 +857,11 @@ test "an output file is kept if the survey can't be saved" with scenarios {
   with_files(two_hand_ins, () => {
     write_file("grades.csv", last_week)
     write_file("taken.json", "old\n")
-    expect is_lost("{grade_reports} --save taken.json -o grades.csv", "the survey wasn't saved")
+    expect stops_with(
+      3,
+      "{grade_reports} --save taken.json -o grades.csv",
+      "the survey wasn't saved",
+    )
     expect read_file("grades.csv") == last_week
   })
 }
@@ -878,7 +874,7 @@ test "a run that couldn't examine something writes its output file, with the sam
     expect run_command("{grade_reports} -o grades.csv")
       == CommandResult { exit_code: 1, stderr: printed.stderr }
     expect read_file("grades.csv") == printed.stdout
-    expect is_lost("{grade_reports} -o marks/grades.csv", "marks/grades.csv")
+    expect stops_with(3, "{grade_reports} -o marks/grades.csv", "marks/grades.csv")
   })
 }
 
@@ -953,7 +949,7 @@ test "an output file never replaces a survey, even one that the run wasn't given
 test "an output file that may be a survey, but can't be read, is kept" with scenarios {
   after_a_survey(() => {
     on_disk(() => file_details.chmod("first.json", 0o200))
-    expect is_lost("{survey_class} -o first.json", `"first.json" couldn't be written`)
+    expect stops_with(3, "{survey_class} -o first.json", `"first.json" couldn't be written`)
     expect saved_survey("first.json") is not none
   })
 }
@@ -1079,12 +1075,11 @@ test "a survey that was saved with longer paths still opens" with scenarios {
   })
 }
 
-const three_files: [Str] = ["report.txt", "src/a.c", "src/b.c"]
 const grade_sources = "{survey_class} --gradebook --require report.txt --require 'src/*.c'"
 
 fn touch_groups(groups: [Str]) {
   for group in groups {
-    for name in three_files { write_file("class/{group}/{name}", "{group}/{name}") }
+    write_work(["{group}/report.txt", "{group}/src/a.c", "{group}/src/b.c"])
   }
 }
 
