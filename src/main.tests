@@ -1,4 +1,5 @@
-// These tests run the real main on a simulated machine, whose clock starts at 2027-03-01 09:00 UTC.
+// What the tests in scenes/ share. They run the real main on a simulated machine, whose clock
+// starts at 2027-03-01 09:00 UTC.
 import file_details
 import system { FileTime }
 import tasks
@@ -8,17 +9,25 @@ import server/scenarios {
 }
 import ./samples
 
-const plain_report: Str = embed "../test/reports/plain.txt"
-const history_report: Str = embed "../test/reports/history.txt"
-const survey_class = "class --deadline '2027-03-01 10:00'"
+pub const plain_report: Str = embed "../test/reports/plain.txt"
+pub const survey_class = "class --deadline '2027-03-01 10:00'"
+pub const with_history = "{survey_class} --earlier first.json"
+pub const gradebook_not_due = "class --deadline '2099-01-08 17:00Z' --gradebook"
+pub const grade_reports = "{gradebook_not_due} --require report.txt"
 
-// Writes these files of the class, or writes them again. Each holds its own path.
-fn write_work(paths: [Str]) {
-  for path in paths { write_file("class/{path}", path) }
-}
+pub const class_files: [Str] = [
+  "ash/report.txt", "ash/src/main.c", "ash/src/util.c", "elm/essay.txt",
+]
+
+pub const all_on_time: List<Text> = [
+  "on time: report.txt",
+  "on time: src/main.c",
+  "on time: src/util.c",
+  "on time: essay.txt",
+]
 
 // The scene starts a minute after the files were written.
-fn with_files(paths: [Str], scene: fn()) {
+pub fn with_files(paths: [Str], scene: fn()) {
   files: [(Str, [u8])] = [("/proc/self/mountinfo", samples.mountinfo)]
   scenarios.run(main, autostart: false, files: files, () => {
     write_work(paths)
@@ -27,33 +36,47 @@ fn with_files(paths: [Str], scene: fn()) {
   })
 }
 
-const class_files: [Str] = ["ash/report.txt", "ash/src/main.c", "ash/src/util.c", "elm/essay.txt"]
-
 // Two groups hand in an hour before the deadline, and the scene starts an hour after it.
-fn after_the_deadline(scene: fn()) {
+pub fn after_the_deadline(scene: fn()) {
   with_files(class_files, () => {
     wait(2 * hour - 1m)
     scene()
   })
 }
 
-// Whether the run prints nothing, and ends with this code and this in its message.
-fn stops_with(exit_code: Int, arguments: Str, message: Str) -> Bool {
-  result = run_command(arguments)
-  result.exit_code == exit_code and result.stdout == "" and result.stderr.contains(message)
+// The teacher saves a survey an hour after the deadline, and the scene starts an hour after that.
+pub fn after_a_survey(scene: fn()) {
+  after_the_deadline(() => {
+    expect verdicts("{survey_class} --save first.json") == all_on_time
+    wait(hour)
+    scene()
+  })
 }
 
-fn is_refused(arguments: Str, message: Str) -> Bool { stops_with(2, arguments, message) }
+// Writes these files of the class, or writes them again. Each holds its own path.
+pub fn write_work(paths: [Str]) {
+  for path in paths { write_file("class/{path}", path) }
+}
 
-fn on_disk(act: fn()) { main_host().run_function(act) }
+pub fn on_disk(act: fn()) { main_host().run_function(act) }
 
-fn backdate(path: Path) {
+pub fn backdate(path: Path) {
   long_ago = FileTime.from_seconds(1_803_880_000)
   on_disk(() => file_details.set_times(path, long_ago, long_ago))
 }
 
+pub fn rename(from: Path, to: Path) { on_disk(() => io.rename(from, to)) }
+
+pub fn lock_the_class() {
+  on_disk(
+    () => for name in class_files {
+      file_details.set_metadata(io.Folder.open_to_edit("class"), name, mode: 0o444)
+    }
+  )
+}
+
 // Returns the report's verdict lines, each as "verdict: path".
-fn verdicts(arguments: Str) -> List<Text> {
+pub fn verdicts(arguments: Str) -> List<Text> {
   result = run_command(arguments)
   expect (result.exit_code, result.stderr) == (0, "")
   result.stdout.lines().filter_map(line => {
@@ -63,14 +86,17 @@ fn verdicts(arguments: Str) -> List<Text> {
   })
 }
 
-test "a report gives each verdict with its evidence" with scenarios {
-  after_the_deadline(() => {
-    write_file("class/ash/report.txt", "final")
-    write_file("class/ash/src/util.c", "int better;")
-    backdate("class/ash/src/util.c")
-    expect run_command(survey_class) == CommandResult { stdout: plain_report }
-  })
+// Whether the run prints nothing, and ends with this code and this in its message.
+pub fn stops_with(exit_code: Int, arguments: Str, message: Str) -> Bool {
+  result = run_command(arguments)
+  result.exit_code == exit_code and result.stdout == "" and result.stderr.contains(message)
 }
+
+pub fn is_refused(arguments: Str, message: Str) -> Bool { stops_with(2, arguments, message) }
+
+pub fn saved_survey(path: Str) -> Survey? { json.decode_saved<Survey>(try read_file(path)) }
+
+const history_report: Str = embed "../test/reports/history.txt"
 
 test "the same edit is late for one group and on time for another" with scenarios {
   after_the_deadline(() => {
@@ -88,142 +114,6 @@ test "the same edit is late for one group and on time for another" with scenario
       .contains("Group elm, due 2027-03-01 12:00:00 UTC (extension)")
   })
 }
-
-test "a file outside the groups' folders gets a verdict too" with scenarios {
-  after_the_deadline(() => {
-    write_file("class/stray\n  on time        x", "")
-    expect verdicts(survey_class).last() == `changed later: stray\x0a  on time        x`
-    expect run_command(survey_class).stdout.contains("Files in no group's folder")
-  })
-}
-
-test "a folder that can't be read is unsettled, and the exit code says so" with scenarios {
-  after_the_deadline(() => {
-    on_disk(() => file_details.chmod("class/ash/src", 0))
-    result = run_command(survey_class)
-    expect result.stdout.contains(
-      "  unsettled      src\n      It couldn't be examined (access is denied)"
-    )
-    expect result.stdout.contains("  on time        essay.txt\n")
-    expect result.stdout.contains("there may be more files")
-    expect (result.exit_code, result.stderr)
-      == (1, "stood: some files or folders couldn't be examined\n")
-  })
-}
-
-test "nothing is settled by the times of a disk that makes them up" with scenarios {
-  after_the_deadline(() => {
-    write_file("class/elm/essay.txt", "final")
-    write_file("/proc/self/mountinfo", samples.mountinfo.replace("ext4", "vfat"))
-    expect verdicts(survey_class).map(line => line.starts_with("unsettled"))
-      == [true, true, true, true]
-    expect run_command(survey_class).stdout.contains("Its file system (vfat)")
-    expect run_command(survey_class).stdout.count("can't be trusted to show") == 2
-  })
-}
-
-test "a file system that's mounted inside a hand-in isn't trusted" with scenarios {
-  after_the_deadline(() => {
-    main_host().edit_disk(disk => disk.mount("class/ash/src"))
-    expect verdicts(survey_class) == [
-      "unsettled: src/main.c",
-      "unsettled: src/util.c",
-      "on time: report.txt",
-      "on time: essay.txt",
-    ]
-  })
-}
-
-fn lock_the_class() {
-  on_disk(
-    () => for name in class_files {
-      file_details.set_metadata(io.Folder.open_to_edit("class"), name, mode: 0o444)
-    }
-  )
-}
-
-test "a permissions change across the class is named, and accuses nobody" with scenarios {
-  after_the_deadline(() => {
-    write_file("class/elm/essay.txt", "final")
-    wait(hour)
-    lock_the_class()
-    expect verdicts(survey_class) == [
-      "unsettled: report.txt",
-      "unsettled: src/main.c",
-      "unsettled: src/util.c",
-      "changed later: essay.txt",
-    ]
-    expect run_command(survey_class).stdout.contains("fits a permissions change across the class")
-  })
-}
-
-test "rewriting the whole class accuses nobody, but an edit after that counts" with scenarios {
-  after_the_deadline(() => {
-    for name in class_files { write_file("class/{name}", "copied") }
-    wait(hour)
-    write_file("class/ash/report.txt", "final")
-    expect verdicts(survey_class) == [
-      "changed later: report.txt",
-      "unsettled: src/main.c",
-      "unsettled: src/util.c",
-      "unsettled: essay.txt",
-    ]
-    expect run_command(survey_class).stdout.contains("fits a copy or a touch of the whole class")
-  })
-}
-
-fn rename(from: Path, to: Path) { on_disk(() => io.rename(from, to)) }
-
-const all_on_time: List<Text> = [
-  "on time: report.txt",
-  "on time: src/main.c",
-  "on time: src/util.c",
-  "on time: essay.txt",
-]
-
-test "renaming the class folder or a group's folder leaves the work on time" with scenarios {
-  after_the_deadline(() => {
-    rename("class", "done")
-    arguments = "done -d '2027-03-01 10:00'"
-    expect verdicts(arguments) == all_on_time
-    expect run_command(arguments).stdout.contains("fits a rename or new permissions")
-    expect not run_command(arguments).stdout.contains("renamed or moved here")
-
-    rename("done/ash", "done/ash-final")
-    expect verdicts(arguments) == all_on_time
-    expect run_command(arguments).stdout.count("renamed or moved here") == 1
-  })
-}
-
-test "renaming a folder inside a hand-in leaves only the work's place in doubt" with scenarios {
-  after_the_deadline(() => {
-    rename("class/ash/src", "class/ash/code")
-    expect verdicts(survey_class)[..3]
-      == ["unsettled: code/main.c", "unsettled: code/util.c", "on time: report.txt"]
-    printed = run_command(survey_class).stdout
-    expect printed.contains("For 2 unsettled files, the work was certainly finished on time")
-    expect printed.contains("fits a renamed parent folder")
-  })
-}
-
-test "a hand-in that has lost a file isn't called exact" with scenarios {
-  after_the_deadline(() => {
-    on_disk(() => io.remove("class/ash/src/util.c"))
-    printed = run_command(survey_class).stdout
-    expect printed.contains(`1 folder changed after the deadline ("src")`)
-    expect printed.count("This is exactly") == 1
-  })
-}
-
-test "a group whose deadline is still to come isn't told that its work is final" with scenarios {
-  after_the_deadline(() => {
-    printed = run_command("class -d '2027-03-02 10:00'").stdout
-    expect printed.count("The deadline hasn't passed") == 2
-    expect not printed.contains("This is exactly")
-  })
-}
-
-fn saved_survey(path: Str) -> Survey? { json.decode_saved<Survey>(try read_file(path)) }
 
 test "a saved survey holds the files' times and checksums, and is never replaced" with scenarios {
   after_the_deadline(() => {
@@ -288,25 +178,6 @@ test "a mistake on the command line prints no report" with scenarios {
     expect is_refused("{survey_class} -e 'Elm=2027-03-02 10:00'", `"Elm": there's an extension`)
     expect is_refused("other -d '2027-03-01 10:00'", `"other": no such file or folder`)
     expect is_refused("TZ=Nowhere {survey_class}", "Nowhere")
-  })
-}
-
-test "a reader that goes away ends the tool with 141" with scenarios {
-  after_the_deadline(() => {
-    process = start_command(survey_class)
-    process.close_output()
-    expect process.wait_for_exit(1m) == 141
-  })
-}
-
-const with_history = "{survey_class} --earlier first.json"
-
-// The teacher saves a survey an hour after the deadline, and the scene starts an hour after that.
-fn after_a_survey(scene: fn()) {
-  after_the_deadline(() => {
-    expect verdicts("{survey_class} --save first.json") == all_on_time
-    wait(hour)
-    scene()
   })
 }
 
@@ -424,15 +295,6 @@ test "a survey from before the deadline clears work, but doesn't show all that s
     printed = run_command("{due_later} --earlier first.json").stdout
     expect not printed.contains("util.c")
     expect printed.count("This is exactly") == 1
-  })
-}
-
-test "an empty class folder, or an empty hand-in, is reported as that" with scenarios {
-  after_the_deadline(() => {
-    on_disk(() => io.make_folders("other/ash"))
-    expect run_command("other -d '2027-03-01 10:00'").stdout.contains("There are no files.")
-    expect run_command("other/ash -d '2027-03-01 10:00'").stdout
-      .contains("The class folder is empty.")
   })
 }
 
@@ -664,8 +526,6 @@ test "a roster is refused if it's missing or in the class folder, even through a
   })
 }
 
-const gradebook_not_due = "class --deadline '2099-01-08 17:00Z' --gradebook"
-
 test "a gradebook has a row for each group, and only counts the loose files" with scenarios {
   paths: [Str] = [
     "ash/report.txt", "ash/src/a.c", "elm/Report.txt", "elm/src/deep/a.c", "oak/report.txt",
@@ -768,9 +628,9 @@ test "a gradebook saves the whole survey, whatever its patterns are" with scenar
   })
 }
 
-const grade_reports = "{gradebook_not_due} --require report.txt"
 const two_hand_ins: [Str] = ["ash/report.txt", "elm/notes.txt"]
 const last_week = "last week's gradebook, which was longer than this one\n".repeat(4)
+
 const grades = """
   group,deadline,standing,report.txt
   ash,2099-01-08 17:00:00 UTC,not due,on time
@@ -1072,49 +932,6 @@ test "a survey that was saved with longer paths still opens" with scenarios {
     lock_the_class()
     expect verdicts(with_history) == all_on_time
     expect run_command(with_history).stdout.contains("d/d/src/main.c")
-  })
-}
-
-const grade_sources = "{survey_class} --gradebook --require report.txt --require 'src/*.c'"
-
-fn touch_groups(groups: [Str]) {
-  for group in groups {
-    write_work(["{group}/report.txt", "{group}/src/a.c", "{group}/src/b.c"])
-  }
-}
-
-// At 11:01 the teacher touches four groups, and halfway through spends 13 seconds on fir or on
-// nothing. Returns the standing and the cells of each of the four.
-fn after_a_slow_touch(reaches_fir: Bool, options: Str) -> List<Text> {
-  touch_groups(["ash", "elm", "fir", "oak", "yew"])
-  for at in 0..13 { write_file("class/fir/{at}", "") }
-  wait(2 * hour)
-  touch_groups(["ash", "elm"])
-  for at in 0..13 {
-    wait(1s)
-    if reaches_fir { write_file("class/fir/{at}", "") }
-  }
-
-  touch_groups(["oak", "yew"])
-  wait(hour)
-  run_command("{grade_sources} {options}").stdout
-    .lines()[1..]
-    .filter(line => not line.starts_with("fir"))
-    .map(line => copy line.split_text("UTC,").list()[1])
-}
-
-test "a touch that's slow in a group with an extension accuses none of the others" with scenarios {
-  with_files([], () => {
-    until = each("2099-01-11 09:00", "2027-03-01 11:30")
-    expect after_a_slow_touch(true, "-e 'fir={until}'")
-      == List.filled(4, "unsettled,unsettled,unsettled")
-  })
-}
-
-test "a pause in which nothing is touched still splits a touch" with scenarios {
-  with_files([], () => {
-    expect after_a_slow_touch(false, "-e 'fir=2099-01-11 09:00'")
-      == List.filled(4, "changed later,changed later,changed later")
   })
 }
 
