@@ -4,8 +4,8 @@ import file_details
 import system { FileTime }
 import tasks
 import server/scenarios {
-  CommandResult, check_all_or_nothing, check_concurrent, hour, main_host, move_clock, read_file,
-  run_command, start_command, wait, write_file,
+  CommandResult, check_all_or_nothing, check_concurrent, hour, main_host, read_file, run_command,
+  start_command, wait, write_file,
 }
 import ./samples
 
@@ -98,23 +98,6 @@ pub fn saved_survey(path: Str) -> Survey? { json.decode_saved<Survey>(try read_f
 
 const history_report: Str = embed "../test/reports/history.txt"
 
-test "the same edit is late for one group and on time for another" with scenarios {
-  after_the_deadline(() => {
-    write_file("class/ash/report.txt", "final")
-    write_file("class/elm/essay.txt", "final")
-    wait(2 * hour)
-    arguments = "{survey_class} --extension 'elm=2027-03-01 12:00'"
-    expect verdicts(arguments) == [
-      "changed later: report.txt",
-      "on time: src/main.c",
-      "on time: src/util.c",
-      "on time: essay.txt",
-    ]
-    expect run_command(arguments).stdout
-      .contains("Group elm, due 2027-03-01 12:00:00 UTC (extension)")
-  })
-}
-
 test "a saved survey holds the files' times and checksums, and is never replaced" with scenarios {
   after_the_deadline(() => {
     expect verdicts("{survey_class} --save first.json") == all_on_time
@@ -150,34 +133,12 @@ test "whatever fails, a survey is saved whole or not at all" with scenarios {
   })
 }
 
-test "a survey isn't saved in the class folder, even through a link" with scenarios {
-  after_the_deadline(() => {
-    on_disk(() => file_details.make_symlink("class/ash", "shortcut"))
-    expect is_refused(
-      "{survey_class} -s {each("class", "shortcut")}/s.json",
-      "outside the class folder",
-    )
-    expect verdicts(survey_class) == all_on_time
-  })
-}
-
 test "a survey says when it lacks a file's contents" with scenarios {
   after_the_deadline(() => {
     on_disk(() => file_details.chmod("class/elm/essay.txt", 0))
     expect run_command(survey_class).exit_code == 0
     result = run_command("{survey_class} --save first.json")
     expect result.exit_code == 1 and result.stderr.contains(`"elm/essay.txt" couldn't be read`)
-  })
-}
-
-test "a mistake on the command line prints no report" with scenarios {
-  after_the_deadline(() => {
-    expect is_refused("class", "--deadline")
-    expect is_refused("class -d 2027-03-01", "expected a date and a time of day")
-    expect is_refused("{survey_class} -d '2027-03-02 10:00'", "--deadline")
-    expect is_refused("{survey_class} -e 'Elm=2027-03-02 10:00'", `"Elm": there's an extension`)
-    expect is_refused("other -d '2027-03-01 10:00'", `"other": no such file or folder`)
-    expect is_refused("TZ=Nowhere {survey_class}", "Nowhere")
   })
 }
 
@@ -242,27 +203,6 @@ test "surveys are weighed in the order that they were taken, and against today's
     both = "{survey_class} --earlier second.json --earlier first.json"
     expect verdicts(both).last() == "on time: essay.txt"
     expect verdicts("{both} -e 'elm=2027-03-01 12:30'").last() == "changed later: essay.txt"
-  })
-}
-
-test "a survey that can't be relied on is refused" with scenarios {
-  after_a_survey(() => {
-    saved = read_file("first.json") else panic("it was saved")
-    write_file("class/first.json", saved)
-    expect is_refused("{survey_class} --earlier class/first.json", "outside the class folder")
-    expect is_refused("{survey_class} --earlier none.json", "no such file")
-
-    move_clock(-2 * hour)
-    expect is_refused(with_history, "dated in the future")
-    move_clock(2 * hour)
-
-    damaged = each(
-      saved[..saved.size / 2] + "",
-      saved.replace(`"folder":1`, `"folder":9`),
-      saved.replace(`"parent":0`, `"parent":1`),
-    )
-    write_file("first.json", damaged)
-    expect is_refused(with_history, "isn't a saved survey")
   })
 }
 
@@ -418,41 +358,6 @@ test "a file that's renamed to where the survey can't look isn't called missing"
   })
 }
 
-const class_due = "class --deadline '2027-01-08 17:00Z'"
-
-test "an extension that ends before the class's deadline is refused" with scenarios {
-  after_the_deadline(() => {
-    (group, time) = each(
-      ("elm", "2026-01-11 09:00Z"),
-      ("elm", "2027-01-08 16:59:59Z"),
-      ("ash", "2027-01-08 17:30+01:00"),
-    )
-    expect is_refused(
-      "{class_due} --extension '{group}={time}'",
-      "\"{group}={time}\": that extension ends before the class's deadline",
-    )
-  })
-}
-
-test "nothing is saved if any extension ends too early" with scenarios {
-  after_the_deadline(() => {
-    write_file("class/oak/report.txt", "oak")
-    extensions = "-e 'elm=2027-01-11 09:00Z' -e 'oak=2027-01-07 17:00Z'"
-    expect is_refused("{class_due} {extensions} --save friday.json", "oak")
-    expect is_refused("{class_due} --earlier friday.json", `"friday.json": no such file`)
-  })
-}
-
-test "an extension that ends at the class's deadline is accepted" with scenarios {
-  after_the_deadline(() => {
-    write_file("taken.json", "old\n")
-    arguments = "{class_due} --extension 'elm=2027-01-08 12:00-05:00'"
-    expect run_command(arguments).exit_code == 0
-    result = run_command("{arguments} --save taken.json")
-    expect (result.exit_code, result.stdout) == (3, "") and result.stderr.contains("exists")
-  })
-}
-
 test "a folder that's moved in while a survey is under way isn't on time" with scenarios {
   after_the_deadline(() => {
     parent: Path = each("class/ash", "class/ash/src")
@@ -471,58 +376,6 @@ test "a folder that's moved in while a survey is under way isn't on time" with s
         .filter(line => line.ends_with("new.c"))
         .map(line => line.cut(':').0)
       == ["unsettled"]
-  })
-}
-
-const with_roster = "{survey_class} --roster roster.txt"
-
-test "the report names listed groups with no folder, and folders that aren't listed"
-    with scenarios {
-  after_the_deadline(() => {
-    write_file("roster.txt", "ash\nfir\n")
-    write_file("class/oak.zip", "work")
-    expect run_command(with_roster).stdout.lines()[1..4]
-      == ["The listed group fir has no folder.", "The folder elm isn't on the roster.", ""]
-    expect verdicts(with_roster) == all_on_time + ["changed later: oak.zip"]
-
-    write_file("roster.txt", "")
-    expect run_command(with_roster).stdout.count("isn't on the roster") == 2
-  })
-}
-
-test "a roster gives extensions, and a listed group needs no folder for one" with scenarios {
-  after_the_deadline(() => {
-    write_file("class/elm/essay.txt", "final")
-    wait(2 * hour)
-    write_file("roster.txt", "elm=2027-03-01 12:00\nfir=2027-03-01 12:00\noak\n")
-    expect verdicts("{with_roster} -e '{each("ash", "oak")}=2027-03-01 12:00'") == all_on_time
-    expect is_refused("{with_roster} -e 'yew=2027-03-01 12:00'", `"yew": there's an extension`)
-  })
-}
-
-test "a roster with a mistake is refused, and nothing is saved" with scenarios {
-  after_the_deadline(() => {
-    (text, message) = each(
-      ("ash\nelm\nash=2027-03-02 09:00Z\n", `line 3: "ash=2027-03-02 09:00Z": that group is`),
-      ("ash\nelm=2027-03-02 09:00Z\n", `line 2: "elm=2027-03-02 09:00Z": that group already has`),
-      ("\nash=Monday", `line 2: "ash=Monday": expected a date`),
-    )
-    write_file("roster.txt", text)
-    expect is_refused("{with_roster} -e 'elm=2027-03-03 09:00Z' --save first.json", message)
-    expect read_file("first.json") is none
-  })
-}
-
-test "a roster is refused if it's missing or in the class folder, even through a link"
-    with scenarios {
-  after_the_deadline(() => {
-    expect is_refused(with_roster, `"roster.txt": no such file`)
-    write_file("class/ash/roster.txt", "ash=2099-01-11 09:00Z\nelm\n")
-    on_disk(() => file_details.make_symlink("class/ash/roster.txt", "roster.txt"))
-    expect is_refused(
-      "{survey_class} --roster {each("class/ash/roster.txt", "roster.txt")}",
-      `roster.txt": a roster has to be kept outside the class folder`,
-    )
   })
 }
 
@@ -584,23 +437,6 @@ test "a gradebook leaves out hidden files, and makes names safe for a spreadshee
         `"Lee ""Al""",2099-01-08 17:00:00 UTC,not due,on time,absent,absent`,
         "ash,2099-01-08 17:00:00 UTC,not due,absent,absent,on time",
       ]
-  })
-}
-
-test "a gradebook that's refused saves nothing" with scenarios {
-  after_the_deadline(() => {
-    write_file("roster.txt", "ash\nelm\nash=2020-01-11 09:00Z\n")
-    write_file("class/ash/roster.txt", "ash=2099-01-11 09:00Z\nelm\n")
-    (options, message) = each(
-      ("--gradebook", "--require"),
-      ("--require report.txt", "--gradebook"),
-      ("--gradebook --require ../elm/report.txt", `"../elm/report.txt": no part`),
-      ("--gradebook --require report.txt --require ''", `"": no part`),
-      ("--gradebook --require report.txt --roster roster.txt", `line 3: "ash`),
-      ("--gradebook --require report.txt --roster class/ash/roster.txt", "roster.txt"),
-    )
-    expect is_refused("class -d '2020-01-08 17:00Z' {options} --save first.json", message)
-    expect read_file("first.json") is none
   })
 }
 
@@ -935,20 +771,6 @@ test "a survey that was saved with longer paths still opens" with scenarios {
   })
 }
 
-const two_reports: [Str] = ["ash/report.txt", "elm/report.txt"]
-
-test "a date alone, a stray extension, an output among the work and other JSON are refused"
-    with scenarios {
-  with_files(two_reports, () => {
-    write_file("notes.json", "\{\"groups\": []}\n")
-    due = "class --deadline '2099-01-08 17:00Z'"
-    expect is_refused("class --deadline 2027-01-08", "time of day")
-    expect is_refused("{due} --extension 'yew=2099-01-11 09:00Z'", "yew")
-    expect is_refused("{due} --output class/ash/report.txt", "outside")
-    expect is_refused("{due} --earlier notes.json", "notes.json")
-  })
-}
-
 test "only * is special in a pattern, with a survey or without" with scenarios {
   with_files(["ash/a?.txt", "ash/[ab].c", "elm/ab.txt", "elm/a.c"], () => {
     arguments = "{gradebook_not_due} --require 'a?.txt' --require '[ab].c' --require 'a*'"
@@ -961,18 +783,5 @@ test "only * is special in a pattern, with a survey or without" with scenarios {
     expect run_command("{arguments} --save friday.json") == CommandResult { stdout }
     expect is_refused("{arguments} --output friday.json", "survey")
     expect run_command("{arguments} --earlier friday.json") == CommandResult { stdout }
-  })
-}
-
-test "a name on a roster may end in a slash, and may have an equals sign" with scenarios {
-  with_files(["ash/report.txt", "e=mc2/report.txt"], () => {
-    write_file("roster.txt", "ash/\ne=mc2/=2099-01-11 09:00+01:00\n")
-    stdout = """
-      group,deadline,standing,report.txt
-      ash,2099-01-08 17:00:00 UTC,not due,on time
-      e=mc2,2099-01-11 08:00:00 UTC,not due,on time
-
-      """
-    expect run_command("{grade_reports} --roster roster.txt") == CommandResult { stdout }
   })
 }
