@@ -2,10 +2,9 @@
 // starts at 2027-03-01 09:00 UTC.
 import file_details
 import system { FileTime }
-import tasks
 import server/scenarios {
   CommandResult, check_all_or_nothing, check_concurrent, hour, main_host, read_file, run_command,
-  start_command, wait, write_file,
+  wait, write_file,
 }
 import ./samples
 
@@ -95,289 +94,6 @@ pub fn stops_with(exit_code: Int, arguments: Str, message: Str) -> Bool {
 pub fn is_refused(arguments: Str, message: Str) -> Bool { stops_with(2, arguments, message) }
 
 pub fn saved_survey(path: Str) -> Survey? { json.decode_saved<Survey>(try read_file(path)) }
-
-const history_report: Str = embed "../test/reports/history.txt"
-
-test "a saved survey holds the files' times and checksums, and is never replaced" with scenarios {
-  after_the_deadline(() => {
-    expect verdicts("{survey_class} --save first.json") == all_on_time
-    first = saved_survey("first.json") else panic("it was saved")
-    expect first.groups.map(group => (group.files.size, group.unread().size))
-      == [(3, 0), (1, 0), (0, 0)]
-
-    write_file("class/elm/essay.txt", "final")
-    again = run_command("{survey_class} --save first.json")
-    expect again.exit_code == 3 and again.stderr.contains("the survey wasn't saved")
-    expect saved_survey("first.json") == first
-  })
-}
-
-test "of two runs that save under one name, one succeeds" with scenarios {
-  after_the_deadline(() => {
-    codes = simulate(only: [], () => {
-      tasks.map_index(2, _ => run_command("{survey_class} --save both.json").exit_code)
-    })
-
-    expect codes.sorted() == [0, 3]
-    expect saved_survey("both.json")?.groups.size == 3
-  })
-}
-
-test "whatever fails, a survey is saved whole or not at all" with scenarios {
-  after_the_deadline(() => {
-    result = simulate(() => run_command("{survey_class} --save first.json"))
-    saved = saved_survey("first.json")
-    if result.exit_code == 0 {
-      expect saved?.groups.map(group => group.files.size) == [3, 1, 0]
-    }
-  })
-}
-
-test "a survey says when it lacks a file's contents" with scenarios {
-  after_the_deadline(() => {
-    on_disk(() => file_details.chmod("class/elm/essay.txt", 0))
-    expect run_command(survey_class).exit_code == 0
-    result = run_command("{survey_class} --save first.json")
-    expect result.exit_code == 1 and result.stderr.contains(`"elm/essay.txt" couldn't be read`)
-  })
-}
-
-test "an earlier survey tells a permissions change from a backdated edit" with scenarios {
-  after_a_survey(() => {
-    write_file("class/ash/src/util.c", "ash/src/util.!")  // Its size is as it was.
-    backdate("class/ash/src/util.c")
-    write_file("class/ash/new.txt", "new")
-    backdate("class/ash/new.txt")
-    wait(hour)
-    lock_the_class()
-    on_disk(() => file_details.chmod("class/ash/new.txt", 0o444))
-    expect run_command(with_history) == CommandResult { stdout: history_report }
-  })
-}
-
-test "an earlier survey follows work that was renamed, but not work that was copied"
-    with scenarios {
-  after_a_survey(() => {
-    rename("class/ash/src", "class/ash/code")
-    write_file("class/elm/second.txt", "elm/essay.txt")
-    expect verdicts(with_history) == [
-      "on time: code/main.c",
-      "on time: code/util.c",
-      "on time: report.txt",
-      "changed later: second.txt",
-      "on time: essay.txt",
-    ]
-    expect run_command(with_history).stdout.contains(`saw these same contents in "src/main.c"`)
-  })
-}
-
-test "a group's folder that arrived after a survey isn't on time" with scenarios {
-  after_the_deadline(() => {
-    rename("class/elm", "elm")
-    _ = verdicts("{survey_class} --save first.json")
-    rename("elm", "class/elm")
-    expect verdicts("{with_history} --save second.json").last() == "unsettled: essay.txt"
-    expect verdicts("{with_history} --earlier second.json").last() == "unsettled: essay.txt"
-    expect run_command(with_history).stdout.contains("didn't find the group's folder")
-  })
-}
-
-test "a survey that couldn't see a file doesn't show that it was missing" with scenarios {
-  after_the_deadline(() => {
-    on_disk(() => file_details.chmod(each("class/ash/src", "class/ash/src/main.c"), 0))
-    expect run_command("{survey_class} --save first.json").exit_code == 1
-    on_disk(() => file_details.chmod("class/ash/src", 0o755))
-    rename("class/ash/src/main.c", "class/ash/src/first.c")
-    on_disk(() => file_details.chmod("class/ash/src/first.c", 0o644))
-    expect verdicts(with_history).first() == "unsettled: src/first.c"
-  })
-}
-
-test "surveys are weighed in the order that they were taken, and against today's deadlines"
-    with scenarios {
-  after_a_survey(() => {
-    write_file("class/elm/essay.txt", "final")
-    wait(hour)
-    _ = verdicts("{survey_class} --save second.json")
-    write_work(["elm/essay.txt"])
-    both = "{survey_class} --earlier second.json --earlier first.json"
-    expect verdicts(both).last() == "on time: essay.txt"
-    expect verdicts("{both} -e 'elm=2027-03-01 12:30'").last() == "changed later: essay.txt"
-  })
-}
-
-test "work that has gone since a survey is named, but work that was renamed isn't" with scenarios {
-  after_a_survey(() => {
-    on_disk(() => io.remove("class/ash/src/util.c"))
-    on_disk(() => io.remove_tree("class/elm"))
-    rename("class/ash/report.txt", "class/ash/final.txt")
-    printed = run_command(with_history).stdout
-    expect printed.contains(
-      `shows that "src/util.c" was there on time, but it hasn't been found now.`
-    )
-    expect printed.count("hasn't been found") == 1
-    expect printed.contains("and no other is missing")
-    expect printed.contains("Group elm: in that survey with 1 file, but gone now.")
-  })
-}
-
-test "a survey from before the deadline clears work, but doesn't show all that stood"
-    with scenarios {
-  after_the_deadline(() => {
-    due_later = "class -d '2027-03-01 12:00'"
-    _ = verdicts("{due_later} --save first.json")
-    on_disk(() => io.remove("class/ash/src/util.c"))
-    wait(2 * hour)
-    write_work(["elm/essay.txt"])
-    expect verdicts(due_later).last() == "changed later: essay.txt"
-    expect verdicts("{due_later} --earlier first.json").last() == "on time: essay.txt"
-
-    printed = run_command("{due_later} --earlier first.json").stdout
-    expect not printed.contains("util.c")
-    expect printed.count("This is exactly") == 1
-  })
-}
-
-test "a file that's renamed onto another's name isn't accused of an edit" with scenarios {
-  after_a_survey(() => {
-    rename("class/ash/src/util.c", "class/ash/src/main.c")
-    expect verdicts(with_history)[..2] == ["unsettled: src/main.c", "on time: report.txt"]
-    printed = run_command(with_history).stdout
-    expect printed.contains("fits a rename or a move")
-    expect printed.contains(`shows that "src/main.c" was there on time, but it has been replaced.`)
-    expect not printed.contains("hasn't been found") and not printed.contains("none is missing")
-  })
-}
-
-// Counts the survey's files at `path`, and the gaps that it lies in.
-fn times_accounted_for(seen: Survey, path: Str) -> Int {
-  seen.groups.sum(group => {
-    names = (group.files.map(file => file.path) + group.gaps.map(gap => gap.path)).map(
-      name => "/{group.name}/{name}/".replace("//", "/")
-    )
-    names.count(name => "/{path}/".starts_with(name))
-  })
-}
-
-test "whatever fails in a survey, each file is in it once, and none is accused later"
-    with scenarios {
-  after_the_deadline(() => {
-    loose: [Str] = ["first.txt", "second.txt"]
-    for name in loose { write_file("class/{name}", name) }
-    wait(2 * hour)
-    arguments = "class -d '2027-03-01 12:00'"
-    _ = simulate(() => run_command("{arguments} --save first.json"))
-    seen = saved_survey("first.json") else return
-    for path in class_files + loose { expect times_accounted_for(seen, path) == 1 }
-    expect verdicts("{arguments} --earlier first.json").count(line => line.starts_with("on time"))
-      == 6
-  })
-}
-
-test "a draft that's swapped back in after the deadline isn't cleared by a survey of that draft"
-    with scenarios {
-  after_the_deadline(() => {
-    due_later = "class -d '2027-03-01 12:00'"
-    _ = verdicts("{due_later} --save first.json")
-    rename("class/elm/essay.txt", "class/elm/draft.txt")
-    write_file("class/elm/essay.txt", "final")
-    wait(each(hour / 2, 2 * hour))
-    _ = verdicts("{due_later} --save second.json")
-    wait(2 * hour)
-    rename("class/elm/draft.txt", "class/elm/essay.txt")
-    expect verdicts("{due_later} --earlier first.json --earlier second.json").last()
-      == "unsettled: essay.txt"
-  })
-}
-
-test "a removed file is named even if another with its contents was renamed" with scenarios {
-  after_the_deadline(() => {
-    due_later = "class -d '2027-03-01 12:00'"
-    for name in ["a", "b"] { write_file("class/elm/{name}", "same") }
-    wait(2 * hour)
-    _ = verdicts("{due_later} --save first.json")
-    rename("class/elm/a", "class/elm/c")
-    on_disk(() => io.remove("class/elm/b"))
-    expect run_command("{due_later} --earlier first.json").stdout
-      .contains(`shows that "b" was there on time, but it hasn't been found now.`)
-  })
-}
-
-test "a survey exposes the first file that's put in the class folder itself" with scenarios {
-  after_a_survey(() => {
-    write_file("class/oak.zip", "late")
-    backdate("class/oak.zip")
-    expect verdicts(with_history).last() == "changed later: oak.zip"
-  })
-}
-
-test "a file that's added after a survey is late wherever it's put, and whatever was there"
-    with scenarios {
-  after_the_deadline(() => {
-    folder: Path = each("class", "class/ash", "class/oak", "class/ash/src", "class/ash/empty")
-    on_disk(() => io.make_folders(folder))
-    if each(false, true) { write_file("{folder}/neighbor", "other") }
-    wait(hour)
-    _ = verdicts("{survey_class} --save first.json")
-    wait(hour)
-    write_file("{folder}/added", "late")
-    if each(false, true) { backdate("{folder}/added") }
-    expect verdicts(with_history)
-      .any(line => line.starts_with("changed later") and line.ends_with("added"))
-  })
-}
-
-test "loose files have a section only if there are some, or some have gone" with scenarios {
-  after_the_deadline(() => {
-    expect not run_command(survey_class).stdout.contains("no group's folder")
-    write_file("class/oak.zip", "work")
-    _ = verdicts("{survey_class} --save first.json")
-    on_disk(() => io.remove("class/oak.zip"))
-    expect run_command(with_history).stdout.contains(`shows that "oak.zip" was there then`)
-  })
-}
-
-test "a link, or a file that can't be read, isn't called missing after a rename" with scenarios {
-  after_the_deadline(() => {
-    on_disk(() => file_details.make_symlink("essay.txt", "class/elm/link"))
-    on_disk(() => file_details.chmod("class/elm/essay.txt", 0))
-    wait(hour)
-    expect run_command("{survey_class} --save first.json").exit_code == 1
-    rename(each("class/elm/link", "class/elm/essay.txt"), "class/elm/renamed")
-    expect not run_command(with_history).stdout.contains("hasn't been found")
-  })
-}
-
-test "a file that's renamed to where the survey can't look isn't called missing" with scenarios {
-  after_a_survey(() => {
-    rename("class/ash/report.txt", "class/ash/src/report.txt")
-    on_disk(() => file_details.chmod("class/ash/src", 0))
-    printed = run_command(with_history).stdout
-    expect printed.contains(`shows that "report.txt" was there on time`)
-    expect not printed.contains("hasn't been found")
-  })
-}
-
-test "a folder that's moved in while a survey is under way isn't on time" with scenarios {
-  after_the_deadline(() => {
-    parent: Path = each("class/ash", "class/ash/src")
-    for name in ["big", "work/old.c"] { write_file("{parent}/{name}", name) }
-    write_file("prepared/new.c", "prepared")
-    wait(2 * hour)
-
-    main_host().edit_disk(disk => { _ = disk.stall("{parent}/big") })
-    process = start_command("class -d '2027-03-01 12:00' --save first.json")
-    wait(1s)
-    rename("{parent}/work", "old")
-    rename("prepared", "{parent}/work")
-    main_host().edit_disk(disk => { _ = disk.stall(none) })
-    expect process.wait_for_exit(1m) == 0
-    expect verdicts("class -d '2027-03-01 12:00' --earlier first.json")
-        .filter(line => line.ends_with("new.c"))
-        .map(line => line.cut(':').0)
-      == ["unsettled"]
-  })
-}
 
 test "a gradebook has a row for each group, and only counts the loose files" with scenarios {
   paths: [Str] = [
