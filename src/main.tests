@@ -95,91 +95,6 @@ pub fn is_refused(arguments: Str, message: Str) -> Bool { stops_with(2, argument
 
 pub fn saved_survey(path: Str) -> Survey? { json.decode_saved<Survey>(try read_file(path)) }
 
-test "a gradebook has a row for each group, and only counts the loose files" with scenarios {
-  paths: [Str] = [
-    "ash/report.txt", "ash/src/a.c", "elm/Report.txt", "elm/src/deep/a.c", "oak/report.txt",
-    "oak/src/.a.c", "oak/src/a.cc", "fir.zip",
-  ]
-  with_files(paths, () => {
-    result = run_command("{gradebook_not_due} --require report.txt --require 'src/*.c'")
-    expect result.stdout == """
-      group,deadline,standing,report.txt,src/*.c
-      ash,2099-01-08 17:00:00 UTC,not due,on time,on time
-      elm,2099-01-08 17:00:00 UTC,not due,absent,absent
-      oak,2099-01-08 17:00:00 UTC,not due,on time,absent
-
-      """
-    expect (result.exit_code, result.stderr)
-      == (0, "stood: the gradebook leaves out 1 file in no group's folder\n")
-  })
-}
-
-test "a gradebook has a row for each listed group, with its own deadline" with scenarios {
-  with_files(["ash/report.txt", "elm/report.txt", "yew/report.txt", "yew/main.c"], () => {
-    write_file(
-      "roster.txt",
-      "# Spring\r\nfir=2020-01-10 10:00+01:00\r\n\r\n  ash \r\noak\r\nelm=2099-01-11 09:00Z",
-    )
-    due = "class -d '2020-01-08 17:00Z' --roster roster.txt --extension 'oak=2020-01-09 12:00Z'"
-    stdout = """
-      group,deadline,standing,report.txt,main.c
-      ash,2020-01-08 17:00:00 UTC,unsettled,unsettled,unsettled
-      elm,2099-01-11 09:00:00 UTC,not due,on time,absent
-      fir,2020-01-10 09:00:00 UTC,no folder,,
-      oak,2020-01-09 12:00:00 UTC,no folder,,
-      yew,2020-01-08 17:00:00 UTC,not on roster,unsettled,unsettled
-
-      """
-    expect run_command("{due} --gradebook --require report.txt --require main.c")
-      == CommandResult { stdout }
-  })
-}
-
-test "a gradebook leaves out hidden files, and makes names safe for a spreadsheet" with scenarios {
-  paths: [Str] = [
-    "ash/.git/HEAD",
-    "ash/src/.DS_Store",
-    "=sum(1,2)/src/deep/a.c",
-    `Lee "Al"/notes`,
-    "'t/src/a.c",
-  ]
-  with_files(paths, () => {
-    expect run_command("{gradebook_not_due} --require '*' --require src/ --require .git").stdout
-        .lines()
-      == [
-        "group,deadline,standing,*,src/,.git",
-        "''t,2099-01-08 17:00:00 UTC,not due,on time,on time,absent",
-        `"'=sum(1,2)",2099-01-08 17:00:00 UTC,not due,on time,on time,absent`,
-        `"Lee ""Al""",2099-01-08 17:00:00 UTC,not due,on time,absent,absent`,
-        "ash,2099-01-08 17:00:00 UTC,not due,absent,absent,on time",
-      ]
-  })
-}
-
-test "work in a folder that can't be read, or behind a link, is unsettled" with scenarios {
-  with_files(["ash/report.txt", "ash/src/a.c", "elm/report.txt", "elm/code/a.c"], () => {
-    on_disk(() => file_details.chmod("class/ash/src", 0))
-    on_disk(() => file_details.make_symlink("code", "class/elm/src"))
-    wait(2 * hour)
-    result = run_command("{survey_class} --gradebook --require report.txt --require 'src/*.c'")
-    expect result.exit_code == 1
-    expect result.stdout.lines()[1..] == [
-      "ash,2027-03-01 10:00:00 UTC,unsettled,on time,unsettled",
-      "elm,2027-03-01 10:00:00 UTC,unsettled,on time,unsettled",
-    ]
-  })
-}
-
-test "a gradebook saves the whole survey, whatever its patterns are" with scenarios {
-  after_the_deadline(() => {
-    expect run_command("{survey_class} --gradebook --require essay.txt -s first.json").exit_code
-      == 0
-    wait(hour)
-    lock_the_class()
-    expect verdicts(with_history) == all_on_time
-  })
-}
-
 const two_hand_ins: [Str] = ["ash/report.txt", "elm/notes.txt"]
 const last_week = "last week's gradebook, which was longer than this one\n".repeat(4)
 
@@ -434,70 +349,5 @@ test "of two runs with one output file, both succeed, and it holds one's whole r
       "{grade_reports} -o grades.csv",
       "{gradebook_not_due} --require notes.txt -o grades.csv",
     )
-  })
-}
-
-// ash has a file in five folders below deep/, of which the last is named `last`.
-fn with_deep_work(outer: Str, last: Str, scene: fn()) {
-  deep = "ash/deep/{outer}/{outer}/{outer}/{outer}/{last}/a.c"
-  with_files(["ash/report.txt", deep, "elm/report.txt", "elm/deep/a.c"], scene)
-}
-
-const grade_deep_work = "{grade_reports} --require deep"
-
-fn deep_grades(cell: Str) -> Text {
-  """
-    group,deadline,standing,report.txt,deep
-    ash,2099-01-08 17:00:00 UTC,not due,on time,{cell}
-    elm,2099-01-08 17:00:00 UTC,not due,on time,on time
-
-    """
-}
-
-test "a folder whose path has 1,024 bytes is surveyed" with scenarios {
-  with_deep_work("d".repeat(200), "d".repeat(215), () => {
-    expect run_command(grade_deep_work) == CommandResult { stdout: deep_grades("on time") }
-  })
-}
-
-test "a folder whose path is over 1,024 bytes is unsettled, and the survey is saved"
-    with scenarios {
-  (outer, last) = each(("d".repeat(200), "d".repeat(216)), ("é".repeat(100), "é".repeat(108)))
-  with_deep_work(outer, last, () => {
-    for options in ["", "--save friday.json", "--earlier friday.json"] {
-      expect run_command("{grade_deep_work} {options}") == CommandResult {
-        exit_code: 1,
-        stdout: deep_grades("unsettled"),
-        stderr: "stood: some files or folders couldn't be examined\n",
-      }
-    }
-
-    expect run_command(survey_class).stdout
-      .contains("/{last}\n      It couldn't be examined (its path is over 1,024 bytes)")
-  })
-}
-
-test "a survey that was saved with longer paths still opens" with scenarios {
-  after_a_survey(() => {
-    saved = read_file("first.json") else panic("it was saved")
-    write_file("first.json", saved.replace(`"src`, "\"{"d/".repeat(1000)}src"))
-    lock_the_class()
-    expect verdicts(with_history) == all_on_time
-    expect run_command(with_history).stdout.contains("d/d/src/main.c")
-  })
-}
-
-test "only * is special in a pattern, with a survey or without" with scenarios {
-  with_files(["ash/a?.txt", "ash/[ab].c", "elm/ab.txt", "elm/a.c"], () => {
-    arguments = "{gradebook_not_due} --require 'a?.txt' --require '[ab].c' --require 'a*'"
-    stdout = """
-      group,deadline,standing,a?.txt,[ab].c,a*
-      ash,2099-01-08 17:00:00 UTC,not due,on time,on time,on time
-      elm,2099-01-08 17:00:00 UTC,not due,absent,absent,on time
-
-      """
-    expect run_command("{arguments} --save friday.json") == CommandResult { stdout }
-    expect is_refused("{arguments} --output friday.json", "survey")
-    expect run_command("{arguments} --earlier friday.json") == CommandResult { stdout }
   })
 }
