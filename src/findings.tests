@@ -178,14 +178,14 @@ test "a file that's renamed onto a late copy of itself doesn't answer for that c
 }
 
 type Fate = kept | renamed | removed
-data Story { is_empty: Bool, fate: Fate }
+data SurveyedFile { is_empty: Bool, fate: Fate }
 
-test "the files that are reported missing are those that were removed" (stories: List<Story>) {
+test "the files that are reported missing are those that were removed" (files: List<SurveyedFile>) {
   var then = List<File>(), now = List<File>(), removed = List<Text>()
-  for at, story in stories {
-    file = with_inode(at, written("{at}", if story.is_empty { "" } else { "work" }, early))
+  for at, surveyed in files {
+    file = with_inode(at, written("{at}", if surveyed.is_empty { "" } else { "work" }, early))
     then.push(file)
-    match story.fate {
+    match surveyed.fate {
       :kept => now.push(file)
       :renamed => now.push(renamed_late(file, "new/{at}"))
       :removed => removed.push(file.path)

@@ -2,6 +2,7 @@ import zone { Zone }
 import ./deadlines { Deadlines }
 import ./instant { day }
 import ./samples { deadline, early, group_with, late, later, survey_at, written }
+import ./stories { Name, Story }
 import ./survey { File }
 
 // The summary of the only group in `now`, given a survey that saw the files `then`.
@@ -13,13 +14,11 @@ fn told(then: [File], take now: Group) -> List<Text> {
   sentences(found, seen.groups[0], seen, Times { local: utc, deadline })
 }
 
-// There are few names and contents, so that renames collide and files have twins.
-type Name = a | b | c | d
+// There are few kinds of contents, so that files have twins.
 type Holds = work | nothing | unreadable | link
-type Step = rename(Name, Name) | remove(Name)
 
 fn surveyed(name: Name, holds: Holds, has_creation_time: Bool) -> File {
-  var file = written(name.name, holds.name, early)
+  var file = written(name.path, holds.name, early)
   file.status.inode = Int(name)
   if holds is :link { file.kind = :link }
   if holds is :unreadable | :link {
@@ -31,30 +30,18 @@ fn surveyed(name: Name, holds: Holds, has_creation_time: Bool) -> File {
   file
 }
 
-fn after(steps: [Step], take files: List<File>) -> List<File> {
-  for step in steps {
-    match step {
-      :remove(name) => files.retain(file => file.path != name.name)
-      :rename(from, to) => {
-        var file = files.remove(files.find_where(each => each.path == from.name) else continue)
-        files.retain(other => other.path != to.name)
-        file.path = to.name
-        file.status.changed = later
-        files.push(file)
-      }
-    }
-  }
-
-  files
-}
-
 test "the summary says what became of each file, whatever is renamed or removed" (
-  start: [Holds?; 4],
-  steps: List<Step>,
+  start: [Holds?; 5],
+  steps: List<(Name, Name, Bool)>,
   has_creation_times: Bool,
 ) {
   then = Name.all.filter_map(name => surveyed(name, try start[Int(name)], has_creation_times))
-  now = after(steps, then)
+  var story = Story { files: then, time: later }
+  for (from, to, is_removed) in steps {
+    story.play([if is_removed { :remove(from) } else { :rename(from, to) }])
+  }
+
+  now = story.files
   said = told(then, group_with("ash", 1, now))
   for file in then {
     about = said.filter(sentence => sentence.contains("shows that \"{file.path}\""))
@@ -76,7 +63,7 @@ test "the summary says what became of each file, whatever is renamed or removed"
 
 test "a file that's renamed while either survey is being taken isn't called missing" {
   first = surveyed(:a, :work, true)
-  second = File { ..first, path: "b" }
+  second = File { ..first, path: "b.c" }
   expect not told([first, second], group_with("ash", 1, [second]))
     .any(sentence => sentence.contains("shows that"))
 
@@ -87,9 +74,9 @@ test "a file that's renamed while either survey is being taken isn't called miss
 
 test "a file that was renamed onto another's name is known by its contents in a copy of the class" {
   then: List<File> = [surveyed(:a, :work, true), surveyed(:b, :nothing, true)]
-  var copied = group_with("ash", 2, [written("b", "work", later)])
+  var copied = group_with("ash", 2, [written("b.c", "work", later)])
   copied.folders[0].status.changed = later
   said = told(then, copied)
-  expect said[1].ends_with(`"b" was there on time, but it has been replaced.`)
+  expect said[1].ends_with(`"b.c" was there on time, but it has been replaced.`)
   expect said[2].ends_with("and no other is missing.")
 }
