@@ -1,26 +1,16 @@
 #!/usr/bin/env python3
 """Small classes with the kernel's own file times, each with one thing that happens after the deadline."""
-import collections, csv, datetime, os, pathlib, resource, shutil, signal, subprocess, tempfile, time
+import os, pathlib, resource, shutil, signal, subprocess, tempfile, time
+from harness import ABSENT, CHANGED, ON_TIME, UNSETTLED, Report, command, deadline_now, pause, rows_of, stood
 
-ON_TIME, CHANGED, UNSETTLED = VERDICTS = "on time", "changed later", "unsettled"
-ABSENT = "absent"
 WORK = "report.txt", "main.c"
 SOURCES = "report.txt", "src/a.c", "src/b.c"
 ALL_ON_TIME = ON_TIME, ON_TIME, ON_TIME
 LARGE = 1 << 29  # sparse, and slow enough to read that a survey can be stopped partway
-Told = collections.namedtuple("Told", "verdict evidence")
 
 
-def pause(): time.sleep(0.05)  # for the disk's clock to tick
 def work_of(*groups): return [f"{group}/{name}" for group in groups for name in WORK]
 def sources_of(*groups): return [f"{group}/{name}" for group in groups for name in SOURCES]
-
-
-def present():
-    pause()
-    moment = datetime.datetime.now(datetime.timezone.utc).isoformat()
-    pause()
-    return moment
 
 
 class Class:
@@ -33,36 +23,26 @@ class Class:
             path.parent.mkdir(parents=True, exist_ok=True)
             path.write_bytes(bytes(path))
         for name in large: os.truncate(self.top / name, LARGE)
-        self.deadline = present()
+        self.deadline = deadline_now()
 
     def touch(self, names):
         for name in names:
             (self.top / name).touch()
             pause()
 
-    def command(self, *options): return [os.environ["PROGRAM"], self.top, "-d", self.deadline, *options]
-
-    def printed(self, *options, code):
-        run = subprocess.run(self.command(*options), capture_output=True, text=True)
-        assert run.returncode == code, (run.returncode, run.stderr)
-        return run.stdout
-
-    def report(self, *options, code=0): return Report(self.printed(*options, code=code))
+    def run(self, *options, **how): return stood(self.top, self.deadline, *options, **how)
+    def report(self, *options, code=0): return Report(self.run(*options, code=code))
 
     def gradebook(self, *options, code=0):
         """Returns each group's standing, and its cells for report.txt and src/*.c."""
-        lines = self.printed("--gradebook", "--require=report.txt", "--require=src/*.c", *options, code=code).splitlines()
-        return {group: tuple(rest) for group, _, *rest in csv.reader(lines[1:])}
+        printed = self.run("--gradebook", "--require=report.txt", "--require=src/*.c", *options, code=code)
+        return {row.group: (row.standing, *row.cells) for row in rows_of(printed)}
 
-    def exit_code(self, *options, **how):
-        """Runs a command that's to print nothing."""
-        run = subprocess.run(self.command(*options), capture_output=True, **how)
-        assert run.stdout == b"", run.stdout
-        return run.returncode
+    def run_quietly(self, *options, **how): assert self.run(*options, **how) == ""
 
     def save_meanwhile(self, act):
         """Saves a survey, and holds it up partway through the large file while `act` runs."""
-        with subprocess.Popen(self.command("--save", self.home / "survey.json"),
+        with subprocess.Popen(command(self.top, self.deadline, "--save", self.home / "survey.json"),
                               stdout=subprocess.PIPE, stderr=subprocess.PIPE, text=True) as run:
             def bytes_read(): return int(pathlib.Path(f"/proc/{run.pid}/io").read_text().split()[1])
 
@@ -77,27 +57,6 @@ class Class:
                 run.send_signal(signal.SIGCONT)
             output, errors = run.communicate()
         return run.returncode, Report(output), errors
-
-
-class Report:
-    def __init__(self, text):
-        self.text, self.files, self.summaries = text, {}, {}
-        for block in text.split("\n\n")[1:]:
-            lines = block.splitlines()
-            if not block.startswith(" "):
-                group = block.split(",")[0].removeprefix("Group ") if block.startswith("Group ") else ""
-                self.summaries[group] = block
-                continue
-            evidence = " ".join(line.strip() for line in lines if line.startswith("      "))
-            for line in lines:
-                if line[:17].strip() in VERDICTS:
-                    self.files[os.path.join(group, line[17:])] = Told(line[:17].strip(), evidence)
-
-    def expect(self, names, verdict, *phrases):
-        for name in names:
-            told = self.files[name]
-            assert told.verdict == verdict and all(phrase in told.evidence for phrase in phrases), \
-                f"{name} in:\n{self.text}"
 
 
 def one_group_backdates_after_a_touch():
@@ -236,7 +195,7 @@ def the_output_is_aimed_at_the_evidence():
     before = evidence()
     pause()
     for name in "class/grades.csv", "class/ash/src/a.c", "hard", "dangling", "survey.json":
-        assert school.exit_code("-o", school.home / name) == 2, name
+        school.run_quietly("-o", school.home / name, code=2)
     assert evidence() == before
 
 
@@ -245,8 +204,8 @@ def the_roster_comes_from_standard_input():
     (roster := school.home / "roster.txt").write_text("ash\n")
     for name, code in ("roster.txt", 2), ("old.txt", 0):
         with open(roster) as stdin:
-            assert school.exit_code("--roster", "/dev/stdin", "-o", school.home / name, stdin=stdin) == code, name
-    assert school.exit_code("--roster", "/dev/stdin", "-o", school.home / "old.txt", input=b"ash\n") == 0
+            school.run_quietly("--roster", "/dev/stdin", "-o", school.home / name, code=code, stdin=stdin)
+    school.run_quietly("--roster", "/dev/stdin", "-o", school.home / "old.txt", input="ash\n")
     assert roster.read_text() == "ash\n"
 
 
@@ -254,14 +213,15 @@ def the_output_is_a_link_or_a_pipe():
     school = Class(work_of("ash"), outside=["marks/old.txt"])
     for name in "old.txt", "new.txt":
         (link := school.home / name).symlink_to(f"marks/{name}")
-        assert school.exit_code("-o", link) == 0 and link.is_symlink()
+        school.run_quietly("-o", link)
+        assert link.is_symlink()
         Report((school.home / "marks" / name).read_text()).expect(work_of("ash"), ON_TIME)
     school.report("-o", "/dev/stdout").expect(work_of("ash"), ON_TIME)
 
 
 def the_output_cannot_be_written():
     school = Class(work_of("ash"), outside=["marks/old.txt"])
-    assert school.exit_code("--save", survey := school.home / "survey.json", "-o", school.home / "none/new.txt") == 3
+    school.run_quietly("--save", survey := school.home / "survey.json", "-o", school.home / "none/new.txt", code=3)
     school.report("--earlier", survey).expect(work_of("ash"), ON_TIME)
 
     def allow_only_a_part():
@@ -270,7 +230,7 @@ def the_output_cannot_be_written():
 
     had = (old := school.home / "marks/old.txt").read_bytes()
     for path in old, old.with_name("new.txt"):
-        assert school.exit_code("-o", path, preexec_fn=allow_only_a_part) == 3
+        school.run_quietly("-o", path, code=3, preexec_fn=allow_only_a_part)
     assert list(old.parent.iterdir()) == [old] and old.read_bytes() == had
 
 
@@ -282,7 +242,7 @@ def one_hand_in_is_very_deep():
         above, level = level, os.open(name, os.O_RDONLY, dir_fd=level)
         os.close(above)
     os.close(level)
-    school.deadline = present()
+    school.deadline = deadline_now()
     try:
         report = school.report("--save", survey := school.home / "survey.json", code=1)
         fifth = "/".join(["ash"] + [name] * 5)
@@ -302,7 +262,7 @@ def names_keep_their_contents():
     shutil.copy(top / "ash/report.txt", top / "ash/final.txt")
     shutil.copytree(top / "elm/src", top / "elm/backup")
     shutil.copy(top / "oak/src/a.c", top / "oak/src/b.c")
-    school.deadline = present()
+    school.deadline = deadline_now()
     school.report("--save", survey := school.home / "survey.json")
     pause()
     for group in "ash", "yew": (top / group / "final.txt").replace(top / group / "report.txt")

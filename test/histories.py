@@ -4,21 +4,19 @@
 Every write has contents of its own, but for copies and the starter file that all groups get. What
 happened is recorded as it's done, and never read from the file times.
 """
-import collections, csv, datetime, itertools, os, pathlib, random, re, shutil, subprocess, time
+import collections, itertools, os, pathlib, random, re, shutil, subprocess
+from harness import ABSENT, CHANGED, ON_TIME, UNSETTLED, VERDICTS, Report, deadline_now, pause, rows_of, stood
 
 rng = random.Random(1)
 serial = itertools.count()
 File = collections.namedtuple("File", "inode birth contents")
 births = collections.Counter()  # how often each inode's number has been given to a new file
-ON_TIME, CHANGED, UNSETTLED = VERDICTS = "on time", "changed later", "unsettled"
-ABSENT = "absent"
 PATTERNS = ["starter", "n*1", "n*2/", "*/n*3", "*/*/*", "*/inner/prepared"]
 
 
 def files(top): return sorted(path for path in top.rglob("*") if path.is_file())
 def folders(top): return [top] + sorted(path for path in top.rglob("*") if path.is_dir())
 def new_name(): return f"n{next(serial)}"
-def pause(): time.sleep(0.05)  # for the disk's clock to tick
 def matches(pattern, path): return re.match(pattern.rstrip("/").replace("*", "[^/]*") + "(/|$)", path)
 
 
@@ -152,10 +150,10 @@ class Group:
     def check_summary(self, told, earlier):
         now = self.held()
         held = {path: file.contents for path, file in now.items()}
-        stood = {path: file.contents for path, file in self.stood.items()}
+        was_held = {path: file.contents for path, file in self.stood.items()}
         if self.is_idle and not self.was_moved: assert "This is exactly" in told
-        if "This is exactly" in told: assert held == stood
-        if "No file has been added" in told: assert held.keys() == stood.keys()
+        if "This is exactly" in told: assert held == was_held
+        if "No file has been added" in told: assert held.keys() == was_held.keys()
 
         # A file that a survey saw, and that was only renamed, is never called missing.
         views = [self.surveyed.get(name, {}) for name in earlier]
@@ -169,11 +167,11 @@ class Group:
 
         if "none is missing" in told:
             # A file hasn't gone if a twin has been renamed onto it.
-            merged = {path for view in views for path in view.keys() & now.keys() & stood.keys()
+            merged = {path for view in views for path in view.keys() & now.keys() & was_held.keys()
                       if view[path].contents == held[path] and view[path] != now[path] and now[path] in view.values()}
-            assert len(held) + len(merged) >= len(stood)
+            assert len(held) + len(merged) >= len(was_held)
             # A file that was edited and then renamed is still there, as a survey saw it.
-            for path in stood.keys() - held.keys():
+            for path in was_held.keys() - held.keys():
                 assert any(path in view and view[path].contents in held.values()
                            for view in [self.stood] + views)
 
@@ -230,9 +228,7 @@ class Class:
     def pass_deadline(self, who):
         """Returns the present, which is when the work of `who` is due."""
         for group in who: group.pass_deadline()
-        deadline = datetime.datetime.now(datetime.timezone.utc).isoformat()
-        pause()
-        return deadline
+        return deadline_now()
 
     def rename_some(self):
         """Renames a quarter of the groups' folders, and returns the names that are left free."""
@@ -251,26 +247,15 @@ class Class:
         extensions = [f"--extension={group.top.name}={group.extension}"
                       for group in self.groups if group.extension]
         before = self.all_times()
-        run = subprocess.run([os.environ["PROGRAM"], self.top, "-d", self.deadline, *extensions, *options],
-                             check=True, stdout=subprocess.PIPE, text=True)
+        printed = stood(self.top, self.deadline, *extensions, *options)
         assert self.all_times() == before, "the survey changed a hand-in"
-        return run.stdout
+        return printed
 
     def survey(self, *options):
-        """Returns each group's verdicts by path, and keeps its part of the report in `told` and
-        the sentences on each file in `evidence`."""
-        verdicts, self.told, self.evidence = {}, {}, {}
-        for told in self.run(*options).split("\nGroup ")[1:]:
-            top = self.top / told.split(",")[0]
-            assert top not in verdicts, f"{top} is reported twice"
-            found = verdicts[top] = {}
-            self.told[top] = told
-            for block in told.split("\n\n"):
-                for line in block.splitlines():
-                    if line[:17].strip() not in VERDICTS: continue
-                    assert line[17:] not in found, f"two verdicts: {line}"
-                    found[line[17:]] = line[:17].strip()
-                    self.evidence[top / line[17:]] = block
+        """Returns each group's verdicts by path, and keeps the whole report in `report`."""
+        self.report = Report(self.run(*options))
+        verdicts = {self.top / group: {path: told.verdict for path, told in files.items()}
+                    for group, files in self.report.groups.items()}
         for group in self.groups:
             assert verdicts[group.top].keys() == group.held().keys(), f"{group.top}: a file has no verdict"
         return verdicts
@@ -286,24 +271,25 @@ class Class:
         verdicts = self.survey(*options)
         self.check_gradebook(verdicts, options, earlier)
         for group in self.groups:
-            group.check_summary(self.told[group.top], earlier)
+            group.check_summary(self.report.summaries[group.top.name], earlier)
             for path, file in group.held().items():
-                verdict = verdicts[group.top][path]
-                try: group.check(path, file, verdict, self.evidence[group.top / path], earlier)
+                verdict, evidence = self.report.groups[group.top.name][path]
+                try: group.check(path, file, verdict, evidence, earlier)
                 except AssertionError as failure:
                     raise AssertionError(f"{group.top}/{path} is {verdict}, with {earlier}") from failure
         return {verdict for found in verdicts.values() for verdict in found.values()}
 
     def check_gradebook(self, verdicts, options, earlier):
         printed = self.run("--gradebook", *(f"--require={pattern}" for pattern in PATTERNS), *options)
-        _, *rows = csv.reader(printed.splitlines())
+        rows = rows_of(printed)
         groups = sorted(self.groups, key=lambda group: group.top.name)
-        assert [row[0] for row in rows] == [group.top.name for group in groups]  # Rule 11.
-        for group, (_, deadline, standing, *cells) in zip(groups, rows):
-            assert f", due {deadline}" in self.told[group.top]
+        assert [row.group for row in rows] == [group.top.name for group in groups]  # Rule 11.
+        for group, (_, deadline, standing, cells) in zip(groups, rows):
+            summary = self.report.summaries[group.top.name]
+            assert f", due {deadline}" in summary
             assert standing == min(cells, key=[ABSENT, CHANGED, UNSETTLED, ON_TIME].index)
             for pattern, cell in zip(PATTERNS, cells, strict=True):
-                try: group.check_cell(pattern, cell, verdicts[group.top], self.told[group.top], earlier)
+                try: group.check_cell(pattern, cell, verdicts[group.top], summary, earlier)
                 except AssertionError as failure:
                     raise AssertionError(f"{group.top}: {pattern} is {cell}, with {earlier}") from failure
 
@@ -423,20 +409,12 @@ def surveys_of_other_levels():
     levels = list(itertools.accumulate(["levels", "year", "class", "ash", "src"], os.path.join))
     os.makedirs(levels[-1])
     for level in levels: pathlib.Path(level, new_name()).write_text(new_name())
-    pause()
-    deadline = datetime.datetime.now(datetime.timezone.utc).isoformat()
-    pause()
-
-    def stood(folder, *options):
-        return subprocess.run([os.environ["PROGRAM"], folder, "-d", deadline, *options],
-                              capture_output=True, text=True)
-
+    deadline = deadline_now()
     for saved in levels:
-        stood(saved, "--save", survey := new_name()).check_returncode()
+        stood(saved, deadline, "--save", survey := new_name())
         for folder in levels:
-            run = stood(folder, "--earlier", survey)
-            assert f"\n  {CHANGED} " not in run.stdout, f"a survey of {saved} accuses {folder}"
-            assert run.returncode == (0 if folder == saved else 2), (saved, folder)
+            report = stood(folder, deadline, "--earlier", survey, code=0 if folder == saved else 2)
+            assert f"\n  {CHANGED} " not in report, f"a survey of {saved} accuses {folder}"
 
 
 one_deadline()

@@ -1,23 +1,12 @@
 #!/usr/bin/env python3
 """Surveys a large class, a very deep hand-in, and a file that's being written all the while."""
-import datetime, json, os, pathlib, subprocess, threading, time
-
-
-def deadline_now():
-    time.sleep(0.05)  # for the disk's clock to tick
-    deadline = datetime.datetime.now(datetime.timezone.utc).isoformat()
-    time.sleep(0.05)
-    return deadline
-
-
-def stood(*arguments):
-    return subprocess.run([os.environ["PROGRAM"], *arguments], capture_output=True, text=True)
+import json, os, pathlib, subprocess, threading
+from harness import command, deadline_now, stood
 
 
 def expect_on_time(count, *arguments):
-    run = stood(*arguments)
-    assert run.returncode == 0, run.stderr
-    assert run.stdout.count("\n  on time  ") == count, run.stdout[:2000]
+    report = stood(*arguments)
+    assert report.count("\n  on time  ") == count, report[:2000]
 
 
 for group in range(100):
@@ -25,21 +14,21 @@ for group in range(100):
         os.makedirs(path := f"large/g{group}/d{folder}")
         for file in range(20): pathlib.Path(f"{path}/f{file}").write_text(f"{path} {file}")
 deadline = deadline_now()
-expect_on_time(50_000, "large", "-d", deadline, "--save", "large.json")
+expect_on_time(50_000, "large", deadline, "--save", "large.json")
 subprocess.run(["chmod", "-R", "go-rx", "large"], check=True)
-expect_on_time(0, "large", "-d", deadline)
-expect_on_time(50_000, "large", "-d", deadline, "--earlier", "large.json")
+expect_on_time(0, "large", deadline)
+expect_on_time(50_000, "large", deadline, "--earlier", "large.json")
 
 pathlib.Path("roster.txt").write_text("".join(f"g{group}={deadline}\n" for group in range(5000)))
-rows = stood("large", "-d", deadline, "--earlier", "large.json", "--roster", "roster.txt", "--gradebook",
-             "--require=*", "--require=d1*/f*9", "--require=report.txt").stdout
+rows = stood("large", deadline, "--earlier", "large.json", "--roster", "roster.txt", "--gradebook",
+             "--require=*", "--require=d1*/f*9", "--require=report.txt")
 assert rows.count(",absent,on time,on time,absent\n") == 100 and rows.count(",no folder,,,\n") == 4900, rows[:2000]
 
 # The report is written as a new file and then over itself, but not over the survey.
 for _ in range(2):
-    expect_on_time(0, "large", "-d", deadline, "--earlier", "large.json", "-o", "large.txt")
+    expect_on_time(0, "large", deadline, "--earlier", "large.json", "-o", "large.txt")
     assert pathlib.Path("large.txt").read_text().count("\n  on time  ") == 50_000
-assert stood("large", "-d", deadline, "-o", "large.json").returncode == 2
+stood("large", deadline, "-o", "large.json", code=2)
 
 # There's work at each level, down to a path that's longer than any that the system accepts whole.
 os.makedirs("deep/ash")
@@ -50,8 +39,8 @@ for _ in range(4400):
     os.close(level)
     level = below
     os.close(os.open("work", os.O_CREAT, dir_fd=level))
-run = stood("deep", "-d", deadline_now())
-assert run.returncode == 1 and "513 files: 0 changed later, 1 unsettled, 512 on time." in run.stdout, run.stdout[:2000]
+report = stood("deep", deadline_now(), code=1)
+assert "513 files: 0 changed later, 1 unsettled, 512 on time." in report, report[:2000]
 subprocess.run(["rm", "-rf", "deep", "large"], check=True)
 
 # The writer starts as the survey does. If the survey sees an early status change, it has to have
@@ -60,7 +49,7 @@ os.makedirs("busy/ash")
 video = pathlib.Path("busy/ash/video")
 video.write_bytes(bytes(1 << 27))
 deadline = deadline_now()
-stood("busy", "-d", deadline, "--save", "quiet.json")
+stood("busy", deadline, "--save", "quiet.json")
 
 
 def overwrite_the_end():
@@ -71,7 +60,8 @@ def overwrite_the_end():
 
 writer = threading.Timer(0.03, overwrite_the_end)
 writer.start()
-stood("busy", "-d", deadline, "--save", "busy.json")
+# The exit code says whether the write came during the read, which is left to chance.
+subprocess.run(command("busy", deadline, "--save", "busy.json"), capture_output=True)
 writer.join()
 quiet, busy = (json.load(open(name))["groups"][0]["files"][0] for name in ("quiet.json", "busy.json"))
 assert busy["status"]["changed"] != quiet["status"]["changed"] or busy["sha256"] == quiet["sha256"]

@@ -2,7 +2,8 @@
 """Changes files after the deadline in each way that the kernel offers, on each file system that's at
 hand, and checks that none is called on time.
 """
-import datetime, mmap, os, pathlib, subprocess, tempfile, time
+import mmap, os, pathlib, tempfile
+from harness import deadline_now, stood
 
 
 def write(file): file.write(b"final")
@@ -35,13 +36,10 @@ for place in filter(lambda place: os.access(place, os.W_OK), places):
         group = pathlib.Path(top, "ash")
         group.mkdir()
         for way in ways: (group / way.__name__).write_bytes(b"draft")
-        time.sleep(0.05)  # for the disk's clock to tick
-        deadline = datetime.datetime.now(datetime.timezone.utc).isoformat()
-        time.sleep(0.05)
+        deadline = deadline_now()
         for way in ways:
             with open(group / way.__name__, "r+b", buffering=0) as file: way(file)
             assert (group / way.__name__).read_bytes() != b"draft"
 
-        report = subprocess.run([os.environ["PROGRAM"], top, "-d", deadline],
-                                check=True, stdout=subprocess.PIPE, text=True).stdout
+        report = stood(top, deadline)
         assert ", 0 on time." in report, report
