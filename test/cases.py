@@ -1,7 +1,7 @@
 #!/usr/bin/env python3
 """Small classes with the kernel's own file times, each with one thing that happens after the deadline."""
 import os, pathlib, resource, shutil, signal, subprocess, tempfile, time
-from harness import ABSENT, CHANGED, ON_TIME, UNSETTLED, Report, command, deadline_now, pause, rows_of, stood
+from harness import ABSENT, CHANGED, ON_TIME, UNSETTLED, Report, command, deadline_now, pause, rows_of, run_tests, stood
 
 WORK = "report.txt", "main.c"
 SOURCES = "report.txt", "src/a.c", "src/b.c"
@@ -59,21 +59,21 @@ class Class:
         return run.returncode, Report(output), errors
 
 
-def one_group_backdates_after_a_touch():
+def test_one_group_backdates_after_a_touch():
     school = Class(names := work_of("ash", "elm", "oak", "yew"))
     school.touch(names)
     os.utime(school.top / "yew/main.c", (10**9, 10**9))
     school.report().expect(work_of("ash", "elm", "oak"), UNSETTLED, "a touch of the whole class")
 
 
-def a_latecomer_arrives_after_a_touch():
+def test_a_latecomer_arrives_after_a_touch():
     school = Class(names := work_of("ash", "elm", "oak") + ["fir.zip"], outside=work_of("yew"))
     school.touch(names)
     (school.home / "yew").rename(school.top / "yew")
     school.report().expect(names, UNSETTLED, "a touch of the whole class")
 
 
-def two_groups_save_together():
+def test_two_groups_save_together():
     school = Class(work_of("ash", "elm", "oak"))
     for name in work_of("ash", "elm"): (school.top / name).write_text("late")
     report = school.report()
@@ -95,7 +95,7 @@ def after_renames(*renames):
     return report
 
 
-def a_draft_is_renamed_onto_the_report():
+def test_a_draft_is_renamed_onto_the_report():
     report = after_renames(("draft.txt", "report.txt"))
     report.expect(["ash/report.txt"], UNSETTLED,
                   "other contents under this name", '"draft.txt"', "it replaced was on time")
@@ -104,14 +104,14 @@ def a_draft_is_renamed_onto_the_report():
     assert "draft.txt" not in summary and "none is missing" not in summary, summary
 
 
-def two_files_swap_names():
+def test_two_files_swap_names():
     report = after_renames(("draft.txt", "spare"), ("report.txt", "draft.txt"), ("spare", "report.txt"))
     report.expect(["ash/report.txt"], UNSETTLED, '"draft.txt"')
     report.expect(["ash/draft.txt"], UNSETTLED, '"report.txt"')
     assert "hasn't been found" not in report.text and "none is missing" in report.text, report.text
 
 
-def a_folder_is_swapped_in_during_a_survey():
+def test_a_folder_is_swapped_in_during_a_survey():
     school = Class(["ash/big", "ash/src/main.c"], outside=["prepared/main.c"], large=["ash/big"])
 
     def swap():
@@ -124,7 +124,7 @@ def a_folder_is_swapped_in_during_a_survey():
     report.expect(["ash/big"], ON_TIME)
 
 
-def a_file_is_overwritten_while_it_is_read():
+def test_a_file_is_overwritten_while_it_is_read():
     school = Class(["ash/big"], large=["ash/big"])
 
     def overwrite_the_start():
@@ -144,7 +144,7 @@ def surveyed_class(groups, extra=()):
     return school, survey
 
 
-def only_required_work_counts():
+def test_only_required_work_counts():
     school, survey = surveyed_class(["ash", "elm", "yew"], ["oak/src/a.c"])
     for name in "ash/.DS_Store", "ash/src/a.o", "elm/src/a.c": (school.top / name).write_text(name)
     (school.top / "yew/report.txt").unlink()
@@ -156,14 +156,14 @@ def only_required_work_counts():
         "ash": (UNSETTLED, ON_TIME, UNSETTLED), "yew": (UNSETTLED, UNSETTLED, ON_TIME)}
 
 
-def required_work_is_renamed():
+def test_required_work_is_renamed():
     school, survey = surveyed_class(["ash"])
     (school.top / "ash/report.txt").rename(school.top / "ash/final.txt")
     pause()
     assert school.gradebook("--earlier", survey) == school.gradebook() == {"ash": (UNSETTLED, UNSETTLED, ON_TIME)}
 
 
-def one_of_two_sources_is_removed():
+def test_one_of_two_sources_is_removed():
     school, survey = surveyed_class(["ash"], ["ash/src/b.c"])
     (school.top / "ash/src/b.c").unlink()
     pause()
@@ -171,7 +171,7 @@ def one_of_two_sources_is_removed():
     assert school.gradebook() == {"ash": (ON_TIME, ON_TIME, ON_TIME)}
 
 
-def the_roster_and_the_folders_differ():
+def test_the_roster_and_the_folders_differ():
     school = Class(work_of("ash", "yew"))
     (roster := school.home / "roster.txt").write_text("ash\nfir\n")
     report = school.report("--roster", roster)
@@ -179,13 +179,13 @@ def the_roster_and_the_folders_differ():
     report.expect(work_of("ash", "yew"), ON_TIME)
 
 
-def a_listed_name_is_not_utf8():
+def test_a_listed_name_is_not_utf8():
     school = Class([os.fsdecode(b"Ren\xe9/report.txt")])
     (roster := school.home / "roster.txt").write_bytes(b"Ren\xe9\n")
     assert school.gradebook("--roster", roster) == {r"Ren\xe9": (ABSENT, ON_TIME, ABSENT)}
 
 
-def the_output_is_aimed_at_the_evidence():
+def test_the_output_is_aimed_at_the_evidence():
     school, survey = surveyed_class(["ash"])
     os.link(school.top / "ash/report.txt", school.home / "hard")
     (school.home / "dangling").symlink_to("class/ash/new.txt")
@@ -199,7 +199,7 @@ def the_output_is_aimed_at_the_evidence():
     assert evidence() == before
 
 
-def the_roster_comes_from_standard_input():
+def test_the_roster_comes_from_standard_input():
     school = Class(work_of("ash"), outside=["old.txt"])
     (roster := school.home / "roster.txt").write_text("ash\n")
     for name, code in ("roster.txt", 2), ("old.txt", 0):
@@ -209,7 +209,7 @@ def the_roster_comes_from_standard_input():
     assert roster.read_text() == "ash\n"
 
 
-def the_output_is_a_link_or_a_pipe():
+def test_the_output_is_a_link_or_a_pipe():
     school = Class(work_of("ash"), outside=["marks/old.txt"])
     for name in "old.txt", "new.txt":
         (link := school.home / name).symlink_to(f"marks/{name}")
@@ -219,7 +219,7 @@ def the_output_is_a_link_or_a_pipe():
     school.report("-o", "/dev/stdout").expect(work_of("ash"), ON_TIME)
 
 
-def the_output_cannot_be_written():
+def test_the_output_cannot_be_written():
     school = Class(work_of("ash"), outside=["marks/old.txt"])
     school.run_quietly("--save", survey := school.home / "survey.json", "-o", school.home / "none/new.txt", code=3)
     school.report("--earlier", survey).expect(work_of("ash"), ON_TIME)
@@ -234,7 +234,7 @@ def the_output_cannot_be_written():
     assert list(old.parent.iterdir()) == [old] and old.read_bytes() == had
 
 
-def one_hand_in_is_very_deep():
+def test_one_hand_in_is_very_deep():
     school, name = Class(sources_of("ash", "elm")), "d" * 255
     level = os.open(school.top / "ash", os.O_RDONLY)
     for _ in range(3000):
@@ -256,7 +256,7 @@ def one_hand_in_is_very_deep():
         subprocess.run(["rm", "-rf", school.top], check=True)
 
 
-def names_keep_their_contents():
+def test_names_keep_their_contents():
     school = Class(sources_of("ash", "elm", "oak", "yew") + ["yew/final.txt"])
     top = school.top
     shutil.copy(top / "ash/report.txt", top / "ash/final.txt")
@@ -278,7 +278,7 @@ def names_keep_their_contents():
     assert "hasn't been found" not in report.text, report.text
 
 
-def scratch_files_come_between_two_surveys():
+def test_scratch_files_come_between_two_surveys():
     school = Class(sources_of("ash", "elm", "yew") + ["oak/src/a.c", "oak/src/b.c"])
     top = school.top
     school.report("--save", first := school.home / "first.json")
@@ -292,7 +292,7 @@ def scratch_files_come_between_two_surveys():
         "ash": ALL_ON_TIME, "elm": ALL_ON_TIME, "oak": (ABSENT, ABSENT, ON_TIME), "yew": (CHANGED, ON_TIME, CHANGED)}
 
 
-def a_source_is_renamed_after_a_survey():
+def test_a_source_is_renamed_after_a_survey():
     new_names = {"ash": ".b", "elm": "src/b.c.off", "oak": "src/c.c", "yew": "b.bak"}
     school = Class(sources_of(*new_names))
     top = school.top
@@ -307,23 +307,4 @@ def a_source_is_renamed_after_a_survey():
     assert "shows that" not in school.report("--earlier", survey).text
 
 
-two_groups_save_together()
-one_group_backdates_after_a_touch()
-a_latecomer_arrives_after_a_touch()
-a_draft_is_renamed_onto_the_report()
-two_files_swap_names()
-a_folder_is_swapped_in_during_a_survey()
-a_file_is_overwritten_while_it_is_read()
-only_required_work_counts()
-required_work_is_renamed()
-one_of_two_sources_is_removed()
-the_roster_and_the_folders_differ()
-a_listed_name_is_not_utf8()
-the_output_is_aimed_at_the_evidence()
-the_roster_comes_from_standard_input()
-the_output_is_a_link_or_a_pipe()
-the_output_cannot_be_written()
-one_hand_in_is_very_deep()
-names_keep_their_contents()
-scratch_files_come_between_two_surveys()
-a_source_is_renamed_after_a_survey()
+if __name__ == "__main__": run_tests(globals())

@@ -28,6 +28,13 @@ def stood(folder, deadline, *options, code=0, **how):
     return run.stdout
 
 
+def run_tests(script):
+    """Runs each function whose name begins with test_, in the order that the script defines them."""
+    tests = [function for name, function in script.items() if name.startswith("test_")]
+    assert tests, "the script has no tests"
+    for test in tests: test()
+
+
 def rows_of(gradebook):
     _, *rows = csv.reader(gradebook.splitlines())
     return [Row(group, deadline, standing, cells) for group, deadline, standing, *cells in rows]

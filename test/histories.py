@@ -5,7 +5,7 @@ Every write has contents of its own, but for copies and the starter file that al
 happened is recorded as it's done, and never read from the file times.
 """
 import collections, itertools, os, pathlib, random, re, shutil, subprocess
-from harness import ABSENT, CHANGED, ON_TIME, UNSETTLED, VERDICTS, Report, deadline_now, pause, rows_of, stood
+from harness import ABSENT, CHANGED, ON_TIME, UNSETTLED, VERDICTS, Report, deadline_now, pause, rows_of, run_tests, stood
 
 rng = random.Random(1)
 serial = itertools.count()
@@ -294,7 +294,7 @@ class Class:
                     raise AssertionError(f"{group.top}: {pattern} is {cell}, with {earlier}") from failure
 
 
-def one_deadline():
+def test_one_deadline():
     school = Class("one-deadline", 400)
     idle, busy = school.groups[:20], school.groups[20:]
     for group in idle: group.is_idle = True
@@ -309,7 +309,7 @@ def one_deadline():
         assert school.check(*earlier) == set(VERDICTS), earlier
 
 
-def extensions_and_folders():
+def test_extensions_and_folders():
     """Some groups have longer (rule 4), and their folders are renamed or arrive late."""
     school = Class("extensions", 150)
     extended, others = school.groups[:50], school.groups[50:]
@@ -340,7 +340,7 @@ def extensions_and_folders():
         assert school.check(*earlier) == set(VERDICTS), earlier
 
 
-def changes_across_the_class():
+def test_changes_across_the_class():
     """The teacher locks the class, then touches it, and then copies it."""
     school = Class("across", 100)
     school.deadline = school.pass_deadline(school.groups)
@@ -367,7 +367,7 @@ def changes_across_the_class():
     assert {verdict for found in school.survey().values() for verdict in found.values()} == {UNSETTLED}
 
 
-def change_that_spares_extensions():
+def test_change_that_spares_extensions():
     """The teacher touches the groups that are due, and the others' folders are renamed later."""
     school = Class("spared", 40)
     extended, others = school.groups[:15], school.groups[15:]
@@ -383,7 +383,7 @@ def change_that_spares_extensions():
     assert school.check("touched") >= {ON_TIME, UNSETTLED}
 
 
-def classmates_after_a_touch():
+def test_classmates_after_a_touch():
     """Whatever a few groups or latecomers do after the teacher's touch, the rest stay unsettled."""
     school = Class("classmates", 120)
     busy, bystanders = school.groups[:40], school.groups[40:]
@@ -404,7 +404,7 @@ def classmates_after_a_touch():
     check_bystanders("--earlier", school.home / "slow")
 
 
-def surveys_of_other_levels():
+def test_surveys_of_other_levels():
     """Nothing changes, so a survey of any folder on the way to a file accuses nobody, or is refused."""
     levels = list(itertools.accumulate(["levels", "year", "class", "ash", "src"], os.path.join))
     os.makedirs(levels[-1])
@@ -417,9 +417,4 @@ def surveys_of_other_levels():
             assert f"\n  {CHANGED} " not in report, f"a survey of {saved} accuses {folder}"
 
 
-one_deadline()
-extensions_and_folders()
-changes_across_the_class()
-change_that_spares_extensions()
-classmates_after_a_touch()
-surveys_of_other_levels()
+if __name__ == "__main__": run_tests(globals())
