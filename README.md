@@ -1,7 +1,9 @@
 # stood: what stood at the deadline
 
-A Linux command that surveys a class's hand-in folders. It gives every file one verdict, with the
-evidence in plain sentences:
+`stood` is a Linux command for a teacher who collects project folders after a deadline. Anyone can set a
+file's date, so it weighs that against the times that only the system sets, and against any surveys of
+the folders that you saved earlier. It gives every file one of three verdicts, with the evidence in plain
+sentences, and it can sum those up as a gradebook.
 
 | Verdict | Meaning |
 |-|-|
@@ -9,13 +11,47 @@ evidence in plain sentences:
 | changed later | It was written, touched or added after the deadline. |
 | unsettled | The times can't say. A permissions change and a backdated edit look the same, for example. |
 
-## Using it
-Build it with `stet release -o out/stood`, and put out/ on your PATH. The class folder holds one
-folder for each group.
+## A first run
+Build the program with `stet release -o out/stood`, and put out/ on your PATH. Then paste these lines
+into a shell, in an empty folder. Choose one on an ordinary Linux disk, as your home folder usually is,
+since file times settle nothing on a FAT stick or in a /tmp that's kept in memory.
+
+```sh
+# Two groups hand in their reports, and then the deadline passes.
+mkdir -p class/ash class/elm
+echo "All about ash trees" > class/ash/report.txt
+echo "All about elm trees" > class/elm/report.txt
+sleep 2
+deadline=$(date -u '+%Y-%m-%d %H:%M:%SZ')
+sleep 1
+
+# You save a survey, and afterward one group edits its report.
+stood class --deadline "$deadline" --save survey.json --output first-report.txt
+echo "One more thing" >> class/elm/report.txt
+
+# You write the gradebook.
+stood class --deadline "$deadline" --earlier survey.json \
+    --gradebook --require report.txt --output grades.csv
+cat grades.csv
+```
+
+The last line prints the gradebook, with your own deadline in it:
+
+```csv
+group,deadline,standing,report.txt
+ash,2027-01-08 17:00:00 UTC,on time,on time
+elm,2027-01-08 17:00:00 UTC,changed later,changed later
+```
+
+To read the evidence, run `stood class --deadline "$deadline" --earlier survey.json`.
+
+## Using it on your class
+The class folder holds one folder for each group. This command prints a report on a class in which the
+group elm has an extension:
 
     stood class --deadline "2027-01-08 17:00" --extension "elm=2027-01-11 09:00"
 
-Part of a report:
+Here is part of such a report:
 
     Group ash, due 2027-01-08 17:00:00 UTC
       3 files: 1 changed later, 1 unsettled, 1 on time.
@@ -49,7 +85,7 @@ refused.
 A touch of the whole class leaves its files unsettled, even if a few groups bring in early dates
 afterward. The price is that in a tiny class, groups that save together can pass for a touch.
 
-Three things to watch for:
+There are three things to watch for:
 - **A whole group folder that's moved in late is on time,** unless a survey after the deadline found it
   absent. Its times are those of a folder that you renamed.
 - **A huge or leased file can hold up a survey,** and with it the evidence for the groups that follow.
@@ -164,8 +200,22 @@ And these change no verdict:
   /dev/stdout. /dev/stdin and /dev/stdout themselves work.
 
 ## What's proved, and what's tested
+A rule that's proved holds for every class, whatever its files and times are. One that's only tested has
+held in the cases that were tried.
+
+It's proved that every file that the program finds gets exactly one verdict, against its own group's
+deadline. An early date alone never makes a file on time, and a change of permissions alone never makes
+a file with an early date changed later. Every group gets exactly one row in the gradebook, and stands on
+time only if each pattern that you require matches some file, and all the files that match are on time.
+
+It's only tested that the program reads your folders correctly, that their times reflect what really
+happened, and that it notices files that have gone or been renamed. The wording of the report and the
+layout of the gradebook are only tested too. If you're here to mark work, you can stop at this point.
+
+### The details
 The proofs are about the verdicts and the gradebook's rows, given what this run's survey and the earlier
-ones hold. src/fairness.stet, src/harms.stet and src/grading.stet have the exact terms. In this section:
+ones hold. The exact terms are in src/fairness.stet, src/harms.stet, src/touches.stet and
+src/grading.stet. In this section:
 - *Early* means by the group's deadline, and *late* means after it. A file's *date* is its modification
   time, and to *accuse* a file is to call it changed later.
 - A file is *undisturbed* if it's a regular file with an early status change, and no folder above it can
