@@ -291,6 +291,7 @@ fn runs_among(times: [Instant]) -> List<Span> {
 
   var runs = List<Span>()
   for done, time in times {
+    // Each run ends at one of the times, so one that follows closely leaves no pause in it.
     invariant every run in runs { is_unbroken(run, times) and times.has(run.to) }
     invariant are_runs_so_far(runs, times, done)
 
